@@ -1,0 +1,87 @@
+// What's known about the cutter in one pocket: how much it has cut, and whether it's sound.
+import ./plan { Load, Microns, Policy, Seconds, Tool }
+
+// Wear is counted in hundredths of a second of rated life.
+pub const wear_per_second = 100
+
+// The wear from one second of cutting.
+pub type Rate = Int where wear_per_second <= it <= 1000 * wear_per_second
+
+pub table Fault | description: Str {
+  broken        | "broken"
+  wrong_length  | "not the length that the plan gives"
+  overloaded    | "overloaded the motor"
+}
+
+pub table BadMeter | message: LogLine {
+  ran_backward     | "a meter ran backward, though the machine hasn't restarted"
+  too_large        | "its meters add up to an impossible time"
+}
+
+pub data Cutter {
+  // These two belong to the pocket, so they carry on when the cutter is replaced.
+  meter: Seconds = 0,       // the reading that has been charged, since the machine last started
+  total_seconds: Size = 0,  // all the seconds that the machine has ever reported
+  wear: Size = 0,
+  first_length_um: Microns? = none,
+  fault: Fault? = none,
+}
+
+// A load above the rated one wears a cutter faster, in proportion. A lighter one earns nothing.
+pub fn wear_rate(tool: Tool, load: Load) -> Rate {
+  max(wear_per_second, (wear_per_second * load).ceil_div(tool.rated_load))
+}
+
+// Charges the seconds by which the meter has gone up since it was last charged.
+pub fn Cutter.charge(edit self, reading: Seconds, rate: Rate) {
+  if reading < @meter { fail BadMeter.ran_backward }
+  seconds = reading - @meter
+  total_seconds = Size.of(@total_seconds + seconds) else fail BadMeter.too_large
+  @add_wear(seconds, rate)
+  @total_seconds = total_seconds
+  @meter = reading
+}
+
+pub fn Cutter.add_wear(edit self, seconds: Seconds, rate: Rate) {
+  @wear = Size.of(@wear + seconds * rate) else fail BadMeter.too_large
+}
+
+// How long it can cut at this load before it reaches its reserve.
+pub fn Cutter.seconds_left(self, tool: Tool, load: Load, policy: Policy) -> Seconds {
+  usable = tool.life_seconds * (100 - policy.reserve_percent) - @wear
+  if @fault is not none or load > tool.max_load or usable <= 0 { return 0 }
+  usable / wear_rate(tool, load)
+}
+
+pub fn Cutter.is_worn_out(self, tool: Tool, policy: Policy) -> Bool {
+  @seconds_left(tool, tool.rated_load, policy) == 0
+}
+
+pub fn Cutter.is_past_rated_life(self, tool: Tool) -> Bool {
+  @wear > tool.life_seconds * wear_per_second
+}
+
+// Judges a measured length, and returns whether it passed. No two cutters sit in a holder alike, so
+// the plan's length is only a rough guide, and a break is found by the cutter's first measurement.
+pub fn Cutter.check_length(edit self, length_um: Microns, tool: Tool, policy: Policy) -> Bool {
+  if @first_length_um is some(first) and (length_um - first).abs() > policy.break_tolerance_um {
+    @fault = :broken
+    return false
+  }
+
+  if (length_um - tool.length_um).abs() > policy.setup_tolerance_um {
+    @fault = :wrong_length
+    return false
+  }
+
+  if @first_length_um is none { @first_length_um = length_um }
+  true
+}
+
+pub fn Cutter.replace(edit self, used_seconds: Seconds) {
+  self = Cutter {
+    meter: @meter,
+    total_seconds: @total_seconds,
+    wear: used_seconds * wear_per_second,
+  }
+}
