@@ -1,0 +1,41 @@
+// One machine's cutters, and how its meters are charged to them.
+//
+// A meter gives a running total, and the reading is saved together with the wear that it caused. So
+// a status that's lost is made up by the next, and one that's seen twice adds nothing.
+import ./cutters { Cutter }
+import ./plan { Machine, Pocket }
+import ./protocol { Meter, Status }
+
+pub data Magazine { boot: Text? = none, cutters: Map<Pocket, Cutter> = Map() }
+
+// A cutter that has no record yet is new.
+pub fn Magazine.cutter(self, pocket: Pocket) -> Cutter { @cutters.get(pocket) else Cutter {} }
+
+pub fn Magazine.cutter_to_edit(edit self, pocket: Pocket) -> edit Cutter {
+  @cutters.get_or_insert(pocket, Cutter {})
+}
+
+// Whether this pocket has cut since the meters were last charged.
+pub fn Magazine.has_new_seconds(self, status: Status, pocket: Pocket) -> Bool {
+  status.meter(pocket).seconds > if @boot == status.boot { @cutter(pocket).meter } else { 0 }
+}
+
+// If this fails, some cutters may have been charged, so the caller has to discard the magazine.
+pub fn Magazine.charge(edit self, status: Status, machine: Machine) {
+  has_restarted = @boot != status.boot
+  for meter in status.meters { _ = @cutter_to_edit(meter.pocket) }
+
+  for pocket, edit cutter in @cutters {
+    meter = status.meter(pocket)
+    if has_restarted { cutter.meter = 0 }
+    cutter.charge(meter.seconds, rate_of(meter, machine))
+  }
+
+  @boot = status.boot
+}
+
+// A pocket that isn't in the plan is charged too, in case it's added later.
+fn rate_of(meter: Meter, machine: Machine) -> cutters.Rate {
+  tool = machine.tool(meter.pocket) else return cutters.wear_per_second
+  cutters.wear_rate(tool, meter.load)
+}

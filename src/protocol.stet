@@ -1,0 +1,61 @@
+// What the keeper and a machine say to each other. Each message is one line of JSON.
+//
+// Every status has a new ticket, and a machine takes an order only with its latest one. So a status
+// settles what became of any earlier order: either the machine has taken it, or it never will.
+import json { Json }
+import ./plan { Load, Microns, Pocket, Seconds }
+
+pub const max_line_bytes = 1 << 20
+
+// Only a poll is answered.
+pub type Request = poll | cut(CutOrder) | check(CheckOrder) | stop(StopOrder)
+
+// Runs an operation's program from one of its planned seconds to another.
+pub data CutOrder {
+  boot: Text,
+  ticket: Int,
+  piece: Text,
+  operation: Text,
+  pocket: Pocket,
+  from: Seconds,
+  to: Seconds,
+}
+
+pub data CheckOrder { boot: Text, ticket: Int, pocket: Pocket }
+
+// Its ticket is that of the order to stop, so a late one can't stop the next.
+pub data StopOrder { boot: Text, ticket: Int }
+
+pub data Status {
+  machine: Text,
+  boot: Text,  // is new each time that the machine starts, and its meters begin again from 0
+  ticket: Int,
+  is_ready: Bool,
+  meters: List<Meter>,
+  order: OrderStatus? = none,  // the last one that it took
+}
+
+// All the seconds cut from one pocket since the machine started, and the load in the last of them.
+pub data Meter { pocket: Pocket, seconds: Seconds, load: Load }
+
+pub type OrderState = running | done | stopped
+
+pub data OrderStatus {
+  ticket: Int,
+  state: OrderState,
+  reached: Seconds? = none,    // for a cut that was stopped
+  length_um: Microns? = none,  // for a check that's done
+}
+
+pub Request is Json { tag = :member("type") }
+pub Status is Json
+
+// A machine may leave out a pocket that hasn't cut.
+pub fn Status.meter(self, pocket: Pocket) -> Meter {
+  @meters.first_where(meter => meter.pocket == pocket) else Meter { pocket, seconds: 0, load: 0 }
+}
+
+expect json.encode(Request.poll) == `{"type":"poll"}`
+
+expect json.encode(Request.check(CheckOrder { boot: "b", ticket: 7, pocket: 2 }))
+  == `{"type":"check","boot":"b","ticket":7,"pocket":2}`
