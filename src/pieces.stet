@@ -1,0 +1,68 @@
+// How far each workpiece has got, and which are suspect. A record is kept by the piece's name, so
+// it follows a piece that's moved to another machine.
+import json { Json }
+import ./plan { Operation, Piece, Pocket, Seconds }
+
+// A stretch of an operation that one cutter makes.
+pub data Cut { piece: Text, operation: Operation, pocket: Pocket, from: Seconds, to: Seconds }
+
+pub table Reason | description: Str {
+  cutter_broke   | "the cutter failed its length check"
+  overload       | "the motor was overloaded"
+  stopped        | "the machine stopped the cut"
+  lost_track     | "how the cut ended isn't known"
+  outran_life    | "the finishing pass outran its cutter's life"
+  unchecked      | "the cutter was replaced before its length check"
+}
+
+pub data Doubt { reason: Reason, machine: Text, operation: Text, pocket: Pocket, at: Moment }
+
+// A roughing operation that's been cut this far, by cutters that then passed their length checks.
+data Partial { operation: Operation, reached: Seconds }
+
+pub type Pieces {
+  finished: Map<Text, Map<Text, Moment>> = Map(),  // by piece, and then by operation
+  partial: Map<Text, Partial> = Map(),
+  pub readonly suspects: Map<Text, List<Doubt>> = Map(),
+}
+
+pub Pieces is Json
+
+pub fn Pieces.new() -> Pieces { Pieces {} }
+
+pub fn Pieces.is_suspect(self, piece: Str) -> Bool { @suspects.has(piece) }
+
+pub fn Pieces.set_aside(edit self, piece: Str, doubt: Doubt) {
+  edit doubts = @suspects.get_or_insert(piece, [])
+  if not doubts.any(earlier => earlier.reason == doubt.reason) { doubts.push(doubt) }
+}
+
+// Returns false if the piece wasn't suspect.
+pub fn Pieces.clear(edit self, piece: Str) -> Bool { @suspects.swap_remove(piece) is not none }
+
+pub fn Pieces.finished_at(self, piece: Str, operation: Str) -> Moment? {
+  (try @finished.get(piece)).get(operation)
+}
+
+pub fn Pieces.remaining(self, piece: Piece) -> List<Operation> {
+  piece.operations.filter(operation => @finished_at(piece.name, operation.name) is none)
+}
+
+// Where the operation's next cut begins. A finishing pass is never joined partway, since that
+// leaves a mark, and nor is an operation that has been changed in the plan.
+pub fn Pieces.resume_at(self, piece: Str, operation: Operation) -> Seconds {
+  if operation.pass is :finishing { return 0 }
+  partial = @partial.get(piece) else return 0
+  if partial.operation == operation { partial.reached } else { 0 }
+}
+
+// Records a cut whose cutter has passed the length check that followed it.
+pub fn Pieces.record(edit self, cut: Cut, now: Moment) {
+  if cut.to < cut.operation.seconds {
+    @partial[cut.piece] = Partial { operation: cut.operation, reached: cut.to }
+    return
+  }
+
+  @partial.swap_remove(cut.piece)
+  @finished.get_or_insert(cut.piece, Map()).put(cut.operation.name, now)
+}
