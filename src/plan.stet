@@ -55,6 +55,12 @@ pub fn load() -> Plan {
     fail error.other("plan.json: {system.unquoted_line(problem)}")
   }
 
+  for machine in plan.machines {
+    if settings.parse_peer(machine.address) is none {
+      fail error.other("plan.json: the address of {machine.name} isn't HOST:PORT")
+    }
+  }
+
   plan
 }
 

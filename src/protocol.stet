@@ -38,7 +38,8 @@ pub data Status {
 // All the seconds cut from one pocket since the machine started, and the load in the last of them.
 pub data Meter { pocket: Pocket, seconds: Seconds, load: Load }
 
-pub type OrderState = running | done | stopped
+// An order is `stopped` at the keeper's request, and has `failed` if anything else ended it early.
+pub type OrderState = running | done | stopped | failed
 
 pub data OrderStatus {
   ticket: Int,
