@@ -1,10 +1,11 @@
 // How far each workpiece has got, and which are suspect. A record is kept by the piece's name, so
 // it follows a piece that's moved to another machine.
 import json { Json }
-import ./plan { Operation, Piece, Pocket, Seconds }
+import ./plan { Operation, Piece, Pocket, Seconds, Tool }
 
-// A stretch of an operation that one cutter makes.
-pub data Cut { piece: Text, operation: Operation, pocket: Pocket, from: Seconds, to: Seconds }
+// A stretch of an operation that one cutter makes. It has its own copy of what the plan said, since
+// the plan may be edited before the cut has been seen through.
+pub data Cut { piece: Text, operation: Operation, tool: Tool, from: Seconds, to: Seconds }
 
 pub table Reason | description: Str {
   cutter_broke   | "the cutter failed its length check"

@@ -1,10 +1,10 @@
-import ./samples { finish, piece, rough }
+import ./samples { finish, piece, rough, tool }
 
 const now = Moment.epoch()
 const core = piece("core", [rough("flat", 100), finish("ball", 50)])
 
 fn cut_to(operation: Operation, to: Seconds) -> Cut {
-  Cut { piece: "core", operation, pocket: 1, from: 0, to }
+  Cut { piece: "core", operation, tool: tool(1, "flat", 999), from: 0, to }
 }
 
 fn doubt(reason: Reason) -> Doubt {

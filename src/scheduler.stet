@@ -37,9 +37,8 @@ pub fn Scheduler.obstacle(self, piece: Piece) -> Operation? {
     var from = @pieces.resume_at(piece.name, operation)
     while from < operation.seconds {
       cut = @cut_from(trial, piece.name, operation, from) else return operation
-      tool = @machine.tool(cut.pocket) else panic("a cut's tool is in the plan")
-      rate = cutters.wear_rate(tool, operation.load)
-      trial.cutter_to_edit(cut.pocket).wear += (cut.to - cut.from) * rate
+      rate = cutters.wear_rate(cut.tool, operation.load)
+      trial.cutter_to_edit(cut.tool.pocket).wear += (cut.to - cut.from) * rate
       from = cut.to
     }
   }
@@ -61,7 +60,7 @@ fn Scheduler.cut_from(
     .filter(tool => tool.kind == operation.kind and @life(magazine, tool, operation) >= needed)
     .min_by(tool => @life(magazine, tool, operation))
   to = min(from + @life(magazine, tool, operation), operation.seconds)
-  Cut { piece, operation, pocket: tool.pocket, from, to }
+  Cut { piece, operation, tool, from, to }
 }
 
 fn Scheduler.life(self, magazine: Magazine, tool: Tool, operation: Operation) -> Seconds {

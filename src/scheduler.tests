@@ -10,7 +10,7 @@ fn choice(
   mill = machine(tools, work)
   scheduler = Scheduler { machine: mill, policy: no_reserve, magazine, pieces: records }
   cut = scheduler.next_cut() else return "nothing"
-  "{cut.piece} {cut.operation.name} {cut.from}..{cut.to} with {cut.pocket}"
+  "{cut.piece} {cut.operation.name} {cut.from}..{cut.to} with {cut.tool.pocket}"
 }
 
 test "finishing takes the most worn cutter of its kind that lasts the whole pass" {

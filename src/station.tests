@@ -1,0 +1,165 @@
+import ./mill/model { Mill }
+import ./plan { Piece }
+import ./samples { finish, machine, no_reserve, piece, rough, tool }
+
+// A station and a simulated mill, which is polled once a second.
+type Rig {
+  machine: Machine,
+  mill: Mill,
+  policy: Policy = no_reserve,
+  station: Station = Station {},
+  pieces: Pieces = Pieces.new(),
+  taken: List<Text> = [],  // the orders that the mill took
+}
+
+fn Rig.new(tools: [Tool], work: [Piece]) -> Rig {
+  Rig { machine: machine(tools, work), mill: Mill.new(machine(tools, work), "a") }
+}
+
+fn Rig.step(edit self, status: Status) -> Decision {
+  var turn = Turn { machine: @machine, policy: @policy, now: Moment.epoch() }
+  @station.step(edit @pieces, status, edit turn)
+}
+
+fn Rig.deliver(edit self, decision: Decision) {
+  :send(request) = decision else return
+  if not @mill.obey(request) { return }
+  @taken.push(match request {
+    :cut(cut) => "{cut.piece}/{cut.operation} {cut.from}..{cut.to} T{cut.pocket}"
+    :check(check) => "check T{check.pocket}"
+    :stop(_) => "stop"
+    :poll => "poll"
+  })
+}
+
+fn Rig.run_for(edit self, seconds: Int) {
+  for _ in 0..seconds {
+    @deliver(@step(@mill.status()))
+    _ = @mill.tick()
+  }
+}
+
+fn Rig.run_unwatched(edit self, seconds: Int) {
+  for _ in 0..seconds { _ = @mill.tick() }
+}
+
+fn Rig.reasons(self, name: Str) -> List<Reason> {
+  (@pieces.suspects.get(name) else return []).map(doubt => doubt.reason)
+}
+
+fn Rig.has_finished(self, name: Str, operation: Str) -> Bool {
+  @pieces.finished_at(name, operation) is not none
+}
+
+// The first cut, of core, runs from the 5th second to the 65th.
+fn usual_rig() -> Rig {
+  Rig.new(
+    [tool(1, "flat", 500), tool(2, "flat", 600), tool(3, "ball", 500)],
+    [piece("core", [rough("flat", 60), finish("ball", 30)]), piece("lid", [rough("flat", 20)])],
+  )
+}
+
+test "a cutter is checked before and after it cuts" {
+  var rig = usual_rig()
+  rig.run_for(300)
+  expect rig.taken == [
+    "check T1",
+    "core/rough 0..60 T1",
+    "check T1",
+    "check T3",
+    "core/finish 0..30 T3",
+    "check T3",
+    "check T1",
+    "lid/rough 0..20 T1",
+    "check T1",
+  ]
+  expect rig.step(rig.mill.status()) == :idle and rig.pieces.suspects.is_empty()
+  expect rig.has_finished("core", "finish") and rig.station.magazine.cutter(1).total_seconds == 80
+}
+
+test "after a break the piece is set aside, and once cleared its cut is made again" {
+  var rig = usual_rig()
+  rig.mill.breaks_on.add("core")
+  rig.run_for(300)
+  expect rig.taken[2..] == ["check T1", "check T2", "lid/rough 0..20 T2", "check T2"]
+  expect rig.reasons("core") == [:cutter_broke] and not rig.has_finished("core", "rough")
+
+  expect rig.pieces.clear("core")
+  rig.run_for(1)
+  expect rig.taken.last() == "core/rough 0..60 T2"
+}
+
+test "a cutter that's wrong before it cuts spoils no piece" {
+  var rig = usual_rig()
+  rig.mill.broken.add(1)
+  rig.run_for(300)
+  expect rig.taken[..3] == ["check T1", "check T2", "core/rough 0..60 T2"]
+  expect rig.pieces.suspects.is_empty()
+}
+
+test "an order that's lost is given again, and does nothing if it turns up late" {
+  var rig = usual_rig()
+  rig.run_for(5)
+  lost = rig.step(rig.mill.status())
+  expect lost is :send(:cut(_))
+  rig.run_for(300)
+  rig.deliver(lost)
+  expect rig.taken.count(order => order.starts_with("core/rough")) == 1
+  expect rig.has_finished("core", "finish") and rig.pieces.suspects.is_empty()
+}
+
+test "a cut that ends while the machine is out of reach is charged and counted" {
+  var rig = usual_rig()
+  rig.run_for(20)
+  rig.run_unwatched(500)
+  rig.run_for(6)
+  expect rig.has_finished("core", "rough") and rig.station.magazine.cutter(1).wear == 6000
+}
+
+test "an alarm makes the piece suspect, and nothing is ordered until it's reset" {
+  var rig = usual_rig()
+  rig.run_for(20)
+  rig.mill.raise_alarm()
+  expect rig.step(rig.mill.status()) == :wait and rig.reasons("core") == [:stopped]
+  rig.mill.is_in_alarm = false
+  rig.run_for(300)
+  expect rig.taken[2..] == ["check T1", "lid/rough 0..20 T1", "check T1"]
+}
+
+test "a length check that's cut short is made again" {
+  var rig = usual_rig()
+  rig.run_for(67)
+  if each(true, false) { rig.mill.restart("b") } else { rig.mill.raise_alarm() }
+  rig.run_for(10)
+  expect not rig.pieces.is_suspect("core")
+  rig.mill.is_in_alarm = false
+  rig.run_for(10)
+  expect rig.taken[2..4] == ["check T1", "check T1"] and rig.has_finished("core", "rough")
+}
+
+test "a machine that restarts in a cut leaves its piece suspect" {
+  var rig = usual_rig()
+  rig.run_for(20)
+  rig.mill.restart("b")
+  rig.run_for(300)
+  expect rig.reasons("core") == [:lost_track] and not rig.has_finished("core", "rough")
+  expect rig.taken[2..] == ["check T1", "lid/rough 0..20 T1", "check T1"]
+}
+
+test "an order that somebody else gave is stopped" {
+  var rig = usual_rig()
+  rig.run_for(20)
+  rig.run_unwatched(100)
+  other = CheckOrder { boot: "a", ticket: rig.mill.status().ticket, pocket: 2 }
+  expect rig.mill.obey(:check(other))
+  rig.run_for(1)
+  expect rig.taken.last() == "stop" and rig.reasons("core") == [:lost_track]
+}
+
+test "a status from another machine, or from before the order, is refused" {
+  var rig = usual_rig()
+  status = rig.mill.status()
+  expect rig.step(Status { ..status, machine: "mill-2" }) fails BadStatus.wrong_machine
+  rig.deliver(rig.step(status))
+  expect rig.step(status) fails BadStatus.stale
+}
