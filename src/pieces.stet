@@ -10,7 +10,7 @@ pub data Cut { piece: Text, operation: Operation, tool: Tool, from: Seconds, to:
 pub table Reason | description: Str {
   cutter_broke   | "the cutter failed its length check"
   overload       | "the motor was overloaded"
-  stopped        | "the machine stopped the cut"
+  stopped        | "the cut was stopped early"
   lost_track     | "how the cut ended isn't known"
   outran_life    | "the finishing pass outran its cutter's life"
   unchecked      | "the cutter was replaced before its length check"

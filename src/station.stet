@@ -1,7 +1,8 @@
 // Supervises one machine: takes in its status, and decides what to tell it next.
+import ./cutters
 import ./magazine { Magazine }
 import ./pieces { Cut, Doubt, Pieces, Reason }
-import ./plan { Machine, Microns, Pocket, Policy, Tool }
+import ./plan { Machine, Microns, Pocket, Policy, Seconds, Tool }
 import ./protocol { CheckOrder, CutOrder, OrderStatus, Request, Status, StopOrder }
 import ./scheduler { Scheduler }
 
@@ -12,8 +13,21 @@ pub data Station {
   just_checked: Pocket? = none,  // passed its length check, and nothing has cut since
 }
 
-pub data Order { ticket: Int, task: Task }
+pub data Order {
+  ticket: Int,
+  task: Task,
+  seconds_before: Size,       // its pocket's total when it was given
+  is_swapping: Bool = false,  // it's being stopped because its cutter is used up
+}
+
 pub type Task = cut(Cut) | check(Tool)
+
+fn Task.tool(self) -> Tool {
+  match self {
+    :cut(cut) => cut.tool
+    :check(tool) => tool
+  }
+}
 
 // The setting for one step, and what it has to tell the operator.
 pub data Turn { machine: read Machine, policy: Policy, now: Moment, log: List<Text> = [] }
@@ -43,9 +57,14 @@ fn Station.observe(edit self, edit pieces: Pieces, status: Status, edit turn: Tu
     @just_checked = none
   }
 
+  if has_restarted and copy @order is some(lost) {
+    @charge_unreported(lost)
+    @lose_track(edit pieces, lost, edit turn)
+  }
+
+  @watch_load(edit pieces, status, edit turn)
   @magazine.charge(status, turn.machine)
   order = copy @order else return
-  if has_restarted { return @lose_track(edit pieces, order, edit turn) }
   match status.order {
     some(latest) if latest.ticket == order.ticket => @follow(edit pieces, order, latest, edit turn)
     some(latest) if latest.ticket > order.ticket => @lose_track(edit pieces, order, edit turn)
@@ -53,6 +72,30 @@ fn Station.observe(edit self, edit pieces: Pieces, status: Status, edit turn: Tu
       @order = none
       turn.log.push("the last order wasn't taken")
     }
+  }
+}
+
+// A machine that restarted may have gone on cutting after its last status. Nobody can say for how
+// long, so the cutter is taken to have made the whole cut.
+fn Station.charge_unreported(edit self, order: Order) {
+  :cut(cut) = order.task else return
+  edit cutter = @magazine.cutter_to_edit(cut.tool.pocket)
+  reported = cutter.total_seconds - order.seconds_before
+  unreported = cut.to - cut.from - reported
+  if unreported > 0 {
+    cutter.add_wear(unreported, cutters.wear_rate(cut.tool, cut.operation.load))
+  }
+}
+
+// The cutter is retired whatever its length, since a chipped one would spoil each piece in turn.
+fn Station.watch_load(edit self, edit pieces: Pieces, status: Status, edit turn: Turn) {
+  some(:cut(cut)) = copy @order?.task else return
+  pocket = cut.tool.pocket
+
+  // Until the meter moves, its load is that of an earlier cut.
+  if @magazine.has_new_seconds(status, pocket) and status.meter(pocket).load > cut.tool.max_load {
+    @magazine.cutter_to_edit(pocket).fault = :overloaded
+    turn.set_aside(edit pieces, cut, :overload)
   }
 }
 
@@ -67,13 +110,32 @@ fn Station.follow(
   if latest.state is :running { return }
   @order = none
   match order.task {
-    :cut(cut) if latest.state is :done => @unchecked = cut
-    :cut(cut) => @spoil(edit pieces, cut, :stopped, edit turn)
+    :cut(cut) => @end_cut(edit pieces, cut, sound_end(cut, order.is_swapping, latest), edit turn)
     :check(tool) => if latest.state is :done and latest.length_um is some(length_um) {
       @end_check(edit pieces, tool, length_um, edit turn)
     } else {
       turn.log.push("the length check of pocket {tool.pocket} gave no length")
     }
+  }
+}
+
+// How far a cut got, if it ended as the keeper meant it to.
+fn sound_end(cut: Cut, is_swapping: Bool, latest: OrderStatus) -> Seconds? {
+  if latest.state is :done { return cut.to }
+  reached = try latest.reached
+  if is_swapping and latest.state is :stopped and cut.from <= reached <= cut.to {
+    reached
+  } else {
+    none
+  }
+}
+
+fn Station.end_cut(edit self, edit pieces: Pieces, cut: Cut, end: Seconds?, edit turn: Turn) {
+  to = end else return @spoil(edit pieces, cut, :stopped, edit turn)
+  @unchecked = Cut { ..cut, to }
+  if cut.operation.pass is :finishing
+      and @magazine.cutter(cut.tool.pocket).is_past_rated_life(cut.tool) {
+    turn.set_aside(edit pieces, cut, :outran_life)
   }
 }
 
@@ -124,7 +186,7 @@ fn Turn.set_aside(edit self, edit pieces: Pieces, cut: Cut, reason: Reason) {
 }
 
 fn Station.decide(edit self, pieces: Pieces, status: Status, edit turn: Turn) -> Decision {
-  if @order is not none { return :wait }
+  if @order is not none { return @supervise(pieces, status, edit turn) }
 
   // Nobody is watching an order that the keeper has no record of.
   if status.order is some(unknown) and unknown.state is :running {
@@ -133,10 +195,29 @@ fn Station.decide(edit self, pieces: Pieces, status: Status, edit turn: Turn) ->
 
   task = @next_task(pieces, turn) else return :idle
   if not status.is_ready { return :wait }
-  @order = Order { ticket: status.ticket, task }
+  seconds_before = @magazine.cutter(task.tool().pocket).total_seconds
+  @order = Order { ticket: status.ticket, task, seconds_before }
   @just_checked = none
   if task is :cut(cut) { turn.log.push(describe(cut)) }
   :send(request_for(task, status))
+}
+
+// Stops the running cut if it mustn't go on. That's repeated at each step, as a stop may be lost.
+fn Station.supervise(edit self, pieces: Pieces, status: Status, edit turn: Turn) -> Decision {
+  edit order = @order else return :wait
+  :cut(cut) = copy order.task else return :wait
+  stop = Decision.send(:stop(StopOrder { boot: status.boot, ticket: order.ticket }))
+  if pieces.is_suspect(cut.piece) { return stop }
+
+  // A cut is planned to end in time, so this only happens under a heavier load than planned.
+  left = @magazine.cutter(cut.tool.pocket).seconds_left(cut.tool, cut.operation.load, turn.policy)
+  if cut.operation.pass is :finishing or left > 0 { return :wait }
+  if not order.is_swapping {
+    turn.log.push("pocket {cut.tool.pocket} is used up, so stopping it")
+  }
+
+  order.is_swapping = true
+  stop
 }
 
 // A cutter is measured after each cut, and before one unless that was the last thing done.

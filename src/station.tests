@@ -163,3 +163,84 @@ test "a status from another machine, or from before the order, is refused" {
   rig.deliver(rig.step(status))
   expect rig.step(status) fails BadStatus.stale
 }
+
+test "a restart charges the unreported rest of the cut as wear, but not as seconds" {
+  var rig = usual_rig()
+  rig.run_for(21)
+  rig.mill.restart("b")
+  rig.run_for(2)
+  cutter = rig.station.magazine.cutter(1)
+  expect cutter.total_seconds == 15 and cutter.wear == 6000
+}
+
+fn roughing_rig() -> Rig {
+  Rig.new([tool(1, "flat", 100), tool(2, "flat", 900)], [piece("core", [rough("flat", 150)])])
+}
+
+test "a spare takes over roughing when the first cutter reaches its reserve" {
+  var rig = roughing_rig()
+  rig.policy = Policy { reserve_percent: 10 }
+  rig.run_for(300)
+  expect rig.taken[1..]
+    == ["core/rough 0..90 T1", "check T1", "check T2", "core/rough 90..150 T2", "check T2"]
+  expect rig.has_finished("core", "rough")
+}
+
+test "a heavy load brings the swap forward" {
+  var rig = roughing_rig()
+  rig.policy = Policy { reserve_percent: 10 }
+  rig.mill.loads["core"] = 80
+  rig.run_for(300)
+  expect rig.taken[1..]
+    == ["core/rough 0..90 T1", "stop", "check T1", "check T2", "core/rough 45..150 T2", "check T2"]
+  expect rig.station.magazine.cutter(1).wear == 9000
+  expect rig.has_finished("core", "rough") and rig.pieces.suspects.is_empty()
+}
+
+test "a swap that ends in an alarm, or at no believable place, leaves the piece suspect" {
+  var rig = roughing_rig()
+  rig.mill.loads["core"] = 80
+  rig.run_for(56)
+  expect rig.taken.last() == "stop"
+  var status = rig.mill.status()
+  edit order = status.order else panic("it has taken an order")
+  match each(0..3) {
+    0 => order.state = :failed
+    1 => order.reached = none
+    else => order.reached = 101
+  }
+
+  _ = rig.step(status)
+  expect rig.reasons("core") == [:stopped]
+}
+
+test "an overload stops the cut, even if the first stop is lost, and retires the cutter" {
+  var rig = usual_rig()
+  rig.mill.loads["core"] = 90
+  rig.run_for(20)
+  expect not rig.pieces.is_suspect("core")
+  rig.mill.loads["core"] = 91
+  rig.run_unwatched(1)
+  expect rig.step(rig.mill.status()) is :send(:stop(_))
+  rig.run_for(300)
+  expect rig.taken[2..] == ["stop", "check T1", "check T2", "lid/rough 0..20 T2", "check T2"]
+  expect rig.reasons("core") == [:overload, :stopped]
+  expect rig.station.magazine.cutter(1).fault == :overloaded
+}
+
+test "an overload that's only seen after the cut still makes the piece suspect" {
+  var rig = usual_rig()
+  rig.run_for(20)
+  rig.mill.loads["core"] = 91
+  rig.run_unwatched(100)
+  rig.run_for(300)
+  expect rig.reasons("core") == [:overload] and not rig.has_finished("core", "finish")
+}
+
+test "a finishing pass that outruns its cutter isn't interrupted, but is suspect" {
+  var rig = Rig.new([tool(1, "ball", 100)], [piece("core", [finish("ball", 60)])])
+  rig.mill.loads["core"] = 80
+  rig.run_for(300)
+  expect rig.taken == ["check T1", "core/finish 0..60 T1", "check T1"]
+  expect rig.reasons("core") == [:outran_life] and rig.has_finished("core", "finish")
+}
