@@ -1,0 +1,65 @@
+// Everything that the keeper remembers. It's one file, so each change is saved whole or not at all,
+// and every change starts from that file, so other commands can be used while a run is going.
+import io
+import json { Json }
+import ./pieces { Pieces }
+import ./protocol { Status }
+import ./station { Decision, Station, Turn }
+
+// How long to wait for another command to finish its change.
+const turn_limit = 10s
+
+pub data Ledger {
+  stations: Map<Text, Station> = Map(),  // by machine
+  pieces: Pieces = Pieces.new(),
+  troubles: Map<Text, Trouble> = Map(),  // by machine
+}
+
+pub Ledger is Json { is_saved = true }
+
+// Why a machine can't be given work.
+pub data Trouble { problem: Text, since: Moment }
+
+pub data Damaged { reason: LogLine }
+
+pub Damaged is Shown {
+  fn text(self) -> LogLine { "saved/ledger.json is damaged: {@reason}" }
+}
+
+pub fn Ledger.step(edit self, status: Status, edit turn: Turn) -> Decision {
+  name = copy turn.machine.name
+  edit tended = @stations.get_or_insert(name, Station {})
+  decision = tended.step(edit @pieces, status, edit turn)
+  if decision is :wait and tended.order is none {
+    @note_trouble(name, "it isn't ready for orders", turn.now)
+  } else {
+    @troubles.swap_remove(name)
+  }
+
+  decision
+}
+
+pub fn Ledger.note_trouble(edit self, machine: Str, problem: Str, now: Moment) {
+  @troubles[machine] = Trouble { problem, since: @troubles.get(machine)?.since else now }
+}
+
+pub fn load() -> Ledger {
+  decode(io.read("saved/ledger.json") catch io.Error { reason: :missing, .. } { return Ledger {} })
+}
+
+// Nothing is saved if `apply` fails.
+pub fn change<R, E>(apply: readonly fn(edit Ledger) -> R fails E) -> R {
+  var answer: R? = none
+  io.make_folders("saved")
+  io.update("saved/ledger.json", wait: turn_limit, contents => {
+    var ledger = if contents is some(saved) { decode(saved) } else { Ledger {} }
+    answer = apply(edit ledger)
+    json.encode(ledger).into_bytes()
+  })
+
+  answer else panic("an update that succeeds has called its function")
+}
+
+fn decode(saved: [u8]) -> Ledger {
+  json.decode_saved<Ledger>(saved) catch e { fail Damaged { reason: "{e}" } }
+}

@@ -1,0 +1,160 @@
+// These tests run the real keeper on a simulated computer, and the mill program on others.
+import json
+import server/scenarios {
+  CommandResult, HostProcess, heal_network, host, main_host, partition, power_loss, read_file,
+  run_command, set_disk_fault, start_command, wait, write_file,
+}
+import ./ledger { Ledger }
+import ./mill/main as mill
+
+const first_machine = `
+  {"name": "mill-1", "address": "one:7001",
+  "tools": [
+    {"pocket": 1, "kind": "flat", "length_um": 75000, "life_seconds": 100,
+     "rated_load": 40, "max_load": 90},
+    {"pocket": 2, "kind": "flat", "length_um": 75000, "life_seconds": 200,
+     "rated_load": 40, "max_load": 90},
+    {"pocket": 3, "kind": "ball", "length_um": 60000, "life_seconds": 100,
+     "rated_load": 40, "max_load": 90}],
+  "pieces": [
+    {"name": "core", "operations": [
+      {"name": "rough", "pass": "roughing", "kind": "flat", "seconds": 60, "load": 40},
+      {"name": "finish", "pass": "finishing", "kind": "ball", "seconds": 30, "load": 40}]},
+    {"name": "lid", "operations": [
+      {"name": "rough", "pass": "roughing", "kind": "flat", "seconds": 50, "load": 40}]}]}
+  `
+
+const second_machine = `
+  {"name": "mill-2", "address": "two:7002",
+  "tools": [
+    {"pocket": 1, "kind": "flat", "length_um": 75000, "life_seconds": 100,
+     "rated_load": 40, "max_load": 90}],
+  "pieces": [
+    {"name": "slide", "operations": [
+      {"name": "rough", "pass": "roughing", "kind": "flat", "seconds": 40, "load": 40}]}]}
+  `
+
+fn plan_text(machines: [Str]) -> Text { "\{\"machines\": [{machines.join(",")}]}" }
+
+fn with_shop(machines: [Str], scene: fn()) {
+  text = plan_text(machines)
+  scenarios.run(
+    main,
+    autostart: false,
+    files: [("plan.json", text)],
+    other_programs: _ => mill.main(),
+    scene,
+  )
+}
+
+fn start_mill(name: Str, machine: Str, options: Str = "") -> HostProcess {
+  host(name).write_file("plan.json", plan_text([machine.replace("\"{name}:", "\"0.0.0.0:")]))
+  process = host(name).start_command(options, program: "mill")
+  wait(100ms)
+  process
+}
+
+fn saved() -> Ledger {
+  json.decode_saved<Ledger>(read_file("saved/ledger.json") else panic("nothing was saved"))
+}
+
+fn seconds_cut(machine: Str) -> List<Int> {
+  magazine = copy saved().stations[machine].magazine
+  [
+    magazine.cutter(1).total_seconds,
+    magazine.cutter(2).total_seconds,
+    magazine.cutter(3).total_seconds,
+  ]
+}
+
+fn has_finished(piece: Str, operation: Str) -> Bool {
+  saved().pieces.finished_at(piece, operation) is not none
+}
+
+fn expect_first_machine_done() {
+  expect has_finished("core", "finish") and has_finished("lid", "rough")
+  expect seconds_cut("mill-1") == [90, 20, 30] and saved().pieces.suspects.is_empty()
+}
+
+test "one machine works on while another is out of reach, and that one catches up" with scenarios {
+  with_shop([first_machine, second_machine], () => {
+    _ = start_mill("one", first_machine)
+    _ = start_mill("two", second_machine)
+    keeper = start_command("run --until-idle")
+    wait(20s)
+    partition([host("one")])
+    wait(80s)
+    expect has_finished("slide", "rough") and not has_finished("core", "rough")
+    expect saved().troubles.keys() == ["mill-1"]
+
+    heal_network()
+    expect keeper.wait_for_exit(10m) == 0
+    expect_first_machine_done()
+    expect seconds_cut("mill-2") == [40, 0, 0] and saved().troubles.is_empty()
+  })
+}
+
+test "a run that's interrupted at any time is taken up by the next" with scenarios {
+  with_shop([first_machine], () => {
+    _ = start_mill("one", first_machine)
+    keeper = start_command("run")
+    wait(each(1s, 7s, 30s, 69s))
+    if each(true, false) {
+      power_loss()
+    } else {
+      keeper.signal(:term)
+      expect keeper.wait_for_exit(1s) == 0
+    }
+
+    wait(40s)
+    expect run_command("run --until-idle").exit_code == 0
+    expect_first_machine_done()
+  })
+}
+
+test "with a full disk no cut is ordered, and the work goes on once there's room" with scenarios {
+  with_shop([first_machine], () => {
+    _ = start_mill("one", first_machine)
+    keeper = start_command("run --until-idle")
+    wait(3s)
+    set_disk_fault(:full)
+    wait(2m)
+    set_disk_fault(:ok)
+    expect keeper.wait_for_exit(10m) == 0
+    expect_first_machine_done()
+  })
+}
+
+test "a second keeper refuses to start" with scenarios {
+  with_shop([first_machine], () => {
+    _ = start_command("run")
+    wait(1s)
+    expect run_command("run") == CommandResult {
+      exit_code: 1,
+      stderr: "keeper: another keeper is running in this folder\n",
+    }
+  })
+}
+
+test "a damaged ledger stops the run, and is left as it is" with scenarios {
+  with_shop([first_machine], () => {
+    write_file("saved/ledger.json", `{"stations`)
+    result = run_command("run")
+    expect result.exit_code == 1 and result.stderr.contains("saved/ledger.json is damaged")
+    expect read_file("saved/ledger.json") == `{"stations`
+  })
+}
+
+test "a mistake in the plan is named" with scenarios {
+  (right, wrong, message) = each(
+    (`"lid"`, `"core"`, "two pieces are named core"),
+    ("one:7001", "one", "the address of mill-1 isn't HOST:PORT"),
+    (`"max_load": 90`, `"max_load": 39`, "max_load is below rated_load"),
+    (`"seconds": 60`, `"seconds": 0`, ":11: seconds must be 1 to"),
+    (`"pieces"`, `"peices"`, "peices"),
+  )
+  with_shop([first_machine.replace(right, wrong)], () => {
+    result = run_command("run")
+    expect result.exit_code == 2 and result.stderr.contains(message)
+  })
+}

@@ -1,0 +1,96 @@
+// Tends all the machines at once, each in a task of its own.
+import io
+import system
+import tasks
+import ./ledger
+import ./link { Link }
+import ./plan { Machine, Plan, Policy }
+import ./protocol { Status }
+import ./station { Decision, Turn }
+
+type Watch {
+  machine: read Machine,
+  policy: Policy,
+  until_idle: Bool,
+  // The last of these that was logged, so that one which lasts all night is logged once.
+  condition: Text? = none,
+}
+
+// Runs until it's canceled or, with `until_idle`, until no machine has anything that it can do.
+pub fn run(shop: Plan, until_idle: Bool) {
+  tasks.each_index(shop.machines.size, index => {
+    var watch = Watch { machine: shop.machines[index], policy: shop.policy, until_idle }
+    watch.tend()
+  })
+}
+
+// Whatever goes wrong, it connects again. The next status then says what was missed.
+fn Watch.tend(edit self) {
+  loop {
+    @converse() catch e {
+      if tasks.is_canceled() { return }
+      @note_trouble("{e}")
+      if @pause() { continue }
+    }
+
+    return
+  }
+}
+
+fn Watch.converse(edit self) {
+  var link = Link.open(@machine)
+  loop {
+    status = link.poll()
+    decision = @save_step(status) catch io.Error(e) {
+      @stop_if_unsafe(link, status)
+      fail e
+    }
+
+    if decision is :send(request) { link.send(request) }
+    if decision is :idle and @until_idle { return }
+    if not @pause() { return }
+  }
+}
+
+fn Watch.save_step(edit self, status: Status) -> Decision {
+  now = Clock.now()
+  (decision, lines) = ledger.change((edit records) => {
+    var turn = Turn { machine: @machine, policy: @policy, now }
+    decided = records.step(status, edit turn)
+    (decided, take turn.log)
+  })
+
+  for line in lines { @log(line) }
+  @log_condition(
+    if decision is :idle { "there's nothing more that it can cut" } else { "in touch" }
+  )
+  decision
+}
+
+// No order may be given that hasn't been saved, but a full disk mustn't keep a cut from being
+// stopped.
+fn Watch.stop_if_unsafe(self, link: Link, status: Status) {
+  var unsaved = ledger.load(), turn = Turn { machine: @machine, policy: @policy, now: Clock.now() }
+  if unsaved.step(status, edit turn) is :send(:stop(stop)) { link.send(:stop(stop)) }
+}
+
+fn Watch.note_trouble(edit self, problem: Str) {
+  now = Clock.now()
+  ledger.change((edit records) => records.note_trouble(@machine.name, problem, now)) catch e {
+    return @log_condition("{problem} (and that can't be saved for the report: {e})")
+  }
+
+  @log_condition(problem)
+}
+
+// Returns false if the run has been canceled.
+fn Watch.pause(self) -> Bool { tasks.sleep(Duration.from_ms(@policy.poll_ms)) is :woke }
+
+fn Watch.log_condition(edit self, condition: Str) {
+  if @condition != condition { @log(condition) }
+  @condition = condition
+}
+
+fn Watch.log(self, line: Str) {
+  Log.line("{Clock.now()} {@machine.name}: {system.unquoted_line(line)}")
+}
