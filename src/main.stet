@@ -3,13 +3,17 @@ import cli
 import error
 import io
 import sockets
+import system
+import zone
 import ./ledger
 import ./night
 import ./plan { Plan }
+import ./report
 
 // Keeps milling machines cutting overnight. Use it in the folder that has plan.json.
 type Command =
-  | run(Run)  // tend the machines until Ctrl-C
+  | run(Run)  // tend the machines until Ctrl-C, and then print the report
+  | report    // list finished operations, suspect pieces and tools to replace
 
 data Run {
   until_idle: Bool,  // end once no machine has anything that it can cut
@@ -26,11 +30,17 @@ fn run(shop: Plan, options: Run) {
 
   _ = ledger.load()
   _ = sockets.until_signal([:int, :term], 5s, () => night.run(shop, options.until_idle))
+  print_report(shop)
+}
+
+fn print_report(shop: Plan) {
+  io.write_stdout(report.text(shop, ledger.load(), zone.local(system.time_zone())))
 }
 
 fn perform(command: Command, shop: Plan) {
   match command {
     :run(options) => run(shop, options)
+    :report => print_report(shop)
   }
 }
 

@@ -158,3 +158,31 @@ test "a mistake in the plan is named" with scenarios {
     expect result.exit_code == 2 and result.stderr.contains(message)
   })
 }
+
+test "after a break, the morning report says what was done and what to see to" with scenarios {
+  with_shop([first_machine], () => {
+    _ = start_mill("one", first_machine, "--break core")
+    keeper = start_command("run")
+    wait(5m)
+    expected = """
+      Finished operations
+        2027-03-01 09:02  mill-1  lid  rough
+
+      Suspect pieces
+        2027-03-01 09:01  mill-1  core  rough with pocket 1  the cutter failed its length check
+
+      Tools to replace
+        mill-1  pocket 1  flat  broken
+
+      Unfinished work
+        mill-1  core  rough, finish  waits to be cleared
+
+      Machines
+        mill-1  0:01:50 of cutting in all
+
+      """
+    expect run_command("report") == CommandResult { stdout: expected }
+    keeper.signal(:int)
+    expect keeper.wait_for_exit(1s) == 0 and keeper.stdout() == expected
+  })
+}

@@ -1,0 +1,132 @@
+// The morning report.
+import unicode
+import zone { Zone }
+import ./ledger { Ledger }
+import ./magazine { Magazine }
+import ./plan { Machine, Name, Operation, Piece, Plan, Tool }
+import ./scheduler { Scheduler }
+
+type Row = List<Text>
+type Report { shop: read Plan, ledger: read Ledger, zone: read Zone }
+
+pub fn text(shop: Plan, ledger: Ledger, zone: Zone) -> Text {
+  report = Report { shop, ledger, zone }
+  sections = [
+    section("Finished operations", report.finished_operations()),
+    section("Suspect pieces", report.suspect_pieces()),
+    section(
+      "Tools to replace",
+      shop.machines.flat_map(machine => report.tools_to_replace(machine)),
+    ),
+    section("Unfinished work", shop.machines.flat_map(machine => report.unfinished_work(machine))),
+    section("Machines", shop.machines.map(machine => report.condition(machine))),
+  ]
+
+  sections.join("\n")
+}
+
+fn section(title: Str, rows: [Row]) -> Text {
+  if rows.is_empty() { return "{title}\n  none\n" }
+  var text = "{title}\n"
+  for line in unicode.format_table(rows, []).lines() { text.add("  {line}\n") }
+  text
+}
+
+fn Report.finished_operations(self) -> List<Row> {
+  var finished = List<(Moment, Row)>()
+  for machine in @shop.machines {
+    for piece in machine.pieces {
+      for operation in piece.operations {
+        at = @ledger.pieces.finished_at(piece.name, operation.name) else continue
+        var row: Row = [@time(at), machine.name, piece.name, operation.name]
+        if @ledger.pieces.is_suspect(piece.name) { row.push("(suspect)") }
+        finished.push((at, row))
+      }
+    }
+  }
+
+  finished.sorted_by(((at, _)) => at).map(((_, row)) => row)
+}
+
+// These are listed even if they've been taken out of the plan.
+fn Report.suspect_pieces(self) -> List<Row> {
+  var rows = List<Row>()
+  for piece, doubts in @ledger.pieces.suspects {
+    for doubt in doubts {
+      place = "{doubt.operation} with pocket {doubt.pocket}"
+      rows.push([@time(doubt.at), doubt.machine, piece, place, doubt.reason.description])
+    }
+  }
+
+  rows
+}
+
+fn Report.tools_to_replace(self, machine: Machine) -> List<Row> {
+  magazine = @magazine(machine)
+  held_up = machine.pieces.filter_map(piece => {
+    @obstacle(machine, magazine, piece).map(operation => (copy piece.name, operation))
+  })
+
+  machine.tools.filter_map(tool => {
+    reason = try @reason_to_replace(tool, magazine, held_up)
+    row: Row = [machine.name, "pocket {tool.pocket}", tool.kind, reason]
+    row
+  })
+}
+
+fn Report.reason_to_replace(
+  self,
+  tool: Tool,
+  magazine: Magazine,
+  held_up: [(Name, Operation)],
+) -> Text? {
+  cutter = magazine.cutter(tool.pocket)
+  if cutter.fault is some(fault) { return fault.description }
+
+  // Another new one would be no better.
+  if cutter.wear == 0 { return none }
+  if cutter.is_worn_out(tool, @shop.policy) { return "worn out" }
+  (piece, operation) = try held_up.first_where(((_, operation)) => operation.kind == tool.kind)
+  left = cutter.seconds_left(tool, tool.rated_load, @shop.policy)
+  "has {duration(left)} left, and {piece} is short of this kind for {operation.name}"
+}
+
+fn Report.unfinished_work(self, machine: Machine) -> List<Row> {
+  magazine = @magazine(machine)
+  machine.pieces.filter_map(piece => {
+    remaining = @ledger.pieces.remaining(piece)
+    if remaining.is_empty() { return none }
+    var row: Row = [machine.name, piece.name, remaining.map(operation => operation.name).join(", ")]
+    if @ledger.pieces.is_suspect(piece.name) {
+      row.push("waits to be cleared")
+    } else if @obstacle(machine, magazine, piece) is some(operation) {
+      row.push("needs a {operation.kind} cutter that can do {operation.name}")
+    }
+
+    row
+  })
+}
+
+fn Report.condition(self, machine: Machine) -> Row {
+  seconds = @magazine(machine).cutters.values().sum(cutter => cutter.total_seconds)
+  var row: Row = [machine.name, "{duration(seconds)} of cutting in all"]
+  if @ledger.troubles.get(machine.name) is some(trouble) {
+    row.push("held up since {@time(trouble.since)}: {trouble.problem}")
+  }
+
+  row
+}
+
+fn Report.magazine(self, machine: Machine) -> Magazine {
+  @ledger.stations.get(machine.name)?.magazine else Magazine {}
+}
+
+fn Report.obstacle(self, machine: Machine, magazine: Magazine, piece: Piece) -> Operation? {
+  Scheduler { machine, policy: @shop.policy, magazine, pieces: @ledger.pieces }.obstacle(piece)
+}
+
+fn Report.time(self, at: Moment) -> Text { @zone.format("%Y-%m-%d %H:%M", at) }
+
+fn duration(seconds: Int) -> Text {
+  "{seconds / 3600}:{(seconds / 60 % 60).zero_pad(2)}:{(seconds % 60).zero_pad(2)}"
+}

@@ -1,0 +1,57 @@
+import ./pieces { Cut, Doubt }
+import ./samples { finish, machine, piece, plan_of, rough, tool }
+import ./station { Station }
+
+test "the report has each kind of line" {
+  tools = [tool(1, "flat", 100), tool(2, "flat", 100), tool(3, "ball", 100), tool(4, "ball", 50)]
+  work = [
+    piece("core", [rough("flat", 60), finish("ball", 60)]),
+    piece("lid", [rough("flat", 40), finish("ball", 10)]),
+    piece("slide", [finish("ball", 10)]),
+  ]
+
+  var tended = Station {}, ledger = Ledger {}
+  tended.magazine.cutter_to_edit(1).fault = :broken
+  tended.magazine.cutter_to_edit(2).charge(3700, 100)
+  tended.magazine.cutter_to_edit(3).charge(41, 100)
+  ledger.stations["mill-1"] = tended
+  night = Moment.from_seconds(1_799_370_000)
+  for (name, seconds, at) in [("core", 60, night + 1h), ("lid", 40, night)] {
+    cut = Cut {
+      piece: name,
+      operation: rough("flat", seconds),
+      tool: tools[0],
+      from: 0,
+      to: seconds,
+    }
+
+    ledger.pieces.record(cut, at)
+  }
+
+  doubt = Doubt { reason: :overload, machine: "mill-1", operation: "rough", pocket: 1, at: night }
+  ledger.pieces.set_aside("lid", doubt)
+  ledger.note_trouble("mill-1", "it closed the connection", night + 2h)
+  ledger.note_trouble("mill-1", "it can't be reached", night + 3h)
+  expect text(plan_of([machine(tools, work)]), ledger, Zone.new_utc()) == """
+    Finished operations
+      2027-01-08 01:00  mill-1  lid   rough  (suspect)
+      2027-01-08 02:00  mill-1  core  rough
+
+    Suspect pieces
+      2027-01-08 01:00  mill-1  lid  rough with pocket 1  the motor was overloaded
+
+    Tools to replace
+      mill-1  pocket 1  flat  broken
+      mill-1  pocket 2  flat  worn out
+      mill-1  pocket 3  ball  has 0:00:59 left, and core is short of this kind for finish
+
+    Unfinished work
+      mill-1  core   finish  needs a ball cutter that can do finish
+      mill-1  lid    finish  waits to be cleared
+      mill-1  slide  finish
+
+    Machines
+      mill-1  1:02:21 of cutting in all  held up since 2027-01-08 03:00: it can't be reached
+
+    """
+}
