@@ -3,6 +3,7 @@
 import io
 import json { Json }
 import ./pieces { Pieces }
+import ./plan { Plan, Pocket, Seconds }
 import ./protocol { Status }
 import ./station { Decision, Station, Turn }
 
@@ -41,6 +42,31 @@ pub fn Ledger.step(edit self, status: Status, edit turn: Turn) -> Decision {
 
 pub fn Ledger.note_trouble(edit self, machine: Str, problem: Str, now: Moment) {
   @troubles[machine] = Trouble { problem, since: @troubles.get(machine)?.since else now }
+}
+
+// Returns the piece that this makes suspect, if any.
+pub fn Ledger.replace_cutter(
+  edit self,
+  machine: Str,
+  pocket: Pocket,
+  used_seconds: Seconds,
+  now: Moment,
+) -> Text? {
+  cut = try @stations.get_or_insert(machine, Station {}).replace_cutter(pocket, used_seconds)
+  @pieces.set_aside(cut.piece, cut.doubt(:unchecked, machine, now))
+  cut.piece
+}
+
+// If the plan has given a piece to another machine while its last cut was still open, that machine
+// mustn't take the piece for sound.
+pub fn Ledger.adopt(edit self, shop: Plan, now: Moment) {
+  for name, edit tended in @stations {
+    cut = tended.open_cut() else continue
+    if shop.machines.any(machine => machine.name != name and machine.has_piece(cut.piece)) {
+      @pieces.set_aside(cut.piece, cut.doubt(:moved, name, now))
+      tended.abandon()
+    }
+  }
 }
 
 pub fn load() -> Ledger {

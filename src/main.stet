@@ -7,20 +7,27 @@ import system
 import zone
 import ./ledger
 import ./night
-import ./plan { Plan }
+import ./plan { Plan, Pocket, Seconds }
 import ./report
 
 // Keeps milling machines cutting overnight. Use it in the folder that has plan.json.
 type Command =
   | run(Run)  // tend the machines until Ctrl-C, and then print the report
-  | report    // list finished operations, suspect pieces and tools to replace
+  | report  // list finished operations, suspect pieces and tools to replace
+  | clear(piece: Text)  // let a suspect piece be cut again, once you've inspected it
+  | replace(machine: Text, pocket: Pocket, Replace)  // record a new cutter in a pocket
 
 data Run {
   until_idle: Bool,  // end once no machine has anything that it can cut
 }
 
+data Replace {
+  used: Seconds = 0,  // how much of its rated life it has had already
+}
+
 Command is cli.Cli
 Run is cli.Cli
+Replace is cli.Cli { used as "--used SECONDS" }
 
 fn run(shop: Plan, options: Run) {
   io.make_folders("saved")
@@ -28,7 +35,8 @@ fn run(shop: Plan, options: Run) {
     fail error.other("another keeper is running in this folder")
   }
 
-  _ = ledger.load()
+  now = Clock.now()
+  ledger.change((edit records) => records.adopt(shop, now))
   _ = sockets.until_signal([:int, :term], 5s, () => night.run(shop, options.until_idle))
   print_report(shop)
 }
@@ -37,10 +45,31 @@ fn print_report(shop: Plan) {
   io.write_stdout(report.text(shop, ledger.load(), zone.local(system.time_zone())))
 }
 
+fn clear(piece: Str) {
+  if not ledger.change((edit records) => records.pieces.clear(piece)) {
+    fail error.other("no piece named {piece} is suspect")
+  }
+}
+
+fn replace_cutter(shop: Plan, name: Str, pocket: Pocket, used_seconds: Seconds) {
+  machine = shop.machine(name) else fail error.other("the plan has no machine named {name}")
+  if machine.tool(pocket) is none {
+    fail error.other("the plan has no pocket {pocket} in {name}")
+  }
+
+  now = Clock.now()
+  spoiled = ledger.change((edit records) => records.replace_cutter(name, pocket, used_seconds, now))
+  if spoiled is some(piece) {
+    Log.line("keeper: {piece} is now suspect, as the old cutter hadn't had its length check")
+  }
+}
+
 fn perform(command: Command, shop: Plan) {
   match command {
     :run(options) => run(shop, options)
     :report => print_report(shop)
+    :clear(piece) => clear(piece)
+    :replace(machine, pocket, options) => replace_cutter(shop, machine, pocket, options.used)
   }
 }
 

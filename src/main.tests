@@ -186,3 +186,66 @@ test "after a break, the morning report says what was done and what to see to" w
     expect keeper.wait_for_exit(1s) == 0 and keeper.stdout() == expected
   })
 }
+
+test "a running keeper takes up a piece that's cleared, and a cutter that's replaced"
+    with scenarios {
+  with_shop([first_machine], () => {
+    _ = start_mill("one", first_machine, "--break core")
+    _ = start_command("run")
+    wait(4m)
+    expect run_command("replace mill-1 3 --used 61") == CommandResult {}
+    expect run_command("clear core") == CommandResult {}
+    wait(3m)
+    expect has_finished("core", "rough") and not has_finished("core", "finish")
+
+    // The pass takes 30 s, and 10 s of the cutter's 100 are its reserve.
+    expect run_command("replace mill-1 3 --used 60") == CommandResult {}
+    wait(1m)
+    expect has_finished("core", "finish") and seconds_cut("mill-1") == [60, 110, 30]
+  })
+}
+
+test "replacing a cutter before its length check makes its piece suspect" with scenarios {
+  with_shop([first_machine], () => {
+    _ = start_mill("one", first_machine)
+    _ = start_command("run")
+    wait(each(20s, 69s))
+    expect run_command("replace mill-1 2") == CommandResult {}
+    expect run_command("replace mill-1 1").stderr.contains("core is now suspect")
+    wait(3m)
+    expect saved().pieces.is_suspect("core") and not has_finished("core", "rough")
+    expect has_finished("lid", "rough")
+  })
+}
+
+test "a piece that's moved to another machine in the middle of a cut is suspect" with scenarios {
+  with_shop([first_machine], () => {
+    _ = start_mill("one", first_machine)
+    _ = start_command("run")
+    wait(20s)
+    power_loss()
+
+    moved = second_machine.replace("slide", "core")
+    write_file("plan.json", plan_text([moved]))
+    _ = start_mill("two", moved)
+    expect run_command("run --until-idle").stdout.contains("moved to another machine")
+    expect seconds_cut("mill-2") == [0, 0, 0]
+
+    expect run_command("clear core") == CommandResult {}
+    expect run_command("run --until-idle").exit_code == 0 and has_finished("core", "rough")
+  })
+}
+
+test "clear and replace refuse what they don't know" with scenarios {
+  with_shop([first_machine], () => {
+    for (command, message) in [
+      ("clear core", "no piece named core is suspect"),
+      ("replace mill-9 1", "the plan has no machine named mill-9"),
+      ("replace mill-1 4", "the plan has no pocket 4 in mill-1"),
+    ] {
+      expect run_command(command) == CommandResult { exit_code: 1, stderr: "keeper: {message}\n" }
+    }
+
+    expect run_command("replace mill-1 1 --used -1").exit_code == 2
+  })
+}

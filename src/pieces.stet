@@ -14,9 +14,14 @@ pub table Reason | description: Str {
   lost_track     | "how the cut ended isn't known"
   outran_life    | "the finishing pass outran its cutter's life"
   unchecked      | "the cutter was replaced before its length check"
+  moved          | "it was moved to another machine before the length check"
 }
 
 pub data Doubt { reason: Reason, machine: Text, operation: Text, pocket: Pocket, at: Moment }
+
+pub fn Cut.doubt(self, reason: Reason, machine: Str, at: Moment) -> Doubt {
+  Doubt { reason, machine, operation: @operation.name, pocket: @tool.pocket, at }
+}
 
 // A roughing operation that's been cut this far, by cutters that then passed their length checks.
 data Partial { operation: Operation, reached: Seconds }

@@ -68,6 +68,8 @@ pub fn Machine.tool(self, pocket: Pocket) -> read Tool? {
   @tools.first_where(tool => tool.pocket == pocket)
 }
 
+pub fn Machine.has_piece(self, name: Str) -> Bool { @pieces.any(piece => piece.name == name) }
+
 pub fn Plan.machine(self, name: Str) -> read Machine? {
   @machines.first_where(machine => machine.name == name)
 }

@@ -1,7 +1,7 @@
 // Supervises one machine: takes in its status, and decides what to tell it next.
 import ./cutters
 import ./magazine { Magazine }
-import ./pieces { Cut, Doubt, Pieces, Reason }
+import ./pieces { Cut, Pieces, Reason }
 import ./plan { Machine, Microns, Pocket, Policy, Seconds, Tool }
 import ./protocol { CheckOrder, CutOrder, OrderStatus, Request, Status, StopOrder }
 import ./scheduler { Scheduler }
@@ -44,6 +44,30 @@ pub table BadStatus | message: LogLine {
 pub fn Station.step(edit self, edit pieces: Pieces, status: Status, edit turn: Turn) -> Decision {
   @observe(edit pieces, status, edit turn)
   @decide(pieces, status, edit turn)
+}
+
+// The cut that's running, or waiting for its length check.
+pub fn Station.open_cut(self) -> Cut? {
+  if @order?.task is some(:cut(cut)) { cut } else { @unchecked }
+}
+
+// Forgets the open order and cut, so that none of it counts. If the machine is still at it, the
+// next step stops it.
+pub fn Station.abandon(edit self) {
+  @order = none
+  @unchecked = none
+  @just_checked = none
+}
+
+// Returns the cut that the old cutter leaves unchecked, if any.
+pub fn Station.replace_cutter(edit self, pocket: Pocket, used_seconds: Seconds) -> Cut? {
+  @magazine.cutter_to_edit(pocket).replace(used_seconds)
+  @just_checked = none
+  in_use = @order.map(order => order.task.tool().pocket) else @unchecked?.tool.pocket
+  if in_use != pocket { return none }
+  unchecked = @open_cut()
+  @abandon()
+  unchecked
 }
 
 fn Station.observe(edit self, edit pieces: Pieces, status: Status, edit turn: Turn) {
@@ -173,15 +197,7 @@ fn Station.end_check(
 }
 
 fn Turn.set_aside(edit self, edit pieces: Pieces, cut: Cut, reason: Reason) {
-  doubt = Doubt {
-    reason,
-    machine: @machine.name,
-    operation: cut.operation.name,
-    pocket: cut.tool.pocket,
-    at: @now,
-  }
-
-  pieces.set_aside(cut.piece, doubt)
+  pieces.set_aside(cut.piece, cut.doubt(reason, @machine.name, @now))
   @log.push("{cut.piece} is suspect: {reason.description}")
 }
 
