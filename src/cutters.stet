@@ -18,6 +18,10 @@ pub table BadMeter | message: LogLine {
   too_large        | "its meters add up to an impossible time"
 }
 
+pub BadMeter is Shown {
+  fn text(self) -> LogLine { @message }
+}
+
 pub data Cutter {
   // These two belong to the pocket, so they carry on when the cutter is replaced.
   meter: Seconds = 0,       // the reading that has been charged, since the machine last started

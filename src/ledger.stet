@@ -7,9 +7,6 @@ import ./plan { Plan, Pocket, Seconds }
 import ./protocol { Status }
 import ./station { Decision, Station, Turn }
 
-// How long to wait for another command to finish its change.
-const turn_limit = 10s
-
 pub data Ledger {
   stations: Map<Text, Station> = Map(),  // by machine
   pieces: Pieces = Pieces.new(),
@@ -73,11 +70,12 @@ pub fn load() -> Ledger {
   decode(io.read("saved/ledger.json") catch io.Error { reason: :missing, .. } { return Ledger {} })
 }
 
-// Nothing is saved if `apply` fails.
-pub fn change<R, E>(apply: readonly fn(edit Ledger) -> R fails E) -> R {
+// Nothing is saved if `apply` fails. `wait` is the time allowed for another command's change to
+// end.
+pub fn change<R, E>(wait: Duration = forever, apply: readonly fn(edit Ledger) -> R fails E) -> R {
   var answer: R? = none
   io.make_folders("saved")
-  io.update("saved/ledger.json", wait: turn_limit, contents => {
+  io.update("saved/ledger.json", wait: wait, contents => {
     var ledger = if contents is some(saved) { decode(saved) } else { Ledger {} }
     answer = apply(edit ledger)
     json.encode(ledger).into_bytes()

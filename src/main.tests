@@ -1,11 +1,13 @@
 // These tests run the real keeper on a simulated computer, and the mill program on others.
 import json
 import server/scenarios {
-  CommandResult, HostProcess, heal_network, host, main_host, partition, power_loss, read_file,
-  run_command, set_disk_fault, start_command, wait, write_file,
+  CommandResult, HostProcess, check_all_or_nothing, check_concurrent, heal_network, host, listen_at,
+  main_host, partition, power_loss, read_file, run_command, set_disk_fault, start_command, wait,
+  write, write_file,
 }
 import ./ledger { Ledger }
 import ./mill/main as mill
+import ./samples
 
 const first_machine = `
   {"name": "mill-1", "address": "one:7001",
@@ -248,4 +250,117 @@ test "clear and replace refuse what they don't know" with scenarios {
 
     expect run_command("replace mill-1 1 --used -1").exit_code == 2
   })
+}
+
+test "an overloaded cut is stopped even when the disk is full" with scenarios {
+  with_shop([first_machine], () => {
+    _ = start_mill("one", first_machine, "--overload core")
+    keeper = start_command("run --until-idle")
+    wait(7s)
+    set_disk_fault(:full)
+    wait(2m)
+    set_disk_fault(:ok)
+    expect keeper.wait_for_exit(10m) == 0
+    expect seconds_cut("mill-1") == [2, 50, 0]
+    expect saved().pieces.suspects["core"][0].reason == :overload
+  })
+}
+
+test "a machine that talks nonsense is reported, and the others work on" with scenarios {
+  (answer, problem) = each(
+    ("hello\n", "its status can't be read"),
+    ("", "timed out"),
+    (
+      `{"machine": "x", "boot": "a", "ticket": 1, "is_ready": true, "meters": []}` + "\n",
+      "another",
+    ),
+  )
+
+  with_shop([first_machine.replace("one:", "127.0.0.1:"), second_machine], () => {
+    _ = start_mill("two", second_machine)
+    listen_at("impostor", 7001)
+    keeper = start_command("run")
+    wait(1s)
+    _ = write("impostor", answer, 1s)
+    wait(2m)
+    expect keeper.stderr().contains(problem) and has_finished("slide", "rough")
+    expect saved().troubles.has("mill-1") and not saved().stations.has("mill-1")
+  })
+}
+
+// A mill that runs beside the scene is spared by its faults, so the outcome is exact.
+fn play_brief_mill() {
+  tools = [samples.tool(1, "flat", 100)]
+  machine = samples.machine(tools, [samples.piece("slide", [samples.rough("flat", 3)])])
+  mill.play(machine, mill.Options { speed: 3, breaks_on: [], overloads_on: [] }) catch e {
+    panic("the mill failed: {e}")
+  }
+}
+
+test "whatever fails at the keeper, each second is cut once and counted once" with scenarios {
+  set_time_limit(300s)
+  brief = second_machine
+    .replace("mill-2", "mill-1")
+    .replace("two:7002", "127.0.0.1:7001")
+    .replace(`"seconds": 40`, `"seconds": 3`)
+  text = plan_text([brief])
+  scenarios.run(
+    main,
+    autostart: false,
+    files: [("plan.json", text)],
+    beside: play_brief_mill,
+    () => {
+      simulate(() => {
+        keeper = start_command("run --until-idle")
+        if keeper.wait_for_exit(1m) is none { keeper.signal(:kill) }
+      })
+
+      expect run_command("run --until-idle").exit_code == 0
+      expect seconds_cut("mill-1") == [3, 0, 0] and has_finished("slide", "rough")
+    },
+  )
+}
+
+test "a machine that restarts in a cut keeps its seconds, and moves on to other work"
+    with scenarios {
+  with_shop([first_machine], () => {
+    machine = start_mill("one", first_machine)
+    keeper = start_command("run --until-idle")
+    wait(27s)
+    machine.signal(:kill)
+    _ = start_mill("one", first_machine)
+    expect keeper.wait_for_exit(10m) == 0
+    expect keeper.stdout().contains("how the cut ended isn't known")
+      and has_finished("lid", "rough")
+
+    // The first cutter is charged for all 60 s of core, which leaves it 30 s for lid.
+    expect seconds_cut("mill-1") == [20 + 30, 20, 0]
+  })
+}
+
+// Leaves core suspect, and the cutter in pocket 1 broken.
+fn after_a_break(scene: fn()) {
+  with_shop([first_machine], () => {
+    machine = start_mill("one", first_machine, "--break core --speed 100")
+    expect run_command("run --until-idle").exit_code == 0
+    machine.signal(:kill)
+    scene()
+  })
+}
+
+table Chore | arguments: Str {
+  clear     | "clear core"
+  replace   | "replace mill-1 1"
+  report    | "report"
+}
+
+test "two commands at once act as if one ran after the other" with scenarios {
+  first = each(Chore.clear, Chore.replace)
+  second = each(Chore.all)
+  after_a_break(() => check_concurrent(first.arguments, second.arguments, reads: ["report"]))
+}
+
+test "whatever fails, a command is saved whole or not at all" with scenarios {
+  chore = each(Chore.clear, Chore.replace)
+  after_a_break(() => check_all_or_nothing(chore.arguments, reads: ["report"]))
 }

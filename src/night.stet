@@ -8,6 +8,9 @@ import ./plan { Machine, Plan, Policy }
 import ./protocol { Status }
 import ./station { Decision, Turn }
 
+// A command that hangs with the ledger locked mustn't leave the machines unwatched.
+const ledger_wait = 2s
+
 type Watch {
   machine: read Machine,
   policy: Policy,
@@ -54,7 +57,7 @@ fn Watch.converse(edit self) {
 
 fn Watch.save_step(edit self, status: Status) -> Decision {
   now = Clock.now()
-  (decision, lines) = ledger.change((edit records) => {
+  (decision, lines) = ledger.change(wait: ledger_wait, (edit records) => {
     var turn = Turn { machine: @machine, policy: @policy, now }
     decided = records.step(status, edit turn)
     (decided, take turn.log)
@@ -76,7 +79,10 @@ fn Watch.stop_if_unsafe(self, link: Link, status: Status) {
 
 fn Watch.note_trouble(edit self, problem: Str) {
   now = Clock.now()
-  ledger.change((edit records) => records.note_trouble(@machine.name, problem, now)) catch e {
+  ledger.change(
+    wait: ledger_wait,
+    (edit records) => records.note_trouble(@machine.name, problem, now),
+  ) catch e {
     return @log_condition("{problem} (and that can't be saved for the report: {e})")
   }
 

@@ -40,6 +40,10 @@ pub table BadStatus | message: LogLine {
   stale             | "its status is older than its last order"
 }
 
+pub BadStatus is Shown {
+  fn text(self) -> LogLine { @message }
+}
+
 // The caller has to save the result before it sends anything, and to discard it if this fails.
 pub fn Station.step(edit self, edit pieces: Pieces, status: Status, edit turn: Turn) -> Decision {
   @observe(edit pieces, status, edit turn)

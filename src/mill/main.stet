@@ -11,13 +11,18 @@ import ../plan { Machine }
 import ../protocol { Request, Status }
 import ./model { Mill }
 
+const overload = 250
+
 // Plays the machines in plan.json.
-data Options {
-  speed: Speed = 1,       // cut this many times faster than real machines
-  breaks_on: List<Text>,  // break a cutter in the first cut on this piece
+pub data Options {
+  speed: Speed = 1,          // cut this many times faster than real machines
+  breaks_on: List<Text>,     // break a cutter in the first cut on this piece
+  overloads_on: List<Text>,  // overload the motor in every cut on this piece
 }
 
-Options is cli.Cli { breaks_on as "--break PIECE" }
+Options is cli.Cli {
+  breaks_on as "--break PIECE", overloads_on as "--overload PIECE"
+}
 
 type Speed = Int where 1 <= it <= 100_000
 
@@ -46,11 +51,12 @@ fn talk(client: net.Conn) {
   }
 }
 
-fn play(machine: Machine, options: Options) {
+pub fn play(machine: Machine, options: Options) {
   (host, port) = settings.parse_address(machine.address) else panic("the plan was checked")
   listener = net.listen(host, port)
   var mill = Mill.new(machine, "{uuid.v4(Random.bytes(16))}")
   mill.breaks_on.extend(options.breaks_on)
+  for piece in options.overloads_on { mill.loads[piece] = overload }
   with Controller = Simulation { mill, speed: options.speed, started: Clock.monotonic() } {
     tasks.workers(
       max_tasks: 100,
