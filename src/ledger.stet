@@ -21,7 +21,7 @@ pub data Trouble { problem: Text, since: Moment }
 pub data Damaged { reason: LogLine }
 
 pub Damaged is Shown {
-  fn text(self) -> LogLine { "saved/ledger.json is damaged: {@reason}" }
+  fn text(self) -> LogLine { "records/ledger.json is damaged: {@reason}" }
 }
 
 pub fn Ledger.step(edit self, status: Status, edit turn: Turn) -> Decision {
@@ -67,15 +67,17 @@ pub fn Ledger.adopt(edit self, shop: Plan, now: Moment) {
 }
 
 pub fn load() -> Ledger {
-  decode(io.read("saved/ledger.json") catch io.Error { reason: :missing, .. } { return Ledger {} })
+  decode(io.read("records/ledger.json") catch io.Error { reason: :missing, .. } {
+    return Ledger {}
+  })
 }
 
 // Nothing is saved if `apply` fails. `wait` is the time allowed for another command's change to
 // end.
 pub fn change<R, E>(wait: Duration = forever, apply: readonly fn(edit Ledger) -> R fails E) -> R {
   var answer: R? = none
-  io.make_folders("saved")
-  io.update("saved/ledger.json", wait: wait, contents => {
+  io.make_folders("records")
+  io.update("records/ledger.json", wait: wait, contents => {
     var ledger = if contents is some(saved) { decode(saved) } else { Ledger {} }
     answer = apply(edit ledger)
     json.encode(ledger).into_bytes()

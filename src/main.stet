@@ -30,8 +30,8 @@ Run is cli.Cli
 Replace is cli.Cli { used as "--used SECONDS" }
 
 fn run(shop: Plan, options: Run) {
-  io.make_folders("saved")
-  _lock = io.lock("saved/run.lock", 0s) catch io.Error { reason: :busy, .. } {
+  io.make_folders("records")
+  _lock = io.lock("records/run.lock", 0s) catch io.Error { reason: :busy, .. } {
     fail error.other("another keeper is running in this folder")
   }
 

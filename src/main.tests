@@ -57,7 +57,7 @@ fn start_mill(name: Str, machine: Str, options: Str = "") -> HostProcess {
 }
 
 fn saved() -> Ledger {
-  json.decode_saved<Ledger>(read_file("saved/ledger.json") else panic("nothing was saved"))
+  json.decode_saved<Ledger>(read_file("records/ledger.json") else panic("nothing was saved"))
 }
 
 fn seconds_cut(machine: Str) -> List<Int> {
@@ -140,10 +140,10 @@ test "a second keeper refuses to start" with scenarios {
 
 test "a damaged ledger stops the run, and is left as it is" with scenarios {
   with_shop([first_machine], () => {
-    write_file("saved/ledger.json", `{"stations`)
+    write_file("records/ledger.json", `{"stations`)
     result = run_command("run")
-    expect result.exit_code == 1 and result.stderr.contains("saved/ledger.json is damaged")
-    expect read_file("saved/ledger.json") == `{"stations`
+    expect result.exit_code == 1 and result.stderr.contains("records/ledger.json is damaged")
+    expect read_file("records/ledger.json") == `{"stations`
   })
 }
 
