@@ -364,3 +364,14 @@ test "whatever fails, a command is saved whole or not at all" with scenarios {
   chore = each(Chore.clear, Chore.replace)
   after_a_break(() => check_all_or_nothing(chore.arguments, reads: ["report"]))
 }
+
+test "a run that's stopped in a cut says that the piece hasn't been checked" with scenarios {
+  with_shop([first_machine], () => {
+    _ = start_mill("one", first_machine)
+    keeper = start_command("run")
+    wait(20s)
+    keeper.signal(:int)
+    expect keeper.wait_for_exit(1s) == 0
+    expect keeper.stdout().contains("core  rough, finish  has a cut whose length check is still")
+  })
+}

@@ -99,6 +99,8 @@ fn Report.unfinished_work(self, machine: Machine) -> List<Row> {
     var row: Row = [machine.name, piece.name, remaining.map(operation => operation.name).join(", ")]
     if @ledger.pieces.is_suspect(piece.name) {
       row.push("waits to be cleared")
+    } else if @ledger.stations.get(machine.name)?.open_cut()?.piece == piece.name {
+      row.push("has a cut whose length check is still to come")
     } else if @obstacle(machine, magazine, piece) is some(operation) {
       row.push("needs a {operation.kind} cutter that can do {operation.name}")
     }
