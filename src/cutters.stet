@@ -1,5 +1,6 @@
 // What's known about the cutter in one pocket: how much it has cut, and whether it's sound.
 import ./plan { Load, Microns, Policy, Seconds, Tool }
+import ./rules
 
 // Wear is counted in hundredths of a second of rated life.
 pub const wear_per_second = 100
@@ -33,11 +34,20 @@ pub data Cutter {
 
 // A load above the rated one wears a cutter faster, in proportion. A lighter one earns nothing.
 pub fn wear_rate(tool: Tool, load: Load) -> Rate {
+  claim result * tool.rated_load >= 100 * max(load, tool.rated_load)
+
   max(wear_per_second, (wear_per_second * load).ceil_div(tool.rated_load))
 }
 
 // Charges the seconds by which the meter has gone up since it was last charged.
 pub fn Cutter.charge(edit self, reading: Seconds, rate: Rate) {
+  claim if succeeds {
+    @meter == reading
+      and reading >= old @meter
+      and @total_seconds == old @total_seconds + reading - old @meter
+      and @wear == old @wear + (reading - old @meter) * rate
+  }
+
   if reading < @meter { fail BadMeter.ran_backward }
   seconds = reading - @meter
   total_seconds = Size.of(@total_seconds + seconds) else fail BadMeter.too_large
@@ -52,9 +62,27 @@ pub fn Cutter.add_wear(edit self, seconds: Seconds, rate: Rate) {
 
 // How long it can cut at this load before it reaches its reserve.
 pub fn Cutter.seconds_left(self, tool: Tool, load: Load, policy: Policy) -> Seconds {
+  claim every seconds in 1..=result { rules.lasts(self, tool, seconds, load) }
+
   usable = tool.life_seconds * (100 - policy.reserve_percent) - @wear
   if @fault is not none or load > tool.max_load or usable <= 0 { return 0 }
-  usable / wear_rate(tool, load)
+  rate = wear_rate(tool, load)
+  prove every seconds in 1..=usable / rate { rules.lasts(self, tool, seconds, load) } by {
+    rounding_is_safe(seconds, rate, usable, max(load, tool.rated_load), tool.rated_load)
+  }
+
+  usable / rate
+}
+
+// Rounding the rate up and the time down never allows more cutting than exact arithmetic would.
+proof fn rounding_is_safe(seconds: Int, rate: Int, usable: Int, load: Int, rated_load: Int) {
+  require rate > 0, rated_load > 0, usable > 0, 0 <= seconds <= usable / rate
+  require 100 * load <= rate * rated_load
+  claim 100 * seconds * load <= usable * rated_load
+
+  prove seconds * rate <= usable
+  prove seconds * (100 * load) <= seconds * (rate * rated_load)
+  prove seconds * rate * rated_load <= usable * rated_load
 }
 
 pub fn Cutter.is_worn_out(self, tool: Tool, policy: Policy) -> Bool {

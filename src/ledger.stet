@@ -2,9 +2,11 @@
 // and every change starts from that file, so other commands can be used while a run is going.
 import io
 import json { Json }
+import ./magazine { Magazine }
 import ./pieces { Pieces }
 import ./plan { Plan, Pocket, Seconds }
 import ./protocol { Status }
+import ./rules
 import ./station { Decision, Station, Turn }
 
 pub data Ledger {
@@ -24,7 +26,35 @@ pub Damaged is Shown {
   fn text(self) -> LogLine { "records/ledger.json is damaged: {@reason}" }
 }
 
+pub fn Ledger.magazine(self, machine: Str) -> Magazine {
+  @stations.get(machine)?.magazine else Magazine {}
+}
+
+// All that a run does with a status goes through here.
 pub fn Ledger.step(edit self, status: Status, edit turn: Turn) -> Decision {
+  spec machine = (old turn).machine
+
+  // A cut is never ordered on a suspect piece, or with a cutter that won't last for all of it.
+  claim if succeeds and result is :send(:cut(request)) {
+    @stations.get(machine.name) is some(after)
+      and after.order?.task is some(:cut(cut))
+      and rules.asks_for(request, cut)
+      and rules.is_safe(cut, machine, after.magazine, @pieces)
+  }
+
+  claim rules.keeps_suspects(old @pieces, @pieces)
+
+  // No reported second is lost or doubled, or charged to another machine.
+  claim if succeeds {
+    every pocket: Pocket {
+      rules.counts_once((old self).magazine(machine.name), @magazine(machine.name), status, pocket)
+    }
+  }
+
+  claim every other: Text {
+    other == machine.name or identical(@stations.get(other), (old @stations).get(other))
+  }
+
   name = copy turn.machine.name
   edit tended = @stations.get_or_insert(name, Station {})
   decision = tended.step(edit @pieces, status, edit turn)

@@ -5,6 +5,7 @@
 import ./cutters { Cutter }
 import ./plan { Machine, Pocket }
 import ./protocol { Meter, Status }
+import ./rules
 
 pub data Magazine { boot: Text? = none, cutters: Map<Pocket, Cutter> = Map() }
 
@@ -22,10 +23,33 @@ pub fn Magazine.has_new_seconds(self, status: Status, pocket: Pocket) -> Bool {
 
 // If this fails, some cutters may have been charged, so the caller has to discard the magazine.
 pub fn Magazine.charge(edit self, status: Status, machine: Machine) {
-  has_restarted = @boot != status.boot
-  for meter in status.meters { _ = @cutter_to_edit(meter.pocket) }
+  claim if succeeds {
+    every pocket: Pocket { rules.counts_once(old self, self, status, pocket) }
+  }
 
+  has_restarted = @boot != status.boot
+  for at, meter in status.meters {
+    invariant @boot == old @boot
+    invariant every pocket: Pocket {
+      rules.cutter_in(self, pocket) == rules.cutter_in(old self, pocket)
+    }
+
+    invariant every seen in status.meters[..at] { @cutters.has(seen.pocket) }
+
+    _ = @cutter_to_edit(meter.pocket)
+  }
+
+  spec uncharged = self
   for pocket, edit cutter in @cutters {
+    invariant @boot == old @boot
+    invariant every other: Pocket {
+      if _rest.has(other) {
+        rules.cutter_in(self, other) == rules.cutter_in(uncharged, other)
+      } else {
+        rules.is_charged(old self, rules.cutter_in(self, other), status, other)
+      }
+    }
+
     meter = status.meter(pocket)
     if has_restarted { cutter.meter = 0 }
     cutter.charge(meter.seconds, rate_of(meter, machine))

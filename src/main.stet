@@ -7,6 +7,7 @@ import system
 import zone
 import ./ledger
 import ./night
+import ./pieces
 import ./plan { Plan, Pocket, Seconds }
 import ./report
 
@@ -30,6 +31,8 @@ Run is cli.Cli
 Replace is cli.Cli { used as "--used SECONDS" }
 
 fn run(shop: Plan, options: Run) {
+  claim never uses pieces.Pieces.clear
+
   io.make_folders("records")
   _lock = io.lock("records/run.lock", 0s) catch io.Error { reason: :busy, .. } {
     fail error.other("another keeper is running in this folder")

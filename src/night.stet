@@ -41,6 +41,11 @@ fn Watch.tend(edit self) {
 }
 
 fn Watch.converse(edit self) {
+  // A cut is only ordered if the last step decided on it, and was saved.
+  claim before Link.send(_, request) {
+    request is not :cut(_) or last Watch.save_step returned :send(request)
+  }
+
   var link = Link.open(@machine)
   loop {
     status = link.poll()

@@ -2,6 +2,7 @@
 // it follows a piece that's moved to another machine.
 import json { Json }
 import ./plan { Operation, Piece, Pocket, Seconds, Tool }
+import ./rules
 
 // A stretch of an operation that one cutter makes. It has its own copy of what the plan said, since
 // the plan may be edited before the cut has been seen through.
@@ -31,6 +32,7 @@ pub type Pieces {
   partial: Map<Text, Partial> = Map(),
   pub readonly suspects: Map<Text, List<Doubt>> = Map(),
 }
+  claim every method except [clear] { rules.keeps_suspects(old self, self) }
 
 pub Pieces is Json
 
@@ -39,6 +41,8 @@ pub fn Pieces.new() -> Pieces { Pieces {} }
 pub fn Pieces.is_suspect(self, piece: Str) -> Bool { @suspects.has(piece) }
 
 pub fn Pieces.set_aside(edit self, piece: Str, doubt: Doubt) {
+  claim @suspects.has(piece)
+
   edit doubts = @suspects.get_or_insert(piece, [])
   if not doubts.any(earlier => earlier.reason == doubt.reason) { doubts.push(doubt) }
 }

@@ -62,7 +62,7 @@ fn Report.suspect_pieces(self) -> List<Row> {
 }
 
 fn Report.tools_to_replace(self, machine: Machine) -> List<Row> {
-  magazine = @magazine(machine)
+  magazine = @ledger.magazine(machine.name)
   held_up = machine.pieces.filter_map(piece => {
     @obstacle(machine, magazine, piece).map(operation => (copy piece.name, operation))
   })
@@ -92,7 +92,7 @@ fn Report.reason_to_replace(
 }
 
 fn Report.unfinished_work(self, machine: Machine) -> List<Row> {
-  magazine = @magazine(machine)
+  magazine = @ledger.magazine(machine.name)
   machine.pieces.filter_map(piece => {
     remaining = @ledger.pieces.remaining(piece)
     if remaining.is_empty() { return none }
@@ -110,17 +110,13 @@ fn Report.unfinished_work(self, machine: Machine) -> List<Row> {
 }
 
 fn Report.condition(self, machine: Machine) -> Row {
-  seconds = @magazine(machine).cutters.values().sum(cutter => cutter.total_seconds)
+  seconds = @ledger.magazine(machine.name).cutters.values().sum(cutter => cutter.total_seconds)
   var row: Row = [machine.name, "{duration(seconds)} of cutting in all"]
   if @ledger.troubles.get(machine.name) is some(trouble) {
     row.push("held up since {@time(trouble.since)}: {trouble.problem}")
   }
 
   row
-}
-
-fn Report.magazine(self, machine: Machine) -> Magazine {
-  @ledger.stations.get(machine.name)?.magazine else Magazine {}
 }
 
 fn Report.obstacle(self, machine: Machine, magazine: Magazine, piece: Piece) -> Operation? {

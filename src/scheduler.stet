@@ -3,6 +3,7 @@ import ./cutters
 import ./magazine { Magazine }
 import ./pieces { Cut, Pieces }
 import ./plan { Machine, Operation, Piece, Policy, Seconds, Tool }
+import ./rules
 
 // All that the choice depends on.
 pub data Scheduler {
@@ -15,6 +16,8 @@ pub data Scheduler {
 // Takes the first piece in the plan that the remaining tools can finish. If there's none, it takes
 // the first whose next operation they can.
 pub fn Scheduler.next_cut(self) -> Cut? {
+  claim if result is some(cut) { rules.is_safe(cut, @machine, @magazine, @pieces) }
+
   var fallback: Cut? = none
   for piece in @machine.pieces {
     if @pieces.is_suspect(piece.name) { continue }

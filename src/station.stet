@@ -4,6 +4,7 @@ import ./magazine { Magazine }
 import ./pieces { Cut, Pieces, Reason }
 import ./plan { Machine, Microns, Pocket, Policy, Seconds, Tool }
 import ./protocol { CheckOrder, CutOrder, OrderStatus, Request, Status, StopOrder }
+import ./rules
 import ./scheduler { Scheduler }
 
 pub data Station {
@@ -46,6 +47,18 @@ pub BadStatus is Shown {
 
 // The caller has to save the result before it sends anything, and to discard it if this fails.
 pub fn Station.step(edit self, edit pieces: Pieces, status: Status, edit turn: Turn) -> Decision {
+  claim if succeeds and result is :send(:cut(request)) {
+    @order is some(order)
+      and order.task is :cut(cut)
+      and rules.asks_for(request, cut)
+      and rules.is_safe(cut, old turn.machine, @magazine, pieces)
+  }
+
+  claim rules.keeps_suspects(old pieces, pieces)
+  claim if succeeds {
+    every pocket: Pocket { rules.counts_once(old @magazine, @magazine, status, pocket) }
+  }
+
   @observe(edit pieces, status, edit turn)
   @decide(pieces, status, edit turn)
 }
