@@ -81,8 +81,6 @@ proof fn rounding_is_safe(seconds: Int, rate: Int, usable: Int, load: Int, rated
   claim 100 * seconds * load <= usable * rated_load
 
   prove seconds * rate <= usable
-  prove seconds * (100 * load) <= seconds * (rate * rated_load)
-  prove seconds * rate * rated_load <= usable * rated_load
 }
 
 pub fn Cutter.is_worn_out(self, tool: Tool, policy: Policy) -> Bool {
