@@ -48,6 +48,11 @@ pub fn Cutter.charge(edit self, reading: Seconds, rate: Rate) {
       and @wear == old @wear + (reading - old @meter) * rate
   }
 
+  // A reading that hasn't gone down is taken, short of millions of years of wear.
+  claim if reading >= old @meter and old @wear < 1 << 55 and old @total_seconds < 1 << 55 {
+    succeeds
+  }
+
   if reading < @meter { fail BadMeter.ran_backward }
   seconds = reading - @meter
   total_seconds = Size.of(@total_seconds + seconds) else fail BadMeter.too_large
@@ -63,6 +68,12 @@ pub fn Cutter.add_wear(edit self, seconds: Seconds, rate: Rate) {
 // How long it can cut at this load before it reaches its reserve.
 pub fn Cutter.seconds_left(self, tool: Tool, load: Load, policy: Policy) -> Seconds {
   claim every seconds in 1..=result { rules.lasts(self, tool, seconds, load) }
+
+  // No life is wasted: one more second would reach into the reserve.
+  claim if @fault is none and load <= tool.max_load {
+    @wear + (result + 1) * wear_rate(tool, load)
+      > tool.life_seconds * (100 - policy.reserve_percent)
+  }
 
   usable = tool.life_seconds * (100 - policy.reserve_percent) - @wear
   if @fault is not none or load > tool.max_load or usable <= 0 { return 0 }
