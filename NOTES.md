@@ -18,3 +18,27 @@
    used again until it's replaced.
 5. No cut is made twice or forgotten because a message was lost or the keeper was restarted.
 6. Trouble with one machine doesn't hold up the others.
+
+## Other rules
+- Pieces are taken in the plan's order, and stay on the machine that the plan gives them.
+- Of the cutters that will do, the one with the least life left is used.
+- A cutter is also measured before it cuts, unless it was the last one measured and nothing has cut
+  since. A check that gives no length is made again when the machine is ready.
+- A piece is also suspect if its cut is stopped by anything but a swap, if its machine restarts
+  during the cut, or if its cutter is replaced or it's moved to another machine before the check.
+- A machine that restarts in a cut has the rest of that cut charged as wear, at its planned load,
+  but not as cutting seconds.
+- Seconds that were cut between two statuses are charged at the last load that their meter gives.
+- Cutting by hand is charged too, and so is all that's on the meters at the first contact. Seconds
+  that are first reported after a `replace` are charged to the new cutter.
+- A machine whose meter runs backward without a restart gets no orders, not even a stop, until the
+  meter catches up or the machine restarts.
+- Wear is kept by machine name and pocket, so editing a tool in the plan doesn't reset it, and
+  renaming a machine does. An operation that's changed in the plan starts over, unless it's finished.
+- Stopping the keeper doesn't stop the machines. Each ends its order unwatched, and the next run
+  takes up the result.
+- An order that's running, and that the keeper has no record of, is stopped.
+- While the ledger can't be saved, no cut or check is ordered, but a stop still is.
+- A machine that's out of reach is tried again at each poll, for ever, even with `--until-idle`.
+- The report lists the finished operations of all the pieces that are still in the plan, from any
+  night, and every suspect piece, whether or not it's in the plan. Its times are local.
