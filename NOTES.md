@@ -31,7 +31,7 @@
 - Seconds that were cut between two statuses are charged at the last load that their meter gives.
 - Cutting by hand is charged too, and so is all that's on the meters at the first contact. Seconds
   that are first reported after a `replace` are charged to the new cutter.
-- A machine whose meter runs backward without a restart gets no orders, not even a stop, until the
+- A machine whose meter runs backward without a restart is stopped, and gets no work until the
   meter catches up or the machine restarts.
 - Wear is kept by machine name and pocket, so editing a tool in the plan doesn't reset it, and
   renaming a machine does. An operation that's changed in the plan starts over, unless it's finished.

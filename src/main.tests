@@ -7,6 +7,7 @@ import server/scenarios {
 }
 import ./ledger { Ledger }
 import ./mill/main as mill
+import ./protocol
 import ./samples
 
 const first_machine = `
@@ -373,5 +374,31 @@ test "a run that's stopped in a cut says that the piece hasn't been checked" wit
     keeper.signal(:int)
     expect keeper.wait_for_exit(1s) == 0
     expect keeper.stdout().contains("core  rough, finish  has a cut whose length check is still")
+  })
+}
+
+test "a machine whose meter runs backward is stopped, and keeps its seconds" with scenarios {
+  with_shop([first_machine.replace("one:", "127.0.0.1:")], () => {
+    listen_at("mill", 7001)
+    keeper = start_command("run")
+    wait(1s)
+    meter = protocol.Meter { pocket: 1, seconds: 10, load: 40 }
+    var status = protocol.Status {
+      machine: "mill-1",
+      boot: "a",
+      ticket: 1,
+      is_ready: true,
+      meters: [meter],
+    }
+
+    expect write("mill", "{json.encode(status)}\n", 1s)[0].contains(`"type":"check"`)
+
+    wait(3s)
+    status.ticket = 2
+    status.order = protocol.OrderStatus { ticket: 1, state: :running }
+    status.meters[0].seconds = 9
+    expect write("mill", "{json.encode(status)}\n", 1s)[0].contains(`"type":"stop"`)
+    wait(1s)  // It logs the trouble after it has closed the connection.
+    expect keeper.stderr().contains("a meter ran backward") and seconds_cut("mill-1") == [10, 0, 0]
   })
 }

@@ -2,6 +2,7 @@
 import io
 import system
 import tasks
+import ./cutters
 import ./ledger
 import ./link { Link }
 import ./plan { Machine, Plan, Policy }
@@ -49,8 +50,14 @@ fn Watch.converse(edit self) {
   var link = Link.open(@machine)
   loop {
     status = link.poll()
-    decision = @save_step(status) catch io.Error(e) {
-      @stop_if_unsafe(link, status)
+    decision = @save_step(status) catch e {
+      if e is io.Error(_) { @stop_if_unsafe(link, status) }
+
+      // A cut can't be watched by meters that aren't believed.
+      if e is cutters.BadMeter(_) and status.stop_for_running() is some(stop) {
+        link.send(:stop(stop))
+      }
+
       fail e
     }
 

@@ -56,6 +56,12 @@ pub fn Status.meter(self, pocket: Pocket) -> Meter {
   @meters.first_where(meter => meter.pocket == pocket) else Meter { pocket, seconds: 0, load: 0 }
 }
 
+// What would stop the order that the machine is running, if there is one.
+pub fn Status.stop_for_running(self) -> StopOrder? {
+  order = try @order
+  if order.state is :running { StopOrder { boot: @boot, ticket: order.ticket } } else { none }
+}
+
 expect json.encode(Request.poll) == `{"type":"poll"}`
 
 expect json.encode(Request.check(CheckOrder { boot: "b", ticket: 7, pocket: 2 }))

@@ -222,9 +222,7 @@ fn Station.decide(edit self, pieces: Pieces, status: Status, edit turn: Turn) ->
   if @order is not none { return @supervise(pieces, status, edit turn) }
 
   // Nobody is watching an order that the keeper has no record of.
-  if status.order is some(unknown) and unknown.state is :running {
-    return :send(:stop(StopOrder { boot: status.boot, ticket: unknown.ticket }))
-  }
+  if status.stop_for_running() is some(stop) { return :send(:stop(stop)) }
 
   task = @next_task(pieces, turn) else return :idle
   if not status.is_ready { return :wait }
