@@ -94,10 +94,7 @@ fn Station.observe(edit self, edit pieces: Pieces, status: Status, edit turn: Tu
     fail BadStatus.stale
   }
 
-  if has_restarted or status.meters.any(meter => @magazine.has_new_seconds(status, meter.pocket)) {
-    @just_checked = none
-  }
-
+  has_cut = status.meters.any(meter => @magazine.has_new_seconds(status, meter.pocket))
   if has_restarted and copy @order is some(lost) {
     @charge_unreported(lost)
     @lose_track(edit pieces, lost, edit turn)
@@ -105,6 +102,14 @@ fn Station.observe(edit self, edit pieces: Pieces, status: Status, edit turn: Tu
 
   @watch_load(edit pieces, status, edit turn)
   @magazine.charge(status, turn.machine)
+  @settle_order(edit pieces, status, edit turn)
+
+  // This comes last, since seconds that arrive with a check's result may have been cut after it.
+  if has_restarted or has_cut { @just_checked = none }
+}
+
+// Works out what became of the open order.
+fn Station.settle_order(edit self, edit pieces: Pieces, status: Status, edit turn: Turn) {
   order = copy @order else return
   match status.order {
     some(latest) if latest.ticket == order.ticket => @follow(edit pieces, order, latest, edit turn)

@@ -97,6 +97,20 @@ test "a cutter that's wrong before it cuts spoils no piece" {
   expect rig.pieces.suspects.is_empty()
 }
 
+test "a cutter that has cut by hand since its length check is measured again" {
+  var rig = usual_rig()
+  rig.run_for(5)  // The check has ended, and the keeper hasn't heard yet.
+  if each(true, false) {
+    expect rig.step(Status { ..rig.mill.status(), is_ready: false }) == :wait
+  }
+
+  rig.mill.cut_by_hand(1, 10, 40)
+  rig.mill.broken.add(1)
+  rig.run_for(300)
+  expect rig.taken[..4] == ["check T1", "check T1", "check T2", "core/rough 0..60 T2"]
+  expect rig.pieces.suspects.is_empty()
+}
+
 test "an order that's lost is given again, and does nothing if it turns up late" {
   var rig = usual_rig()
   rig.run_for(5)

@@ -1,5 +1,5 @@
 // A simulated milling machine that speaks the keeper's protocol, a second at a time.
-import ../plan { Load, Machine, Microns, Pocket }
+import ../plan { Load, Machine, Microns, Period, Pocket }
 import ../protocol { CutOrder, Meter, OrderState, OrderStatus, Request, Status }
 
 const check_seconds = 5
@@ -30,6 +30,14 @@ pub fn Mill.restart(edit self, boot: Str) {
 pub fn Mill.raise_alarm(edit self) {
   @is_in_alarm = true
   if @work is not :idle { @end_order(:failed) }
+}
+
+// Somebody takes a standing machine in hand, which uses up its ticket. Its last order is unchanged.
+pub fn Mill.cut_by_hand(edit self, pocket: Pocket, seconds: Period, load: Load) {
+  require @is_ready()
+
+  @ticket += 1
+  @run_meter(pocket, seconds, load)
 }
 
 pub fn Mill.status(edit self) -> Status {
@@ -73,7 +81,7 @@ pub fn Mill.tick(edit self) -> CutOrder? {
   none
 }
 
-fn Mill.is_ready(self) -> Bool { @work is :idle and not @is_in_alarm }
+pub fn Mill.is_ready(self) -> Bool { @work is :idle and not @is_in_alarm }
 
 fn Mill.begin(edit self, boot: Str, ticket: Int, work: Work) -> Bool {
   if boot != @boot or ticket != @ticket or @order?.ticket == ticket { return false }
@@ -92,8 +100,7 @@ fn Mill.end_order(edit self, state: OrderState, length_um: Microns? = none) {
 
 fn Mill.cut_for_a_second(edit self, cut: CutOrder, at: Int) {
   load = @load(cut) else return @raise_alarm()
-  seconds = (@meters.get(cut.pocket)?.seconds else 0) + 1
-  @meters[cut.pocket] = Meter { pocket: cut.pocket, seconds, load }
+  @run_meter(cut.pocket, 1, load)
   if at >= (cut.from + cut.to) / 2 and @breaks_on.has(cut.piece) {
     @breaks_on.swap_remove(cut.piece)
     @broken.add(cut.pocket)
@@ -101,6 +108,10 @@ fn Mill.cut_for_a_second(edit self, cut: CutOrder, at: Int) {
 
   @work = :cutting(cut, at + 1)
   if at + 1 >= cut.to { @end_order(:done) }
+}
+
+fn Mill.run_meter(edit self, pocket: Pocket, seconds: Period, load: Load) {
+  @meters[pocket] = Meter { pocket, seconds: (@meters.get(pocket)?.seconds else 0) + seconds, load }
 }
 
 // Returns none if it has no such program.
