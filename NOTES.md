@@ -26,6 +26,8 @@
   since. A check that gives no length is made again when the machine is ready.
 - A piece is also suspect if its cut is stopped by anything but a swap, if its machine restarts
   during the cut, or if its cutter is replaced or it's moved to another machine before the check.
+- A cut whose piece has been moved is stopped and doesn't count. Its cutter is still charged and
+  measured, but what that shows no longer makes the piece suspect.
 - A machine that restarts in a cut has the rest of that cut charged as wear, at its planned load,
   but not as cutting seconds.
 - Seconds that were cut between two statuses are charged at the last load that their meter gives.

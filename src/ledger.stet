@@ -80,6 +80,7 @@ pub fn Ledger.replace_cutter(
   now: Moment,
 ) -> Text? {
   cut = try @stations.get_or_insert(machine, Station {}).replace_cutter(pocket, used_seconds)
+  if cut.is_void { return none }
   @pieces.set_aside(cut.piece, cut.doubt(:unchecked, machine, now))
   cut.piece
 }
@@ -89,9 +90,10 @@ pub fn Ledger.replace_cutter(
 pub fn Ledger.adopt(edit self, shop: Plan, now: Moment) {
   for name, edit tended in @stations {
     cut = tended.open_cut() else continue
+    if cut.is_void { continue }
     if shop.machines.any(machine => machine.name != name and machine.has_piece(cut.piece)) {
       @pieces.set_aside(cut.piece, cut.doubt(:moved, name, now))
-      tended.abandon()
+      tended.void_open_cut()
     }
   }
 }

@@ -239,6 +239,58 @@ test "a piece that's moved to another machine in the middle of a cut is suspect"
   })
 }
 
+// Leaves core's first cut running with no keeper, and moves core to the second machine in the plan.
+fn move_core_in_a_cut() {
+  keeper = start_command("run")
+  wait(20s)
+  keeper.signal(:kill)
+  emptied = first_machine.cut_text(`"pieces"`).0 + `"pieces": []}`
+  moved = second_machine.replace("slide", "core")
+  write_file("plan.json", plan_text([emptied, moved]))
+  _ = start_mill("two", moved)
+}
+
+test "the cutter that a moved piece leaves behind still has its length check" with scenarios {
+  with_shop([first_machine], () => {
+    _ = start_mill("one", first_machine, "--break core")
+    move_core_in_a_cut()
+    wait(1m)
+    expect run_command("run --until-idle").exit_code == 0
+    expect saved().magazine("mill-1").cutter(1).fault == :broken
+  })
+}
+
+test "a restart in the cut of a moved piece is still charged to its cutter" with scenarios {
+  with_shop([first_machine], () => {
+    machine = start_mill("one", first_machine)
+    move_core_in_a_cut()
+    wait(1m)
+    machine.signal(:kill)
+    _ = start_mill("one", first_machine)
+    expect run_command("run --until-idle").exit_code == 0
+    expect saved().magazine("mill-1").cutter(1).wear == 60 * 100
+  })
+}
+
+test "once a moved piece is cleared, its old machine has no more say over it" with scenarios {
+  with_shop([first_machine], () => {
+    _ = start_mill("one", first_machine, each("", "--break core"))
+    move_core_in_a_cut()
+    partition([host("one")])
+    keeper = start_command("run")
+    wait(5s)
+    expect run_command("clear core") == CommandResult {}
+    wait(2m)
+    finished = saved().pieces.finished_at("core", "rough") else panic("mill-2 has cut it")
+    keeper.signal(:kill)
+
+    heal_network()
+    expect run_command("run --until-idle").exit_code == 0
+    expect saved().pieces.suspects.is_empty() and seconds_cut("mill-1") == [60, 0, 0]
+    expect saved().pieces.finished_at("core", "rough") == finished
+  })
+}
+
 test "clear and replace refuse what they don't know" with scenarios {
   with_shop([first_machine], () => {
     for (command, message) in [

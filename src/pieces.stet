@@ -6,7 +6,15 @@ import ./rules
 
 // A stretch of an operation that one cutter makes. It has its own copy of what the plan said, since
 // the plan may be edited before the cut has been seen through.
-pub data Cut { piece: Text, operation: Operation, tool: Tool, from: Seconds, to: Seconds }
+pub data Cut {
+  piece: Text,
+  operation: Operation,
+  tool: Tool,
+  from: Seconds,
+  to: Seconds,
+  // Its piece has gone to another machine, so it's seen through only for its cutter's sake.
+  is_void: Bool = false,
+}
 
 pub table Reason | description: Str {
   cutter_broke   | "the cutter failed its length check"

@@ -68,22 +68,22 @@ pub fn Station.open_cut(self) -> Cut? {
   if @order?.task is some(:cut(cut)) { cut } else { @unchecked }
 }
 
-// Forgets the open order and cut, so that none of it counts. If the machine is still at it, the
-// next step stops it.
-pub fn Station.abandon(edit self) {
-  @order = none
-  @unchecked = none
-  @just_checked = none
+// If the machine is still making the open cut, the next step stops it.
+pub fn Station.void_open_cut(edit self) {
+  if edit @order is some(order) and edit order.task is :cut(cut) { cut.is_void = true }
+  if edit @unchecked is some(cut) { cut.is_void = true }
 }
 
-// Returns the cut that the old cutter leaves unchecked, if any.
+// Forgets any order or cut that the old cutter had open, and returns that cut. If the machine is
+// still at it, the next step stops it.
 pub fn Station.replace_cutter(edit self, pocket: Pocket, used_seconds: Seconds) -> Cut? {
   @magazine.cutter_to_edit(pocket).replace(used_seconds)
   @just_checked = none
   in_use = @order.map(order => order.task.tool().pocket) else @unchecked?.tool.pocket
   if in_use != pocket { return none }
   unchecked = @open_cut()
-  @abandon()
+  @order = none
+  @unchecked = none
   unchecked
 }
 
@@ -207,6 +207,7 @@ fn Station.end_check(
   if @magazine.cutter_to_edit(tool.pocket).check_length(length_um, tool, turn.policy) {
     @just_checked = tool.pocket
     cut = @unchecked.take() else return
+    if cut.is_void { return }
     pieces.record(cut, turn.now)
     if cut.to == cut.operation.seconds {
       turn.log.push("{cut.piece}: {cut.operation.name} is done")
@@ -219,6 +220,7 @@ fn Station.end_check(
 }
 
 fn Turn.set_aside(edit self, edit pieces: Pieces, cut: Cut, reason: Reason) {
+  if cut.is_void { return }
   pieces.set_aside(cut.piece, cut.doubt(reason, @machine.name, @now))
   @log.push("{cut.piece} is suspect: {reason.description}")
 }
@@ -243,7 +245,7 @@ fn Station.supervise(edit self, pieces: Pieces, status: Status, edit turn: Turn)
   edit order = @order else return :wait
   :cut(cut) = copy order.task else return :wait
   stop = Decision.send(:stop(StopOrder { boot: status.boot, ticket: order.ticket }))
-  if pieces.is_suspect(cut.piece) { return stop }
+  if cut.is_void or pieces.is_suspect(cut.piece) { return stop }
 
   // A cut is planned to end in time, so this only happens under a heavier load than planned.
   left = @magazine.cutter(cut.tool.pocket).seconds_left(cut.tool, cut.operation.load, turn.policy)
