@@ -5,6 +5,7 @@ import server/scenarios {
   main_host, partition, power_loss, read_file, run_command, set_disk_fault, start_command, wait,
   write, write_file,
 }
+import tasks
 import ./ledger { Ledger }
 import ./mill/main as mill
 import ./protocol
@@ -45,9 +46,20 @@ fn with_shop(machines: [Str], scene: fn()) {
     main,
     autostart: false,
     files: [("plan.json", text)],
-    other_programs: _ => mill.main(),
+    other_programs: name => if name == "hang" { hang() } else { mill.main() },
     scene,
   )
+}
+
+// A command that hangs in the middle of its change, with the ledger locked.
+fn hang() -> u8 {
+  ledger.change((edit _records) => { _ = tasks.sleep(2m) }) catch e { panic("{e}") }
+  0
+}
+
+fn hold_the_ledger() {
+  _ = main_host().start_command("", program: "hang")
+  wait(100ms)
 }
 
 fn start_mill(name: Str, machine: Str, options: Str = "") -> HostProcess {
@@ -305,6 +317,19 @@ test "clear and replace refuse what they don't know" with scenarios {
   })
 }
 
+test "an overloaded cut is stopped even when a command hangs with the ledger locked"
+    with scenarios {
+  with_shop([first_machine], () => {
+    _ = start_mill("one", first_machine, "--overload core")
+    keeper = start_command("run --until-idle")
+    wait(7s)
+    hold_the_ledger()
+    expect keeper.wait_for_exit(10m) == 0
+    expect seconds_cut("mill-1") == [4, 50, 0]
+    expect saved().pieces.suspects["core"][0].reason == :overload
+  })
+}
+
 test "an overloaded cut is stopped even when the disk is full" with scenarios {
   with_shop([first_machine], () => {
     _ = start_mill("one", first_machine, "--overload core")
@@ -446,11 +471,14 @@ test "a machine whose meter runs backward is stopped, and keeps its seconds" wit
     expect write("mill", "{json.encode(status)}\n", 1s)[0].contains(`"type":"check"`)
 
     wait(3s)
+    is_locked = each(false, true)
+    if is_locked { hold_the_ledger() }
+    limit = if is_locked { 3s } else { 1s }  // It waits 2 s for the ledger.
     status.ticket = 2
     status.order = protocol.OrderStatus { ticket: 1, state: :running }
     status.meters[0].seconds = 9
-    expect write("mill", "{json.encode(status)}\n", 1s)[0].contains(`"type":"stop"`)
-    wait(1s)  // It logs the trouble after it has closed the connection.
+    expect write("mill", "{json.encode(status)}\n", limit)[0].contains(`"type":"stop"`)
+    wait(limit)  // It logs the trouble after it has closed the connection.
     expect keeper.stderr().contains("a meter ran backward") and seconds_cut("mill-1") == [10, 0, 0]
   })
 }

@@ -52,12 +52,7 @@ fn Watch.converse(edit self) {
     status = link.poll()
     decision = @save_step(status) catch e {
       if e is io.Error(_) { @stop_if_unsafe(link, status) }
-
-      // A cut can't be watched by meters that aren't believed.
-      if e is cutters.BadMeter(_) and status.stop_for_running() is some(stop) {
-        link.send(:stop(stop))
-      }
-
+      if e is cutters.BadMeter(_) { stop_unmetered(link, status) }
       fail e
     }
 
@@ -86,7 +81,17 @@ fn Watch.save_step(edit self, status: Status) -> Decision {
 // stopped.
 fn Watch.stop_if_unsafe(self, link: Link, status: Status) {
   var unsaved = ledger.load(), turn = Turn { machine: @machine, policy: @policy, now: Clock.now() }
-  if unsaved.step(status, edit turn) is :send(:stop(stop)) { link.send(:stop(stop)) }
+  decision = unsaved.step(status, edit turn) catch e {
+    if e is cutters.BadMeter(_) { stop_unmetered(link, status) }
+    fail e
+  }
+
+  if decision is :send(:stop(stop)) { link.send(:stop(stop)) }
+}
+
+// A cut can't be watched by meters that aren't believed.
+fn stop_unmetered(link: Link, status: Status) {
+  if status.stop_for_running() is some(stop) { link.send(:stop(stop)) }
 }
 
 fn Watch.note_trouble(edit self, problem: Str) {
