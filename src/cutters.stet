@@ -35,6 +35,7 @@ pub data Cutter {
 // A load above the rated one wears a cutter faster, in proportion. A lighter one earns nothing.
 pub fn wear_rate(tool: Tool, load: Load) -> Rate {
   claim result * tool.rated_load >= 100 * max(load, tool.rated_load)
+  claim result == rules.rate(tool, load)
 
   max(wear_per_second, (wear_per_second * load).ceil_div(tool.rated_load))
 }

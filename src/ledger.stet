@@ -30,9 +30,12 @@ pub fn Ledger.magazine(self, machine: Str) -> Magazine {
   @stations.get(machine)?.magazine else Magazine {}
 }
 
+spec fn Ledger.station(self, machine: Str) -> Station { @stations.get(machine) else Station {} }
+
 // All that a run does with a status goes through here.
 pub fn Ledger.step(edit self, status: Status, edit turn: Turn) -> Decision {
   spec machine = (old turn).machine
+  spec was = (old self).station(machine.name)
 
   // A cut is never ordered on a suspect piece, or with a cutter that won't last for all of it.
   claim if succeeds and result is :send(:cut(request)) {
@@ -48,6 +51,14 @@ pub fn Ledger.step(edit self, status: Status, edit turn: Turn) -> Decision {
   claim if succeeds {
     every pocket: Pocket {
       rules.counts_once((old self).magazine(machine.name), @magazine(machine.name), status, pocket)
+    }
+  }
+
+  // Each cutter's wear goes up by just what its new seconds cost at their load, and by the rest of
+  // any cut that a restart has hidden.
+  claim if succeeds {
+    every pocket: Pocket {
+      rules.wears_exactly(was, @station(machine.name), status, machine, pocket)
     }
   }
 

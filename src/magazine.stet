@@ -27,6 +27,14 @@ pub fn Magazine.charge(edit self, status: Status, machine: Machine) {
     every pocket: Pocket { rules.counts_once(old self, self, status, pocket) }
   }
 
+  claim if succeeds {
+    every pocket: Pocket {
+      rules.cutter_in(self, pocket).wear
+        == rules.cutter_in(old self, pocket).wear
+          + rules.reported_wear(old self, status, machine, pocket)
+    }
+  }
+
   has_restarted = @boot != status.boot
   for at, meter in status.meters {
     invariant @boot == old @boot
@@ -47,6 +55,9 @@ pub fn Magazine.charge(edit self, status: Status, machine: Machine) {
         rules.cutter_in(self, other) == rules.cutter_in(uncharged, other)
       } else {
         rules.is_charged(old self, rules.cutter_in(self, other), status, other)
+          and rules.cutter_in(self, other).wear
+            == rules.cutter_in(old self, other).wear
+              + rules.reported_wear(old self, status, machine, other)
       }
     }
 

@@ -5,6 +5,7 @@ import ./magazine { Magazine }
 import ./pieces { Cut, Pieces }
 import ./plan { Machine, Pocket, Tool }
 import ./protocol { CutOrder, Status }
+import ./station { Station }
 
 pub spec fn cutter_in(magazine: Magazine, pocket: Pocket) -> Cutter {
   magazine.cutters.get(pocket) else Cutter {}
@@ -14,6 +15,7 @@ pub spec fn cutter_in(magazine: Magazine, pocket: Pocket) -> Cutter {
 // load. Both sides are multiplied by the rated load, so nothing is rounded.
 pub spec fn lasts(cutter: Cutter, tool: Tool, seconds: Int, load: Int) -> Bool {
   cutter.fault is none
+    and load <= tool.max_load
     and cutter.wear * tool.rated_load + 100 * seconds * max(load, tool.rated_load)
       <= 100 * tool.life_seconds * tool.rated_load
 }
@@ -73,4 +75,56 @@ pub spec fn is_charged(before: Magazine, now: Cutter, status: Status, pocket: Po
 
 pub spec fn counts_once(before: Magazine, after: Magazine, status: Status, pocket: Pocket) -> Bool {
   after.boot == status.boot and is_charged(before, cutter_in(after, pocket), status, pocket)
+}
+
+// The wear from a second at this load: in proportion above the rated load, and rounded up.
+pub spec fn rate(tool: Tool, load: Int) -> Int {
+  claim result * tool.rated_load >= 100 * max(load, tool.rated_load)
+  claim (result - 1) * tool.rated_load < 100 * max(load, tool.rated_load)
+
+  (100 * max(load, tool.rated_load) + tool.rated_load - 1) / tool.rated_load
+}
+
+pub spec fn reported_load(status: Status, pocket: Pocket) -> Int {
+  status.meters.first_where(meter => meter.pocket == pocket)?.load else 0
+}
+
+// The seconds that this status is the first to report.
+pub spec fn new_seconds(before: Magazine, status: Status, pocket: Pocket) -> Int {
+  reading(status, pocket)
+    - if before.boot == status.boot { cutter_in(before, pocket).meter } else { 0 }
+}
+
+// New seconds wear a cutter at the load that their meter gives.
+pub spec fn reported_wear(
+  before: Magazine,
+  status: Status,
+  machine: Machine,
+  pocket: Pocket,
+) -> Int {
+  seconds = new_seconds(before, status, pocket)
+  tool = machine.tools.first_where(tool => tool.pocket == pocket) else return seconds * 100
+  seconds * rate(tool, reported_load(status, pocket))
+}
+
+// If the machine restarted in a cut, the rest of that cut wears its cutter at the planned load.
+pub spec fn unreported_wear(before: Station, status: Status, pocket: Pocket) -> Int {
+  order = before.order else return 0
+  :cut(cut) = order.task else return 0
+  if before.magazine.boot == status.boot or cut.tool.pocket != pocket { return 0 }
+  reported = cutter_in(before.magazine, pocket).total_seconds - order.seconds_before
+  max(cut.to - cut.from - reported, 0) * rate(cut.tool, cut.operation.load)
+}
+
+pub spec fn wears_exactly(
+  before: Station,
+  after: Station,
+  status: Status,
+  machine: Machine,
+  pocket: Pocket,
+) -> Bool {
+  cutter_in(after.magazine, pocket).wear
+    == cutter_in(before.magazine, pocket).wear
+      + reported_wear(before.magazine, status, machine, pocket)
+      + unreported_wear(before, status, pocket)
 }

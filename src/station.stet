@@ -59,6 +59,12 @@ pub fn Station.step(edit self, edit pieces: Pieces, status: Status, edit turn: T
     every pocket: Pocket { rules.counts_once(old @magazine, @magazine, status, pocket) }
   }
 
+  claim if succeeds {
+    every pocket: Pocket {
+      rules.wears_exactly(old self, self, status, old turn.machine, pocket)
+    }
+  }
+
   @observe(edit pieces, status, edit turn)
   @decide(pieces, status, edit turn)
 }
