@@ -30,11 +30,12 @@ pub fn Ledger.magazine(self, machine: Str) -> Magazine {
   @stations.get(machine)?.magazine else Magazine {}
 }
 
-spec fn Ledger.station(self, machine: Str) -> Station { @stations.get(machine) else Station {} }
+spec fn Ledger.station(self, machine: Str) -> Station { @stations.get(machine) else Station.new() }
 
 // All that a run does with a status goes through here.
 pub fn Ledger.step(edit self, status: Status, edit turn: Turn) -> Decision {
   spec machine = (old turn).machine
+  spec policy = (old turn).policy
   spec was = (old self).station(machine.name)
 
   // A cut is never ordered on a suspect piece, or with a cutter that won't last for all of it.
@@ -62,12 +63,24 @@ pub fn Ledger.step(edit self, status: Status, edit turn: Turn) -> Decision {
     }
   }
 
+  // No cut is ordered while the last is unchecked, or with a cutter that hasn't just been measured.
+  claim if succeeds {
+    rules.checks_between_cuts(was, @station(machine.name), status, policy, result)
+  }
+
+  // A cutter that fails its check or overloads the motor gets a fault, which no step takes away.
+  claim if succeeds {
+    every pocket: Pocket {
+      rules.judges_cutter(was, @station(machine.name), status, policy, pocket)
+    }
+  }
+
   claim every other: Text {
     other == machine.name or identical(@stations.get(other), (old @stations).get(other))
   }
 
   name = copy turn.machine.name
-  edit tended = @stations.get_or_insert(name, Station {})
+  edit tended = @stations.get_or_insert(name, Station.new())
   decision = tended.step(edit @pieces, status, edit turn)
   if decision is :wait and tended.order is none {
     @note_trouble(name, "it isn't ready for orders", turn.now)
@@ -90,7 +103,7 @@ pub fn Ledger.replace_cutter(
   used_seconds: Seconds,
   now: Moment,
 ) -> Text? {
-  cut = try @stations.get_or_insert(machine, Station {}).replace_cutter(pocket, used_seconds)
+  cut = try @stations.get_or_insert(machine, Station.new()).replace_cutter(pocket, used_seconds)
   if cut.is_void { return none }
   @pieces.set_aside(cut.piece, cut.doubt(:unchecked, machine, now))
   cut.piece

@@ -18,6 +18,8 @@ pub fn Magazine.cutter_to_edit(edit self, pocket: Pocket) -> edit Cutter {
 
 // Whether this pocket has cut since the meters were last charged.
 pub fn Magazine.has_new_seconds(self, status: Status, pocket: Pocket) -> Bool {
+  claim result == (rules.new_seconds(self, status, pocket) > 0)
+
   status.meter(pocket).seconds > if @boot == status.boot { @cutter(pocket).meter } else { 0 }
 }
 
@@ -33,6 +35,10 @@ pub fn Magazine.charge(edit self, status: Status, machine: Machine) {
         == rules.cutter_in(old self, pocket).wear
           + rules.reported_wear(old self, status, machine, pocket)
     }
+  }
+
+  claim every pocket: Pocket {
+    rules.has_same_verdict(rules.cutter_in(old self, pocket), rules.cutter_in(self, pocket))
   }
 
   has_restarted = @boot != status.boot
@@ -59,6 +65,10 @@ pub fn Magazine.charge(edit self, status: Status, machine: Machine) {
             == rules.cutter_in(old self, other).wear
               + rules.reported_wear(old self, status, machine, other)
       }
+    }
+
+    invariant every other: Pocket {
+      rules.has_same_verdict(rules.cutter_in(old self, other), rules.cutter_in(self, other))
     }
 
     meter = status.meter(pocket)

@@ -10,7 +10,7 @@ test "the report has each kind of line" {
     piece("slide", [finish("ball", 10)]),
   ]
 
-  var tended = Station {}, ledger = Ledger {}
+  var tended = Station.new(), ledger = Ledger {}
   tended.magazine.cutter_to_edit(1).fault = :broken
   tended.magazine.cutter_to_edit(2).charge(3700, 100)
   tended.magazine.cutter_to_edit(3).charge(41, 100)

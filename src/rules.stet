@@ -3,9 +3,9 @@
 import ./cutters { Cutter }
 import ./magazine { Magazine }
 import ./pieces { Cut, Pieces }
-import ./plan { Machine, Pocket, Tool }
-import ./protocol { CutOrder, Status }
-import ./station { Station }
+import ./plan { Machine, Pocket, Policy, Tool }
+import ./protocol { CutOrder, OrderStatus, Status }
+import ./station { Decision, Station }
 
 pub spec fn cutter_in(magazine: Magazine, pocket: Pocket) -> Cutter {
   magazine.cutters.get(pocket) else Cutter {}
@@ -127,4 +127,117 @@ pub spec fn wears_exactly(
     == cutter_in(before.magazine, pocket).wear
       + reported_wear(before.magazine, status, machine, pocket)
       + unreported_wear(before, status, pocket)
+}
+
+pub spec fn ordered_cut(station: Station) -> Cut? {
+  if station.order?.task is some(:cut(cut)) { cut } else { none }
+}
+
+// The cut that has been ordered, and hasn't had its length check.
+pub spec fn open_cut(station: Station) -> Cut? { ordered_cut(station) else station.unchecked }
+
+// What the machine says of the station's order, if it still knows of it.
+pub spec fn word_on_order(station: Station, status: Status) -> OrderStatus? {
+  order = try station.order
+  latest = try status.order
+  if station.magazine.boot == status.boot and latest.ticket == order.ticket { latest } else { none }
+}
+
+// The machine hasn't taken the cut that was ordered, and its ticket is too old for it to do so now.
+pub spec fn was_never_cut(station: Station, status: Status) -> Bool {
+  station.order is some(order)
+    and order.task is :cut(_)
+    and station.magazine.boot == status.boot
+    and status.ticket > order.ticket
+    and not (status.order is some(latest) and latest.ticket >= order.ticket)
+}
+
+// The length that this status gives for a check that was ordered of this pocket.
+pub spec fn measured_length(station: Station, status: Status, pocket: Pocket) -> Int? {
+  some(:check(tool)) = station.order?.task else return none
+  word = try word_on_order(station, status)
+  length = try word.length_um
+  if tool.pocket == pocket and word.state is :done { length } else { none }
+}
+
+// The length is near both the plan's and the cutter's first.
+pub spec fn passes_check(station: Station, status: Status, policy: Policy, pocket: Pocket) -> Bool {
+  some(:check(tool)) = station.order?.task else return false
+  length = measured_length(station, status, pocket) else return false
+  first = cutter_in(station.magazine, pocket).first_length_um
+  is_near(length, tool.length_um, policy.setup_tolerance_um)
+    and (if first is some(known) {
+      is_near(length, known, policy.break_tolerance_um)
+    } else {
+      true
+    })
+}
+
+pub spec fn is_near(a: Int, b: Int, tolerance: Int) -> Bool { -tolerance <= a - b <= tolerance }
+
+pub spec fn fails_check(station: Station, status: Status, policy: Policy, pocket: Pocket) -> Bool {
+  measured_length(station, status, pocket) is not none
+    and not passes_check(station, status, policy, pocket)
+}
+
+pub spec fn overloads(station: Station, status: Status, pocket: Pocket) -> Bool {
+  ordered_cut(station) is some(cut)
+    and cut.tool.pocket == pocket
+    and station.magazine.boot == status.boot
+    and new_seconds(station.magazine, status, pocket) > 0
+    and reported_load(status, pocket) > cut.tool.max_load
+}
+
+pub spec fn has_same_verdict(was: Cutter, now: Cutter) -> Bool {
+  now.fault == was.fault and now.first_length_um == was.first_length_um
+}
+
+// A cutter has a fault just if it had one or has earned one. Its first length is never changed.
+pub spec fn judges_cutter(
+  before: Station,
+  after: Station,
+  status: Status,
+  policy: Policy,
+  pocket: Pocket,
+) -> Bool {
+  was = cutter_in(before.magazine, pocket)
+  now = cutter_in(after.magazine, pocket)
+  is_unsound = was.fault is not none
+    or fails_check(before, status, policy, pocket)
+    or overloads(before, status, pocket)
+  is_first = was.first_length_um is none and passes_check(before, status, policy, pocket)
+  (now.fault is not none) == is_unsound
+    and now.first_length_um
+      == if is_first { measured_length(before, status, pocket) } else { was.first_length_um }
+}
+
+// The cutter has passed a check, and the machine has neither restarted nor cut since.
+pub spec fn is_measured(station: Station, status: Status, policy: Policy, pocket: Pocket) -> Bool {
+  (station.just_checked == pocket or passes_check(station, status, policy, pocket))
+    and station.magazine.boot == status.boot
+    and every meter in status.meters { new_seconds(station.magazine, status, meter.pocket) <= 0 }
+}
+
+pub spec fn checks_between_cuts(
+  before: Station,
+  after: Station,
+  status: Status,
+  policy: Policy,
+  decision: Decision,
+) -> Bool {
+  if open_cut(before) is some(cut)
+      and measured_length(before, status, cut.tool.pocket) is none
+      and not was_never_cut(before, status) {
+    if decision is :send(:cut(_)) | :idle or open_cut(after)?.tool != cut.tool { return false }
+  }
+
+  if decision is :send(:cut(next)) and not is_measured(before, status, policy, next.pocket) {
+    return false
+  }
+
+  if after.just_checked is some(pocket) {
+    is_measured(before, status, policy, pocket)
+  } else {
+    true
+  }
 }

@@ -1,4 +1,5 @@
 // Supervises one machine: takes in its status, and decides what to tell it next.
+import json { Json }
 import ./cutters
 import ./magazine { Magazine }
 import ./pieces { Cut, Pieces, Reason }
@@ -7,12 +8,25 @@ import ./protocol { CheckOrder, CutOrder, OrderStatus, Request, Status, StopOrde
 import ./rules
 import ./scheduler { Scheduler }
 
-pub data Station {
-  magazine: Magazine = Magazine {},
-  order: Order? = none,          // was saved before it was sent, and hasn't been seen to end
-  unchecked: Cut? = none,        // has ended, and doesn't count until its cutter is measured
-  just_checked: Pocket? = none,  // passed its length check, and nothing has cut since
+pub type Station {
+  pub magazine: Magazine = Magazine {},
+  // It was saved before it was sent, and hasn't been seen to end.
+  pub readonly order: Order? = none,
+  // It has ended, and doesn't count until its cutter is measured.
+  pub readonly unchecked: Cut? = none,
+  // It passed its length check, and nothing has cut since.
+  pub readonly just_checked: Pocket? = none,
 }
+  // While a cut is unchecked, the only order that's open is for its check.
+  claim if @unchecked is some(cut) and @order is some(order) {
+    order.task is :check(tool) and tool == cut.tool
+  }
+
+  claim @order is none or @just_checked is none
+
+pub Station is Json
+
+pub fn Station.new() -> Station { Station {} }
 
 pub data Order {
   ticket: Int,
@@ -65,6 +79,16 @@ pub fn Station.step(edit self, edit pieces: Pieces, status: Status, edit turn: T
     }
   }
 
+  claim if succeeds {
+    rules.checks_between_cuts(old self, self, status, old turn.policy, result)
+  }
+
+  claim if succeeds {
+    every pocket: Pocket {
+      rules.judges_cutter(old self, self, status, old turn.policy, pocket)
+    }
+  }
+
   @observe(edit pieces, status, edit turn)
   @decide(pieces, status, edit turn)
 }
@@ -94,6 +118,22 @@ pub fn Station.replace_cutter(edit self, pocket: Pocket, used_seconds: Seconds) 
 }
 
 fn Station.observe(edit self, edit pieces: Pieces, status: Status, edit turn: Turn) {
+  claim if succeeds and @just_checked is some(pocket) {
+    rules.is_measured(old self, status, old turn.policy, pocket)
+  }
+
+  claim if succeeds {
+    every pocket: Pocket {
+      rules.judges_cutter(old self, self, status, old turn.policy, pocket)
+    }
+  }
+
+  claim if succeeds {
+    every pocket: Pocket {
+      rules.wears_exactly(old self, self, status, old turn.machine, pocket)
+    }
+  }
+
   if status.machine != turn.machine.name { fail BadStatus.wrong_machine }
   has_restarted = @magazine.boot != status.boot
   if not has_restarted and @order is some(order) and status.ticket <= order.ticket {
@@ -183,6 +223,8 @@ fn sound_end(cut: Cut, is_swapping: Bool, latest: OrderStatus) -> Seconds? {
 }
 
 fn Station.end_cut(edit self, edit pieces: Pieces, cut: Cut, end: Seconds?, edit turn: Turn) {
+  proved require @order is none
+
   to = end else return @spoil(edit pieces, cut, :stopped, edit turn)
   @unchecked = Cut { ..cut, to }
   if cut.operation.pass is :finishing
@@ -199,6 +241,8 @@ fn Station.lose_track(edit self, edit pieces: Pieces, order: Order, edit turn: T
 
 // None of this cut counts, though its cutter still has to be checked.
 fn Station.spoil(edit self, edit pieces: Pieces, cut: Cut, reason: Reason, edit turn: Turn) {
+  proved require @order is none
+
   turn.set_aside(edit pieces, cut, reason)
   @unchecked = Cut { ..cut, to: cut.from }
 }
@@ -210,6 +254,8 @@ fn Station.end_check(
   length_um: Microns,
   edit turn: Turn,
 ) {
+  proved require @order is none
+
   if @magazine.cutter_to_edit(tool.pocket).check_length(length_um, tool, turn.policy) {
     @just_checked = tool.pocket
     cut = @unchecked.take() else return
@@ -232,6 +278,8 @@ fn Turn.set_aside(edit self, edit pieces: Pieces, cut: Cut, reason: Reason) {
 }
 
 fn Station.decide(edit self, pieces: Pieces, status: Status, edit turn: Turn) -> Decision {
+  claim identical(@magazine, old @magazine)
+
   if @order is not none { return @supervise(pieces, status, edit turn) }
 
   // Nobody is watching an order that the keeper has no record of.

@@ -7,7 +7,7 @@ type Rig {
   machine: Machine,
   mill: Mill,
   policy: Policy = no_reserve,
-  station: Station = Station {},
+  station: Station = Station.new(),
   pieces: Pieces = Pieces.new(),
   taken: List<Text> = [],  // the orders that the mill took
 }
