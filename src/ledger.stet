@@ -75,6 +75,21 @@ pub fn Ledger.step(edit self, status: Status, edit turn: Turn) -> Decision {
     }
   }
 
+  // No cut is repeated or skipped. Each goes on from where its piece was left, stays on record
+  // until the machine says what became of it, and counts once its cutter has passed its check.
+  claim if succeeds and result is :send(:cut(_)) {
+    rules.ordered_cut(@station(machine.name)) is some(cut) and rules.is_next(cut, machine, @pieces)
+  }
+
+  claim if succeeds {
+    rules.records_order(was, @station(machine.name), status, result)
+  }
+
+  claim if succeeds { rules.awaits_check(was, @station(machine.name), status) }
+  claim if succeeds {
+    rules.counts_checked_cut(was, old @pieces, @pieces, status, policy)
+  }
+
   claim every other: Text {
     other == machine.name or identical(@stations.get(other), (old @stations).get(other))
   }

@@ -33,13 +33,14 @@ pub fn Cut.doubt(self, reason: Reason, machine: Str, at: Moment) -> Doubt {
 }
 
 // A roughing operation that's been cut this far, by cutters that then passed their length checks.
-data Partial { operation: Operation, reached: Seconds }
+pub data Partial { operation: Operation, reached: Seconds }
 
 pub type Pieces {
-  finished: Map<Text, Map<Text, Moment>> = Map(),  // by piece, and then by operation
-  partial: Map<Text, Partial> = Map(),
+  pub readonly finished: Map<Text, Map<Text, Moment>> = Map(),  // by piece, and then by operation
+  pub readonly partial: Map<Text, Partial> = Map(),
   pub readonly suspects: Map<Text, List<Doubt>> = Map(),
 }
+  claim every _, begun in @partial { begun.reached < begun.operation.seconds }
   claim every method except [clear] { rules.keeps_suspects(old self, self) }
 
 pub Pieces is Json
@@ -76,6 +77,9 @@ pub fn Pieces.resume_at(self, piece: Str, operation: Operation) -> Seconds {
 
 // Records a cut whose cutter has passed the length check that followed it.
 pub fn Pieces.record(edit self, cut: Cut, now: Moment) {
+  claim rules.records(old self, self, cut)
+  claim identical(@suspects, old @suspects)
+
   if cut.to < cut.operation.seconds {
     @partial[cut.piece] = Partial { operation: cut.operation, reached: cut.to }
     return

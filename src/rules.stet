@@ -3,9 +3,9 @@
 import ./cutters { Cutter }
 import ./magazine { Magazine }
 import ./pieces { Cut, Pieces }
-import ./plan { Machine, Pocket, Policy, Tool }
+import ./plan { Machine, Operation, Pocket, Policy, Tool }
 import ./protocol { CutOrder, OrderStatus, Status }
-import ./station { Decision, Station }
+import ./station { Decision, Order, Station }
 
 pub spec fn cutter_in(magazine: Magazine, pocket: Pocket) -> Cutter {
   magazine.cutters.get(pocket) else Cutter {}
@@ -240,4 +240,138 @@ pub spec fn checks_between_cuts(
   } else {
     true
   }
+}
+
+pub spec fn is_finished(pieces: Pieces, piece: Str, operation: Str) -> Bool {
+  pieces.finished.get(piece) is some(operations) and operations.has(operation)
+}
+
+// How much of an unfinished operation counts as cut. No part of a finishing pass does.
+pub spec fn reached(pieces: Pieces, piece: Str, operation: Operation) -> Int {
+  partial = pieces.partial.get(piece) else return 0
+  if partial.operation == operation and operation.pass is :roughing { partial.reached } else { 0 }
+}
+
+// The cut is of its piece's first unfinished operation, and goes on from just where that was left.
+pub spec fn is_next(cut: Cut, machine: Machine, pieces: Pieces) -> Bool {
+  not cut.is_void
+    and cut.from == reached(pieces, cut.piece, cut.operation)
+    and cut.from < cut.to <= cut.operation.seconds
+    and any piece in machine.pieces {
+      piece.name == cut.piece
+        and piece.operations.first_where(found => not is_finished(pieces, piece.name, found.name))
+          == cut.operation
+    }
+}
+
+pub spec fn keeps_progress(before: Pieces, after: Pieces) -> Bool {
+  identical(after.finished, before.finished) and identical(after.partial, before.partial)
+}
+
+// The cut's operation has got to where the cut ended, and nothing else has moved on or back.
+pub spec fn records(before: Pieces, after: Pieces, cut: Cut) -> Bool {
+  is_whole = cut.to >= cut.operation.seconds
+  has_own_progress = if after.partial.get(cut.piece) is some(partial) {
+    not is_whole and partial.operation == cut.operation and partial.reached == cut.to
+  } else {
+    is_whole
+  }
+
+  has_own_progress
+    and (every other: Text {
+      other == cut.piece or after.partial.get(other) == before.partial.get(other)
+    })
+    and every piece: Text {
+      every operation: Text {
+        is_finished(after, piece, operation)
+          == (is_finished(before, piece, operation)
+            or (is_whole and piece == cut.piece and operation == cut.operation.name))
+      }
+    }
+}
+
+// A cut counts as its cutter passes the check that follows it, and at no other time.
+pub spec fn counts_checked_cut(
+  station: Station,
+  before: Pieces,
+  after: Pieces,
+  status: Status,
+  policy: Policy,
+) -> Bool {
+  if station.unchecked is some(cut)
+      and not cut.is_void
+      and passes_check(station, status, policy, cut.tool.pocket) {
+    records(before, after, cut)
+  } else {
+    keeps_progress(before, after)
+  }
+}
+
+pub spec fn is_running(station: Station, status: Status) -> Bool {
+  word_on_order(station, status) is some(word) and word.state is :running
+}
+
+// Where the ordered cut ended, if it ran to its end or was stopped for a swap.
+pub spec fn sound_end(station: Station, status: Status) -> Int? {
+  cut = try ordered_cut(station)
+  word = try word_on_order(station, status)
+  if word.state is :done { return cut.to }
+  end = try word.reached
+  is_swap = station.order is some(order) and order.is_swapping and word.state is :stopped
+  if is_swap and cut.from <= end <= cut.to { end } else { none }
+}
+
+// A cut that has ended waits for its check, as far as it's known to have got.
+pub spec fn awaits_check(before: Station, after: Station, status: Status) -> Bool {
+  if ordered_cut(before) is some(cut)
+      and not is_running(before, status)
+      and not was_never_cut(before, status) {
+    after.unchecked is some(ended)
+      and ended == Cut { ..cut, to: ended.to }
+      and ended.to == (sound_end(before, status) else cut.from)
+  } else if before.unchecked is some(cut)
+      and measured_length(before, status, cut.tool.pocket) is none {
+    after.unchecked == cut
+  } else {
+    after.unchecked is none
+  }
+}
+
+// An order stays on record for as long as it runs, and no longer.
+pub spec fn follows_order(before: Station, after: Station, status: Status) -> Bool {
+  if before.order is some(was) and is_running(before, status) {
+    after.order is some(now) and now == Order { ..was, is_swapping: now.is_swapping }
+  } else {
+    after.order is none
+  }
+}
+
+// A new order is on record just as it's sent, with this status's ticket, and overwrites none that's
+// running.
+pub spec fn records_order(
+  before: Station,
+  after: Station,
+  status: Status,
+  decision: Decision,
+) -> Bool {
+  (boot, ticket, pocket) = match decision {
+    :send(:cut(request)) => (request.boot, request.ticket, request.pocket)
+    :send(:check(request)) => (request.boot, request.ticket, request.pocket)
+    else => return follows_order(before, after, status)
+  }
+
+  order = after.order else return false
+  is_as_sent = match order.task {
+    :cut(cut) => decision is :send(:cut(request)) and asks_for(request, cut)
+    :check(tool) => decision is :send(:check(_)) and tool.pocket == pocket
+  }
+
+  is_as_sent
+    and boot == status.boot
+    and ticket == status.ticket
+    and order.ticket == ticket
+    and order.seconds_before == cutter_in(after.magazine, pocket).total_seconds
+    and not order.is_swapping
+    and status.is_ready
+    and not is_running(before, status)
 }

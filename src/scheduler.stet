@@ -17,6 +17,7 @@ pub data Scheduler {
 // the first whose next operation they can.
 pub fn Scheduler.next_cut(self) -> Cut? {
   claim if result is some(cut) { rules.is_safe(cut, @machine, @magazine, @pieces) }
+  claim if result is some(cut) { rules.is_next(cut, @machine, @pieces) }
 
   var fallback: Cut? = none
   for piece in @machine.pieces {

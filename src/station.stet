@@ -66,6 +66,7 @@ pub fn Station.step(edit self, edit pieces: Pieces, status: Status, edit turn: T
       and order.task is :cut(cut)
       and rules.asks_for(request, cut)
       and rules.is_safe(cut, old turn.machine, @magazine, pieces)
+      and rules.is_next(cut, old turn.machine, pieces)
   }
 
   claim rules.keeps_suspects(old pieces, pieces)
@@ -87,6 +88,12 @@ pub fn Station.step(edit self, edit pieces: Pieces, status: Status, edit turn: T
     every pocket: Pocket {
       rules.judges_cutter(old self, self, status, old turn.policy, pocket)
     }
+  }
+
+  claim if succeeds { rules.records_order(old self, self, status, result) }
+  claim if succeeds { rules.awaits_check(old self, self, status) }
+  claim if succeeds {
+    rules.counts_checked_cut(old self, old pieces, pieces, status, old turn.policy)
   }
 
   @observe(edit pieces, status, edit turn)
@@ -132,6 +139,12 @@ fn Station.observe(edit self, edit pieces: Pieces, status: Status, edit turn: Tu
     every pocket: Pocket {
       rules.wears_exactly(old self, self, status, old turn.machine, pocket)
     }
+  }
+
+  claim if succeeds { rules.follows_order(old self, self, status) }
+  claim if succeeds { rules.awaits_check(old self, self, status) }
+  claim if succeeds {
+    rules.counts_checked_cut(old self, old pieces, pieces, status, old turn.policy)
   }
 
   if status.machine != turn.machine.name { fail BadStatus.wrong_machine }
