@@ -76,6 +76,8 @@ pub fn Cutter.seconds_left(self, tool: Tool, load: Load, policy: Policy) -> Seco
       > tool.life_seconds * (100 - policy.reserve_percent)
   }
 
+  claim (result == 0) == rules.is_used_up(self, tool, load, policy)
+
   usable = tool.life_seconds * (100 - policy.reserve_percent) - @wear
   if @fault is not none or load > tool.max_load or usable <= 0 { return 0 }
   rate = wear_rate(tool, load)

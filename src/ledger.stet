@@ -48,6 +48,21 @@ pub fn Ledger.step(edit self, status: Status, edit turn: Turn) -> Decision {
 
   claim rules.keeps_suspects(old @pieces, @pieces)
 
+  // A piece becomes suspect just when its cut goes wrong.
+  claim if succeeds {
+    every piece: Text {
+      @pieces.suspects.has(piece)
+        == ((old @pieces).suspects.has(piece)
+          or rules.spoils(was, @station(machine.name), status, policy, piece))
+    }
+  }
+
+  // A running cut is stopped just if its piece is suspect or moved, or it's roughing with a cutter
+  // that's used up. So is an order that isn't on record.
+  claim if succeeds {
+    rules.stops_when_it_must(@station(machine.name), @pieces, status, policy, result)
+  }
+
   // No reported second is lost or doubled, or charged to another machine.
   claim if succeeds {
     every pocket: Pocket {

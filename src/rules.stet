@@ -375,3 +375,69 @@ pub spec fn records_order(
     and status.is_ready
     and not is_running(before, status)
 }
+
+// Something has gone wrong with the open cut: its cutter failed the check or overloaded the motor,
+// it ended early or in a way that isn't known, or it was a finishing pass that outran its cutter.
+pub spec fn is_spoiled(
+  before: Station,
+  after: Station,
+  status: Status,
+  policy: Policy,
+  cut: Cut,
+) -> Bool {
+  pocket = cut.tool.pocket
+  if ordered_cut(before) is none { return fails_check(before, status, policy, pocket) }
+  if overloads(before, status, pocket) { return true }
+  if is_running(before, status) or was_never_cut(before, status) { return false }
+  sound_end(before, status) is none
+    or (cut.operation.pass is :finishing
+      and cutter_in(after.magazine, pocket).wear > 100 * cut.tool.life_seconds)
+}
+
+pub spec fn spoils(
+  before: Station,
+  after: Station,
+  status: Status,
+  policy: Policy,
+  piece: Str,
+) -> Bool {
+  open_cut(before) is some(cut)
+    and cut.piece == piece
+    and not cut.is_void
+    and is_spoiled(before, after, status, policy, cut)
+}
+
+// The cutter is unfit, or another second would reach into its reserve.
+pub spec fn is_used_up(cutter: Cutter, tool: Tool, load: Int, policy: Policy) -> Bool {
+  cutter.fault is not none
+    or load > tool.max_load
+    or cutter.wear + rate(tool, load) > tool.life_seconds * (100 - policy.reserve_percent)
+}
+
+// Whether the order that the machine is running has to be stopped.
+pub spec fn must_stop(station: Station, pieces: Pieces, policy: Policy) -> Bool {
+  cut = ordered_cut(station) else return station.order is none
+  cutter = cutter_in(station.magazine, cut.tool.pocket)
+  cut.is_void
+    or pieces.suspects.has(cut.piece)
+    or (cut.operation.pass is :roughing
+      and is_used_up(cutter, cut.tool, cut.operation.load, policy))
+}
+
+pub spec fn stops_when_it_must(
+  after: Station,
+  pieces: Pieces,
+  status: Status,
+  policy: Policy,
+  decision: Decision,
+) -> Bool {
+  if status.order is some(latest) and latest.state is :running {
+    if must_stop(after, pieces, policy) {
+      decision is :send(:stop(stop)) and stop.boot == status.boot and stop.ticket == latest.ticket
+    } else {
+      decision is :wait
+    }
+  } else {
+    decision is not :send(:stop(_))
+  }
+}

@@ -96,6 +96,18 @@ pub fn Station.step(edit self, edit pieces: Pieces, status: Status, edit turn: T
     rules.counts_checked_cut(old self, old pieces, pieces, status, old turn.policy)
   }
 
+  claim if succeeds {
+    every piece: Text {
+      pieces.suspects.has(piece)
+        == ((old pieces).suspects.has(piece)
+          or rules.spoils(old self, self, status, old turn.policy, piece))
+    }
+  }
+
+  claim if succeeds {
+    rules.stops_when_it_must(self, pieces, status, old turn.policy, result)
+  }
+
   @observe(edit pieces, status, edit turn)
   @decide(pieces, status, edit turn)
 }
@@ -145,6 +157,14 @@ fn Station.observe(edit self, edit pieces: Pieces, status: Status, edit turn: Tu
   claim if succeeds { rules.awaits_check(old self, self, status) }
   claim if succeeds {
     rules.counts_checked_cut(old self, old pieces, pieces, status, old turn.policy)
+  }
+
+  claim if succeeds {
+    every piece: Text {
+      pieces.suspects.has(piece)
+        == ((old pieces).suspects.has(piece)
+          or rules.spoils(old self, self, status, old turn.policy, piece))
+    }
   }
 
   if status.machine != turn.machine.name { fail BadStatus.wrong_machine }
