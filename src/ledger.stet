@@ -9,11 +9,35 @@ import ./protocol { Status }
 import ./rules
 import ./station { Decision, Station, Turn }
 
-pub data Ledger {
-  stations: Map<Text, Station> = Map(),  // by machine
-  pieces: Pieces = Pieces.new(),
-  troubles: Map<Text, Trouble> = Map(),  // by machine
+pub type Ledger {
+  pub readonly stations: Map<Text, Station> = Map(),  // by machine
+  pub readonly pieces: Pieces = Pieces.new(),
+  pub readonly troubles: Map<Text, Trouble> = Map(),  // by machine
 }
+  // Only a machine's status changes its seconds, or how far a piece has got.
+  claim every method except [step] {
+    every name: Text {
+      rules.keeps_seconds((old self).station(name).magazine, @station(name).magazine)
+    }
+  }
+
+  claim every method except [step] { rules.keeps_progress(old @pieces, @pieces) }
+
+  // Nothing else changes a cutter's wear or fault, until it's replaced.
+  claim every method except [step, replace_cutter] {
+    every name: Text {
+      identical(@station(name).magazine, (old self).station(name).magazine)
+    }
+  }
+
+  // Nor does anything else forget an order, or a cut that's owed its length check.
+  claim every method except [step, replace_cutter] {
+    every name: Text {
+      rules.keeps_open_work((old self).station(name), @station(name))
+    }
+  }
+
+  claim every method except [clear] { rules.keeps_suspects(old @pieces, @pieces) }
 
 pub Ledger is Json { is_saved = true }
 
@@ -125,6 +149,16 @@ pub fn Ledger.note_trouble(edit self, machine: Str, problem: Str, now: Moment) {
   @troubles[machine] = Trouble { problem, since: @troubles.get(machine)?.since else now }
 }
 
+// Returns false if the piece wasn't suspect.
+pub fn Ledger.clear(edit self, piece: Str) -> Bool {
+  claim result == (old @pieces).suspects.has(piece)
+  claim every name: Text {
+    @pieces.suspects.has(name) == ((old @pieces).suspects.has(name) and name != piece)
+  }
+
+  @pieces.clear(piece)
+}
+
 // Returns the piece that this makes suspect, if any.
 pub fn Ledger.replace_cutter(
   edit self,
@@ -133,6 +167,20 @@ pub fn Ledger.replace_cutter(
   used_seconds: Seconds,
   now: Moment,
 ) -> Text? {
+  spec was = (old self).station(machine)
+
+  claim rules.fits_cutter(was, @station(machine), pocket, used_seconds)
+  claim every other: Text {
+    other == machine or identical(@station(other), (old self).station(other))
+  }
+
+  // A cut that can no longer be checked leaves its piece suspect. Any other stays open.
+  claim if rules.open_cut(was) is some(cut) and cut.tool.pocket == pocket {
+    cut.is_void or @pieces.suspects.has(cut.piece)
+  } else {
+    rules.open_cut(@station(machine)) == rules.open_cut(was)
+  }
+
   cut = try @stations.get_or_insert(machine, Station.new()).replace_cutter(pocket, used_seconds)
   if cut.is_void { return none }
   @pieces.set_aside(cut.piece, cut.doubt(:unchecked, machine, now))
@@ -142,7 +190,30 @@ pub fn Ledger.replace_cutter(
 // If the plan has given a piece to another machine while its last cut was still open, that machine
 // mustn't take the piece for sound.
 pub fn Ledger.adopt(edit self, shop: Plan, now: Moment) {
+  // Just such cuts are made void, and their pieces are then suspect.
+  claim every name: Text {
+    rules.voids_moved_cut((old self).station(name), @station(name), name, shop, @pieces)
+  }
+
   for name, edit tended in @stations {
+    invariant rules.keeps_suspects(old @pieces, @pieces)
+      and rules.keeps_progress(old @pieces, @pieces)
+    invariant every other: Text {
+      if _rest.has(other) {
+        identical(@station(other), (old self).station(other))
+      } else {
+        identical(@station(other).magazine, (old self).station(other).magazine)
+          and rules.keeps_open_work((old self).station(other), @station(other))
+          and rules.voids_moved_cut(
+            (old self).station(other),
+            @station(other),
+            other,
+            shop,
+            @pieces,
+          )
+      }
+    }
+
     cut = tended.open_cut() else continue
     if cut.is_void { continue }
     if shop.machines.any(machine => machine.name != name and machine.has_piece(cut.piece)) {

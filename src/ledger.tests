@@ -216,7 +216,7 @@ fn Bay.raise_alarm(edit self) {
 
 fn Night.visit(edit self, at: Int) {
   @bays[at].mill.is_in_alarm = false
-  if @rng.choice(@shop.machines[at].pieces) is some(seen) and @ledger.pieces.clear(seen.name) {
+  if @rng.choice(@shop.machines[at].pieces) is some(seen) and @ledger.clear(seen.name) {
     @damaged.swap_remove(seen.name)
   }
 

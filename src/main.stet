@@ -49,7 +49,7 @@ fn print_report(shop: Plan) {
 }
 
 fn clear(piece: Str) {
-  if not ledger.change((edit records) => records.pieces.clear(piece)) {
+  if not ledger.change((edit records) => records.clear(piece)) {
     fail error.other("no piece named {piece} is suspect")
   }
 }

@@ -1,6 +1,17 @@
-import ./pieces { Cut, Doubt }
+import json { Json }
+import ./pieces { Cut, Doubt, Pieces }
 import ./samples { finish, machine, piece, plan_of, rough, tool }
-import ./station { Station }
+
+// Only its own methods can change a ledger, so one is made up by way of its saved form.
+data Saved { stations: Map<Text, SavedStation>, pieces: Pieces }
+data SavedStation { magazine: Magazine }
+
+Saved is Json
+
+fn ledger_with(magazine: Magazine, pieces: Pieces) -> Ledger {
+  stations: Map<Text, SavedStation> = Map.of_pairs([("mill-1", SavedStation { magazine })])
+  json.decode_saved<Ledger>(json.encode(Saved { stations, pieces }))
+}
 
 test "the report has each kind of line" {
   tools = [tool(1, "flat", 100), tool(2, "flat", 100), tool(3, "ball", 100), tool(4, "ball", 50)]
@@ -10,11 +21,10 @@ test "the report has each kind of line" {
     piece("slide", [finish("ball", 10)]),
   ]
 
-  var tended = Station.new(), ledger = Ledger {}
-  tended.magazine.cutter_to_edit(1).fault = :broken
-  tended.magazine.cutter_to_edit(2).charge(3700, 100)
-  tended.magazine.cutter_to_edit(3).charge(41, 100)
-  ledger.stations["mill-1"] = tended
+  var magazine = Magazine {}, records = Pieces.new()
+  magazine.cutter_to_edit(1).fault = :broken
+  magazine.cutter_to_edit(2).charge(3700, 100)
+  magazine.cutter_to_edit(3).charge(41, 100)
   night = Moment.from_seconds(1_799_370_000)
   for (name, seconds, at) in [("core", 60, night + 1h), ("lid", 40, night)] {
     cut = Cut {
@@ -25,11 +35,12 @@ test "the report has each kind of line" {
       to: seconds,
     }
 
-    ledger.pieces.record(cut, at)
+    records.record(cut, at)
   }
 
   doubt = Doubt { reason: :overload, machine: "mill-1", operation: "rough", pocket: 1, at: night }
-  ledger.pieces.set_aside("lid", doubt)
+  records.set_aside("lid", doubt)
+  var ledger = ledger_with(magazine, records)
   ledger.note_trouble("mill-1", "it closed the connection", night + 2h)
   ledger.note_trouble("mill-1", "it can't be reached", night + 3h)
   expect text(plan_of([machine(tools, work)]), ledger, Zone.new_utc()) == """

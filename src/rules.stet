@@ -3,7 +3,7 @@
 import ./cutters { Cutter }
 import ./magazine { Magazine }
 import ./pieces { Cut, Pieces }
-import ./plan { Machine, Operation, Pocket, Policy, Tool }
+import ./plan { Machine, Operation, Plan, Pocket, Policy, Tool }
 import ./protocol { CutOrder, OrderStatus, Status }
 import ./station { Decision, Order, Station }
 
@@ -440,4 +440,58 @@ pub spec fn stops_when_it_must(
   } else {
     decision is not :send(:stop(_))
   }
+}
+
+pub spec fn keeps_seconds(before: Magazine, after: Magazine) -> Bool {
+  after.boot == before.boot and every pocket: Pocket {
+    cutter_in(after, pocket).meter == cutter_in(before, pocket).meter
+      and cutter_in(after, pocket).total_seconds == cutter_in(before, pocket).total_seconds
+  }
+}
+
+// The same order and cut are open, though the cut may have been made void.
+pub spec fn keeps_open_work(before: Station, after: Station) -> Bool {
+  after.order?.ticket == before.order?.ticket
+    and after.order?.seconds_before == before.order?.seconds_before
+    and after.just_checked == before.just_checked
+    and (after.unchecked is none) == (before.unchecked is none)
+    and if open_cut(before) is some(was) {
+      open_cut(after) is some(now) and now == Cut { ..was, is_void: was.is_void or now.is_void }
+    } else {
+      open_cut(after) is none
+    }
+}
+
+// The pocket has a sound cutter with this much wear, yet to be measured. No other is changed.
+pub spec fn fits_cutter(
+  before: Station,
+  after: Station,
+  pocket: Pocket,
+  used_seconds: Int,
+) -> Bool {
+  fitted = cutter_in(after.magazine, pocket)
+  fitted.wear == 100 * used_seconds
+    and fitted.fault is none
+    and fitted.first_length_um is none
+    and after.just_checked is none
+    and not (after.order?.task is some(:check(tool)) and tool.pocket == pocket)
+    and every other: Pocket {
+      other == pocket or cutter_in(after.magazine, other) == cutter_in(before.magazine, other)
+    }
+}
+
+pub spec fn voids_moved_cut(
+  before: Station,
+  after: Station,
+  name: Str,
+  shop: Plan,
+  pieces: Pieces,
+) -> Bool {
+  cut = open_cut(before) else return true
+  if cut.is_void { return true }
+  is_moved = any machine in shop.machines {
+    machine.name != name and any piece in machine.pieces { piece.name == cut.piece }
+  }
+
+  open_cut(after)?.is_void == is_moved and (not is_moved or pieces.suspects.has(cut.piece))
 }
