@@ -6,6 +6,7 @@ import sockets
 import system
 import zone
 import ./ledger
+import ./link
 import ./night
 import ./pieces
 import ./plan { Plan, Pocket, Seconds }
@@ -30,8 +31,14 @@ Command is cli.Cli
 Run is cli.Cli
 Replace is cli.Cli { used as "--used SECONDS" }
 
+// The claims on these functions cover all that reaches a machine or the ledger's file.
+claim never uses link.Link.send except [night.Watch.converse]
+claim never uses network except [link.Link.open, link.Link.send, link.Link.poll]
+claim never uses files except [files.read, io.make_folders, io.lock, ledger.change]
+
 fn run(shop: Plan, options: Run) {
   claim never uses pieces.Pieces.clear
+  claim never uses ledger.Ledger.replace_cutter
 
   io.make_folders("records")
   _lock = io.lock("records/run.lock", 0s) catch io.Error { reason: :busy, .. } {

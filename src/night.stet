@@ -3,7 +3,7 @@ import io
 import system
 import tasks
 import ./cutters
-import ./ledger
+import ./ledger { Ledger }
 import ./link { Link }
 import ./plan { Machine, Plan, Policy }
 import ./protocol { Status }
@@ -42,10 +42,20 @@ fn Watch.tend(edit self) {
 }
 
 fn Watch.converse(edit self) {
-  // A cut is only ordered if the last step decided on it, and was saved.
+  // A cut or a check is only ordered if the step on the latest status decided on it, and was saved.
   claim before Link.send(_, request) {
-    request is not :cut(_) or last Watch.save_step returned :send(request)
+    request is :poll | :stop(_)
+      or (last Link.poll returned latest
+        and last Watch.save_step(watch, status) returned :send(request)
+        and status == latest
+        and watch.machine == old @machine)
   }
+
+  // Whatever a saved step decides to send, such as a stop, is sent.
+  claim after Watch.save_step returned :send(request) { Link.send(_, request) called }
+
+  claim before Link.open(machine) { machine == old @machine }
+  claim Link.open.calls.size <= 1
 
   var link = Link.open(@machine)
   loop {
@@ -63,6 +73,16 @@ fn Watch.converse(edit self) {
 }
 
 fn Watch.save_step(edit self, status: Status) -> Decision {
+  // Its answer is the ledger's, for this machine and this status.
+  claim if succeeds {
+    last Ledger.step(_, stepped, turn) returned result
+      and stepped == status
+      and turn.machine == old @machine
+      and turn.policy == old @policy
+  }
+
+  claim if succeeds { io.update returned _ }
+
   now = Clock.now()
   (decision, lines) = ledger.change(wait: ledger_wait, (edit records) => {
     var turn = Turn { machine: @machine, policy: @policy, now }
