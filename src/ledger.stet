@@ -62,6 +62,11 @@ pub fn Ledger.step(edit self, status: Status, edit turn: Turn) -> Decision {
   spec policy = (old turn).policy
   spec was = (old self).station(machine.name)
 
+  // A fair status is never refused, and none can crash or hang the run that all the machines share.
+  claim if rules.is_fair(was, status, machine) { succeeds }
+  claim never panics
+  claim terminates
+
   // A cut is never ordered on a suspect piece, or with a cutter that won't last for all of it.
   claim if succeeds and result is :send(:cut(request)) {
     @stations.get(machine.name) is some(after)

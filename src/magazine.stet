@@ -41,6 +41,12 @@ pub fn Magazine.charge(edit self, status: Status, machine: Machine) {
     rules.has_same_verdict(rules.cutter_in(old self, pocket), rules.cutter_in(self, pocket))
   }
 
+  claim every pocket: Pocket {
+    rules.cutter_in(self, pocket).total_seconds >= rules.cutter_in(old self, pocket).total_seconds
+  }
+
+  claim if rules.can_charge(old self, status, 1 << 55) { succeeds }
+
   has_restarted = @boot != status.boot
   for at, meter in status.meters {
     invariant @boot == old @boot

@@ -495,3 +495,21 @@ pub spec fn voids_moved_cut(
 
   open_cut(after)?.is_void == is_moved and (not is_moved or pieces.suspects.has(cut.piece))
 }
+
+// It's this machine's, it's newer than its order, and no meter has run backward. Nor has any cutter
+// had millions of years of use.
+pub spec fn is_fair(station: Station, status: Status, machine: Machine) -> Bool {
+  status.machine == machine.name
+    and not (station.order is some(order)
+      and station.magazine.boot == status.boot
+      and status.ticket <= order.ticket)
+    and can_charge(station.magazine, status, 1 << 54)
+}
+
+pub spec fn can_charge(magazine: Magazine, status: Status, limit: Int) -> Bool {
+  every pocket: Pocket {
+    new_seconds(magazine, status, pocket) >= 0
+      and cutter_in(magazine, pocket).wear < limit
+      and cutter_in(magazine, pocket).total_seconds < limit
+  }
+}

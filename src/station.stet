@@ -9,7 +9,7 @@ import ./rules
 import ./scheduler { Scheduler }
 
 pub type Station {
-  pub magazine: Magazine = Magazine {},
+  pub readonly magazine: Magazine = Magazine {},
   // It was saved before it was sent, and hasn't been seen to end.
   pub readonly order: Order? = none,
   // It has ended, and doesn't count until its cutter is measured.
@@ -23,6 +23,9 @@ pub type Station {
   }
 
   claim @order is none or @just_checked is none
+  claim if @order is some(order) and order.task is :cut(cut) {
+    order.seconds_before <= @magazine.cutter(cut.tool.pocket).total_seconds
+  }
 
 pub Station is Json
 
@@ -108,6 +111,8 @@ pub fn Station.step(edit self, edit pieces: Pieces, status: Status, edit turn: T
     rules.stops_when_it_must(self, pieces, status, old turn.policy, result)
   }
 
+  claim if rules.is_fair(old self, status, old turn.machine) { succeeds }
+
   @observe(edit pieces, status, edit turn)
   @decide(pieces, status, edit turn)
 }
@@ -166,6 +171,8 @@ fn Station.observe(edit self, edit pieces: Pieces, status: Status, edit turn: Tu
           or rules.spoils(old self, self, status, old turn.policy, piece))
     }
   }
+
+  claim if rules.is_fair(old self, status, old turn.machine) { succeeds }
 
   if status.machine != turn.machine.name { fail BadStatus.wrong_machine }
   has_restarted = @magazine.boot != status.boot
