@@ -50,6 +50,8 @@ pub Damaged is Shown {
   fn text(self) -> LogLine { "records/ledger.json is damaged: {@reason}" }
 }
 
+pub fn Ledger.new() -> Ledger { Ledger {} }
+
 pub fn Ledger.magazine(self, machine: Str) -> Magazine {
   @stations.get(machine)?.magazine else Magazine {}
 }

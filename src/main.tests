@@ -416,6 +416,24 @@ test "a machine that restarts in a cut keeps its seconds, and moves on to other 
   })
 }
 
+test "seconds that couldn't be saved aren't lost if the machine then restarts" with scenarios {
+  with_shop([first_machine], () => {
+    machine = start_mill("one", first_machine)
+    keeper = start_command("run --until-idle")
+    wait(11s)
+    set_disk_fault(:full)
+    wait(16s)
+    machine.signal(:kill)
+    _ = start_mill("one", first_machine)
+    wait(10s)
+    set_disk_fault(:ok)
+    expect keeper.wait_for_exit(10m) == 0
+
+    // These are the same as if the disk had had room.
+    expect seconds_cut("mill-1") == [20 + 30, 20, 0]
+  })
+}
+
 // Leaves core suspect, and the cutter in pocket 1 broken.
 fn after_a_break(scene: fn()) {
   with_shop([first_machine], () => {

@@ -2,6 +2,7 @@
 import io
 import system
 import tasks
+import ./backlog { Backlog }
 import ./cutters
 import ./ledger { Ledger }
 import ./link { Link }
@@ -16,6 +17,7 @@ type Watch {
   machine: read Machine,
   policy: Policy,
   until_idle: Bool,
+  unsaved: Backlog = Backlog.new(),
   // The last of these that was logged, so that one which lasts all night is logged once.
   condition: Text? = none,
 }
@@ -61,7 +63,11 @@ fn Watch.converse(edit self) {
   loop {
     status = link.poll()
     decision = @save_step(status) catch e {
-      if e is io.Error(_) { @stop_if_unsafe(link, status) }
+      if e is io.Error(_) {
+        if status.machine == @machine.name { @unsaved.keep(status) }
+        @stop_if_unsafe(link, status)
+      }
+
       if e is cutters.BadMeter(_) { stop_unmetered(link, status) }
       fail e
     }
@@ -86,10 +92,12 @@ fn Watch.save_step(edit self, status: Status) -> Decision {
   now = Clock.now()
   (decision, lines) = ledger.change(wait: ledger_wait, (edit records) => {
     var turn = Turn { machine: @machine, policy: @policy, now }
+    @unsaved.replay(edit records, edit turn)
     decided = records.step(status, edit turn)
     (decided, take turn.log)
   })
 
+  @unsaved = Backlog.new()
   for line in lines { @log(line) }
   @log_condition(
     if decision is :idle { "there's nothing more that it can cut" } else { "in touch" }
