@@ -399,6 +399,35 @@ test "whatever fails at the keeper, each second is cut once and counted once" wi
   )
 }
 
+test "two machines and a command change the ledger at once, and no change is lost" with scenarios {
+  set_time_limit(300s)
+  two = second_machine.replace(`"seconds": 40`, `"seconds": 3`)
+  one = first_machine
+    .replace(`"seconds": 60`, `"seconds": 4`)
+    .replace(`"seconds": 30`, `"seconds": 2`)
+    .replace(`"seconds": 50`, `"seconds": 1`)
+  with_shop([one, two], () => {
+    _ = start_mill("one", one, "--speed 10")
+    _ = start_mill("two", two, "--speed 10")
+    simulate(only: [], () => {
+      keeper = start_command("run --until-idle")
+      for used in 1..=3 {
+        expect run_command("replace mill-1 2 --used {used}") == CommandResult {}
+        expect saved().magazine("mill-1").cutter(2).wear == used * 100
+        wait(2s)
+      }
+
+      expect keeper.wait_for_exit(10m) == 0
+    })
+
+    expect seconds_cut("mill-1") == [5, 0, 2] and seconds_cut("mill-2") == [3, 0, 0]
+    expect saved().magazine("mill-1").cutter(2).wear == 300 and saved().pieces.suspects.is_empty()
+    expect has_finished("core", "finish")
+      and has_finished("lid", "rough")
+      and has_finished("slide", "rough")
+  })
+}
+
 test "a machine that restarts in a cut keeps its seconds, and moves on to other work"
     with scenarios {
   with_shop([first_machine], () => {
