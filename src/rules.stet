@@ -1,5 +1,5 @@
-// The terms in which the claims state the shop's rules. They're written from SPEC.md, and use none
-// of the code that they judge.
+// The terms in which the claims state the shop's rules. They're written from SPEC.md and NOTES.md,
+// whose numbers they go by, and use none of the code that they judge.
 import ./cutters { Cutter }
 import ./magazine { Magazine }
 import ./pieces { Cut, Pieces }
@@ -7,9 +7,72 @@ import ./plan { Machine, Operation, Plan, Pocket, Policy, Tool }
 import ./protocol { CutOrder, OrderStatus, Status }
 import ./station { Decision, Order, Station }
 
+// ---- What the ledger and a status say
+
 pub spec fn cutter_in(magazine: Magazine, pocket: Pocket) -> Cutter {
   magazine.cutters.get(pocket) else Cutter {}
 }
+
+pub spec fn ordered_cut(station: Station) -> Cut? {
+  if station.order?.task is some(:cut(cut)) { cut } else { none }
+}
+
+// The cut that has been ordered, and hasn't had its length check.
+pub spec fn open_cut(station: Station) -> Cut? { ordered_cut(station) else station.unchecked }
+
+pub spec fn reading(status: Status, pocket: Pocket) -> Int {
+  status.meters.first_where(meter => meter.pocket == pocket)?.seconds else 0
+}
+
+pub spec fn reported_load(status: Status, pocket: Pocket) -> Int {
+  status.meters.first_where(meter => meter.pocket == pocket)?.load else 0
+}
+
+// The seconds that this status is the first to report.
+pub spec fn new_seconds(before: Magazine, status: Status, pocket: Pocket) -> Int {
+  reading(status, pocket)
+    - if before.boot == status.boot { cutter_in(before, pocket).meter } else { 0 }
+}
+
+// What the machine says of the station's order, if it still knows of it.
+pub spec fn word_on_order(station: Station, status: Status) -> OrderStatus? {
+  order = try station.order
+  latest = try status.order
+  if station.magazine.boot == status.boot and latest.ticket == order.ticket { latest } else { none }
+}
+
+pub spec fn is_running(station: Station, status: Status) -> Bool {
+  word_on_order(station, status) is some(word) and word.state is :running
+}
+
+// The machine hasn't taken the cut that was ordered, and its ticket is too old for it to do so now.
+pub spec fn was_never_cut(station: Station, status: Status) -> Bool {
+  station.order is some(order)
+    and order.task is :cut(_)
+    and station.magazine.boot == status.boot
+    and status.ticket > order.ticket
+    and not (status.order is some(latest) and latest.ticket >= order.ticket)
+}
+
+// Where the ordered cut ended, if it ran to its end or was stopped for a swap.
+pub spec fn sound_end(station: Station, status: Status) -> Int? {
+  cut = try ordered_cut(station)
+  word = try word_on_order(station, status)
+  if word.state is :done { return cut.to }
+  end = try word.reached
+  is_swap = station.order is some(order) and order.is_swapping and word.state is :stopped
+  if is_swap and cut.from <= end <= cut.to { end } else { none }
+}
+
+// The length that this status gives for a check that was ordered of this pocket.
+pub spec fn measured_length(station: Station, status: Status, pocket: Pocket) -> Int? {
+  some(:check(tool)) = station.order?.task else return none
+  word = try word_on_order(station, status)
+  length = try word.length_um
+  if tool.pocket == pocket and word.state is :done { length } else { none }
+}
+
+// ---- Rule 1: a cut has the life that it needs
 
 // The cutter is sound, and would still be within its rated life after cutting for this long at this
 // load. Both sides are multiplied by the rated load, so nothing is rounded.
@@ -49,50 +112,12 @@ pub spec fn asks_for(order: CutOrder, cut: Cut) -> Bool {
     and order.to == cut.to
 }
 
-pub spec fn keeps_suspects(before: Pieces, after: Pieces) -> Bool {
-  every piece, _ in before.suspects { after.suspects.has(piece) }
-}
-
-pub spec fn reading(status: Status, pocket: Pocket) -> Int {
-  status.meters.first_where(meter => meter.pocket == pocket)?.seconds else 0
-}
-
-// The seconds from before the machine's present start.
-pub spec fn earlier_seconds(magazine: Magazine, pocket: Pocket, boot: Str) -> Int {
-  cutter = cutter_in(magazine, pocket)
-  if magazine.boot == boot { cutter.total_seconds - cutter.meter } else { cutter.total_seconds }
-}
-
-// A pocket's total is its earlier seconds plus its present reading, whichever readings were seen in
-// between. Each second that this adds is at least a second of wear.
-pub spec fn is_charged(before: Magazine, now: Cutter, status: Status, pocket: Pocket) -> Bool {
-  was = cutter_in(before, pocket)
-  now.meter == reading(status, pocket)
-    and now.total_seconds == earlier_seconds(before, pocket, status.boot) + reading(status, pocket)
-    and now.total_seconds >= was.total_seconds
-    and now.wear >= was.wear + 100 * (now.total_seconds - was.total_seconds)
-}
-
-pub spec fn counts_once(before: Magazine, after: Magazine, status: Status, pocket: Pocket) -> Bool {
-  after.boot == status.boot and is_charged(before, cutter_in(after, pocket), status, pocket)
-}
-
 // The wear from a second at this load: in proportion above the rated load, and rounded up.
 pub spec fn rate(tool: Tool, load: Int) -> Int {
   claim result * tool.rated_load >= 100 * max(load, tool.rated_load)
   claim (result - 1) * tool.rated_load < 100 * max(load, tool.rated_load)
 
   (100 * max(load, tool.rated_load) + tool.rated_load - 1) / tool.rated_load
-}
-
-pub spec fn reported_load(status: Status, pocket: Pocket) -> Int {
-  status.meters.first_where(meter => meter.pocket == pocket)?.load else 0
-}
-
-// The seconds that this status is the first to report.
-pub spec fn new_seconds(before: Magazine, status: Status, pocket: Pocket) -> Int {
-  reading(status, pocket)
-    - if before.boot == status.boot { cutter_in(before, pocket).meter } else { 0 }
 }
 
 // New seconds wear a cutter at the load that their meter gives.
@@ -129,36 +154,127 @@ pub spec fn wears_exactly(
       + unreported_wear(before, status, pocket)
 }
 
-pub spec fn ordered_cut(station: Station) -> Cut? {
-  if station.order?.task is some(:cut(cut)) { cut } else { none }
+// The cutter is unfit, or another second would reach into its reserve.
+pub spec fn is_used_up(cutter: Cutter, tool: Tool, load: Int, policy: Policy) -> Bool {
+  cutter.fault is not none
+    or load > tool.max_load
+    or cutter.wear + rate(tool, load) > tool.life_seconds * (100 - policy.reserve_percent)
 }
 
-// The cut that has been ordered, and hasn't had its length check.
-pub spec fn open_cut(station: Station) -> Cut? { ordered_cut(station) else station.unchecked }
+// ---- Rule 2: a suspect piece isn't cut
 
-// What the machine says of the station's order, if it still knows of it.
-pub spec fn word_on_order(station: Station, status: Status) -> OrderStatus? {
-  order = try station.order
-  latest = try status.order
-  if station.magazine.boot == status.boot and latest.ticket == order.ticket { latest } else { none }
+pub spec fn keeps_suspects(before: Pieces, after: Pieces) -> Bool {
+  every piece, _ in before.suspects { after.suspects.has(piece) }
 }
 
-// The machine hasn't taken the cut that was ordered, and its ticket is too old for it to do so now.
-pub spec fn was_never_cut(station: Station, status: Status) -> Bool {
-  station.order is some(order)
-    and order.task is :cut(_)
-    and station.magazine.boot == status.boot
-    and status.ticket > order.ticket
-    and not (status.order is some(latest) and latest.ticket >= order.ticket)
+// Something has gone wrong with the open cut: its cutter failed the check or overloaded the motor,
+// it ended early or in a way that isn't known, or it was a finishing pass that outran its cutter.
+pub spec fn is_spoiled(
+  before: Station,
+  after: Station,
+  status: Status,
+  policy: Policy,
+  cut: Cut,
+) -> Bool {
+  pocket = cut.tool.pocket
+  if ordered_cut(before) is none { return fails_check(before, status, policy, pocket) }
+  if overloads(before, status, pocket) { return true }
+  if is_running(before, status) or was_never_cut(before, status) { return false }
+  sound_end(before, status) is none
+    or (cut.operation.pass is :finishing
+      and cutter_in(after.magazine, pocket).wear > 100 * cut.tool.life_seconds)
 }
 
-// The length that this status gives for a check that was ordered of this pocket.
-pub spec fn measured_length(station: Station, status: Status, pocket: Pocket) -> Int? {
-  some(:check(tool)) = station.order?.task else return none
-  word = try word_on_order(station, status)
-  length = try word.length_um
-  if tool.pocket == pocket and word.state is :done { length } else { none }
+pub spec fn spoils(
+  before: Station,
+  after: Station,
+  status: Status,
+  policy: Policy,
+  piece: Str,
+) -> Bool {
+  open_cut(before) is some(cut)
+    and cut.piece == piece
+    and not cut.is_void
+    and is_spoiled(before, after, status, policy, cut)
 }
+
+// Whether the order that the machine is running has to be stopped.
+pub spec fn must_stop(station: Station, pieces: Pieces, policy: Policy) -> Bool {
+  cut = ordered_cut(station) else return station.order is none
+  cutter = cutter_in(station.magazine, cut.tool.pocket)
+  cut.is_void
+    or pieces.suspects.has(cut.piece)
+    or (cut.operation.pass is :roughing
+      and is_used_up(cutter, cut.tool, cut.operation.load, policy))
+}
+
+pub spec fn stops_when_it_must(
+  after: Station,
+  pieces: Pieces,
+  status: Status,
+  policy: Policy,
+  decision: Decision,
+) -> Bool {
+  if status.order is some(latest) and latest.state is :running {
+    if must_stop(after, pieces, policy) {
+      decision is :send(:stop(stop)) and stop.boot == status.boot and stop.ticket == latest.ticket
+    } else {
+      decision is :wait
+    }
+  } else {
+    decision is not :send(:stop(_))
+  }
+}
+
+// An open cut is made void just if the plan gives its piece to another machine.
+pub spec fn voids_moved_cut(
+  before: Station,
+  after: Station,
+  name: Str,
+  shop: Plan,
+  pieces: Pieces,
+) -> Bool {
+  cut = open_cut(before) else return true
+  if cut.is_void { return true }
+  is_moved = any machine in shop.machines {
+    machine.name != name and any piece in machine.pieces { piece.name == cut.piece }
+  }
+
+  open_cut(after)?.is_void == is_moved and (not is_moved or pieces.suspects.has(cut.piece))
+}
+
+// ---- Rule 3: each second is counted once
+
+// The seconds from before the machine's present start.
+pub spec fn earlier_seconds(magazine: Magazine, pocket: Pocket, boot: Str) -> Int {
+  cutter = cutter_in(magazine, pocket)
+  if magazine.boot == boot { cutter.total_seconds - cutter.meter } else { cutter.total_seconds }
+}
+
+// A pocket's total is its earlier seconds plus its present reading, whichever readings were seen in
+// between. Each second that this adds is at least a second of wear.
+pub spec fn is_charged(before: Magazine, now: Cutter, status: Status, pocket: Pocket) -> Bool {
+  was = cutter_in(before, pocket)
+  now.meter == reading(status, pocket)
+    and now.total_seconds == earlier_seconds(before, pocket, status.boot) + reading(status, pocket)
+    and now.total_seconds >= was.total_seconds
+    and now.wear >= was.wear + 100 * (now.total_seconds - was.total_seconds)
+}
+
+pub spec fn counts_once(before: Magazine, after: Magazine, status: Status, pocket: Pocket) -> Bool {
+  after.boot == status.boot and is_charged(before, cutter_in(after, pocket), status, pocket)
+}
+
+pub spec fn keeps_seconds(before: Magazine, after: Magazine) -> Bool {
+  after.boot == before.boot and every pocket: Pocket {
+    cutter_in(after, pocket).meter == cutter_in(before, pocket).meter
+      and cutter_in(after, pocket).total_seconds == cutter_in(before, pocket).total_seconds
+  }
+}
+
+// ---- Rule 4: each cut is checked, and a failed cutter is retired
+
+pub spec fn is_near(a: Int, b: Int, tolerance: Int) -> Bool { -tolerance <= a - b <= tolerance }
 
 // The length is near both the plan's and the cutter's first.
 pub spec fn passes_check(station: Station, status: Status, policy: Policy, pocket: Pocket) -> Bool {
@@ -172,8 +288,6 @@ pub spec fn passes_check(station: Station, status: Status, policy: Policy, pocke
       true
     })
 }
-
-pub spec fn is_near(a: Int, b: Int, tolerance: Int) -> Bool { -tolerance <= a - b <= tolerance }
 
 pub spec fn fails_check(station: Station, status: Status, policy: Policy, pocket: Pocket) -> Bool {
   measured_length(station, status, pocket) is not none
@@ -218,6 +332,8 @@ pub spec fn is_measured(station: Station, status: Status, policy: Policy, pocket
     and every meter in status.meters { new_seconds(station.magazine, status, meter.pocket) <= 0 }
 }
 
+// An open cut stays open, with no other cut ordered and no rest, until its cutter is measured or it
+// turns out not to have been made. And a cutter only cuts if it has just passed a check.
 pub spec fn checks_between_cuts(
   before: Station,
   after: Station,
@@ -241,6 +357,26 @@ pub spec fn checks_between_cuts(
     true
   }
 }
+
+// The pocket has a sound cutter with this much wear, yet to be measured. No other is changed.
+pub spec fn fits_cutter(
+  before: Station,
+  after: Station,
+  pocket: Pocket,
+  used_seconds: Int,
+) -> Bool {
+  fitted = cutter_in(after.magazine, pocket)
+  fitted.wear == 100 * used_seconds
+    and fitted.fault is none
+    and fitted.first_length_um is none
+    and after.just_checked is none
+    and not (after.order?.task is some(:check(tool)) and tool.pocket == pocket)
+    and every other: Pocket {
+      other == pocket or cutter_in(after.magazine, other) == cutter_in(before.magazine, other)
+    }
+}
+
+// ---- Rule 5: no cut is repeated or forgotten
 
 pub spec fn is_finished(pieces: Pieces, piece: Str, operation: Str) -> Bool {
   pieces.finished.get(piece) is some(operations) and operations.has(operation)
@@ -307,20 +443,6 @@ pub spec fn counts_checked_cut(
   }
 }
 
-pub spec fn is_running(station: Station, status: Status) -> Bool {
-  word_on_order(station, status) is some(word) and word.state is :running
-}
-
-// Where the ordered cut ended, if it ran to its end or was stopped for a swap.
-pub spec fn sound_end(station: Station, status: Status) -> Int? {
-  cut = try ordered_cut(station)
-  word = try word_on_order(station, status)
-  if word.state is :done { return cut.to }
-  end = try word.reached
-  is_swap = station.order is some(order) and order.is_swapping and word.state is :stopped
-  if is_swap and cut.from <= end <= cut.to { end } else { none }
-}
-
 // A cut that has ended waits for its check, as far as it's known to have got.
 pub spec fn awaits_check(before: Station, after: Station, status: Status) -> Bool {
   if ordered_cut(before) is some(cut)
@@ -376,79 +498,6 @@ pub spec fn records_order(
     and not is_running(before, status)
 }
 
-// Something has gone wrong with the open cut: its cutter failed the check or overloaded the motor,
-// it ended early or in a way that isn't known, or it was a finishing pass that outran its cutter.
-pub spec fn is_spoiled(
-  before: Station,
-  after: Station,
-  status: Status,
-  policy: Policy,
-  cut: Cut,
-) -> Bool {
-  pocket = cut.tool.pocket
-  if ordered_cut(before) is none { return fails_check(before, status, policy, pocket) }
-  if overloads(before, status, pocket) { return true }
-  if is_running(before, status) or was_never_cut(before, status) { return false }
-  sound_end(before, status) is none
-    or (cut.operation.pass is :finishing
-      and cutter_in(after.magazine, pocket).wear > 100 * cut.tool.life_seconds)
-}
-
-pub spec fn spoils(
-  before: Station,
-  after: Station,
-  status: Status,
-  policy: Policy,
-  piece: Str,
-) -> Bool {
-  open_cut(before) is some(cut)
-    and cut.piece == piece
-    and not cut.is_void
-    and is_spoiled(before, after, status, policy, cut)
-}
-
-// The cutter is unfit, or another second would reach into its reserve.
-pub spec fn is_used_up(cutter: Cutter, tool: Tool, load: Int, policy: Policy) -> Bool {
-  cutter.fault is not none
-    or load > tool.max_load
-    or cutter.wear + rate(tool, load) > tool.life_seconds * (100 - policy.reserve_percent)
-}
-
-// Whether the order that the machine is running has to be stopped.
-pub spec fn must_stop(station: Station, pieces: Pieces, policy: Policy) -> Bool {
-  cut = ordered_cut(station) else return station.order is none
-  cutter = cutter_in(station.magazine, cut.tool.pocket)
-  cut.is_void
-    or pieces.suspects.has(cut.piece)
-    or (cut.operation.pass is :roughing
-      and is_used_up(cutter, cut.tool, cut.operation.load, policy))
-}
-
-pub spec fn stops_when_it_must(
-  after: Station,
-  pieces: Pieces,
-  status: Status,
-  policy: Policy,
-  decision: Decision,
-) -> Bool {
-  if status.order is some(latest) and latest.state is :running {
-    if must_stop(after, pieces, policy) {
-      decision is :send(:stop(stop)) and stop.boot == status.boot and stop.ticket == latest.ticket
-    } else {
-      decision is :wait
-    }
-  } else {
-    decision is not :send(:stop(_))
-  }
-}
-
-pub spec fn keeps_seconds(before: Magazine, after: Magazine) -> Bool {
-  after.boot == before.boot and every pocket: Pocket {
-    cutter_in(after, pocket).meter == cutter_in(before, pocket).meter
-      and cutter_in(after, pocket).total_seconds == cutter_in(before, pocket).total_seconds
-  }
-}
-
 // The same order and cut are open, though the cut may have been made void.
 pub spec fn keeps_open_work(before: Station, after: Station) -> Bool {
   after.order?.ticket == before.order?.ticket
@@ -462,39 +511,7 @@ pub spec fn keeps_open_work(before: Station, after: Station) -> Bool {
     }
 }
 
-// The pocket has a sound cutter with this much wear, yet to be measured. No other is changed.
-pub spec fn fits_cutter(
-  before: Station,
-  after: Station,
-  pocket: Pocket,
-  used_seconds: Int,
-) -> Bool {
-  fitted = cutter_in(after.magazine, pocket)
-  fitted.wear == 100 * used_seconds
-    and fitted.fault is none
-    and fitted.first_length_um is none
-    and after.just_checked is none
-    and not (after.order?.task is some(:check(tool)) and tool.pocket == pocket)
-    and every other: Pocket {
-      other == pocket or cutter_in(after.magazine, other) == cutter_in(before.magazine, other)
-    }
-}
-
-pub spec fn voids_moved_cut(
-  before: Station,
-  after: Station,
-  name: Str,
-  shop: Plan,
-  pieces: Pieces,
-) -> Bool {
-  cut = open_cut(before) else return true
-  if cut.is_void { return true }
-  is_moved = any machine in shop.machines {
-    machine.name != name and any piece in machine.pieces { piece.name == cut.piece }
-  }
-
-  open_cut(after)?.is_void == is_moved and (not is_moved or pieces.suspects.has(cut.piece))
-}
+// ---- The statuses that a step has to take
 
 // It's this machine's, it's newer than its order, and no meter has run backward. Nor has any cutter
 // had millions of years of use.
