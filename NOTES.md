@@ -9,6 +9,9 @@
   even in a finishing pass, the piece is suspect, and the cutter isn't used again.
 - **Should a finishing pass be stopped if a heavy load uses up its cutter partway?** We assume not,
   since a stop marks the surface. The pass runs to its end, and the piece is then suspect.
+- **Should a long gap between two statuses count against a cut?** We assume not. A meter only gives
+  its last load, so a heavy load or an overload that comes and goes in the gap is never seen, and a
+  cutter may then have less life than its record says.
 
 ## Rules that must always hold
 1. A finishing pass starts only with a cutter that has enough rated life for all of it.
@@ -37,6 +40,7 @@
   meter catches up or the machine restarts.
 - Wear is kept by machine name and pocket, so editing a tool in the plan doesn't reset it, and
   renaming a machine does. An operation that's changed in the plan starts over, unless it's finished.
+  So does one that's partly cut, if another is put ahead of it.
 - Stopping the keeper doesn't stop the machines. Each ends its order unwatched, and the next run
   takes up the result.
 - An order that's running, and that the keeper has no record of, is stopped.

@@ -26,7 +26,7 @@ last three can be used while a run is going.
 |-|-|
 | `run` | Tends the machines until Ctrl-C or SIGTERM, logging to standard error, and then prints the report. With `--until-idle`, it's done with each machine once that has nothing it can cut. |
 | `report` | Lists finished operations, suspect pieces, tools to replace, unfinished work and machines that are held up. |
-| `clear PIECE` | Lets a suspect piece be cut again. The cut that went wrong is made again, unless the report lists its operation as finished. |
+| `clear PIECE` | Lets a suspect piece be cut again. The cut that went wrong is made again, unless it ran to its end and its cutter then passed the length check with the piece still on that machine. |
 | `replace MACHINE POCKET` | Records a new cutter. For one that isn't new, add `--used SECONDS`. |
 
 The exit code is 2 for a mistake in the command line or the plan, and 1 for any other failure.
@@ -74,22 +74,71 @@ one line, within 10 seconds:
   second that it `reached`. A check that's done adds `length_um`, or 0 if the probe found nothing.
 
 ## What's proved
-These hold for every plan, ledger and status, in the step that takes in a status and decides on an
-order. A run sends no cut but the one that its last step decided on.
-- A cut is ordered only with a cutter of the right kind that has no recorded fault, and whose
-  recorded wear leaves enough rated life for all of that cut at its planned load. A finishing cut is
-  always the whole pass.
-- No cut is ordered on a suspect piece, and no step clears one.
-- Once a status is accepted, each pocket's total is its seconds from before the machine last
-  restarted plus the reading in that status, whichever statuses were missed or repeated. Each second
-  added is at least a second of wear, and no other machine's cutters are changed.
+The claims are on `Ledger` in src/ledger.stet, in the terms of src/rules.stet. They hold for every
+plan, ledger and status. The first six points are about one *step*, which takes in a machine's
+status and decides what to send it, and have the numbers of the rules in NOTES.md.
+1. A cut is ordered only with a cutter of the right kind that has no recorded fault, may take the
+   planned load, and whose recorded wear leaves enough rated life for all of the cut at that load.
+   A finishing cut is always the whole pass. Wear goes up by just what the new seconds cost at the
+   load that their meter gives, rounded up, and by the rest of a cut that a restart has hidden.
+2. No cut is ordered on a suspect piece, and no step clears one. A piece becomes suspect just when
+   its cut ends early other than for a swap, is lost track of, is seen to overload the motor, is a
+   finishing pass that outruns its cutter, or leaves a cutter that fails its check. A cut that was
+   left behind by a moved piece is the exception. A running cut is stopped just if its piece is
+   suspect or moved, it's roughing with a cutter that's used up, or it isn't on record.
+3. Once a status is accepted, each pocket's total is its recorded seconds from before the machine
+   last restarted plus the reading in that status, whichever of that boot's statuses were missed or
+   repeated.
+4. After a cut that the machine may have made, no other is ordered until its cutter has been
+   measured. A cutter only cuts if it has passed a check, and the machine has reported no cutting
+   and no restart since. One that fails a check or overloads the motor gets a fault, and no step
+   takes a fault away.
+5. A cut is of its piece's first unfinished operation, and starts just where that was left. It's
+   recorded with the ticket that it's sent with, and is only forgotten if the machine never took it.
+   It counts when its cutter passes the check, as far as it's known to have got, and nothing else
+   moves a piece on or back.
+6. A step changes no other machine's cutters or orders, and can't panic or hang. It accepts any
+   status that's from the right machine, is newer than the open order and has no meter running
+   backward, short of millions of years of wear.
+
+Around the step:
+- `clear`, `replace` and the start of a run keep every pocket's meter and total, and every piece's
+  progress. Only `clear` clears a piece, and just the one that it's given. Besides a step, only
+  `replace` changes a cutter, and just the one that it's given. A run can do neither.
+- If a cutter is replaced or a piece is moved while a cut is open, that piece becomes suspect. A
+  moved piece's cut still waits for its check.
+- A run sends a machine no cut or check but the one that the step decided on, for that machine's
+  latest status, and only once the ledger's file has been updated. It tries to send whatever a saved
+  step decides. Nothing else sends to a machine or changes the ledger's file.
+
+The proofs stop there:
+- They believe the machine. It has to keep to the protocol above, and they can't know of a load that
+  came and went between two statuses, or of cutting by hand that a restart has hidden.
+- They're about the ledger as it's passed from one change to the next. Reading and writing its file,
+  the JSON on the wire, and passing on a command's arguments are only tested.
+- They'd allow a keeper that never chose a cut.
+
+## What's checked as it runs
+- A plan with a repeated name or pocket, or a number out of range, is refused. The claims rely on
+  that to mean what they say above.
+- A ledger whose open orders or progress contradict themselves in a way that the proofs rule out is
+  refused as damaged.
+- Outside the step, indexes and sums that the compiler couldn't prove safe are guarded. A guard that
+  failed would end the run for all the machines.
 
 ## What's only tested
-- That a break, an overload or an alarm makes a piece suspect, and that a running cut is then stopped.
-- The length check after each cut, the extra wear from a heavy load, and swapping spares in.
-- That work which can be done gets done, once, and that one machine's trouble holds up no other.
-- That each step is saved before its order is sent, and outlasts a kill, a power cut or a full disk.
-- The `clear` and `replace` commands, and the report.
+- That the steps add up: over a whole night at the mills, no stretch is skipped, and none is cut
+  twice on a piece that was never suspect.
+- That work which can be done gets done, which piece and cutter are chosen, and that no cut is
+  planned into the reserve.
+- That a machine which is out of reach or talks nonsense holds up no other.
+- That each step outlasts a kill, a power cut or a full disk, and that changes made at the same time
+  are all kept.
+- While the ledger can't be saved: that a bad cut is still stopped, and that the seconds heard
+  meanwhile are counted later. Also that a machine whose meter runs backward is stopped.
+- The report.
 
-The tests play thousands of random nights, and a shop of 20 machines with 60 cutters each. All of
-them use the simulated mill. The keeper hasn't been tried with a real controller.
+The tests play thousands of random nights on three machines, with varied tools and loads, lost
+messages, restarts, breaks, cutting by hand and moved pieces. A script runs a shop of 20 machines
+with 60 cutters each. All of them use the simulated mill. The keeper hasn't been tried with a real
+controller.
