@@ -94,9 +94,9 @@ status and decides what to send it, and have the numbers of the rules in NOTES.m
    and no restart since. One that fails a check or overloads the motor gets a fault, and no step
    takes a fault away.
 5. A cut is of its piece's first unfinished operation, and starts just where that was left. It's
-   recorded with the ticket that it's sent with, and is only forgotten if the machine never took it.
-   It counts when its cutter passes the check, as far as it's known to have got, and nothing else
-   moves a piece on or back.
+   recorded with the ticket that it's sent with, and stays on record until its check, unless the
+   machine never took it. If its cutter passes and its piece hasn't been moved, it counts as far as
+   it's known to have got. Nothing else takes a piece on or back.
 6. A step changes no other machine's cutters or orders, and can't panic or hang. It accepts any
    status that's from the right machine, is newer than the open order and has no meter running
    backward, short of millions of years of wear.
@@ -105,8 +105,8 @@ Around the step:
 - `clear`, `replace` and the start of a run keep every pocket's meter and total, and every piece's
   progress. Only `clear` clears a piece, and just the one that it's given. Besides a step, only
   `replace` changes a cutter, and just the one that it's given. A run can do neither.
-- If a cutter is replaced or a piece is moved while a cut is open, that piece becomes suspect. A
-  moved piece's cut still waits for its check.
+- A piece becomes suspect if it's moved, or the cutter that's working on it is replaced, before its
+  cut has been checked. A moved piece's cut still waits for its check.
 - A run sends a machine no cut or check but the one that the step decided on, for that machine's
   latest status, and only once the ledger's file has been updated. It tries to send whatever a saved
   step decides. Nothing else sends to a machine or changes the ledger's file.

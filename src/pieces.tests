@@ -41,3 +41,11 @@ test "a piece is suspect until it's cleared, and keeps each reason once" {
   expect not pieces.clear("lid") and pieces.is_suspect("core")
   expect pieces.clear("core") and not pieces.is_suspect("core")
 }
+
+test "saved progress that's past its operation's end is refused" {
+  var pieces = Pieces.new()
+  pieces.record(cut_to(rough("flat", 100), 99), now)
+  saved = json.encode(pieces)
+  expect json.decode<Pieces>(saved) == pieces
+  expect json.decode<Pieces>(saved.replace(`"reached":99`, `"reached":100`)) fails json.Error(_)
+}
