@@ -8,7 +8,8 @@ import server/scenarios {
 import tasks
 import ./ledger { Ledger }
 import ./mill/main as mill
-import ./protocol
+import ./plan { Load, Seconds }
+import ./protocol { OrderStatus }
 import ./samples
 
 const first_machine = `
@@ -527,5 +528,78 @@ test "a machine whose meter runs backward is stopped, and keeps its seconds" wit
     expect write("mill", "{json.encode(status)}\n", limit)[0].contains(`"type":"stop"`)
     wait(limit)  // It logs the trouble after it has closed the connection.
     expect keeper.stderr().contains("a meter ran backward") and seconds_cut("mill-1") == [10, 0, 0]
+  })
+}
+
+// The test plays mill-1 itself, so that it can choose each status. The keeper has just ordered the
+// first 60 s cut of core, with pocket 1 and ticket 2.
+fn in_a_scripted_cut(scene: fn(HostProcess)) {
+  with_shop([first_machine.replace("one:", "127.0.0.1:")], () => {
+    listen_at("mill", 7001)
+    keeper = start_command("run")
+    expect answer(1, none, 0, 0).contains(`"type":"check"`)
+    expect answer(2, passed_check(1), 0, 0).contains(`"type":"cut"`)
+    scene(keeper)
+  })
+}
+
+// Answers a poll with pocket 1's meter, and returns what the keeper sends before its next.
+fn answer(ticket: Int, order: OrderStatus?, seconds: Seconds, load: Load) -> Text {
+  status = protocol.Status {
+    machine: "mill-1",
+    boot: "a",
+    ticket,
+    is_ready: order?.state != :running,
+    meters: [protocol.Meter { pocket: 1, seconds, load }],
+    order,
+  }
+
+  replies = write("mill", "{json.encode(status)}\n", 1s)
+  listen_at("mill", 7001)  // This hangs up, and the keeper connects again.
+  wait(5s)
+  replies.map(reply => reply.body).join("")
+}
+
+fn passed_check(ticket: Int) -> OrderStatus {
+  OrderStatus { ticket, state: :done, length_um: 75_000 }
+}
+
+const cut_runs = OrderStatus { ticket: 2, state: :running }
+const cut_is_done = OrderStatus { ticket: 2, state: :done }
+const stop = `"type":"stop"`
+
+test "a brief overload counts, though the disk was full and the stop came too late" with scenarios {
+  in_a_scripted_cut(_ => {
+    set_disk_fault(:full)
+    expect answer(3, cut_runs, 50, 200).contains(stop)
+    expect answer(4, cut_runs, 55, 40).contains(stop)
+    _ = answer(5, cut_is_done, 60, 40)
+    set_disk_fault(:ok)
+    _ = answer(6, cut_is_done, 60, 40)
+    expect saved().pieces.is_suspect("core")
+    expect saved().magazine("mill-1").cutter(1).fault == :overloaded
+  })
+}
+
+test "a heavy load is charged, though the disk was full and a light one followed" with scenarios {
+  in_a_scripted_cut(_ => {
+    set_disk_fault(:full)
+    _ = answer(3, cut_runs, 30, 60)
+    _ = answer(4, cut_is_done, 60, 40)
+    set_disk_fault(:ok)
+    _ = answer(5, cut_is_done, 60, 40)
+    expect saved().magazine("mill-1").cutter(1).wear == 30 * 150 + 30 * 100
+  })
+}
+
+test "a swap while the disk is full doesn't make the piece suspect" with scenarios {
+  in_a_scripted_cut(_ => {
+    set_disk_fault(:full)
+    expect answer(3, cut_runs, 45, 80).contains(stop)
+    stopped = OrderStatus { ticket: 2, state: :stopped, reached: 45 }
+    _ = answer(4, stopped, 45, 80)
+    set_disk_fault(:ok)
+    _ = answer(5, stopped, 45, 80)
+    expect saved().pieces.suspects.is_empty() and saved().stations["mill-1"].unchecked?.to == 45
   })
 }
