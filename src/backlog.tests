@@ -1,6 +1,8 @@
-import ./plan { Seconds }
+import ./mill/model { Mill }
+import ./plan { Machine, Seconds }
 import ./protocol { Meter }
-import ./samples { machine, no_reserve, piece, rough, tool }
+import ./station { Decision }
+import ./samples { finish, machine, no_reserve, piece, rough, tool }
 
 type Save = works | is_lost | fails_but_takes_effect
 type Poll { has_restarted: Bool, more_seconds: u8, save: Save }
@@ -46,4 +48,55 @@ test "an old status orders nothing, and one that's refused changes nothing" {
   backlog.keep(status_of(0, 2, 4))
   backlog.replay(edit records, edit turn)
   expect records == before
+}
+
+type Gap = Int where 0 <= it <= 12
+type Strain = Int where 20 <= it <= 100  // The cutter is rated for 40, and may take 90.
+type Stretch { seconds: Gap, load: Strain, is_stop_lost: Bool }
+
+fn step(edit records: Ledger, planned: Machine, status: Status) -> Decision {
+  var turn = Turn { machine: planned, policy: no_reserve, now: Moment.epoch() }
+  records.step(status, edit turn)
+}
+
+fn run_until_cutting(edit records: Ledger, planned: Machine, edit mill: Mill) {
+  while mill.tick() is none {
+    if step(edit records, planned, mill.status()) is :send(request) { _ = mill.obey(request) }
+  }
+}
+
+test "a cut is judged no more lightly for being heard while nothing could be saved" (
+  is_finishing: Bool,
+  stretches: List<Stretch>,
+) {
+  operation = if is_finishing { finish("flat", 40) } else { rough("flat", 40) }
+  planned = machine([tool(1, "flat", 50)], [piece("core", [operation])])
+  var mill = Mill.new(planned, "a"), records = Ledger.new(), backlog = Backlog.new()
+  run_until_cutting(edit records, planned, edit mill)
+
+  // This ledger takes in each status as it comes.
+  var ideal = copy records, heaviest = 40
+  for stretch in stretches {
+    mill.loads["core"] = stretch.load
+    heaviest = max(heaviest, stretch.load)
+    for _ in 0..stretch.seconds { _ = mill.tick() }
+    status = Status { ..mill.status(), is_ready: false }
+    backlog.keep(status)
+    if step(edit ideal, planned, status) is :send(stop) and not stretch.is_stop_lost {
+      _ = mill.obey(stop)
+    }
+  }
+
+  var turn = Turn { machine: planned, policy: no_reserve, now: Moment.epoch() }
+  backlog.replay(edit records, edit turn)
+  (cutter, due) = (records.magazine("mill-1").cutter(1), ideal.magazine("mill-1").cutter(1))
+  expect cutter.total_seconds == due.total_seconds and cutter.fault == due.fault
+  expect due.wear <= cutter.wear <= cutter.total_seconds * (100 * heaviest).ceil_div(40)
+
+  // Only the extra wear may set aside a piece that would have been sound.
+  has_outrun = is_finishing and cutter.wear > 50 * 100 and mill.is_ready()
+  expect records.pieces.is_suspect("core") == (ideal.pieces.is_suspect("core") or has_outrun)
+  if not ideal.pieces.is_suspect("core") {
+    expect records.stations["mill-1"].open_cut() == ideal.stations["mill-1"].open_cut()
+  }
 }
