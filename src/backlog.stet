@@ -1,5 +1,5 @@
-// One machine's statuses that were heard, but couldn't be saved. The next status makes up for a
-// lost one only until the machine restarts, so the last from each of its boots is kept.
+// One machine's statuses that were heard, but couldn't be saved. Each is kept until a later one
+// makes up for it, so that a night of them stays short enough to go through at every poll.
 import ./ledger { Ledger }
 import ./protocol { Status }
 import ./station { Turn }
@@ -9,10 +9,21 @@ pub type Backlog { statuses: List<Status> = [] }
 pub fn Backlog.new() -> Backlog { Backlog {} }
 
 pub fn Backlog.keep(edit self, status: Status) {
-  if @statuses.last()?.boot == status.boot { _ = @statuses.pop() }
+  while @statuses.last() is some(earlier) and makes_up_for(status, earlier) { _ = @statuses.pop() }
 
   // It will be too old to give an order with.
   @statuses.push(Status { ..status, is_ready: false })
+}
+
+// It says the same of the order, has all of the earlier one's seconds, and at no lighter a load.
+fn makes_up_for(later: Status, earlier: Status) -> Bool {
+  later.boot == earlier.boot
+    and later.order?.ticket == earlier.order?.ticket
+    and later.order?.state == earlier.order?.state
+    and earlier.meters.all(was => {
+      now = later.meter(was.pocket)
+      now.seconds >= was.seconds and now.load >= was.load
+    })
 }
 
 pub fn Backlog.replay(self, edit records: Ledger, edit turn: Turn) {

@@ -100,3 +100,13 @@ test "a cut is judged no more lightly for being heard while nothing could be sav
     expect records.stations["mill-1"].open_cut() == ideal.stations["mill-1"].open_cut()
   }
 }
+
+test "a night of statuses leaves no more of them than there were loads" {
+  var backlog = Backlog.new()
+  for ticket in 0..20_000 {
+    var status = status_of(0, ticket, 2 * ticket)
+    status.meters[0].load = 60 - ticket % 31
+    backlog.keep(status)
+    expect backlog.statuses.size <= 31
+  }
+}

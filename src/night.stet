@@ -108,8 +108,9 @@ fn Watch.save_step(edit self, status: Status) -> Decision {
 // No order may be given that hasn't been saved, but a full disk mustn't keep a cut from being
 // stopped.
 fn Watch.stop_if_unsafe(self, link: Link, status: Status) {
-  var unsaved = ledger.load(), turn = Turn { machine: @machine, policy: @policy, now: Clock.now() }
-  decision = unsaved.step(status, edit turn) catch e {
+  var records = ledger.load(), turn = Turn { machine: @machine, policy: @policy, now: Clock.now() }
+  @unsaved.replay(edit records, edit turn)
+  decision = records.step(status, edit turn) catch e {
     if e is cutters.BadMeter(_) { stop_unmetered(link, status) }
     fail e
   }
