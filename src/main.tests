@@ -2,8 +2,8 @@
 import json
 import server/scenarios {
   CommandResult, HostProcess, check_all_or_nothing, check_concurrent, heal_network, host, listen_at,
-  main_host, partition, power_loss, read_file, run_command, set_disk_fault, start_command, wait,
-  write, write_file,
+  main_host, partition, power_loss, read_file, remove_file, run_command, set_disk_fault,
+  start_command, wait, write, write_file,
 }
 import tasks
 import ./ledger { Ledger }
@@ -601,5 +601,29 @@ test "a swap while the disk is full doesn't make the piece suspect" with scenari
     set_disk_fault(:ok)
     _ = answer(5, stopped, 45, 80)
     expect saved().pieces.suspects.is_empty() and saved().stations["mill-1"].unchecked?.to == 45
+  })
+}
+
+test "an overloaded cut is stopped and charged, though the ledger is damaged" with scenarios {
+  in_a_scripted_cut(_ => {
+    whole = read_file("records/ledger.json") else panic("the cut was saved")
+    write_file("records/ledger.json", `{"stations`)
+    expect answer(3, cut_runs, 10, 200).contains(stop)
+    write_file("records/ledger.json", whole)
+    _ = answer(4, cut_is_done, 60, 40)
+    expect saved().magazine("mill-1").cutter(1).fault == :overloaded
+  })
+}
+
+test "a run doesn't start afresh if its ledger is taken away" with scenarios {
+  with_shop([first_machine], () => {
+    _ = start_mill("one", first_machine, "--overload core")
+    keeper = start_command("run")
+    wait(3m)
+    expect saved().pieces.is_suspect("core") and has_finished("lid", "rough")
+    remove_file("records/ledger.json")
+    wait(3m)
+    expect keeper.stderr().count("core: cutting") == 1
+    expect keeper.stderr().count("lid: cutting") == 1
   })
 }
