@@ -567,6 +567,7 @@ fn passed_check(ticket: Int) -> OrderStatus {
 const cut_runs = OrderStatus { ticket: 2, state: :running }
 const cut_is_done = OrderStatus { ticket: 2, state: :done }
 const stop = `"type":"stop"`
+const poll = `{"type":"poll"}` + "\n"
 
 test "a brief overload counts, though the disk was full and the stop came too late" with scenarios {
   in_a_scripted_cut(_ => {
@@ -625,5 +626,43 @@ test "a run doesn't start afresh if its ledger is taken away" with scenarios {
     wait(3m)
     expect keeper.stderr().count("core: cutting") == 1
     expect keeper.stderr().count("lid: cutting") == 1
+  })
+}
+
+type Mishap = disk_is_full | cannot_be_read | cut_short | emptied | removed | goes_back | begun_anew
+
+fn Mishap.strike(self, earlier: Str) {
+  match self {
+    :disk_is_full => set_disk_fault(:full)
+    :cannot_be_read => main_host().edit_disk(disk => disk.denied.push("records/ledger.json"))
+    :cut_short => write_file("records/ledger.json", earlier.first_bytes(earlier.size / 2))
+    :emptied => write_file("records/ledger.json", "")
+    :removed => remove_file("records/ledger.json")
+    :goes_back => write_file("records/ledger.json", earlier)
+    :begun_anew => write_file("records/ledger.json", json.encode(Ledger.new()))
+  }
+}
+
+test "whatever befalls the ledger in a run, just the bad cuts are stopped, and nothing is forgotten"
+    with scenarios {
+  mishap = each(Mishap.all)
+  (load, wear, must_stop) = each((40, 4500, false), (80, 9000, true), (200, 19_500, true))
+  in_a_scripted_cut(_ => {
+    earlier = read_file("records/ledger.json") else panic("the cut was saved")
+    _ = answer(3, cut_runs, 10, min(load, 80))
+    latest = read_file("records/ledger.json") else panic("the cut was saved")
+
+    mishap.strike(earlier)
+    expect answer(4, cut_runs, 20, min(load, 80)) == poll
+    expect answer(5, cut_runs, 45, load).contains(stop) == must_stop
+    expect answer(6, cut_is_done, 45, 40) == poll
+
+    set_disk_fault(:ok)
+    main_host().edit_disk(disk => disk.denied.clear())
+    write_file("records/ledger.json", latest)
+    expect answer(7, cut_is_done, 45, 40).contains(`"type":"check"`)
+    cutter = saved().magazine("mill-1").cutter(1)
+    expect cutter.total_seconds == 45 and cutter.wear == wear
+    expect saved().pieces.is_suspect("core") == (load == 200)
   })
 }
