@@ -44,10 +44,12 @@
 - Stopping the keeper doesn't stop the machines. Each ends its order unwatched, and the next run
   takes up the result.
 - An order that's running, and that the keeper has no record of, is stopped.
-- While the ledger can't be saved, no cut or check is ordered, but a stop still is. The run holds on
-  to what it hears meanwhile. Those seconds may be charged at a heavier load that came after them,
-  but never at a lighter one. They're only lost if it ends before it can save them, and the machine
-  restarts too.
+- While the ledger can't be read or saved, no cut or check is ordered, but a stop still is. The run
+  holds on to what it hears meanwhile. Those seconds may be charged at a heavier load that came
+  after them, but never at a lighter one. They're only lost if it ends before it can save them, and
+  the machine restarts too.
+- A run treats a ledger that has lost a machine, or some of its seconds, as one that can't be read.
+  To start afresh or from a backup, end the run first.
 - A machine that's out of reach is tried again at each poll, for ever, even with `--until-idle`.
 - The report lists the finished operations of all the pieces that are still in the plan, from any
   night, and every suspect piece, whether or not it's in the plan. Its times are local.

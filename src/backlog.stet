@@ -4,9 +4,22 @@ import ./ledger { Ledger }
 import ./protocol { Status }
 import ./station { Turn }
 
-pub type Backlog { statuses: List<Status> = [] }
+pub type Backlog {
+  saved: Ledger,  // the machine's excerpt of the ledger that these statuses follow
+  statuses: List<Status> = [],
+}
 
-pub fn Backlog.new() -> Backlog { Backlog {} }
+pub data Replaced {}
+
+pub Replaced is Shown {
+  fn text(self) -> LogLine {
+    "records/ledger.json has been removed or replaced during this run"
+  }
+}
+
+pub fn Backlog.new(saved: Ledger, machine: Str) -> Backlog {
+  Backlog { saved: saved.excerpt(machine) }
+}
 
 pub fn Backlog.keep(edit self, status: Status) {
   while @statuses.last() is some(earlier) and makes_up_for(status, earlier) { _ = @statuses.pop() }
@@ -24,6 +37,22 @@ fn makes_up_for(later: Status, earlier: Status) -> Bool {
       now = later.meter(was.pocket)
       now.seconds >= was.seconds and now.load >= was.load
     })
+}
+
+// A ledger that has lost what was saved would have pieces cut again, and cutters taken for new.
+pub fn Backlog.check_follows(self, records: Ledger) {
+  if records.has_lost(@saved) { fail Replaced {} }
+}
+
+// What the machine's records would be if all had been saved, whatever has become of their file.
+pub fn Backlog.outcome(self, on_file: Ledger?, edit turn: Turn) -> Ledger {
+  var records = match on_file {
+    some(found) if not found.has_lost(@saved) => found.excerpt(turn.machine.name)
+    else => copy @saved
+  }
+
+  @replay(edit records, edit turn)
+  records
 }
 
 pub fn Backlog.replay(self, edit records: Ledger, edit turn: Turn) {

@@ -22,14 +22,22 @@ fn stepped(records: Ledger, backlog: Backlog, status: Status) -> Ledger {
 }
 
 test "whichever saves fail, every second that was heard is counted once" (polls: List<Poll>) {
-  var records = Ledger.new(), backlog = Backlog.new(), boot = 0, meter = 0, heard = 0
+  var records = Ledger.new()
+  var backlog = Backlog.new(Ledger.new(), "mill-1")
+  var boot = 0
+  var meter = 0
+  var heard = 0
   for ticket, poll in polls {
     if poll.has_restarted { (boot, meter) = (boot + 1, 0) }
     meter += poll.more_seconds
     heard += poll.more_seconds
     status = status_of(boot, ticket, meter)
     if poll.save is not :is_lost { records = stepped(records, backlog, status) }
-    if poll.save is :works { backlog = Backlog.new() } else { backlog.keep(status) }
+    if poll.save is :works {
+      backlog = Backlog.new(Ledger.new(), "mill-1")
+    } else {
+      backlog.keep(status)
+    }
   }
 
   records = stepped(records, backlog, status_of(boot + 1, 0, 0))
@@ -39,7 +47,7 @@ test "whichever saves fail, every second that was heard is counted once" (polls:
 test "an old status orders nothing, and one that's refused changes nothing" {
   mill = machine([tool(1, "flat", 99)], [piece("core", [rough("flat", 10)])])
   var turn = Turn { machine: mill, policy: no_reserve, now: Moment.epoch() }
-  var records = Ledger.new(), backlog = Backlog.new()
+  var records = Ledger.new(), backlog = Backlog.new(Ledger.new(), "mill-1")
   backlog.keep(status_of(0, 1, 5))
   backlog.replay(edit records, edit turn)
   expect records.stations["mill-1"].order is none
@@ -71,7 +79,9 @@ test "a cut is judged no more lightly for being heard while nothing could be sav
 ) {
   operation = if is_finishing { finish("flat", 40) } else { rough("flat", 40) }
   planned = machine([tool(1, "flat", 50)], [piece("core", [operation])])
-  var mill = Mill.new(planned, "a"), records = Ledger.new(), backlog = Backlog.new()
+  var mill = Mill.new(planned, "a")
+  var records = Ledger.new()
+  var backlog = Backlog.new(Ledger.new(), "mill-1")
   run_until_cutting(edit records, planned, edit mill)
 
   // This ledger takes in each status as it comes.
@@ -102,7 +112,7 @@ test "a cut is judged no more lightly for being heard while nothing could be sav
 }
 
 test "a night of statuses leaves no more of them than there were loads" {
-  var backlog = Backlog.new()
+  var backlog = Backlog.new(Ledger.new(), "mill-1")
   for ticket in 0..20_000 {
     var status = status_of(0, ticket, 2 * ticket)
     status.meters[0].load = 60 - ticket % 31

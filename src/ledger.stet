@@ -56,6 +56,24 @@ pub fn Ledger.magazine(self, machine: Str) -> Magazine {
   @stations.get(machine)?.magazine else Magazine {}
 }
 
+// Just what it takes to tell whether this machine's order has to be stopped.
+pub fn Ledger.excerpt(self, machine: Str) -> Ledger {
+  var stations = Map<Text, Station>()
+  if @stations.get(machine) is some(found) { stations[machine] = found }
+  Ledger { stations, pieces: @pieces.without_progress() }
+}
+
+// No change takes away a station or any of its seconds, so a ledger that lacks some of an earlier
+// one's has been removed or replaced.
+pub fn Ledger.has_lost(self, earlier: Ledger) -> Bool {
+  earlier.stations.any((name, was) => {
+    now = @stations.get(name) else return true
+    was.magazine.cutters.any(
+      (pocket, cutter) => now.magazine.cutter(pocket).total_seconds < cutter.total_seconds
+    )
+  })
+}
+
 spec fn Ledger.station(self, machine: Str) -> Station { @stations.get(machine) else Station.new() }
 
 // All that a run does with a status goes through here.
@@ -240,7 +258,6 @@ pub fn load() -> Ledger {
 // end.
 pub fn change<R, E>(wait: Duration = forever, apply: readonly fn(edit Ledger) -> R fails E) -> R {
   var answer: R? = none
-  io.make_folders("records")
   io.update("records/ledger.json", wait: wait, contents => {
     var ledger = if contents is some(saved) { decode(saved) } else { Ledger {} }
     answer = apply(edit ledger)

@@ -46,8 +46,12 @@ fn run(shop: Plan, options: Run) {
   }
 
   now = Clock.now()
-  ledger.change((edit records) => records.adopt(shop, now))
-  _ = sockets.until_signal([:int, :term], 5s, () => night.run(shop, options.until_idle))
+  saved = ledger.change((edit records) => {
+    records.adopt(shop, now)
+    copy records
+  })
+
+  _ = sockets.until_signal([:int, :term], 5s, () => night.run(shop, saved, options.until_idle))
   print_report(shop)
 }
 
@@ -56,6 +60,7 @@ fn print_report(shop: Plan) {
 }
 
 fn clear(piece: Str) {
+  io.make_folders("records")
   if not ledger.change((edit records) => records.clear(piece)) {
     fail error.other("no piece named {piece} is suspect")
   }
@@ -67,6 +72,7 @@ fn replace_cutter(shop: Plan, name: Str, pocket: Pocket, used_seconds: Seconds) 
     fail error.other("the plan has no pocket {pocket} in {name}")
   }
 
+  io.make_folders("records")
   now = Clock.now()
   spoiled = ledger.change((edit records) => records.replace_cutter(name, pocket, used_seconds, now))
   if spoiled is some(piece) {

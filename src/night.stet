@@ -17,15 +17,17 @@ type Watch {
   machine: read Machine,
   policy: Policy,
   until_idle: Bool,
-  unsaved: Backlog = Backlog.new(),
+  unsaved: Backlog,
   // The last of these that was logged, so that one which lasts all night is logged once.
   condition: Text? = none,
 }
 
 // Runs until it's canceled or, with `until_idle`, until no machine has anything that it can do.
-pub fn run(shop: Plan, until_idle: Bool) {
+pub fn run(shop: Plan, saved: Ledger, until_idle: Bool) {
   tasks.each_index(shop.machines.size, index => {
-    var watch = Watch { machine: shop.machines[index], policy: shop.policy, until_idle }
+    machine = shop.machines[index]
+    unsaved = Backlog.new(saved, machine.name)
+    var watch = Watch { machine, policy: shop.policy, until_idle, unsaved }
     watch.tend()
   })
 }
@@ -63,7 +65,7 @@ fn Watch.converse(edit self) {
   loop {
     status = link.poll()
     decision = @save_step(status) catch e {
-      if e is io.Error(_) {
+      if e is io.Error(_) | ledger.Damaged(_) | backlog.Replaced(_) {
         if status.machine == @machine.name { @unsaved.keep(status) }
         @stop_if_unsafe(link, status)
       }
@@ -90,14 +92,15 @@ fn Watch.save_step(edit self, status: Status) -> Decision {
   claim if succeeds { io.update returned _ }
 
   now = Clock.now()
-  (decision, lines) = ledger.change(wait: ledger_wait, (edit records) => {
+  (decision, lines, emptied) = ledger.change(wait: ledger_wait, (edit records) => {
+    @unsaved.check_follows(records)
     var turn = Turn { machine: @machine, policy: @policy, now }
     @unsaved.replay(edit records, edit turn)
     decided = records.step(status, edit turn)
-    (decided, take turn.log)
+    (decided, take turn.log, Backlog.new(records, @machine.name))
   })
 
-  @unsaved = Backlog.new()
+  @unsaved = emptied
   for line in lines { @log(line) }
   @log_condition(
     if decision is :idle { "there's nothing more that it can cut" } else { "in touch" }
@@ -105,11 +108,12 @@ fn Watch.save_step(edit self, status: Status) -> Decision {
   decision
 }
 
-// No order may be given that hasn't been saved, but a full disk mustn't keep a cut from being
-// stopped.
+// No order may be given that hasn't been saved, but no trouble with the ledger may keep a cut from
+// being stopped.
 fn Watch.stop_if_unsafe(self, link: Link, status: Status) {
-  var records = ledger.load(), turn = Turn { machine: @machine, policy: @policy, now: Clock.now() }
-  @unsaved.replay(edit records, edit turn)
+  on_file: Ledger? = ledger.load() catch _ { none }
+  var turn = Turn { machine: @machine, policy: @policy, now: Clock.now() }
+  var records = @unsaved.outcome(on_file, edit turn)
   decision = records.step(status, edit turn) catch e {
     if e is cutters.BadMeter(_) { stop_unmetered(link, status) }
     fail e
@@ -125,10 +129,10 @@ fn stop_unmetered(link: Link, status: Status) {
 
 fn Watch.note_trouble(edit self, problem: Str) {
   now = Clock.now()
-  ledger.change(
-    wait: ledger_wait,
-    (edit records) => records.note_trouble(@machine.name, problem, now),
-  ) catch e {
+  ledger.change(wait: ledger_wait, (edit records) => {
+    @unsaved.check_follows(records)
+    records.note_trouble(@machine.name, problem, now)
+  }) catch e {
     return @log_condition("{problem} (and that can't be saved for the report: {e})")
   }
 

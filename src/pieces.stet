@@ -49,6 +49,8 @@ pub fn Pieces.new() -> Pieces { Pieces {} }
 
 pub fn Pieces.is_suspect(self, piece: Str) -> Bool { @suspects.has(piece) }
 
+pub fn Pieces.without_progress(self) -> Pieces { Pieces { suspects: @suspects } }
+
 pub fn Pieces.set_aside(edit self, piece: Str, doubt: Doubt) {
   claim @suspects.has(piece)
 
