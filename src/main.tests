@@ -1,8 +1,8 @@
 // These tests run the real keeper on a simulated computer, and the mill program on others.
 import json
 import server/scenarios {
-  CommandResult, HostProcess, check_all_or_nothing, check_concurrent, heal_network, host, listen_at,
-  main_host, partition, power_loss, read_file, remove_file, run_command, set_disk_fault,
+  CommandResult, HostProcess, check_all_or_nothing, check_concurrent, close, heal_network, host,
+  listen_at, main_host, partition, power_loss, read_file, remove_file, run_command, set_disk_fault,
   start_command, wait, write, write_file,
 }
 import tasks
@@ -664,5 +664,31 @@ test "whatever befalls the ledger in a run, just the bad cuts are stopped, and n
     cutter = saved().magazine("mill-1").cutter(1)
     expect cutter.total_seconds == 45 and cutter.wear == wear
     expect saved().pieces.is_suspect("core") == (load == 200)
+  })
+}
+
+test "what couldn't be saved is saved later, though its machine has been turned off"
+    with scenarios {
+  in_a_scripted_cut(_ => {
+    set_disk_fault(:full)
+    _ = answer(3, cut_runs, 50, 200)
+    close("mill")
+    wait(1m)
+    set_disk_fault(:ok)
+    wait(1m)
+    expect seconds_cut("mill-1") == [50, 0, 0] and saved().pieces.is_suspect("core")
+  })
+}
+
+test "a run that ends with the disk still full says that its report is out of date" with scenarios {
+  in_a_scripted_cut(keeper => {
+    set_disk_fault(:full)
+    _ = answer(3, cut_runs, 50, 200)
+    keeper.signal(:int)
+    expect keeper.wait_for_exit(5s) == 1
+    expect keeper.stdout().starts_with("Finished operations")
+    expect keeper.stderr().ends_with(
+      "keeper: the report is out of date, as some of what mill-1 reported couldn't be saved\n"
+    )
   })
 }
