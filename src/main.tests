@@ -58,9 +58,10 @@ fn hang() -> u8 {
   0
 }
 
-fn hold_the_ledger() {
-  _ = main_host().start_command("", program: "hang")
+fn hold_the_ledger() -> HostProcess {
+  command = main_host().start_command("", program: "hang")
   wait(100ms)
+  command
 }
 
 fn start_mill(name: Str, machine: Str, options: Str = "") -> HostProcess {
@@ -324,7 +325,7 @@ test "an overloaded cut is stopped even when a command hangs with the ledger loc
     _ = start_mill("one", first_machine, "--overload core")
     keeper = start_command("run --until-idle")
     wait(7s)
-    hold_the_ledger()
+    _ = hold_the_ledger()
     expect keeper.wait_for_exit(10m) == 0
     expect seconds_cut("mill-1") == [4, 50, 0]
     expect saved().pieces.suspects["core"][0].reason == :overload
@@ -520,7 +521,7 @@ test "a machine whose meter runs backward is stopped, and keeps its seconds" wit
 
     wait(3s)
     is_locked = each(false, true)
-    if is_locked { hold_the_ledger() }
+    if is_locked { _ = hold_the_ledger() }
     limit = if is_locked { 3s } else { 1s }  // It waits 2 s for the ledger.
     status.ticket = 2
     status.order = protocol.OrderStatus { ticket: 1, state: :running }
@@ -544,7 +545,13 @@ fn in_a_scripted_cut(scene: fn(HostProcess)) {
 }
 
 // Answers a poll with pocket 1's meter, and returns what the keeper sends before its next.
-fn answer(ticket: Int, order: OrderStatus?, seconds: Seconds, load: Load) -> Text {
+fn answer(
+  ticket: Int,
+  order: OrderStatus?,
+  seconds: Seconds,
+  load: Load,
+  limit: Duration = 1s,
+) -> Text {
   status = protocol.Status {
     machine: "mill-1",
     boot: "a",
@@ -554,7 +561,7 @@ fn answer(ticket: Int, order: OrderStatus?, seconds: Seconds, load: Load) -> Tex
     order,
   }
 
-  replies = write("mill", "{json.encode(status)}\n", 1s)
+  replies = write("mill", "{json.encode(status)}\n", limit)
   listen_at("mill", 7001)  // This hangs up, and the keeper connects again.
   wait(5s)
   replies.map(reply => reply.body).join("")
@@ -690,5 +697,34 @@ test "a run that ends with the disk still full says that its report is out of da
     expect keeper.stderr().ends_with(
       "keeper: the report is out of date, as some of what mill-1 reported couldn't be saved\n"
     )
+  })
+}
+
+type Outage = full_disk | hung_command
+
+test "however a run is ended, it has saved all that it heard, or it fails" with scenarios {
+  outage = each(Outage.all)
+  is_machine_off = each(false, true)
+  room_before_the_end: Duration? = each(none, 0s, 1m)
+  in_a_scripted_cut(keeper => {
+    var holder: HostProcess? = none
+    match outage {
+      :full_disk => set_disk_fault(:full)
+      :hung_command => holder = hold_the_ledger()
+    }
+
+    _ = answer(3, cut_runs, 50, 200, limit: 3s)
+    if is_machine_off { close("mill") }
+    if room_before_the_end is some(pause) {
+      set_disk_fault(:ok)
+      if holder is some(command) { command.signal(:kill) }
+      wait(pause)
+    }
+
+    keeper.signal(:term)
+    is_saved = room_before_the_end is not none
+    expect keeper.wait_for_exit(5s) == if is_saved { 0 } else { 1 }
+    expect seconds_cut("mill-1") == [if is_saved { 50 } else { 0 }, 0, 0]
+    expect keeper.stdout().contains("the motor was overloaded") == is_saved
   })
 }
