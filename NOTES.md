@@ -46,8 +46,8 @@
 - An order that's running, and that the keeper has no record of, is stopped.
 - While the ledger can't be read or saved, no cut or check is ordered, but a stop still is. The run
   holds on to what it hears meanwhile. Those seconds may be charged at a heavier load that came
-  after them, but never at a lighter one. They're only lost if it ends before it can save them, and
-  the machine restarts too.
+  after them, but never at a lighter one. It tries to save them at each poll and as it ends, and if
+  it still can't, it prints the report, says that it's out of date and exits with 1.
 - A run treats a ledger that has lost a machine, or some of its seconds, as one that can't be read.
   To start afresh or from a backup, end the run first.
 - A machine that's out of reach is tried again at each poll, for ever, even with `--until-idle`.

@@ -21,6 +21,8 @@ pub fn Backlog.new(saved: Ledger, machine: Str) -> Backlog {
   Backlog { saved: saved.excerpt(machine) }
 }
 
+pub fn Backlog.is_empty(self) -> Bool { @statuses.is_empty() }
+
 pub fn Backlog.keep(edit self, status: Status) {
   while @statuses.last() is some(earlier) and makes_up_for(status, earlier) { _ = @statuses.pop() }
 
@@ -39,11 +41,6 @@ fn makes_up_for(later: Status, earlier: Status) -> Bool {
     })
 }
 
-// A ledger that has lost what was saved would have pieces cut again, and cutters taken for new.
-pub fn Backlog.check_follows(self, records: Ledger) {
-  if records.has_lost(@saved) { fail Replaced {} }
-}
-
 // What the machine's records would be if all had been saved, whatever has become of their file.
 pub fn Backlog.outcome(self, on_file: Ledger?, edit turn: Turn) -> Ledger {
   var records = match on_file {
@@ -56,6 +53,9 @@ pub fn Backlog.outcome(self, on_file: Ledger?, edit turn: Turn) -> Ledger {
 }
 
 pub fn Backlog.replay(self, edit records: Ledger, edit turn: Turn) {
+  // Going on from such a ledger would have pieces cut again, and cutters taken for new.
+  if records.has_lost(@saved) { fail Replaced {} }
+
   // A save that failed may have taken effect, and going back to an earlier boot would count its
   // seconds twice.
   first = @statuses.find_where(status => status.boot == records.magazine(turn.machine.name).boot)

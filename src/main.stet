@@ -51,8 +51,15 @@ fn run(shop: Plan, options: Run) {
     copy records
   })
 
-  _ = sockets.until_signal([:int, :term], 5s, () => night.run(shop, saved, options.until_idle))
+  (behind, _) =
+    sockets.until_signal([:int, :term], 5s, () => night.run(shop, saved, options.until_idle))
   print_report(shop)
+  if not behind.is_empty() {
+    names = system.unquoted_line(behind.join(", "))
+    fail error.other(
+      "the report is out of date, as some of what {names} reported couldn't be saved"
+    )
+  }
 }
 
 fn print_report(shop: Plan) {

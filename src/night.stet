@@ -23,13 +23,17 @@ type Watch {
 }
 
 // Runs until it's canceled or, with `until_idle`, until no machine has anything that it can do.
-pub fn run(shop: Plan, saved: Ledger, until_idle: Bool) {
-  tasks.each_index(shop.machines.size, index => {
-    machine = shop.machines[index]
+// Returns the names of the machines whose statuses couldn't all be saved.
+pub fn run(shop: Plan, saved: Ledger, until_idle: Bool) -> List<Text> {
+  behind = tasks.map(shop.machines, machine => {
     unsaved = Backlog.new(saved, machine.name)
     var watch = Watch { machine, policy: shop.policy, until_idle, unsaved }
     watch.tend()
+    name: Text? = if as_cleanup(() => watch.catch_up()) { none } else { machine.name }
+    name
   })
+
+  behind.filter_map(name => name)
 }
 
 // Whatever goes wrong, it connects again. The next status then says what was missed.
@@ -91,21 +95,37 @@ fn Watch.save_step(edit self, status: Status) -> Decision {
 
   claim if succeeds { io.update returned _ }
 
-  now = Clock.now()
-  (decision, lines, emptied) = ledger.change(wait: ledger_wait, (edit records) => {
-    @unsaved.check_follows(records)
-    var turn = Turn { machine: @machine, policy: @policy, now }
-    @unsaved.replay(edit records, edit turn)
-    decided = records.step(status, edit turn)
-    (decided, take turn.log, Backlog.new(records, @machine.name))
-  })
-
-  @unsaved = emptied
-  for line in lines { @log(line) }
+  decision = @save((edit records, edit turn) => records.step(status, edit turn))
   @log_condition(
     if decision is :idle { "there's nothing more that it can cut" } else { "in touch" }
   )
   decision
+}
+
+// Each change takes in the backlog first, since the machine may never answer again.
+fn Watch.save<R, E>(edit self, apply: readonly fn(edit Ledger, edit Turn) -> R fails E) -> R {
+  now = Clock.now()
+  (answer, lines, emptied) = ledger.change(wait: ledger_wait, (edit records) => {
+    var turn = Turn { machine: @machine, policy: @policy, now }
+    @unsaved.replay(edit records, edit turn)
+    applied = apply(edit records, edit turn)
+    (applied, take turn.log, Backlog.new(records, @machine.name))
+  })
+
+  @unsaved = emptied
+  for line in lines { @log(line) }
+  answer
+}
+
+// Returns false if some statuses are still unsaved.
+fn Watch.catch_up(edit self) -> Bool {
+  if @unsaved.is_empty() { return true }
+  @save((edit _records, edit _turn) => {}) catch e {
+    @log("{e}")
+    return false
+  }
+
+  true
 }
 
 // No order may be given that hasn't been saved, but no trouble with the ledger may keep a cut from
@@ -128,10 +148,8 @@ fn stop_unmetered(link: Link, status: Status) {
 }
 
 fn Watch.note_trouble(edit self, problem: Str) {
-  now = Clock.now()
-  ledger.change(wait: ledger_wait, (edit records) => {
-    @unsaved.check_follows(records)
-    records.note_trouble(@machine.name, problem, now)
+  @save((edit records, edit turn) => {
+    records.note_trouble(turn.machine.name, problem, turn.now)
   }) catch e {
     return @log_condition("{problem} (and that can't be saved for the report: {e})")
   }
