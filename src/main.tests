@@ -728,3 +728,23 @@ test "however a run is ended, it has saved all that it heard, or it fails" with 
     expect keeper.stdout().contains("the motor was overloaded") == is_saved
   })
 }
+
+test "a cutter is measured again if the plan has given its pocket another tool" with scenarios {
+  with_shop([second_machine], () => {
+    _ = start_mill("two", second_machine)
+    keeper = start_command("run")
+    wait(each(49s, 2m))  // The check after slide's cut is under way, or long over.
+    keeper.signal(:kill)
+    expect seconds_cut("mill-2") == [40, 0, 0]
+    wait(1m)
+
+    // The old cutter is still in the pocket, and is 25 mm longer.
+    edited =
+      second_machine.replace("75000", "50000").replace("flat", "ball").replace("slide", "insert")
+    write_file("plan.json", plan_text([edited]))
+    keeper_again = start_command("run --until-idle")
+    exit_code = keeper_again.wait_for_exit(5m)
+    expect not keeper_again.stderr().contains("insert: cutting") and exit_code == 0
+    expect has_finished("slide", "rough") and saved().magazine("mill-2").cutter(1).fault is not none
+  })
+}
