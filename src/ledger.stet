@@ -129,7 +129,7 @@ pub fn Ledger.step(edit self, status: Status, edit turn: Turn) -> Decision {
 
   // No cut is ordered while the last is unchecked, or with a cutter that hasn't just been measured.
   claim if succeeds {
-    rules.checks_between_cuts(was, @station(machine.name), status, policy, result)
+    rules.checks_between_cuts(was, @station(machine.name), status, machine, policy, result)
   }
 
   // A cutter that fails its check or overloads the motor gets a fault, which no step takes away.
@@ -219,6 +219,9 @@ pub fn Ledger.adopt(edit self, shop: Plan, now: Moment) {
   claim every name: Text {
     rules.voids_moved_cut((old self).station(name), @station(name), name, shop, @pieces)
   }
+
+  // No check that was passed under an earlier plan lets a cutter cut.
+  claim every name: Text { @station(name).just_checked is none }
 
   for name, edit tended in @stations {
     invariant rules.keeps_suspects(old @pieces, @pieces)

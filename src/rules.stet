@@ -325,9 +325,18 @@ pub spec fn judges_cutter(
       == if is_first { measured_length(before, status, pocket) } else { was.first_length_um }
 }
 
-// The cutter has passed a check, and the machine has neither restarted nor cut since.
-pub spec fn is_measured(station: Station, status: Status, policy: Policy, pocket: Pocket) -> Bool {
-  (station.just_checked == pocket or passes_check(station, status, policy, pocket))
+// The cutter has passed a check as the tool that the plan now gives, and the machine has neither
+// restarted nor cut since.
+pub spec fn is_measured(
+  station: Station,
+  status: Status,
+  machine: Machine,
+  policy: Policy,
+  pocket: Pocket,
+) -> Bool {
+  is_as_planned = station.order?.task is some(:check(tool)) and machine.tools.has(tool)
+  (station.just_checked == pocket
+      or (passes_check(station, status, policy, pocket) and is_as_planned))
     and station.magazine.boot == status.boot
     and every meter in status.meters { new_seconds(station.magazine, status, meter.pocket) <= 0 }
 }
@@ -338,6 +347,7 @@ pub spec fn checks_between_cuts(
   before: Station,
   after: Station,
   status: Status,
+  machine: Machine,
   policy: Policy,
   decision: Decision,
 ) -> Bool {
@@ -347,12 +357,13 @@ pub spec fn checks_between_cuts(
     if decision is :send(:cut(_)) | :idle or open_cut(after)?.tool != cut.tool { return false }
   }
 
-  if decision is :send(:cut(next)) and not is_measured(before, status, policy, next.pocket) {
+  if decision is :send(:cut(next))
+      and not is_measured(before, status, machine, policy, next.pocket) {
     return false
   }
 
   if after.just_checked is some(pocket) {
-    is_measured(before, status, policy, pocket)
+    is_measured(before, status, machine, policy, pocket)
   } else {
     true
   }
@@ -502,7 +513,7 @@ pub spec fn records_order(
 pub spec fn keeps_open_work(before: Station, after: Station) -> Bool {
   after.order?.ticket == before.order?.ticket
     and after.order?.seconds_before == before.order?.seconds_before
-    and after.just_checked == before.just_checked
+    and (after.just_checked is none or after.just_checked == before.just_checked)
     and (after.unchecked is none) == (before.unchecked is none)
     and if open_cut(before) is some(was) {
       open_cut(after) is some(now) and now == Cut { ..was, is_void: was.is_void or now.is_void }

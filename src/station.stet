@@ -84,7 +84,7 @@ pub fn Station.step(edit self, edit pieces: Pieces, status: Status, edit turn: T
   }
 
   claim if succeeds {
-    rules.checks_between_cuts(old self, self, status, old turn.policy, result)
+    rules.checks_between_cuts(old self, self, status, old turn.machine, old turn.policy, result)
   }
 
   claim if succeeds {
@@ -143,7 +143,7 @@ pub fn Station.replace_cutter(edit self, pocket: Pocket, used_seconds: Seconds) 
 
 fn Station.observe(edit self, edit pieces: Pieces, status: Status, edit turn: Turn) {
   claim if succeeds and @just_checked is some(pocket) {
-    rules.is_measured(old self, status, old turn.policy, pocket)
+    rules.is_measured(old self, status, old turn.machine, old turn.policy, pocket)
   }
 
   claim if succeeds {
