@@ -25,8 +25,8 @@
 ## Other rules
 - Pieces are taken in the plan's order, and stay on the machine that the plan gives them.
 - Of the cutters that will do, the one with the least life left is used.
-- A cutter is also measured before it cuts, unless it was the last one measured and nothing has cut
-  since. A check that gives no length is made again when the machine is ready.
+- A cutter is also measured before it cuts, unless it was the last one measured in this run and
+  nothing has cut since. A check that gives no length is made again when the machine is ready.
 - A piece is also suspect if its cut is stopped by anything but a swap, if its machine restarts
   during the cut, or if its cutter is replaced or it's moved to another machine before the check.
 - A cut whose piece has been moved is stopped and doesn't count. Its cutter is still charged and

@@ -212,8 +212,8 @@ pub fn Ledger.replace_cutter(
   cut.piece
 }
 
-// If the plan has given a piece to another machine while its last cut was still open, that machine
-// mustn't take the piece for sound.
+// Starts a run, whose plan may have been edited. If it has given a piece to another machine while
+// its last cut was still open, that machine mustn't take the piece for sound.
 pub fn Ledger.adopt(edit self, shop: Plan, now: Moment) {
   // Just such cuts are made void, and their pieces are then suspect.
   claim every name: Text {
@@ -231,6 +231,7 @@ pub fn Ledger.adopt(edit self, shop: Plan, now: Moment) {
         identical(@station(other), (old self).station(other))
       } else {
         identical(@station(other).magazine, (old self).station(other).magazine)
+          and @station(other).just_checked is none
           and rules.keeps_open_work((old self).station(other), @station(other))
           and rules.voids_moved_cut(
             (old self).station(other),
@@ -242,6 +243,7 @@ pub fn Ledger.adopt(edit self, shop: Plan, now: Moment) {
       }
     }
 
+    tended.forget_check()
     cut = tended.open_cut() else continue
     if cut.is_void { continue }
     if shop.machines.any(machine => machine.name != name and machine.has_piece(cut.piece)) {

@@ -14,7 +14,7 @@ pub type Station {
   pub readonly order: Order? = none,
   // It has ended, and doesn't count until its cutter is measured.
   pub readonly unchecked: Cut? = none,
-  // It passed its length check, and nothing has cut since.
+  // It passed its length check in this run, and nothing has cut since.
   pub readonly just_checked: Pocket? = none,
 }
   // While a cut is unchecked, the only order that's open is for its check.
@@ -127,6 +127,8 @@ pub fn Station.void_open_cut(edit self) {
   if edit @order is some(order) and edit order.task is :cut(cut) { cut.is_void = true }
   if edit @unchecked is some(cut) { cut.is_void = true }
 }
+
+pub fn Station.forget_check(edit self) { @just_checked = none }
 
 // Forgets any order or cut that the old cutter had open, and returns that cut. If the machine is
 // still at it, the next step stops it.
@@ -297,7 +299,8 @@ fn Station.end_check(
   proved require @order is none
 
   if @magazine.cutter_to_edit(tool.pocket).check_length(length_um, tool, turn.policy) {
-    @just_checked = tool.pocket
+    // The check may have been ordered under an earlier plan.
+    if turn.machine.tools.has(tool) { @just_checked = tool.pocket }
     cut = @unchecked.take() else return
     if cut.is_void { return }
     pieces.record(cut, turn.now)
