@@ -258,3 +258,14 @@ test "a finishing pass that outruns its cutter isn't interrupted, but is suspect
   expect rig.taken == ["check T1", "core/finish 0..60 T1", "check T1"]
   expect rig.reasons("core") == [:outran_life] and rig.has_finished("core", "finish")
 }
+
+test "a pocket where the probe finds nothing fails its check, however wide the tolerance" {
+  var rig = usual_rig()
+  rig.policy.setup_tolerance_um = 100_000
+  rig.run_for(5)
+  var status = rig.mill.status()
+  edit order = status.order else panic("it has taken an order")
+  order.length_um = 0
+  expect rig.step(status) is :send(:check(next)) and next.pocket == 2
+  expect rig.station.magazine.cutter(1).fault is not none
+}
