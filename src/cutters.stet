@@ -108,6 +108,9 @@ pub fn Cutter.is_past_rated_life(self, tool: Tool) -> Bool {
 // Judges a measured length, and returns whether it passed. No two cutters sit in a holder alike, so
 // the plan's length is only a rough guide, and a break is found by the cutter's first measurement.
 pub fn Cutter.check_length(edit self, length_um: Microns, tool: Tool, policy: Policy) -> Bool {
+  // No plan or tolerance lets a pocket pass if the probe found nothing in it.
+  claim if length_um == 0 { not result and @fault is not none }
+
   if @first_length_um is some(first) and (length_um - first).abs() > policy.break_tolerance_um {
     @fault = :broken
     return false

@@ -276,12 +276,13 @@ pub spec fn keeps_seconds(before: Magazine, after: Magazine) -> Bool {
 
 pub spec fn is_near(a: Int, b: Int, tolerance: Int) -> Bool { -tolerance <= a - b <= tolerance }
 
-// The length is near both the plan's and the cutter's first.
+// The probe found a cutter, whose length is near both the plan's and its own first.
 pub spec fn passes_check(station: Station, status: Status, policy: Policy, pocket: Pocket) -> Bool {
   some(:check(tool)) = station.order?.task else return false
   length = measured_length(station, status, pocket) else return false
   first = cutter_in(station.magazine, pocket).first_length_um
-  is_near(length, tool.length_um, policy.setup_tolerance_um)
+  length > 0
+    and is_near(length, tool.length_um, policy.setup_tolerance_um)
     and (if first is some(known) {
       is_near(length, known, policy.break_tolerance_um)
     } else {
