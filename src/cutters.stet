@@ -116,7 +116,7 @@ pub fn Cutter.check_length(edit self, length_um: Microns, tool: Tool, policy: Po
     return false
   }
 
-  if (length_um - tool.length_um).abs() > policy.setup_tolerance_um {
+  if length_um == 0 or (length_um - tool.length_um).abs() > policy.setup_tolerance_um {
     @fault = :wrong_length
     return false
   }
