@@ -269,3 +269,15 @@ test "a pocket where the probe finds nothing fails its check, however wide the t
   expect rig.step(status) is :send(:check(next)) and next.pocket == 2
   expect rig.station.magazine.cutter(1).fault is not none
 }
+
+test "an overloaded finishing pass is stopped, though its piece is cleared first" {
+  var rig = Rig.new([tool(1, "ball", 500)], [piece("core", [finish("ball", 60)])])
+  rig.run_for(20)
+  rig.mill.loads["core"] = 91
+  rig.run_unwatched(1)
+  expect rig.step(rig.mill.status()) is :send(:stop(_))  // It's lost.
+  rig.mill.loads["core"] = 40
+  expect rig.pieces.clear("core")
+  rig.run_for(300)
+  expect rig.taken[2..] == ["stop", "check T1"] and rig.reasons("core") == [:stopped]
+}
