@@ -106,8 +106,8 @@ pub fn Ledger.step(edit self, status: Status, edit turn: Turn) -> Decision {
     }
   }
 
-  // A running cut is stopped just if its piece is suspect or moved, or it's roughing with a cutter
-  // that's used up. So is an order that isn't on record.
+  // A running cut is stopped just if its piece is suspect or moved, its cutter has a fault, or it's
+  // roughing with a cutter that's used up. So is an order that isn't on record.
   claim if succeeds {
     rules.stops_when_it_must(@station(machine.name), @pieces, status, policy, result)
   }

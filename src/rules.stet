@@ -204,6 +204,7 @@ pub spec fn must_stop(station: Station, pieces: Pieces, policy: Policy) -> Bool 
   cutter = cutter_in(station.magazine, cut.tool.pocket)
   cut.is_void
     or pieces.suspects.has(cut.piece)
+    or cutter.fault is not none
     or (cut.operation.pass is :roughing
       and is_used_up(cutter, cut.tool, cut.operation.load, policy))
 }
