@@ -85,7 +85,8 @@ status and decides what to send it, and have the numbers of the rules in NOTES.m
    its cut ends early other than for a swap, is lost track of, is seen to overload the motor, is a
    finishing pass that outruns its cutter, or leaves a cutter that fails its check. A cut that was
    left behind by a moved piece is the exception. A running cut is stopped just if its piece is
-   suspect or moved, it's roughing with a cutter that's used up, or it isn't on record.
+   suspect or moved, its cutter has a fault, it's roughing with a cutter that's used up, or it isn't
+   on record.
 3. Once a status is accepted, each pocket's total is its recorded seconds from before the machine
    last restarted plus the reading in that status, whichever of that boot's statuses were missed or
    repeated.

@@ -342,10 +342,11 @@ fn Station.supervise(edit self, pieces: Pieces, status: Status, edit turn: Turn)
   edit order = @order else return :wait
   :cut(cut) = copy order.task else return :wait
   stop = Decision.send(:stop(StopOrder { boot: status.boot, ticket: order.ticket }))
-  if cut.is_void or pieces.is_suspect(cut.piece) { return stop }
+  cutter = @magazine.cutter(cut.tool.pocket)
+  if cut.is_void or pieces.is_suspect(cut.piece) or cutter.fault is not none { return stop }
 
   // A cut is planned to end in time, so this only happens under a heavier load than planned.
-  left = @magazine.cutter(cut.tool.pocket).seconds_left(cut.tool, cut.operation.load, turn.policy)
+  left = cutter.seconds_left(cut.tool, cut.operation.load, turn.policy)
   if cut.operation.pass is :finishing or left > 0 { return :wait }
   if not order.is_swapping {
     turn.log.push("pocket {cut.tool.pocket} is used up, so stopping it")
