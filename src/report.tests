@@ -1,6 +1,8 @@
 import json { Json }
+import ./mill/model { Mill }
 import ./pieces { Cut, Doubt, Pieces }
-import ./samples { finish, machine, piece, plan_of, rough, tool }
+import ./samples { finish, machine, no_reserve, piece, plan_of, rough, tool }
+import ./station { Turn }
 
 // Only its own methods can change a ledger, so one is made up by way of its saved form.
 data Saved { stations: Map<Text, SavedStation>, pieces: Pieces }
@@ -65,4 +67,44 @@ test "the report has each kind of line" {
       mill-1  1:02:21 of cutting in all  held up since 2027-01-08 03:00: it can't be reached
 
     """
+}
+
+fn listed_pockets(planned: Machine, ledger: Ledger) -> List<Int> {
+  report = text(plan_of([planned]), ledger, Zone.new_utc())
+  planned.tools
+    .filter(fitted => report.contains("mill-1  pocket {fitted.pocket} "))
+    .map(fitted => Int(fitted.pocket))
+}
+
+fn run_for_a_second(edit ledger: Ledger, planned: Machine, edit mill: Mill) {
+  var turn = Turn { machine: planned, policy: no_reserve, now: Moment.epoch() }
+  if ledger.step(mill.status(), edit turn) is :send(request) { _ = mill.obey(request) }
+  _ = mill.tick()
+}
+
+fn with_used(planned: Machine, seconds: [plan.Seconds]) -> Ledger {
+  var ledger = Ledger.new()
+  for at, fitted in planned.tools {
+    _ = ledger.replace_cutter("mill-1", fitted.pocket, seconds[at], Moment.epoch())
+  }
+
+  ledger
+}
+
+test "a cutter isn't called short for the pass that it's in the middle of" {
+  planned = machine([tool(1, "ball", 100)], [piece("core", [finish("ball", 70)])])
+  var ledger = Ledger.new(), mill = Mill.new(planned, "a")
+  for _ in 0..50 { run_for_a_second(edit ledger, planned, edit mill) }
+  expect listed_pockets(planned, ledger) == []
+}
+
+test "a cutter isn't listed for a pass that a new one couldn't make either" {
+  planned = machine([tool(1, "ball", 100)], [piece("core", [finish("ball", 101)])])
+  expect listed_pockets(planned, with_used(planned, [1])) == []
+}
+
+test "each kind that a piece is short of is listed" {
+  work = [piece("core", [rough("flat", 50), finish("ball", 50)])]
+  planned = machine([tool(1, "flat", 100), tool(2, "ball", 100)], work)
+  expect listed_pockets(planned, with_used(planned, [60, 60])) == [1, 2]
 }
