@@ -108,3 +108,57 @@ test "each kind that a piece is short of is listed" {
   planned = machine([tool(1, "flat", 100), tool(2, "ball", 100)], work)
   expect listed_pockets(planned, with_used(planned, [60, 60])) == [1, 2]
 }
+
+type Used = Int where 0 <= it <= 60
+type Length = Int where 1 <= it <= 70
+type Job { is_flat: Bool, is_finishing: Bool, seconds: Length }
+
+// Lets the machine do all that it can, and returns how many operations that finished.
+fn night(planned: Machine, take ledger: Ledger, each_second: fn(Ledger)) -> Int {
+  var mill = Mill.new(planned, "a")
+  for _ in 0..300 {
+    run_for_a_second(edit ledger, planned, edit mill)
+    if mill.is_ready() and ledger.stations["mill-1"].order is none { break }
+    each_second(ledger)
+  }
+
+  planned.pieces[0].operations.size - ledger.pieces.remaining(planned.pieces[0]).size
+}
+
+fn calls_a_cutter_short(planned: Machine, ledger: Ledger) -> Bool {
+  text(plan_of([planned]), ledger, Zone.new_utc()).contains("is short of this kind")
+}
+
+test "the tools to replace are the ones that the machine turns out to need" (
+  used: [Used; 4],
+  jobs: [Job; 3],
+) {
+  var operations = List<Operation>()
+  for at, job in jobs {
+    kind = if job.is_flat { "flat" } else { "ball" }
+    operation = if job.is_finishing { finish(kind, job.seconds) } else { rough(kind, job.seconds) }
+    operations.push(Operation { ..operation, name: "op-{at}" })
+  }
+
+  tools = [tool(0, "flat", 60), tool(1, "flat", 60), tool(2, "ball", 60), tool(3, "ball", 60)]
+  planned = machine(tools, [piece("core", operations)])
+  ledger = with_used(planned, used.map(seconds => plan.Seconds(seconds)))
+  var was_called_short = false
+  as_it_is = night(planned, ledger, now => {
+    if calls_a_cutter_short(planned, now) { was_called_short = true }
+  })
+
+  if as_it_is == jobs.size { expect not was_called_short }
+
+  with_all_new = night(planned, Ledger.new(), _ => {})
+  if jobs.all(job => job.is_flat == jobs[0].is_flat) and with_all_new <= as_it_is {
+    expect not calls_a_cutter_short(planned, ledger)
+  }
+
+  var renewed = copy ledger
+  for pocket in listed_pockets(planned, ledger) {
+    _ = renewed.replace_cutter("mill-1", u16(pocket), 0, Moment.epoch())
+  }
+
+  expect night(planned, renewed, _ => {}) >= with_all_new
+}
