@@ -53,3 +53,6 @@
 - A machine that's out of reach is tried again at each poll, for ever, even with `--until-idle`.
 - The report lists the finished operations of all the pieces that are still in the plan, from any
   night, and every suspect piece, whether or not it's in the plan. Its times are local.
+- The report lists a sound cutter to replace if it's worn out, or if it has any wear and a piece is
+  short of its kind for an operation that new ones would get through. A cut that's under way is
+  taken to end as planned. Each piece is judged as if it had the cutters to itself.

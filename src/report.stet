@@ -1,13 +1,19 @@
 // The morning report.
 import unicode
 import zone { Zone }
+import ./cutters { Cutter }
 import ./ledger { Ledger }
 import ./magazine { Magazine }
-import ./plan { Machine, Name, Operation, Piece, Plan, Tool }
+import ./pieces { Pieces }
+import ./plan { Machine, Operation, Piece, Plan, Policy, Tool }
 import ./scheduler { Scheduler }
+import ./station { Station }
 
 type Row = List<Text>
 type Report { shop: read Plan, ledger: read Ledger, zone: read Zone }
+
+// What a machine will have to work with, once its open cut has ended as planned.
+type Outlook { machine: read Machine, policy: Policy, magazine: Magazine, pieces: Pieces }
 
 pub fn text(shop: Plan, ledger: Ledger, zone: Zone) -> Text {
   report = Report { shop, ledger, zone }
@@ -63,36 +69,31 @@ fn Report.suspect_pieces(self) -> List<Row> {
 
 fn Report.tools_to_replace(self, machine: Machine) -> List<Row> {
   magazine = @ledger.magazine(machine.name)
-  held_up = machine.pieces.filter_map(piece => {
-    @obstacle(machine, magazine, piece).map(operation => (copy piece.name, operation))
-  })
-
+  outlook = @outlook(machine)
   machine.tools.filter_map(tool => {
-    reason = try @reason_to_replace(tool, magazine, held_up)
+    reason = try @reason_to_replace(tool, magazine.cutter(tool.pocket), outlook)
     row: Row = [machine.name, "pocket {tool.pocket}", tool.kind, reason]
     row
   })
 }
 
-fn Report.reason_to_replace(
-  self,
-  tool: Tool,
-  magazine: Magazine,
-  held_up: [(Name, Operation)],
-) -> Text? {
-  cutter = magazine.cutter(tool.pocket)
+fn Report.reason_to_replace(self, tool: Tool, cutter: Cutter, outlook: Outlook) -> Text? {
   if cutter.fault is some(fault) { return fault.description }
 
   // Another new one would be no better.
   if cutter.wear == 0 { return none }
   if cutter.is_worn_out(tool, @shop.policy) { return "worn out" }
-  (piece, operation) = try held_up.first_where(((_, operation)) => operation.kind == tool.kind)
-  left = cutter.seconds_left(tool, tool.rated_load, @shop.policy)
-  "has {duration(left)} left, and {piece} is short of this kind for {operation.name}"
+  for piece in outlook.machine.pieces {
+    operation = outlook.shortage(piece, tool.kind) else continue
+    left = cutter.seconds_left(tool, tool.rated_load, @shop.policy)
+    return "has {duration(left)} left, and {piece.name} is short of this kind for {operation.name}"
+  }
+
+  none
 }
 
 fn Report.unfinished_work(self, machine: Machine) -> List<Row> {
-  magazine = @ledger.magazine(machine.name)
+  outlook = @outlook(machine)
   machine.pieces.filter_map(piece => {
     remaining = @ledger.pieces.remaining(piece)
     if remaining.is_empty() { return none }
@@ -101,7 +102,7 @@ fn Report.unfinished_work(self, machine: Machine) -> List<Row> {
       row.push("waits to be cleared")
     } else if @ledger.stations.get(machine.name)?.open_cut()?.piece == piece.name {
       row.push("has a cut whose length check is still to come")
-    } else if @obstacle(machine, magazine, piece) is some(operation) {
+    } else if outlook.obstacle(piece, outlook.magazine) is some(operation) {
       row.push("needs a {operation.kind} cutter that can do {operation.name}")
     }
 
@@ -119,8 +120,27 @@ fn Report.condition(self, machine: Machine) -> Row {
   row
 }
 
-fn Report.obstacle(self, machine: Machine, magazine: Magazine, piece: Piece) -> Operation? {
-  Scheduler { machine, policy: @shop.policy, magazine, pieces: @ledger.pieces }.obstacle(piece)
+fn Report.outlook(self, machine: Machine) -> Outlook {
+  station = @ledger.stations.get(machine.name) else Station.new()
+  var pieces = copy @ledger.pieces
+  if station.open_cut() is some(cut) and not cut.is_void and not pieces.is_suspect(cut.piece) {
+    pieces.record(cut, Moment.epoch())
+  }
+
+  Outlook { machine, policy: @shop.policy, magazine: station.magazine_after_cut(), pieces }
+}
+
+fn Outlook.obstacle(self, piece: Piece, magazine: Magazine) -> Operation? {
+  Scheduler { machine: @machine, policy: @policy, magazine, pieces: @pieces }.obstacle(piece)
+}
+
+// The operation that the cutters of this kind wouldn't get through, if new ones would.
+fn Outlook.shortage(self, piece: Piece, kind: Str) -> Operation? {
+  var share = copy piece
+  share.operations.retain(operation => operation.kind == kind)
+  operation = try @obstacle(share, @magazine)
+  share.operations.truncate((share.operations.find(operation) else panic("it came from there")) + 1)
+  if @obstacle(share, Magazine {}) is none { operation } else { none }
 }
 
 fn Report.time(self, at: Moment) -> Text { @zone.format("%Y-%m-%d %H:%M", at) }

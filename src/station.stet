@@ -122,6 +122,13 @@ pub fn Station.open_cut(self) -> Cut? {
   if @order?.task is some(:cut(cut)) { cut } else { @unchecked }
 }
 
+// The cutters as they'll be once the ordered cut has run as planned.
+pub fn Station.magazine_after_cut(self) -> Magazine {
+  var after = copy self
+  if @order is some(order) { after.charge_unreported(order) }
+  take after.magazine
+}
+
 // If the machine is still making the open cut, the next step stops it.
 pub fn Station.void_open_cut(edit self) {
   if edit @order is some(order) and edit order.task is :cut(cut) { cut.is_void = true }
