@@ -162,3 +162,15 @@ test "the tools to replace are the ones that the machine turns out to need" (
 
   expect night(planned, renewed, _ => {}) >= with_all_new
 }
+
+test "a machine whose probe fails every time is reported as held up" {
+  planned = machine([tool(1, "ball", 100)], [piece("core", [finish("ball", 70)])])
+  var ledger = Ledger.new(), mill = Mill.new(planned, "a")
+  for _ in 0..20 {
+    run_for_a_second(edit ledger, planned, edit mill)
+    mill.raise_alarm()
+    mill.is_in_alarm = false
+  }
+
+  expect text(plan_of([planned]), ledger, Zone.new_utc()).contains("held up since")
+}
