@@ -174,3 +174,35 @@ test "a machine whose probe fails every time is reported as held up" {
 
   expect text(plan_of([planned]), ledger, Zone.new_utc()).contains("held up since")
 }
+
+type Ailment = alarm | ignores_orders | ignores_cuts | probe_fails | probe_gives_no_length
+type Moments = Int where 20 <= it <= 60
+
+test "a machine that gets nowhere is held up until it cuts again, whatever the cause" (
+  ailment: Ailment,
+  seconds: Moments,
+) {
+  planned = machine([tool(1, "flat", 100)], [piece("core", [rough("flat", 70)])])
+  var ledger = Ledger.new(), mill = Mill.new(planned, "a")
+  for second in 0..seconds {
+    if ailment is :alarm or (ailment is :probe_fails and second % 4 == 3) { mill.raise_alarm() }
+    mill.is_in_alarm = ailment is :alarm
+    var status = mill.status()
+    if ailment is :probe_gives_no_length and edit status.order is some(order) {
+      order.length_um = none
+    }
+
+    var turn = Turn { machine: planned, policy: no_reserve, now: Moment.from_seconds(second) }
+    if ledger.step(status, edit turn) is :send(request) {
+      is_ignored = ailment is :ignores_orders or (ailment is :ignores_cuts and request is :cut(_))
+      if not is_ignored { _ = mill.obey(request) }
+    }
+
+    expect mill.tick() is none
+  }
+
+  expect ledger.troubles.get("mill-1") is some(trouble) and trouble.since < Moment.from_seconds(10)
+  mill.is_in_alarm = false
+  for _ in 0..20 { run_for_a_second(edit ledger, planned, edit mill) }
+  expect mill.tick() is not none and ledger.troubles.is_empty()
+}
