@@ -56,3 +56,6 @@
 - The report lists a sound cutter to replace if it's worn out, or if it has any wear and a piece is
   short of its kind for an operation that new ones would get through. A cut that's under way is
   taken to end as planned. Each piece is judged as if it had the cutters to itself.
+- A machine is held up if it's out of reach, its status is refused or can't be saved, or it isn't
+  ready for the work that it has. So is one that didn't take an order, or whose check gave no
+  length, until it cuts again or has nothing to cut.

@@ -7,7 +7,7 @@ import ./pieces { Pieces }
 import ./plan { Plan, Pocket, Seconds }
 import ./protocol { Status }
 import ./rules
-import ./station { Decision, Station, Turn }
+import ./station { Decision, Setback, Station, Turn }
 
 pub type Ledger {
   pub readonly stations: Map<Text, Station> = Map(),  // by machine
@@ -160,14 +160,22 @@ pub fn Ledger.step(edit self, status: Status, edit turn: Turn) -> Decision {
 
   name = copy turn.machine.name
   edit tended = @stations.get_or_insert(name, Station.new())
+  (setback, has_cut) = (tended.setback(status), tended.magazine.has_cut(status))
   decision = tended.step(edit @pieces, status, edit turn)
   if decision is :wait and tended.order is none {
     @note_trouble(name, "it isn't ready for orders", turn.now)
-  } else {
+  } else if decision is :send(_) and setback is some(cause) {
+    @note_trouble(name, cause.problem, turn.now)
+  } else if decision is :idle or has_cut or not @has_setback(name) {
     @troubles.swap_remove(name)
   }
 
   decision
+}
+
+// Such a machine looks busy as it tries again, so its trouble lasts until it cuts.
+fn Ledger.has_setback(self, machine: Str) -> Bool {
+  Setback.all.any(setback => @troubles.get(machine)?.problem == setback.problem)
 }
 
 pub fn Ledger.note_trouble(edit self, machine: Str, problem: Str, now: Moment) {

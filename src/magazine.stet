@@ -23,6 +23,10 @@ pub fn Magazine.has_new_seconds(self, status: Status, pocket: Pocket) -> Bool {
   status.meter(pocket).seconds > if @boot == status.boot { @cutter(pocket).meter } else { 0 }
 }
 
+pub fn Magazine.has_cut(self, status: Status) -> Bool {
+  status.meters.any(meter => @has_new_seconds(status, meter.pocket))
+}
+
 // If this fails, some cutters may have been charged, so the caller has to discard the magazine.
 pub fn Magazine.charge(edit self, status: Status, machine: Machine) {
   claim if succeeds {

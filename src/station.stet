@@ -62,6 +62,12 @@ pub BadStatus is Shown {
   fn text(self) -> LogLine { @message }
 }
 
+// Why an order has to be given again.
+pub table Setback | problem: Str {
+  not_taken       | "it didn't take an order, and hasn't cut since"
+  no_length       | "a length check gave no length, and it hasn't cut since"
+}
+
 // The caller has to save the result before it sends anything, and to discard it if this fails.
 pub fn Station.step(edit self, edit pieces: Pieces, status: Status, edit turn: Turn) -> Decision {
   claim if succeeds and result is :send(:cut(request)) {
@@ -115,6 +121,16 @@ pub fn Station.step(edit self, edit pieces: Pieces, status: Status, edit turn: T
 
   @observe(edit pieces, status, edit turn)
   @decide(pieces, status, edit turn)
+}
+
+// How this status shows that the open order came to nothing, if it does.
+pub fn Station.setback(self, status: Status) -> Setback? {
+  order = try @order
+  if @magazine.boot != status.boot { return none }
+  latest = status.order else return :not_taken
+  if latest.ticket < order.ticket { return :not_taken }
+  is_measured = latest.state is :done and latest.length_um is not none
+  if order.task is :cut(_) or latest.state is :running or is_measured { none } else { :no_length }
 }
 
 // The cut that's running, or waiting for its length check.
@@ -189,13 +205,25 @@ fn Station.observe(edit self, edit pieces: Pieces, status: Status, edit turn: Tu
     fail BadStatus.stale
   }
 
-  has_cut = status.meters.any(meter => @magazine.has_new_seconds(status, meter.pocket))
+  has_cut = @magazine.has_cut(status)
   if has_restarted and copy @order is some(lost) {
     @charge_unreported(lost)
     @lose_track(edit pieces, lost, edit turn)
   }
 
   @watch_load(edit pieces, status, edit turn)
+  prove rules.keeps_seconds(old @magazine, @magazine)
+  prove every pocket: Pocket {
+    rules.cutter_in(@magazine, pocket).wear
+      == rules.cutter_in(old @magazine, pocket).wear
+        + rules.unreported_wear(old self, status, pocket)
+  }
+
+  prove every pocket: Pocket {
+    rules.reported_wear(@magazine, status, turn.machine, pocket)
+      == rules.reported_wear(old @magazine, status, old turn.machine, pocket)
+  }
+
   @magazine.charge(status, turn.machine)
   @settle_order(edit pieces, status, edit turn)
 
@@ -205,6 +233,33 @@ fn Station.observe(edit self, edit pieces: Pieces, status: Status, edit turn: Tu
 
 // Works out what became of the open order.
 fn Station.settle_order(edit self, edit pieces: Pieces, status: Status, edit turn: Turn) {
+  proved require @magazine.boot == status.boot
+  proved require every pocket: Pocket { rules.new_seconds(@magazine, status, pocket) == 0 }
+  proved require if @order is some(open) { status.ticket > open.ticket }
+
+  // These let observe's proofs pass over the many ways in which an order can end.
+  claim rules.keeps_seconds(old @magazine, @magazine)
+  claim every pocket: Pocket {
+    rules.cutter_in(@magazine, pocket).wear == rules.cutter_in(old @magazine, pocket).wear
+  }
+
+  claim every pocket: Pocket {
+    rules.judges_cutter(old self, self, status, old turn.policy, pocket)
+  }
+
+  claim rules.follows_order(old self, self, status)
+  claim rules.awaits_check(old self, self, status)
+  claim rules.counts_checked_cut(old self, old pieces, pieces, status, old turn.policy)
+  claim every piece: Text {
+    pieces.suspects.has(piece)
+      == ((old pieces).suspects.has(piece)
+        or rules.spoils(old self, self, status, old turn.policy, piece))
+  }
+
+  claim if @just_checked is some(pocket) {
+    rules.is_measured(old self, status, old turn.machine, old turn.policy, pocket)
+  }
+
   order = copy @order else return
   match status.order {
     some(latest) if latest.ticket == order.ticket => @follow(edit pieces, order, latest, edit turn)
@@ -230,6 +285,22 @@ fn Station.charge_unreported(edit self, order: Order) {
 
 // The cutter is retired whatever its length, since a chipped one would spoil each piece in turn.
 fn Station.watch_load(edit self, edit pieces: Pieces, status: Status, edit turn: Turn) {
+  claim rules.keeps_seconds(old @magazine, @magazine)
+  claim every other: Pocket {
+    rules.cutter_in(@magazine, other).wear == rules.cutter_in(old @magazine, other).wear
+  }
+
+  claim if old @magazine.boot == status.boot {
+    every piece: Text {
+      pieces.suspects.has(piece)
+        == ((old pieces).suspects.has(piece)
+          or (rules.ordered_cut(old self) is some(open)
+            and open.piece == piece
+            and not open.is_void
+            and rules.overloads(old self, status, open.tool.pocket)))
+    }
+  }
+
   some(:cut(cut)) = copy @order?.task else return
   pocket = cut.tool.pocket
 
