@@ -11,7 +11,25 @@
   since a stop marks the surface. The pass runs to its end, and the piece is then suspect.
 - **Should a long gap between two statuses count against a cut?** We assume not. A meter only gives
   its last load, so a heavy load or an overload that comes and goes in the gap is never seen, and a
-  cutter may then have less life than its record says.
+  cutter may then have less life than its record says. That includes the rest of any cut that a run
+  is stopped in. The safer choice is to charge such a gap at no less than the cut's planned load.
+- **Should an overload in cutting by hand retire the cutter?** We assume not, since somebody was
+  there. It's charged at that load and measured again, and may then make a finishing pass.
+- **Should a cut be stopped if its machine's status can't be read?** We assume not, as with a machine
+  that's out of reach. So a load of 1001 or 200.5 stops nothing, and the machine is only held up.
+  And if a status has two meters for one pocket, the second is ignored.
+- **Should a machine's other meters be believed while one runs backward?** We assume not. If it then
+  restarts, what they reported meanwhile isn't counted, though an ordered cut is charged as wear.
+- **Should a renamed machine keep its cutters' wear and faults?** We assume not, as it can't be told
+  from a new machine. A retired cutter is then used again if it passes a length check.
+- **Whose are the seconds that are first reported after a `replace`?** We assume the new cutter's,
+  which is safer. If the old one cut while no run was going, the new one may be called worn out, and
+  need a second `replace`.
+- **Should a cut that stands still count as held up?** We assume not. A machine that says it's
+  running is waited for, even if its meters don't move all night.
+- **How long should finished pieces be remembered?** We assume for ever, so that none is cut twice.
+  But every poll reads the whole ledger. With 20 machines, 3,000 past pieces of 10 operations cost
+  little, 36,000 take most of a core, and 100,000 keep machines waiting.
 
 ## Rules that must always hold
 1. A finishing pass starts only with a cutter that has enough rated life for all of it.
@@ -34,13 +52,12 @@
 - A machine that restarts in a cut has the rest of that cut charged as wear, at its planned load,
   but not as cutting seconds.
 - Seconds that were cut between two statuses are charged at the last load that their meter gives.
-- Cutting by hand is charged too, and so is all that's on the meters at the first contact. Seconds
-  that are first reported after a `replace` are charged to the new cutter.
+- Cutting by hand is charged too, and so is all that's on the meters at the first contact.
 - A machine whose meter runs backward without a restart is stopped, and gets no work until the
   meter catches up or the machine restarts.
-- Wear is kept by machine name and pocket, so editing a tool in the plan doesn't reset it, and
-  renaming a machine does. An operation that's changed in the plan starts over, unless it's finished.
-  So does one that's partly cut, if another is put ahead of it.
+- Wear is kept by machine name and pocket, so editing a tool in the plan doesn't reset it. An
+  operation that's changed in the plan starts over, unless it's finished. So does one that's partly
+  cut, if another is put ahead of it.
 - Stopping the keeper doesn't stop the machines. Each ends its order unwatched, and the next run
   takes up the result.
 - An order that's running, and that the keeper has no record of, is stopped.
@@ -52,7 +69,8 @@
   To start afresh or from a backup, end the run first.
 - A machine that's out of reach is tried again at each poll, for ever, even with `--until-idle`.
 - The report lists the finished operations of all the pieces that are still in the plan, from any
-  night, and every suspect piece, whether or not it's in the plan. Its times are local.
+  night, under the machine that has them now. It lists every suspect piece, whether or not it's in
+  the plan. Its times are local.
 - The report lists a sound cutter to replace if it's worn out, or if it has any wear and a piece is
   short of its kind for an operation that new ones would get through. A cut that's under way is
   taken to end as planned. Each piece is judged as if it had the cutters to itself.

@@ -29,7 +29,8 @@ last three can be used while a run is going.
 | `clear PIECE` | Lets a suspect piece be cut again. The cut that went wrong is made again, unless it ran to its end and its cutter then passed the length check with the piece still on that machine. |
 | `replace MACHINE POCKET` | Records a new cutter. For one that isn't new, add `--used SECONDS`. |
 
-The exit code is 2 for a mistake in the command line or the plan, and 1 for any other failure.
+The exit code is 2 if the command line or the plan can't be read, and 1 for any other failure, such
+as a name that isn't known, or a run that ends with statuses that it couldn't save.
 
 ## The plan
 [example/plan.json](example/plan.json) shows every required field. A run reads the plan once, as it
@@ -64,7 +65,8 @@ one line, within 10 seconds:
     {"machine":"mill-1","boot":"b1","ticket":9,"is_ready":false,"meters":[{"pocket":1,"seconds":4,"load":40}],"order":{"ticket":7,"state":"running"}}
 
 - `boot` is a text that's never used again after the machine restarts. Each meter has all of its
-  pocket's cutting seconds since then, and the load in the last of them.
+  pocket's cutting seconds since then, and the load in the last of them. A pocket has one meter at
+  most. All numbers are whole, and a load is from 0 to 1000.
 - `ticket` goes up with each status. The machine takes one cut or check with its latest `boot` and
   `ticket`, provided it has been ready ever since, and ignores any other. A stop has the ticket of
   the order to stop.
@@ -91,8 +93,9 @@ status and decides what to send it, and have the numbers of the rules in NOTES.m
    last restarted plus the reading in that status, whichever of that boot's statuses were missed or
    repeated.
 4. After a cut that the machine may have made, no other is ordered until its cutter has been
-   measured. A cutter only cuts if it has passed a check, and the machine has reported no cutting
-   and no restart since. One that fails a check or overloads the motor gets a fault, and no step
+   measured. A cutter only cuts if it has passed a check as the tool that's in the plan, and the
+   machine has reported no cutting and no restart since. An empty pocket never passes. A cutter gets
+   a fault if it fails a check, or overloads the motor in a cut that the keeper ordered. No step
    takes a fault away.
 5. A cut is of its piece's first unfinished operation, and starts just where that was left. It's
    recorded with the ticket that it's sent with, and stays on record until its check, unless the
@@ -106,17 +109,18 @@ Around the step:
 - `clear`, `replace` and the start of a run keep every pocket's meter and total, and every piece's
   progress. Only `clear` clears a piece, and just the one that it's given. Besides a step, only
   `replace` changes a cutter, and just the one that it's given. A run can do neither.
+- The start of a run leaves no earlier check that would let a cutter cut.
 - A piece becomes suspect if it's moved, or the cutter that's working on it is replaced, before its
   cut has been checked. A moved piece's cut still waits for its check.
 - A run sends a machine no cut or check but the one that the step decided on, for that machine's
-  latest status, and only once the ledger's file has been updated. It tries to send whatever a saved
-  step decides. Nothing else sends to a machine or changes the ledger's file.
+  latest status, and only once the ledger's file has been updated. It then tries to send whatever
+  that step decided. Nothing else sends to a machine or changes the ledger's file.
 
 The proofs stop there:
 - They believe the machine. It has to keep to the protocol above, and they can't know of a load that
   came and went between two statuses, or of cutting by hand that a restart has hidden.
 - They're about the ledger as it's passed from one change to the next. Reading and writing its file,
-  the JSON on the wire, and passing on a command's arguments are only tested.
+  the JSON on the wire, and that each command makes the right change are only tested.
 - They'd allow a keeper that never chose a cut.
 
 ## What's checked as it runs
@@ -135,8 +139,9 @@ The proofs stop there:
 - That a machine which is out of reach or talks nonsense holds up no other.
 - That each step outlasts a kill, a power cut or a full disk, and that changes made at the same time
   are all kept.
-- While the ledger can't be saved: that a bad cut is still stopped, and that the seconds heard
-  meanwhile are counted later. Also that a machine whose meter runs backward is stopped.
+- While the ledger can't be read or saved, or has been taken away: that a bad cut is still stopped,
+  and that the seconds and loads heard meanwhile are counted later.
+- That a machine whose meter runs backward is stopped.
 - The report.
 
 The tests play thousands of random nights on three machines, with varied tools and loads, lost
