@@ -15,7 +15,7 @@
   is stopped in. The safer choice is to charge such a gap at no less than the cut's planned load.
 - **Should an overload in cutting by hand retire the cutter?** We assume not, since somebody was
   there. It's charged at that load and measured again, and may then make a finishing pass.
-- **Should a cut be stopped if its machine's status can't be read?** We assume not, as with a machine
+- **Should a cut be stopped if its machine's status can't be read?** We assume not, as with one
   that's out of reach. So a load of 1001 or 200.5 stops nothing, and the machine is only held up.
   And if a status has two meters for one pocket, the second is ignored.
 - **Should a machine's other meters be believed while one runs backward?** We assume not. If it then
