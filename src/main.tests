@@ -11,6 +11,7 @@ import ./mill/main as mill
 import ./plan { Load, Seconds }
 import ./protocol { OrderStatus }
 import ./samples
+import ./cutters
 
 const first_machine = `
   {"name": "mill-1", "address": "one:7001",
@@ -535,13 +536,22 @@ test "a machine whose meter runs backward is stopped, and keeps its seconds" wit
 // The test plays mill-1 itself, so that it can choose each status. The keeper has just ordered the
 // first 60 s cut of core, with pocket 1 and ticket 2.
 fn in_a_scripted_cut(scene: fn(HostProcess)) {
-  with_shop([first_machine.replace("one:", "127.0.0.1:")], () => {
-    listen_at("mill", 7001)
-    keeper = start_command("run")
-    expect answer(1, none, 0, 0).contains(`"type":"check"`)
-    expect answer(2, passed_check(1), 0, 0).contains(`"type":"cut"`)
-    scene(keeper)
-  })
+  with_shop([first_machine.replace("one:", "127.0.0.1:")], () => scene(start_scripted_cut()))
+}
+
+fn start_scripted_cut() -> HostProcess {
+  listen_at("mill", 7001)
+  keeper = start_command("run")
+  expect answer(1, none, 0, 0).contains(`"type":"check"`)
+  expect answer(2, passed_check(1), 0, 0).contains(`"type":"cut"`)
+  keeper
+}
+
+fn end_scripted_run(keeper: HostProcess) {
+  keeper.signal(:int)
+  expect keeper.wait_for_exit(1s) == 0
+  close("mill")  // The run's last connection may still be waiting to be accepted.
+  listen_at("mill", 7001)
 }
 
 // Answers a poll with pocket 1's meter, and returns what the keeper sends before its next.
@@ -746,5 +756,47 @@ test "a cutter is measured again if the plan has given its pocket another tool" 
     exit_code = keeper_again.wait_for_exit(5m)
     expect not keeper_again.stderr().contains("insert: cutting") and exit_code == 0
     expect has_finished("slide", "rough") and saved().magazine("mill-2").cutter(1).fault is not none
+  })
+}
+
+// A machine for the test to play, with one cutter and the piece core.
+fn one_cutter_machine(life_seconds: Int, operations: [Text]) -> Text {
+  `
+    {"name": "mill-1", "address": "127.0.0.1:7001",
+    "tools": [
+      {"pocket": 1, "kind": "ball", "length_um": 75000, "life_seconds": LIFE,
+       "rated_load": 40, "max_load": 90}],
+    "pieces": [{"name": "core", "operations": [OPERATIONS]}]}
+    `
+    .replace("LIFE", "{life_seconds}")
+    .replace("OPERATIONS", operations.join(","))
+}
+
+fn operation(pass: plan.Pass, seconds: Int, load: Int = 40) -> Text {
+  json.object()
+    .put("name", pass.name)
+    .put("pass", pass.name)
+    .put("kind", "ball")
+    .put("seconds", seconds)
+    .put("load", load)
+    .finish()
+}
+
+fn first_cutter() -> cutters.Cutter { saved().magazine("mill-1").cutter(1) }
+
+test "roughing that ends unwatched on a light second leaves no life for the finishing pass"
+    with scenarios {
+  (planned_load, seconds_seen) = each((80, 0), (40, 10))
+  work = [operation(:roughing, 3000, planned_load), operation(:finishing, 3000)]
+  with_shop([one_cutter_machine(8000, work)], () => {
+    keeper = start_scripted_cut()
+    if seconds_seen > 0 { expect answer(3, cut_runs, seconds_seen, 80) == poll }
+    end_scripted_run(keeper)
+
+    next = start_command("run --until-idle")
+    expect answer(4, cut_is_done, 3000, 5).contains(`"type":"check"`)
+    expect answer(5, passed_check(4), 3000, 5) == poll
+    expect next.wait_for_exit(1s) == 0 and saved().pieces.suspects.is_empty()
+    expect first_cutter().wear == 6000 * 100 and first_cutter().total_seconds == 3000
   })
 }
