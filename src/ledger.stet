@@ -127,6 +127,11 @@ pub fn Ledger.step(edit self, status: Status, edit turn: Turn) -> Decision {
     }
   }
 
+  // However light its last second, an unwatched stretch of a cut costs at least what was planned.
+  claim if succeeds {
+    rules.covers_unwatched_cut(was, @station(machine.name), status, machine)
+  }
+
   // No cut is ordered while the last is unchecked, or with a cutter that hasn't just been measured.
   claim if succeeds {
     rules.checks_between_cuts(was, @station(machine.name), status, machine, policy, result)

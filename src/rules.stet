@@ -154,6 +154,29 @@ pub spec fn wears_exactly(
       + unreported_wear(before, status, pocket)
 }
 
+// Over a minute of the ordered cut has gone by since the last status.
+pub spec fn is_unwatched(before: Station, status: Status, pocket: Pocket) -> Bool {
+  ordered_cut(before) is some(cut)
+    and cut.tool.pocket == pocket
+    and before.magazine.boot == status.boot
+    and new_seconds(before.magazine, status, pocket) > 60
+}
+
+// A cut that goes as planned while nobody watches takes no more of its cutter than is recorded.
+pub spec fn covers_unwatched_cut(
+  before: Station,
+  after: Station,
+  status: Status,
+  machine: Machine,
+) -> Bool {
+  cut = ordered_cut(before) else return true
+  pocket = cut.tool.pocket
+  tool = machine.tools.first_where(tool => tool.pocket == pocket) else cut.tool
+  not is_unwatched(before, status, pocket)
+    or cutter_in(after.magazine, pocket).wear - cutter_in(before.magazine, pocket).wear
+      >= new_seconds(before.magazine, status, pocket) * rate(tool, cut.operation.load)
+}
+
 // The cutter is unfit, or another second would reach into its reserve.
 pub spec fn is_used_up(cutter: Cutter, tool: Tool, load: Int, policy: Policy) -> Bool {
   cutter.fault is not none

@@ -281,3 +281,42 @@ test "an overloaded finishing pass is stopped, though its piece is cleared first
   rig.run_for(300)
   expect rig.taken[2..] == ["stop", "check T1"] and rig.reasons("core") == [:stopped]
 }
+
+type Lull = Int where 0 <= it <= 120
+type SafeLoad = Int where 0 <= it <= 90
+type Stretch { seconds: Lull, load: SafeLoad, ends_run: Bool }
+
+// Its mill has just taken a long cut, and hasn't begun it.
+fn rig_in_a_cut(operation: plan.Operation) -> Rig {
+  var rig = Rig.new([tool(1, "flat", 9_000_000), tool(2, "ball", 99)], [piece("core", [operation])])
+  rig.mill.cut_by_hand(1, 4, 90)  // This load stays on the meter, but isn't the cut's.
+  rig.run_for(5)
+  rig.deliver(rig.step(rig.mill.status()))
+  expect rig.station.open_cut() is not none
+  rig
+}
+
+test "however a cut is watched, no gap is charged more lightly than the cut was known to be" (
+  pass: plan.Pass,
+  planned_load: SafeLoad,
+  stretches: List<Stretch>,
+) {
+  var rig = rig_in_a_cut(plan.Operation { ..rough("flat", 1_000_000), pass, load: planned_load })
+  var due: Int = rig.station.magazine.cutter(1).wear, seen = List<Int>()
+  for stretch in stretches {
+    rig.mill.loads["core"] = stretch.load
+    rig.run_unwatched(stretch.seconds)
+    expect rig.step(rig.mill.status()) == :wait
+
+    var loads: List<Int> = [40, stretch.load]
+    if stretch.seconds > 60 {
+      loads.push(planned_load)
+      loads.extend(seen.last_items(1))
+    }
+
+    due += stretch.seconds * (100 * (loads.max() else panic("it has items"))).ceil_div(40)
+    expect rig.station.magazine.cutter(1).wear == due and rig.pieces.suspects.is_empty()
+    if stretch.seconds > 0 { seen.push(stretch.load) }
+    if stretch.ends_run { rig.station = json.decode<Station>(json.encode(rig.station)) }
+  }
+}
