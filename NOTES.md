@@ -9,10 +9,6 @@
   even in a finishing pass, the piece is suspect, and the cutter isn't used again.
 - **Should a finishing pass be stopped if a heavy load uses up its cutter partway?** We assume not,
   since a stop marks the surface. The pass runs to its end, and the piece is then suspect.
-- **Should a long gap between two statuses count against a cut?** We assume not. A meter only gives
-  its last load, so a heavy load or an overload that comes and goes in the gap is never seen, and a
-  cutter may then have less life than its record says. That includes the rest of any cut that a run
-  is stopped in. The safer choice is to charge such a gap at no less than the cut's planned load.
 - **Should an overload in cutting by hand retire the cutter?** We assume not, since somebody was
   there. It's charged at that load and measured again, and may then make a finishing pass.
 - **Should a cut be stopped if its machine's status can't be read?** We assume not, as with one
@@ -32,7 +28,8 @@
   little, 36,000 take most of a core, and 100,000 keep machines waiting.
 
 ## Rules that must always hold
-1. A finishing pass starts only with a cutter that has enough rated life for all of it.
+1. A finishing pass starts only with a cutter that has enough rated life for all of it, with
+   unwatched seconds charged as README.md says.
 2. A suspect workpiece gets no further cuts until it's cleared, and only a person clears it.
 3. Reconnecting to a machine never loses or doubles its reported cutting seconds.
 4. Every cut is followed by a length check before the next one, and a cutter that fails it is never
@@ -51,7 +48,7 @@
   measured, but what that shows no longer makes the piece suspect.
 - A machine that restarts in a cut has the rest of that cut charged as wear, at its planned load,
   but not as cutting seconds.
-- Seconds that were cut between two statuses are charged at the last load that their meter gives.
+- A load counts as seen in a cut only if it came with new seconds on the cut's pocket.
 - Cutting by hand is charged too, and so is all that's on the meters at the first contact.
 - A machine whose meter runs backward without a restart is stopped, and gets no work until the
   meter catches up or the machine restarts.
@@ -63,8 +60,9 @@
 - An order that's running, and that the keeper has no record of, is stopped.
 - While the ledger can't be read or saved, no cut or check is ordered, but a stop still is. The run
   holds on to what it hears meanwhile. Those seconds may be charged at a heavier load that came
-  after them, but never at a lighter one. It tries to save them at each poll and as it ends, and if
-  it still can't, it prints the report, says that it's out of date and exits with 1.
+  after them, but never at a lighter one, and being unsaved doesn't make them a gap. It tries to
+  save them at each poll and as it ends, and if it still can't, it prints the report, says that it's
+  out of date and exits with 1.
 - A run treats a ledger that has lost a machine, or some of its seconds, as one that can't be read.
   To start afresh or from a backup, end the run first.
 - A machine that's out of reach is tried again at each poll, for ever, even with `--until-idle`.

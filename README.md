@@ -75,6 +75,12 @@ one line, within 10 seconds:
   `stopped` if the keeper stopped it, or `failed` if anything else did. A stopped cut adds the
   second that it `reached`. A check that's done adds `length_um`, or 0 if the probe found nothing.
 
+## Unwatched seconds
+New seconds are charged at their meter's load. But if one status brings more than 60 for the pocket
+of the ordered cut, with no restart, that's a *gap*. They're all charged at the highest of the
+meter's load, the cut's planned load, and the last load seen in that cut, even by an earlier run. A
+gap alone makes nothing suspect. A heavier load inside a gap is still missed.
+
 ## What's proved
 The claims are on `Ledger` in src/ledger.stet, in the terms of src/rules.stet. They hold for every
 plan, ledger and status. The first six points are about one *step*, which takes in a machine's
@@ -82,7 +88,8 @@ status and decides what to send it, and have the numbers of the rules in NOTES.m
 1. A cut is ordered only with a cutter of the right kind that has no recorded fault, may take the
    planned load, and whose recorded wear leaves enough rated life for all of the cut at that load.
    A finishing cut is always the whole pass. Wear goes up by just what the new seconds cost at the
-   load that their meter gives, rounded up, and by the rest of a cut that a restart has hidden.
+   load that their meter gives, or in a gap at the load above, rounded up, and by the rest of a cut
+   that a restart has hidden. So a gap never costs less than was planned.
 2. No cut is ordered on a suspect piece, and no step clears one. A piece becomes suspect just when
    its cut ends early other than for a swap, is lost track of, is seen to overload the motor, is a
    finishing pass that outruns its cutter, or leaves a cutter that fails its check. A cut that was

@@ -1,12 +1,15 @@
 // One machine's statuses that were heard, but couldn't be saved. Each is kept until a later one
 // makes up for it, so that a night of them stays short enough to go through at every poll.
 import ./ledger { Ledger }
+import ./magazine
 import ./protocol { Status }
 import ./station { Turn }
 
 pub type Backlog {
   saved: Ledger,  // the machine's excerpt of the ledger that these statuses follow
   statuses: List<Status> = [],
+  // This many are kept whatever follows, since a gap is charged by the statuses at its two ends.
+  pinned: Int = 0,
 }
 
 pub data Replaced {}
@@ -24,10 +27,24 @@ pub fn Backlog.new(saved: Ledger, machine: Str) -> Backlog {
 pub fn Backlog.is_empty(self) -> Bool { @statuses.is_empty() }
 
 pub fn Backlog.keep(edit self, status: Status) {
-  while @statuses.last() is some(earlier) and makes_up_for(status, earlier) { _ = @statuses.pop() }
+  if @follows_gap(status) { @pinned = @statuses.size + 1 }
+  var is_merged = false
+  while @statuses.size > @pinned
+      and @statuses.last() is some(earlier)
+      and makes_up_for(status, earlier) {
+    _ = @statuses.pop()
+    is_merged = true
+  }
 
   // It will be too old to give an order with.
-  @statuses.push(Status { ..status, is_ready: false })
+  @statuses.push(Status { ..status, is_ready: false, is_merged })
+}
+
+fn Backlog.follows_gap(self, status: Status) -> Bool {
+  tended = @saved.stations.get(status.machine) else return false
+  pocket = tended.open_cut()?.tool.pocket else return false
+  earlier = @statuses.last()?.meter(pocket).seconds else tended.magazine.cutter(pocket).meter
+  magazine.is_gap(status.meter(pocket).seconds - earlier)
 }
 
 // It says the same of the order, has all of the earlier one's seconds, and at no lighter a load.
@@ -59,10 +76,17 @@ pub fn Backlog.replay(self, edit records: Ledger, edit turn: Turn) {
   // A save that failed may have taken effect, and going back to an earlier boot would count its
   // seconds twice.
   first = @statuses.find_where(status => status.boot == records.magazine(turn.machine.name).boot)
-  for status in @statuses[(first else 0)..] {
-    // One that's refused is left out, as it would have been at the time.
-    var stepped = copy records
-    _ = stepped.step(status, edit turn) catch _ { continue }
+  var follows_refusal = false
+  for kept in @statuses[(first else 0)..] {
+    // One that's refused is left out, as it would have been at the time, and that may leave a gap.
+    var status = copy kept, stepped = copy records
+    if follows_refusal { status.is_merged = false }
+    _ = stepped.step(status, edit turn) catch _ {
+      follows_refusal = true
+      continue
+    }
+
+    follows_refusal = false
     records = stepped
   }
 }

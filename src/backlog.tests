@@ -120,3 +120,46 @@ test "a night of statuses leaves no more of them than there were loads" {
     expect backlog.statuses.size <= 31
   }
 }
+
+type Lull = Int where 0 <= it <= 90
+
+test "statuses that couldn't be saved have just the gaps that they were heard with" (
+  lulls: List<Lull>,
+) {
+  operation = plan.Operation { ..rough("flat", 1_000_000), load: 60 }
+  planned = machine([tool(1, "flat", 9_000_000)], [piece("core", [operation])])
+  var mill = Mill.new(planned, "a"), records = Ledger.new()
+  mill.loads["core"] = 80
+  run_until_cutting(edit records, planned, edit mill)
+  _ = step(edit records, planned, mill.status())
+
+  var backlog = Backlog.new(records, "mill-1"), ideal = copy records
+  mill.loads["core"] = 40
+  for lull in lulls {
+    for _ in 0..lull { _ = mill.tick() }
+    status = mill.status()
+    backlog.keep(status)
+    _ = step(edit ideal, planned, status)
+  }
+
+  var turn = Turn { machine: planned, policy: no_reserve, now: Moment.epoch() }
+  backlog.replay(edit records, edit turn)
+  expect records.magazine("mill-1") == ideal.magazine("mill-1")
+}
+
+test "a gap is still charged if the unsaved status that ended it is refused" {
+  operation = plan.Operation { ..rough("flat", 3000), load: 80 }
+  planned = machine([tool(1, "flat", 8000)], [piece("core", [operation])])
+  var mill = Mill.new(planned, "a"), records = Ledger.new()
+  mill.cut_by_hand(2, 1, 40)
+  mill.loads["core"] = 5
+  run_until_cutting(edit records, planned, edit mill)
+  for _ in 1..100 { _ = mill.tick() }
+
+  var backlog = Backlog.new(records, "mill-1"), backward = mill.status()
+  backward.meters[0].seconds = 0
+  for status in [backward, mill.status(), mill.status()] { backlog.keep(status) }
+  var turn = Turn { machine: planned, policy: no_reserve, now: Moment.epoch() }
+  backlog.replay(edit records, edit turn)
+  expect records.magazine("mill-1").cutter(1).wear == 200 * 100
+}

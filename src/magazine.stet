@@ -7,6 +7,12 @@ import ./plan { Machine, Pocket }
 import ./protocol { Meter, Status }
 import ./rules
 
+// A meter only gives its last load, which is believed for no more new seconds than this.
+const max_watched_seconds = 60
+
+// A pocket whose new seconds went unwatched, and the wear from each of them.
+pub data Gap { pocket: Pocket, rate: cutters.Rate }
+
 pub data Magazine { boot: Text? = none, cutters: Map<Pocket, Cutter> = Map() }
 
 // A cutter that has no record yet is new.
@@ -20,15 +26,21 @@ pub fn Magazine.cutter_to_edit(edit self, pocket: Pocket) -> edit Cutter {
 pub fn Magazine.has_new_seconds(self, status: Status, pocket: Pocket) -> Bool {
   claim result == (rules.new_seconds(self, status, pocket) > 0)
 
-  status.meter(pocket).seconds > if @boot == status.boot { @cutter(pocket).meter } else { 0 }
+  @new_seconds(status, pocket) > 0
 }
+
+pub fn Magazine.new_seconds(self, status: Status, pocket: Pocket) -> Int {
+  status.meter(pocket).seconds - if @boot == status.boot { @cutter(pocket).meter } else { 0 }
+}
+
+pub fn is_gap(new_seconds: Int) -> Bool { new_seconds > max_watched_seconds }
 
 pub fn Magazine.has_cut(self, status: Status) -> Bool {
   status.meters.any(meter => @has_new_seconds(status, meter.pocket))
 }
 
 // If this fails, some cutters may have been charged, so the caller has to discard the magazine.
-pub fn Magazine.charge(edit self, status: Status, machine: Machine) {
+pub fn Magazine.charge(edit self, status: Status, machine: Machine, gap: Gap?) {
   claim if succeeds {
     every pocket: Pocket { rules.counts_once(old self, self, status, pocket) }
   }
@@ -36,8 +48,7 @@ pub fn Magazine.charge(edit self, status: Status, machine: Machine) {
   claim if succeeds {
     every pocket: Pocket {
       rules.cutter_in(self, pocket).wear
-        == rules.cutter_in(old self, pocket).wear
-          + rules.reported_wear(old self, status, machine, pocket)
+        == rules.cutter_in(old self, pocket).wear + wear_due(old self, status, machine, gap, pocket)
     }
   }
 
@@ -73,7 +84,7 @@ pub fn Magazine.charge(edit self, status: Status, machine: Machine) {
         rules.is_charged(old self, rules.cutter_in(self, other), status, other)
           and rules.cutter_in(self, other).wear
             == rules.cutter_in(old self, other).wear
-              + rules.reported_wear(old self, status, machine, other)
+              + wear_due(old self, status, machine, gap, other)
       }
     }
 
@@ -83,14 +94,29 @@ pub fn Magazine.charge(edit self, status: Status, machine: Machine) {
 
     meter = status.meter(pocket)
     if has_restarted { cutter.meter = 0 }
-    cutter.charge(meter.seconds, rate_of(meter, machine))
+    cutter.charge(meter.seconds, rate_of(meter, machine, gap))
   }
 
   @boot = status.boot
 }
 
+spec fn wear_due(
+  before: Magazine,
+  status: Status,
+  machine: Machine,
+  gap: Gap?,
+  pocket: Pocket,
+) -> Int {
+  if gap is some(unwatched) and unwatched.pocket == pocket {
+    rules.new_seconds(before, status, pocket) * unwatched.rate
+  } else {
+    rules.reported_wear(before, status, machine, pocket)
+  }
+}
+
 // A pocket that isn't in the plan is charged too, in case it's added later.
-fn rate_of(meter: Meter, machine: Machine) -> cutters.Rate {
+fn rate_of(meter: Meter, machine: Machine, gap: Gap?) -> cutters.Rate {
+  if gap is some(unwatched) and unwatched.pocket == meter.pocket { return unwatched.rate }
   tool = machine.tool(meter.pocket) else return cutters.wear_per_second
   cutters.wear_rate(tool, meter.load)
 }

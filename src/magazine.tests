@@ -3,7 +3,7 @@ import ./samples { machine, tool }
 
 fn report(edit magazine: Magazine, boot: Str, meters: [Meter]) {
   status = Status { machine: "mill-1", boot, ticket: 1, is_ready: true, meters }
-  magazine.charge(status, machine([tool(1, "flat", 1000), tool(2, "flat", 1000)], []))
+  magazine.charge(status, machine([tool(1, "flat", 1000), tool(2, "flat", 1000)], []), none)
 }
 
 fn meter(pocket: Pocket, seconds: Seconds) -> Meter { Meter { pocket, seconds, load: 40 } }

@@ -33,6 +33,8 @@ pub data Status {
   is_ready: Bool,
   meters: List<Meter>,
   order: OrderStatus? = none,  // the last one that it took
+  // No machine sends this. A backlog sets it on a status that stands for several, with no gap.
+  is_merged: Bool = false,
 }
 
 // All the seconds cut from one pocket since the machine started, and the load in the last of them.
@@ -49,7 +51,7 @@ pub data OrderStatus {
 }
 
 pub Request is Json { tag = :member("type") }
-pub Status is Json
+pub Status is Json { skip is_merged }
 
 // A machine may leave out a pocket that hasn't cut.
 pub fn Status.meter(self, pocket: Pocket) -> Meter {
@@ -66,3 +68,7 @@ expect json.encode(Request.poll) == `{"type":"poll"}`
 
 expect json.encode(Request.check(CheckOrder { boot: "b", ticket: 7, pocket: 2 }))
   == `{"type":"check","boot":"b","ticket":7,"pocket":2}`
+
+expect not json.decode<Status>(
+  `{"machine":"m","boot":"b","ticket":1,"is_ready":true,"meters":[],"is_merged":true}`
+).is_merged

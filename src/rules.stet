@@ -120,7 +120,7 @@ pub spec fn rate(tool: Tool, load: Int) -> Int {
   (100 * max(load, tool.rated_load) + tool.rated_load - 1) / tool.rated_load
 }
 
-// New seconds wear a cutter at the load that their meter gives.
+// New seconds wear a cutter at the load that their meter gives, unless they went unwatched.
 pub spec fn reported_wear(
   before: Magazine,
   status: Status,
@@ -130,6 +130,24 @@ pub spec fn reported_wear(
   seconds = new_seconds(before, status, pocket)
   tool = machine.tools.first_where(tool => tool.pocket == pocket) else return seconds * 100
   seconds * rate(tool, reported_load(status, pocket))
+}
+
+// Over a minute of the ordered cut has gone by since the last status that was heard.
+pub spec fn is_unwatched(before: Station, status: Status, pocket: Pocket) -> Bool {
+  ordered_cut(before) is some(cut)
+    and cut.tool.pocket == pocket
+    and before.magazine.boot == status.boot
+    and new_seconds(before.magazine, status, pocket) > 60
+    and not status.is_merged
+}
+
+// Those seconds are at the highest of the meter's load, the planned one and the last seen in the
+// cut.
+pub spec fn unwatched_rate(before: Station, status: Status, machine: Machine) -> Int {
+  cut = ordered_cut(before) else return 0
+  tool = machine.tools.first_where(tool => tool.pocket == cut.tool.pocket) else cut.tool
+  load = max(reported_load(status, cut.tool.pocket), cut.operation.load)
+  rate(tool, if before.order?.last_load is some(seen) { max(load, seen) } else { load })
 }
 
 // If the machine restarted in a cut, the rest of that cut wears its cutter at the planned load.
@@ -148,18 +166,14 @@ pub spec fn wears_exactly(
   machine: Machine,
   pocket: Pocket,
 ) -> Bool {
-  cutter_in(after.magazine, pocket).wear
-    == cutter_in(before.magazine, pocket).wear
-      + reported_wear(before.magazine, status, machine, pocket)
-      + unreported_wear(before, status, pocket)
-}
+  reported = if is_unwatched(before, status, pocket) {
+    new_seconds(before.magazine, status, pocket) * unwatched_rate(before, status, machine)
+  } else {
+    reported_wear(before.magazine, status, machine, pocket)
+  }
 
-// Over a minute of the ordered cut has gone by since the last status.
-pub spec fn is_unwatched(before: Station, status: Status, pocket: Pocket) -> Bool {
-  ordered_cut(before) is some(cut)
-    and cut.tool.pocket == pocket
-    and before.magazine.boot == status.boot
-    and new_seconds(before.magazine, status, pocket) > 60
+  cutter_in(after.magazine, pocket).wear
+    == cutter_in(before.magazine, pocket).wear + reported + unreported_wear(before, status, pocket)
 }
 
 // A cut that goes as planned while nobody watches takes no more of its cutter than is recorded.
@@ -495,10 +509,16 @@ pub spec fn awaits_check(before: Station, after: Station, status: Status) -> Boo
   }
 }
 
-// An order stays on record for as long as it runs, and no longer.
+// An order stays on record for as long as it runs, and no longer. So does a cut's latest load.
 pub spec fn follows_order(before: Station, after: Station, status: Status) -> Bool {
   if before.order is some(was) and is_running(before, status) {
-    after.order is some(now) and now == Order { ..was, is_swapping: now.is_swapping }
+    after.order is some(now)
+      and now == Order { ..was, is_swapping: now.is_swapping, last_load: now.last_load }
+      and if was.task is :cut(cut) and new_seconds(before.magazine, status, cut.tool.pocket) > 0 {
+        now.last_load is some(load) and load == reported_load(status, cut.tool.pocket)
+      } else {
+        now.last_load == was.last_load
+      }
   } else {
     after.order is none
   }
@@ -530,6 +550,7 @@ pub spec fn records_order(
     and order.ticket == ticket
     and order.seconds_before == cutter_in(after.magazine, pocket).total_seconds
     and not order.is_swapping
+    and order.last_load is none
     and status.is_ready
     and not is_running(before, status)
 }
@@ -538,6 +559,7 @@ pub spec fn records_order(
 pub spec fn keeps_open_work(before: Station, after: Station) -> Bool {
   after.order?.ticket == before.order?.ticket
     and after.order?.seconds_before == before.order?.seconds_before
+    and after.order?.last_load == before.order?.last_load
     and (after.just_checked is none or after.just_checked == before.just_checked)
     and (after.unchecked is none) == (before.unchecked is none)
     and if open_cut(before) is some(was) {

@@ -1,9 +1,9 @@
 // Supervises one machine: takes in its status, and decides what to tell it next.
 import json { Json }
 import ./cutters
-import ./magazine { Magazine }
+import ./magazine { Gap, Magazine }
 import ./pieces { Cut, Pieces, Reason }
-import ./plan { Machine, Microns, Pocket, Policy, Seconds, Tool }
+import ./plan { Load, Machine, Microns, Pocket, Policy, Seconds, Tool }
 import ./protocol { CheckOrder, CutOrder, OrderStatus, Request, Status, StopOrder }
 import ./rules
 import ./scheduler { Scheduler }
@@ -36,6 +36,7 @@ pub data Order {
   task: Task,
   seconds_before: Size,       // its pocket's total when it was given
   is_swapping: Bool = false,  // it's being stopped because its cutter is used up
+  last_load: Load? = none,    // that of the last second reported in this cut
 }
 
 pub type Task = cut(Cut) | check(Tool)
@@ -206,6 +207,7 @@ fn Station.observe(edit self, edit pieces: Pieces, status: Status, edit turn: Tu
   }
 
   has_cut = @magazine.has_cut(status)
+  gap = @gap(status, turn.machine)
   if has_restarted and copy @order is some(lost) {
     @charge_unreported(lost)
     @lose_track(edit pieces, lost, edit turn)
@@ -224,11 +226,29 @@ fn Station.observe(edit self, edit pieces: Pieces, status: Status, edit turn: Tu
       == rules.reported_wear(old @magazine, status, old turn.machine, pocket)
   }
 
-  @magazine.charge(status, turn.machine)
+  @magazine.charge(status, turn.machine, gap)
   @settle_order(edit pieces, status, edit turn)
 
   // This comes last, since seconds that arrive with a check's result may have been cut after it.
   if has_restarted or has_cut { @just_checked = none }
+}
+
+// A cut often ends on a light second, so a stretch that nobody watched is charged at the heaviest
+// load that the cut is known for.
+fn Station.gap(self, status: Status, machine: Machine) -> Gap? {
+  claim every pocket: Pocket {
+    (result?.pocket == pocket) == rules.is_unwatched(self, status, pocket)
+  }
+
+  claim if result is some(gap) { gap.rate == rules.unwatched_rate(self, status, machine) }
+
+  order = try @order
+  :cut(cut) = order.task else return none
+  pocket = cut.tool.pocket
+  if @magazine.boot != status.boot or status.is_merged { return none }
+  if not magazine.is_gap(@magazine.new_seconds(status, pocket)) { return none }
+  load = max(status.meter(pocket).load, max(cut.operation.load, order.last_load else 0))
+  Gap { pocket, rate: cutters.wear_rate(machine.tool(pocket) else cut.tool, load) }
 }
 
 // Works out what became of the open order.
@@ -301,11 +321,15 @@ fn Station.watch_load(edit self, edit pieces: Pieces, status: Status, edit turn:
     }
   }
 
-  some(:cut(cut)) = copy @order?.task else return
+  edit order = @order else return
+  :cut(cut) = copy order.task else return
   pocket = cut.tool.pocket
 
   // Until the meter moves, its load is that of an earlier cut.
-  if @magazine.has_new_seconds(status, pocket) and status.meter(pocket).load > cut.tool.max_load {
+  if not @magazine.has_new_seconds(status, pocket) { return }
+  load = status.meter(pocket).load
+  order.last_load = load
+  if load > cut.tool.max_load {
     @magazine.cutter_to_edit(pocket).fault = :overloaded
     turn.set_aside(edit pieces, cut, :overload)
   }

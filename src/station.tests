@@ -320,3 +320,30 @@ test "however a cut is watched, no gap is charged more lightly than the cut was 
     if stretch.ends_run { rig.station = json.decode<Station>(json.encode(rig.station)) }
   }
 }
+
+test "60 new seconds are charged at their meter's load, and 61 at the planned one" {
+  (seconds, wear_seconds) = each((60, 60), (61, 122))
+  var rig = rig_in_a_cut(plan.Operation { ..rough("flat", 3000), load: 80 })
+  before = rig.station.magazine.cutter(1).wear
+  if each(false, true) { rig.machine.tools.clear() }  // The plan may have dropped the pocket since.
+  rig.mill.loads["core"] = 5
+  rig.run_unwatched(seconds)
+  _ = rig.step(rig.mill.status())
+  expect rig.station.magazine.cutter(1).wear - before == wear_seconds * 100
+}
+
+test "a cut's load isn't charged to another pocket, or to the seconds after a restart" {
+  var rig = rig_in_a_cut(plan.Operation { ..rough("flat", 100), load: 80 })
+  before = rig.station.magazine.cutter(1).wear
+  rig.run_unwatched(100)
+  has_restarted = each(false, true)
+  if has_restarted {
+    rig.mill.restart("b")
+    rig.mill.cut_by_hand(1, 70, 5)
+  }
+
+  rig.mill.cut_by_hand(2, 70, 5)
+  _ = rig.step(rig.mill.status())
+  expect rig.station.magazine.cutter(1).wear - before == if has_restarted { 27_000 } else { 20_000 }
+  expect rig.station.magazine.cutter(2).wear == 7000
+}
