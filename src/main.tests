@@ -800,3 +800,21 @@ test "roughing that ends unwatched on a light second leaves no life for the fini
     expect first_cutter().wear == 6000 * 100 and first_cutter().total_seconds == 3000
   })
 }
+
+test "a cutter that's fitted with no run going isn't charged for the old one's day" with scenarios {
+  with_shop([one_cutter_machine(14_400, [operation(:finishing, 10_800)])], () => {
+    listen_at("mill", 7001)
+    fitter = start_command("replace mill-1 1")
+    sent = answer(1, none, 7200, 40)
+    expect fitter.wait_for_exit(1s) == 0 and fitter.stdout() == "" and fitter.stderr() == ""
+
+    keeper = start_command("run --until-idle")
+    expect answer(2, none, 7200, 40).contains(`"type":"check"`)
+    expect answer(3, passed_check(2), 7200, 40).contains(`"to":10800`)
+    _ = answer(4, OrderStatus { ticket: 3, state: :done }, 18_000, 40)
+    _ = answer(5, passed_check(4), 18_000, 40)
+    expect keeper.wait_for_exit(1s) == 0
+      and keeper.stdout().ends_with("5:00:00 of cutting in all\n")
+    expect has_finished("core", "finishing") and saved().pieces.suspects.is_empty() and sent == poll
+  })
+}
