@@ -818,3 +818,29 @@ test "a cutter that's fitted with no run going isn't charged for the old one's d
     expect has_finished("core", "finishing") and saved().pieces.suspects.is_empty() and sent == poll
   })
 }
+
+test "whatever was cut since the last run, the cutter that did it gets the wear" with scenarios {
+  pocket = each(1, 2)
+  state: protocol.OrderState = each(:running, :done, :failed)
+  (seconds, load, wear) = each((30, 60, 4500), (50, 80, 10_000), (10, 200, 5000), (0, 0, 0))
+  in_a_scripted_cut(keeper => {
+    end_scripted_run(keeper)
+    word = OrderStatus { ticket: 2, state }
+    fitter = start_command("replace mill-1 {pocket} --used 7")
+    sent = answer(3, word, seconds, load)
+    expect fitter.wait_for_exit(1s) == 0
+    replaced = saved()
+
+    _ = start_command("run")
+    _ = answer(4, word, seconds, load)
+    expect saved().magazine("mill-1").cutter(u16(pocket)).wear == 700
+    expect first_cutter().wear == if pocket == 1 { 700 } else { wear }
+    expect (first_cutter().fault is not none) == (pocket == 2 and load == 200)
+    expect seconds_cut("mill-1") == [seconds, 0, 0]
+
+    // It's left to the run to give orders, even a stop.
+    expect sent == poll and replaced.troubles.is_empty()
+    expect (replaced.stations["mill-1"].order is not none) == (pocket == 2 and state is :running)
+    expect replaced.pieces.is_suspect("core") == (pocket == 1 or load == 200 or state is :failed)
+  })
+}
