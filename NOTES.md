@@ -18,9 +18,6 @@
   restarts, what they reported meanwhile isn't counted, though an ordered cut is charged as wear.
 - **Should a renamed machine keep its cutters' wear and faults?** We assume not, as it can't be told
   from a new machine. A retired cutter is then used again if it passes a length check.
-- **Whose are the seconds that are first reported after a `replace`?** We assume the new cutter's,
-  which is safer. If the old one cut while no run was going, the new one may be called worn out, and
-  need a second `replace`.
 - **Should a cut that stands still count as held up?** We assume not. A machine that says it's
   running is waited for, even if its meters don't move all night.
 - **How long should finished pieces be remembered?** We assume for ever, so that none is cut twice.
@@ -36,6 +33,7 @@
    used again until it's replaced.
 5. No cut is made twice or forgotten because a message was lost or the keeper was restarted.
 6. Trouble with one machine doesn't hold up the others.
+7. `replace` never loses or doubles a reported second, and never sends a cut, a check or a stop.
 
 ## Other rules
 - Pieces are taken in the plan's order, and stay on the machine that the plan gives them.
@@ -50,6 +48,11 @@
   but not as cutting seconds.
 - A load counts as seen in a cut only if it came with new seconds on the cut's pocket.
 - Cutting by hand is charged too, and so is all that's on the meters at the first contact.
+- Seconds that are first reported after a `replace` are the new cutter's.
+- The status that `replace` takes in can finish an operation, retire a cutter or make a piece
+  suspect, which only the report tells. A cut that it shows has to be stopped is left for the next
+  run to stop. It ends a hold-up that it shows to be over, and begins none.
+- A `run` or another `replace` waits for a `replace` that's under way.
 - A machine whose meter runs backward without a restart is stopped, and gets no work until the
   meter catches up or the machine restarts.
 - Wear is kept by machine name and pocket, so editing a tool in the plan doesn't reset it. An

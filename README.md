@@ -29,6 +29,11 @@ last three can be used while a run is going.
 | `clear PIECE` | Lets a suspect piece be cut again. The cut that went wrong is made again, unless it ran to its end and its cutter then passed the length check with the piece still on that machine. |
 | `replace MACHINE POCKET` | Records a new cutter. For one that isn't new, add `--used SECONDS`. |
 
+With no run going, `replace` first polls that machine once, and takes in its status as a run would,
+so that the seconds so far are the old cutter's. If no acceptable status comes within 10 seconds, it
+says so on standard error, records the new cutter all the same, and exits with 0. Any unreported
+cutting is then charged to the new cutter.
+
 The exit code is 2 if the command line or the plan can't be read, and 1 for any other failure, such
 as a name that isn't known, or a run that ends with statuses that it couldn't save.
 
@@ -113,15 +118,20 @@ status and decides what to send it, and have the numbers of the rules in NOTES.m
    backward, short of millions of years of wear.
 
 Around the step:
-- `clear`, `replace` and the start of a run keep every pocket's meter and total, and every piece's
-  progress. Only `clear` clears a piece, and just the one that it's given. Besides a step, only
-  `replace` changes a cutter, and just the one that it's given. A run can do neither.
+- Only a status changes a pocket's meter or total, or a piece's progress. Only `clear` clears a
+  piece, and just the one that it's given. Besides a status, only `replace` changes a cutter, and
+  just the one that it's given. A run can do neither.
+- A status that `replace` accepts changes seconds, wear, faults, suspects and progress by the same
+  rules as in a step, and records no new order. Each of its seconds is counted once, and none is the
+  new cutter's. One that it refuses changes no seconds.
+- `replace` sends one poll at most, to that machine, and nothing else.
 - The start of a run leaves no earlier check that would let a cutter cut.
 - A piece becomes suspect if it's moved, or the cutter that's working on it is replaced, before its
   cut has been checked. A moved piece's cut still waits for its check.
 - A run sends a machine no cut or check but the one that the step decided on, for that machine's
   latest status, and only once the ledger's file has been updated. It then tries to send whatever
-  that step decided. Nothing else sends to a machine or changes the ledger's file.
+  that step decided. Only a run and `replace` send to a machine, and the ledger's file is only
+  changed in one place.
 
 The proofs stop there:
 - They believe the machine. It has to keep to the protocol above, and they can't know of a load that
@@ -149,6 +159,7 @@ The proofs stop there:
 - While the ledger can't be read or saved, or has been taken away: that a bad cut is still stopped,
   and that the seconds and loads heard meanwhile are counted later.
 - That a machine whose meter runs backward is stopped.
+- That `replace` polls just when no run is going, and gives up after 10 seconds.
 - The report.
 
 The tests play thousands of random nights on three machines, with varied tools and loads, lost

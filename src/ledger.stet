@@ -15,23 +15,23 @@ pub type Ledger {
   pub readonly troubles: Map<Text, Trouble> = Map(),  // by machine
 }
   // Only a machine's status changes its seconds, or how far a piece has got.
-  claim every method except [step] {
+  claim every method except [step, observe] {
     every name: Text {
       rules.keeps_seconds((old self).station(name).magazine, @station(name).magazine)
     }
   }
 
-  claim every method except [step] { rules.keeps_progress(old @pieces, @pieces) }
+  claim every method except [step, observe] { rules.keeps_progress(old @pieces, @pieces) }
 
   // Nothing else changes a cutter's wear or fault, until it's replaced.
-  claim every method except [step, replace_cutter] {
+  claim every method except [step, observe, replace_cutter] {
     every name: Text {
       identical(@station(name).magazine, (old self).station(name).magazine)
     }
   }
 
   // Nor does anything else forget an order, or a cut that's owed its length check.
-  claim every method except [step, replace_cutter] {
+  claim every method except [step, observe, replace_cutter] {
     every name: Text {
       rules.keeps_open_work((old self).station(name), @station(name))
     }
@@ -43,6 +43,8 @@ pub Ledger is Json { is_saved = true }
 
 // Why a machine can't be given work.
 pub data Trouble { problem: Text, since: Moment }
+
+const not_ready = "it isn't ready for orders"
 
 pub data Damaged { reason: LogLine }
 
@@ -168,7 +170,7 @@ pub fn Ledger.step(edit self, status: Status, edit turn: Turn) -> Decision {
   (setback, has_cut) = (tended.setback(status), tended.magazine.has_cut(status))
   decision = tended.step(edit @pieces, status, edit turn)
   if decision is :wait and tended.order is none {
-    @note_trouble(name, "it isn't ready for orders", turn.now)
+    @note_trouble(name, not_ready, turn.now)
   } else if decision is :send(_) and setback is some(cause) {
     @note_trouble(name, cause.problem, turn.now)
   } else if decision is :idle or has_cut or not @has_setback(name) {
@@ -178,9 +180,56 @@ pub fn Ledger.step(edit self, status: Status, edit turn: Turn) -> Decision {
   decision
 }
 
+// Takes in a status as a step does, but decides nothing. So it can end a machine's trouble, but not
+// begin one. The caller has to discard the ledger if this fails.
+pub fn Ledger.observe(edit self, status: Status, edit turn: Turn) {
+  spec machine = (old turn).machine
+  spec policy = (old turn).policy
+  spec was = (old self).station(machine.name)
+
+  claim if rules.is_fair(was, status, machine) { succeeds }
+  claim if succeeds {
+    every pocket: Pocket {
+      rules.counts_once((old self).magazine(machine.name), @magazine(machine.name), status, pocket)
+        and rules.wears_exactly(was, @station(machine.name), status, machine, pocket)
+        and rules.judges_cutter(was, @station(machine.name), status, policy, pocket)
+    }
+  }
+
+  claim if succeeds {
+    every piece: Text {
+      @pieces.suspects.has(piece)
+        == ((old @pieces).suspects.has(piece)
+          or rules.spoils(was, @station(machine.name), status, policy, piece))
+    }
+  }
+
+  claim if succeeds {
+    rules.follows_order(was, @station(machine.name), status)
+      and rules.awaits_check(was, @station(machine.name), status)
+      and rules.counts_checked_cut(was, old @pieces, @pieces, status, policy)
+  }
+
+  claim every other: Text {
+    other == machine.name or identical(@stations.get(other), (old @stations).get(other))
+  }
+
+  name = copy turn.machine.name
+  edit tended = @stations.get_or_insert(name, Station.new())
+  has_cut = tended.magazine.has_cut(status)
+  tended.observe(edit @pieces, status, edit turn)
+  is_still_held_up =
+    (@has_setback(name) and not has_cut) or (@has_trouble(name, not_ready) and not status.is_ready)
+  if not is_still_held_up { @troubles.swap_remove(name) }
+}
+
+fn Ledger.has_trouble(self, machine: Str, problem: Str) -> Bool {
+  @troubles.get(machine)?.problem == problem
+}
+
 // Such a machine looks busy as it tries again, so its trouble lasts until it cuts.
 fn Ledger.has_setback(self, machine: Str) -> Bool {
-  Setback.all.any(setback => @troubles.get(machine)?.problem == setback.problem)
+  Setback.all.any(setback => @has_trouble(machine, setback.problem))
 }
 
 pub fn Ledger.note_trouble(edit self, machine: Str, problem: Str, now: Moment) {
@@ -217,6 +266,7 @@ pub fn Ledger.replace_cutter(
     cut.is_void or @pieces.suspects.has(cut.piece)
   } else {
     rules.open_cut(@station(machine)) == rules.open_cut(was)
+      and (rules.ordered_cut(was) is none or @station(machine).order == was.order)
   }
 
   cut = try @stations.get_or_insert(machine, Station.new()).replace_cutter(pocket, used_seconds)
@@ -256,14 +306,22 @@ pub fn Ledger.adopt(edit self, shop: Plan, now: Moment) {
       }
     }
 
-    tended.forget_check()
-    cut = tended.open_cut() else continue
-    if cut.is_void { continue }
-    if shop.machines.any(machine => machine.name != name and machine.has_piece(cut.piece)) {
-      @pieces.set_aside(cut.piece, cut.doubt(:moved, name, now))
-      tended.void_open_cut()
-    }
+    tended.adopt(edit @pieces, name, shop, now)
   }
+}
+
+// The same, for just one machine.
+pub fn Ledger.adopt_for(edit self, machine: Str, shop: Plan, now: Moment) {
+  claim rules.voids_moved_cut(
+    (old self).station(machine),
+    @station(machine),
+    machine,
+    shop,
+    @pieces,
+  )
+
+  edit tended = @stations.get(machine) else return
+  tended.adopt(edit @pieces, machine, shop, now)
 }
 
 pub fn load() -> Ledger {

@@ -7,9 +7,11 @@ import system
 import zone
 import ./ledger
 import ./link
+import ./locks
 import ./night
 import ./pieces
 import ./plan { Plan, Pocket, Seconds }
+import ./refit { Refit }
 import ./report
 
 // Keeps milling machines cutting overnight. Use it in the folder that has plan.json.
@@ -32,7 +34,7 @@ Run is cli.Cli
 Replace is cli.Cli { used as "--used SECONDS" }
 
 // The claims on these functions cover all that reaches a machine or the ledger's file.
-claim never uses link.Link.send except [night.Watch.converse]
+claim never uses link.Link.send except [night.Watch.converse, refit.Refit.perform]
 claim never uses network except [link.Link.open, link.Link.send, link.Link.poll]
 claim never uses files except [files.read, io.make_folders, io.lock, ledger.change]
 
@@ -41,9 +43,9 @@ fn run(shop: Plan, options: Run) {
   claim never uses ledger.Ledger.replace_cutter
 
   io.make_folders("records")
-  _lock = io.lock("records/run.lock", 0s) catch io.Error { reason: :busy, .. } {
-    fail error.other("another keeper is running in this folder")
-  }
+  starting = locks.hold_off_pollers()
+  _lock = locks.try_run_lock() else fail error.other("another keeper is running in this folder")
+  _ = take starting
 
   now = Clock.now()
   saved = ledger.change((edit records) => {
@@ -80,9 +82,13 @@ fn replace_cutter(shop: Plan, name: Str, pocket: Pocket, used_seconds: Seconds) 
   }
 
   io.make_folders("records")
-  now = Clock.now()
-  spoiled = ledger.change((edit records) => records.replace_cutter(name, pocket, used_seconds, now))
-  if spoiled is some(piece) {
+  outcome = Refit { shop, machine, pocket, used_seconds }.perform()
+  if outcome.missed_meters {
+    problem: LogLine = "couldn't read the meters of {system.unquoted_line(name)}"
+    Log.line("keeper: {problem}, so any unreported cutting will be charged to the new cutter")
+  }
+
+  if outcome.spoiled is some(piece) {
     Log.line("keeper: {piece} is now suspect, as the old cutter hadn't had its length check")
   }
 }

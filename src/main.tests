@@ -844,3 +844,132 @@ test "whatever was cut since the last run, the cutter that did it gets the wear"
     expect replaced.pieces.is_suspect("core") == (pocket == 1 or load == 200 or state is :failed)
   })
 }
+
+const unread_meters = "keeper: couldn't read the meters of mill-1, so any unreported cutting "
+  + "will be charged to the new cutter\n"
+
+test "with its machine out of reach, replace says so and goes ahead" with scenarios {
+  with_shop([one_cutter_machine(8000, [operation(:finishing, 3000)])], () => {
+    expect run_command("replace mill-1 1 --used 6000") == CommandResult { stderr: unread_meters }
+    expected = """
+      Finished operations
+        none
+
+      Suspect pieces
+        none
+
+      Tools to replace
+        mill-1  pocket 1  ball  has 0:20:00 left, and core is short of this kind for finishing
+
+      Unfinished work
+        mill-1  core  finishing  needs a ball cutter that can do finishing
+
+      Machines
+        mill-1  0:00:00 of cutting in all
+
+      """
+    expect run_command("report") == CommandResult { stdout: expected }
+  })
+}
+
+// A status in the scripted cut, as it is on the wire.
+fn running_with(meters: Str) -> Text {
+  `{"machine":"mill-1","boot":"a","ticket":9,"is_ready":false,"meters":[METERS],`.replace(
+    "METERS",
+    meters,
+  )
+    + `"order":{"ticket":2,"state":"running"}}`
+    + "\n"
+}
+
+fn meter_text(seconds: Int, load: Str) -> Text {
+  "\{\"pocket\":1,\"seconds\":{seconds},\"load\":{load}}"
+}
+
+test "replace takes nothing from a status that's late, unreadable or refused" with scenarios {
+  good = running_with(`{"pocket":1,"seconds":20,"load":200},{"pocket":2,"seconds":5,"load":40}`)
+  reply = each(
+    "",
+    "hello\n",
+    good.replace("mill-1", "mill-9"),
+    good.replace(`"ticket":9`, `"ticket":2`),
+    good.replace(`"seconds":5`, `"seconds":4`),
+  )
+
+  in_a_scripted_cut(keeper => {
+    _ = write("mill", good.replace(`20,"load":200`, `10,"load":40`), 1s)
+    end_scripted_run(keeper)
+    var expected = saved()
+    _ = expected.replace_cutter("mill-1", 2, 0, Moment.epoch())
+
+    fitter = start_command("replace mill-1 2")
+    _ = write("mill", reply, 1s)
+    if reply == "" { expect fitter.wait_for_exit(8s) is none }
+    expect fitter.wait_for_exit(2.1s) == 0 and fitter.stderr() == unread_meters
+    expect saved() == expected and saved().troubles.is_empty()
+  })
+}
+
+test "during a run, replace leaves the polling to the run" with scenarios {
+  with_shop([first_machine], () => {
+    _ = start_command("run")
+    wait(1s)
+    expect run_command("replace mill-1 1") == CommandResult {}
+  })
+}
+
+test "a run or another replace waits for a replace that's polling" with scenarios {
+  command = each("run --until-idle", "replace mill-1 1")
+  with_shop([one_cutter_machine(8000, [])], () => {
+    listen_at("mill", 7001)
+    first = start_command("replace mill-1 1")
+    wait(1s)
+    second = start_command(command)
+    expect second.wait_for_exit(5s) is none
+    listen_at("next", 7001)
+    for (process, connection, seconds) in [(first, "mill", 100), (second, "next", 130)] {
+      status = running_with(meter_text(seconds, "40"))
+      _ = write(connection, status.replace("running", "done"), 1s)
+      expect process.wait_for_exit(1s) == 0 and not process.stderr().contains("keeper:")
+    }
+
+    expect first_cutter().total_seconds == 130
+    expect first_cutter().wear == if command.starts_with("run") { 3000 } else { 0 }
+  })
+}
+
+test "replace counts a cut whose check has passed, unless its piece has been moved" with scenarios {
+  is_moved = each(false, true)
+  in_a_scripted_cut(keeper => {
+    expect answer(3, cut_is_done, 60, 40).contains(`"type":"check"`)
+    end_scripted_run(keeper)
+    if is_moved {
+      left = first_machine.replace("one:", "127.0.0.1:").replace("core", "base")
+      write_file("plan.json", plan_text([left, second_machine.replace("slide", "core")]))
+    }
+
+    fitter = start_command("replace mill-1 1")
+    expect answer(4, passed_check(3), 60, 40) == poll and fitter.wait_for_exit(1s) == 0
+    expect saved().pieces.is_suspect("core") == is_moved
+      and has_finished("core", "rough") != is_moved
+  })
+}
+
+test "whatever fails, replace saves its status and its cutter together" with scenarios {
+  with_shop([first_machine], () => {
+    _ = start_mill("one", first_machine)
+    keeper = start_command("run")
+    wait(20s)
+    keeper.signal(:kill)
+    wait(1m)
+
+    // The report shows these as worn out. A suspect piece would show the time, which may differ.
+    if each(true, false) {
+      check_concurrent("replace mill-1 2 --used 200", "replace mill-1 3 --used 100", reads: [
+        "report",
+      ])
+    } else {
+      check_all_or_nothing("replace mill-1 2 --used 200", reads: ["report"])
+    }
+  })
+}

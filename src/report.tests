@@ -206,3 +206,22 @@ test "a machine that gets nowhere is held up until it cuts again, whatever the c
   for _ in 0..20 { run_for_a_second(edit ledger, planned, edit mill) }
   expect mill.tick() is not none and ledger.troubles.is_empty()
 }
+
+test "a status that's taken in with no run going only ends a trouble that it shows to be over" {
+  is_ready = each(false, true)
+  has_cut = each(false, true)
+  (problem, is_over) = each(
+    ("it closed the connection", true),
+    ("it isn't ready for orders", is_ready),
+    ("it didn't take an order, and hasn't cut since", has_cut),
+  )
+
+  planned = machine([tool(1, "flat", 100)], [piece("core", [rough("flat", 70)])])
+  var ledger = Ledger.new(), mill = Mill.new(planned, "a")
+  ledger.note_trouble("mill-1", problem, Moment.epoch())
+  if has_cut { mill.cut_by_hand(1, 1, 40) }
+  var turn = Turn { machine: planned, policy: no_reserve, now: Moment.epoch() }
+  mill.is_in_alarm = not is_ready
+  ledger.observe(mill.status(), edit turn)
+  expect ledger.troubles.is_empty() == is_over
+}

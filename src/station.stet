@@ -3,7 +3,7 @@ import json { Json }
 import ./cutters
 import ./magazine { Gap, Magazine }
 import ./pieces { Cut, Pieces, Reason }
-import ./plan { Load, Machine, Microns, Pocket, Policy, Seconds, Tool }
+import ./plan { Load, Machine, Microns, Plan, Pocket, Policy, Seconds, Tool }
 import ./protocol { CheckOrder, CutOrder, OrderStatus, Request, Status, StopOrder }
 import ./rules
 import ./scheduler { Scheduler }
@@ -146,13 +146,22 @@ pub fn Station.magazine_after_cut(self) -> Magazine {
   take after.magazine
 }
 
+// Takes up a plan that may have been edited, as `Ledger.adopt` describes.
+pub fn Station.adopt(edit self, edit pieces: Pieces, name: Str, shop: Plan, now: Moment) {
+  @just_checked = none
+  cut = @open_cut() else return
+  if cut.is_void { return }
+  if shop.machines.any(machine => machine.name != name and machine.has_piece(cut.piece)) {
+    pieces.set_aside(cut.piece, cut.doubt(:moved, name, now))
+    @void_open_cut()
+  }
+}
+
 // If the machine is still making the open cut, the next step stops it.
-pub fn Station.void_open_cut(edit self) {
+fn Station.void_open_cut(edit self) {
   if edit @order is some(order) and edit order.task is :cut(cut) { cut.is_void = true }
   if edit @unchecked is some(cut) { cut.is_void = true }
 }
-
-pub fn Station.forget_check(edit self) { @just_checked = none }
 
 // Forgets any order or cut that the old cutter had open, and returns that cut. If the machine is
 // still at it, the next step stops it.
@@ -167,7 +176,8 @@ pub fn Station.replace_cutter(edit self, pocket: Pocket, used_seconds: Seconds) 
   unchecked
 }
 
-fn Station.observe(edit self, edit pieces: Pieces, status: Status, edit turn: Turn) {
+// The first half of a step, which takes in the status.
+pub fn Station.observe(edit self, edit pieces: Pieces, status: Status, edit turn: Turn) {
   claim if succeeds and @just_checked is some(pocket) {
     rules.is_measured(old self, status, old turn.machine, old turn.policy, pocket)
   }
