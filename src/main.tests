@@ -973,3 +973,28 @@ test "whatever fails, replace saves its status and its cutter together" with sce
     }
   })
 }
+
+// Answers a poll in the scripted cut with these meters, and returns what the keeper sends.
+fn answer_with(meters: Str) -> Text {
+  write("mill", running_with(meters), 1s).map(reply => reply.body).join("")
+}
+
+test "a load with a fraction, or over 1000, stops a cut if it's too heavy" with scenarios {
+  (load, is_overload) = each(("200.5", true), ("1001", true), ("90.1", true), ("89.5", false))
+  in_a_scripted_cut(_ => {
+    expect answer_with(meter_text(2, load)).contains(stop) == is_overload
+    expect saved().pieces.is_suspect("core") == is_overload
+    expect (first_cutter().fault == :overloaded) == is_overload
+    expect first_cutter().total_seconds == 2 and saved().troubles.is_empty()
+  })
+}
+
+test "a status with a second meter for a pocket holds the machine up, and stops nothing"
+    with scenarios {
+  in_a_scripted_cut(_ => {
+    expect answer_with("{meter_text(2, "40")},{meter_text(2, "200")}") == poll
+    wait(1s)
+    expect run_command("report").stdout.contains("its status can't be read")
+    expect first_cutter().total_seconds == 0 and saved().pieces.suspects.is_empty()
+  })
+}
