@@ -1,0 +1,33 @@
+fn decode(meters: [Text]) -> Status {
+  head = `{"machine":"m","boot":"b","ticket":1,"is_ready":true,"meters":[`
+  json.decode<Status>(head + meters.join(",") + `]}`)
+}
+
+fn meter(pocket: Int, load: Str) -> Text {
+  json.object().put("pocket", pocket).put("seconds", 1).raw("load", load).finish()
+}
+
+fn load_of(number: Str) -> Load { decode([meter(1, number)]).meter(1).load }
+
+type Thousandths = Int where 0 <= it <= 1_100_000
+
+test "any load from 0 up is read, rounded up and no more than 1000" (thousandths: Thousandths) {
+  for number in [
+    "{thousandths / 1000}.{(thousandths % 1000).zero_pad(3)}",
+    "{thousandths}e-3",
+    "0.{thousandths.zero_pad(9)}E+6",
+  ] {
+    expect load_of(number) == min(thousandths.ceil_div(1000), 1000)
+  }
+}
+
+type FewPockets = Int where 0 <= it <= 9
+
+test "a status is read just if no pocket has two meters" (pockets: List<FewPockets>) {
+  meters = pockets.map(pocket => meter(pocket, "40"))
+  if pockets.all(pocket => pockets.count(other => other == pocket) == 1) {
+    expect decode(meters).meters.size == pockets.size
+  } else {
+    expect decode(meters) fails json.Error { .. }
+  }
+}
