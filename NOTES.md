@@ -11,9 +11,6 @@
   since a stop marks the surface. The pass runs to its end, and the piece is then suspect.
 - **Should an overload in cutting by hand retire the cutter?** We assume not, since somebody was
   there. It's charged at that load and measured again, and may then make a finishing pass.
-- **Should a cut be stopped if its machine's status can't be read?** We assume not, as with one
-  that's out of reach. So a load of 1001 or 200.5 stops nothing, and the machine is only held up.
-  And if a status has two meters for one pocket, the second is ignored.
 - **Should a machine's other meters be believed while one runs backward?** We assume not. If it then
   restarts, what they reported meanwhile isn't counted, though an ordered cut is charged as wear.
 - **Should a renamed machine keep its cutters' wear and faults?** We assume not, as it can't be told
@@ -34,6 +31,7 @@
 5. No cut is made twice or forgotten because a message was lost or the keeper was restarted.
 6. Trouble with one machine doesn't hold up the others.
 7. `replace` never loses or doubles a reported second, and never sends a cut, a check or a stop.
+8. In a run, a reported load over `max_load` in an ordered cut stops it, once it's been rounded.
 
 ## Other rules
 - Pieces are taken in the plan's order, and stay on the machine that the plan gives them.

@@ -41,8 +41,8 @@ as a name that isn't known, or a run that ends with statuses that it couldn't sa
 [example/plan.json](example/plan.json) shows every required field. A run reads the plan once, as it
 starts.
 - A **tool** lasts `life_seconds` at its `rated_load`, and wears faster in proportion above that. A
-  load over `max_load` stops the cut. Loads are percentages of the spindle's rating. Tools of one
-  `kind` in a machine are spares for each other.
+  load over `max_load` stops the cut. Loads are whole percentages of the spindle's rating. Tools of
+  one `kind` in a machine are spares for each other.
 - A **piece** has its operations done in order. Each is a `roughing` or a `finishing` pass, with the
   `kind` of tool, the `seconds` and the `load` that it's expected to take. Roughing can be shared
   among cutters, and finishing can't. Give each new piece a new name.
@@ -71,7 +71,8 @@ one line, within 10 seconds:
 
 - `boot` is a text that's never used again after the machine restarts. Each meter has all of its
   pocket's cutting seconds since then, and the load in the last of them. A pocket has one meter at
-  most. All numbers are whole, and a load is from 0 to 1000.
+  most. A load is any number from 0 up: a fraction is rounded up, and anything over 1000 counts as
+  1000. All other numbers are whole.
 - `ticket` goes up with each status. The machine takes one cut or check with its latest `boot` and
   `ticket`, provided it has been ready ever since, and ignores any other. A stop has the ticket of
   the order to stop.
@@ -79,6 +80,9 @@ one line, within 10 seconds:
 - `order` is the last one that it took since it restarted. Its `state` is `running`, `done`,
   `stopped` if the keeper stopped it, or `failed` if anything else did. A stopped cut adds the
   second that it `reached`. A check that's done adds `length_um`, or 0 if the probe found nothing.
+
+A status that can't be read, such as one with two meters for a pocket, holds its machine up and
+stops nothing.
 
 ## Unwatched seconds
 New seconds are charged at their meter's load. But if one status brings more than 60 for the pocket
@@ -100,7 +104,7 @@ status and decides what to send it, and have the numbers of the rules in NOTES.m
    finishing pass that outruns its cutter, or leaves a cutter that fails its check. A cut that was
    left behind by a moved piece is the exception. A running cut is stopped just if its piece is
    suspect or moved, its cutter has a fault, it's roughing with a cutter that's used up, or it isn't
-   on record.
+   on record. So one whose new seconds come with a load over `max_load` is stopped.
 3. Once a status is accepted, each pocket's total is its recorded seconds from before the machine
    last restarted plus the reading in that status, whichever of that boot's statuses were missed or
    repeated.
@@ -137,7 +141,8 @@ The proofs stop there:
 - They believe the machine. It has to keep to the protocol above, and they can't know of a load that
   came and went between two statuses, or of cutting by hand that a restart has hidden.
 - They're about the ledger as it's passed from one change to the next. Reading and writing its file,
-  the JSON on the wire, and that each command makes the right change are only tested.
+  the JSON on the wire, the rounding of its loads, and that each command makes the right change are
+  only tested.
 - They'd allow a keeper that never chose a cut.
 
 ## What's checked as it runs

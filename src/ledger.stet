@@ -114,6 +114,14 @@ pub fn Ledger.step(edit self, status: Status, edit turn: Turn) -> Decision {
     rules.stops_when_it_must(@station(machine.name), @pieces, status, policy, result)
   }
 
+  // Whatever else is so, an overload in a running cut stops it.
+  claim if succeeds
+      and rules.is_running(was, status)
+      and rules.ordered_cut(was) is some(cut)
+      and rules.overloads(was, status, cut.tool.pocket) {
+    result is :send(:stop(_))
+  }
+
   // No reported second is lost or doubled, or charged to another machine.
   claim if succeeds {
     every pocket: Pocket {

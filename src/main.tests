@@ -170,6 +170,7 @@ test "a mistake in the plan is named" with scenarios {
     (`"max_load": 90`, `"max_load": 39`, "max_load is below rated_load"),
     (`"seconds": 60`, `"seconds": 0`, ":11: seconds must be 1 to"),
     (`"pieces"`, `"peices"`, "peices"),
+    (`"load": 40`, `"load": 40.5`, "load must be a whole number"),
   )
   with_shop([first_machine.replace(right, wrong)], () => {
     result = run_command("run")

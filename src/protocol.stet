@@ -2,6 +2,7 @@
 //
 // Every status has a new ticket, and a machine takes an order only with its latest one. So a status
 // settles what became of any earlier order: either the machine has taken it, or it never will.
+import decimal
 import json { Json }
 import ./plan { Load, Microns, Pocket, Seconds }
 
@@ -31,7 +32,7 @@ pub data Status {
   boot: Text,  // is new each time that the machine starts, and its meters begin again from 0
   ticket: Int,
   is_ready: Bool,
-  meters: List<Meter>,
+  meters: Meters,
   order: OrderStatus? = none,  // the last one that it took
   // No machine sends this. A backlog sets it on a status that stands for several, with no gap.
   is_merged: Bool = false,
@@ -39,6 +40,43 @@ pub data Status {
 
 // All the seconds cut from one pocket since the machine started, and the load in the last of them.
 pub data Meter { pocket: Pocket, seconds: Seconds, load: Load }
+
+pub type Meters = List<Meter> where has_distinct_pockets(it), "a pocket has two meters"
+
+fn has_distinct_pockets(meters: [Meter]) -> Bool {
+  Set.of(meters.map(meter => meter.pocket)).size == meters.size
+}
+
+// On the wire a load is any number from 0 up.
+pub data WireMeter { pocket: Pocket, seconds: Seconds, load: json.Number }
+
+pub WireMeter is Json
+
+pub Meter is StandIn {
+  rejection = "can't have a negative load"
+
+  fn stand_in(self) -> WireMeter {
+    WireMeter { pocket: @pocket, seconds: @seconds, load: json.Number.from_int(@load) }
+  }
+
+  fn from_stand_in(take sent: WireMeter) -> Meter? {
+    Meter { pocket: sent.pocket, seconds: sent.seconds, load: try counted_load(sent.load) }
+  }
+}
+
+// Rounds a fraction up, and counts anything over 1000 as 1000. It goes by the digits, since a float
+// would lose a small fraction, and can't hold every number.
+fn counted_load(number: json.Number) -> Load? {
+  written = try decimal.split(number.source)
+  (digits, power) = written.significant()
+  if digits.is_empty() { return 0 }
+  if written.is_negative { return none }
+  whole_digits = digits.size + power
+  if whole_digits <= 0 { return 1 }
+  if whole_digits > 3 { return 1000 }
+  whole = try digits.first_bytes(whole_digits).pad_end(whole_digits, '0').to_int()
+  Load.of(if power < 0 { whole + 1 } else { whole })
+}
 
 // An order is `stopped` at the keeper's request, and has `failed` if anything else ended it early.
 pub type OrderState = running | done | stopped | failed

@@ -3,9 +3,7 @@ fn decode(meters: [Text]) -> Status {
   json.decode<Status>(head + meters.join(",") + `]}`)
 }
 
-fn meter(pocket: Int, load: Str) -> Text {
-  json.object().put("pocket", pocket).put("seconds", 1).raw("load", load).finish()
-}
+fn meter(pocket: Int, load: Str) -> Text { "\{\"pocket\":{pocket},\"seconds\":1,\"load\":{load}}" }
 
 fn load_of(number: Str) -> Load { decode([meter(1, number)]).meter(1).load }
 
@@ -30,4 +28,26 @@ test "a status is read just if no pocket has two meters" (pockets: List<FewPocke
   } else {
     expect decode(meters) fails json.Error { .. }
   }
+}
+
+test "a load is exact however it's written" {
+  for (number, load) in [
+    ("0", 0),
+    ("-0.0", 0),
+    ("1e-999999999999999999999", 1),
+    ("9e1", 90),
+    ("90.00000000000000000000000001", 91),
+    ("999.5", 1000),
+    ("1001", 1000),
+    ("99999999999999999999999999", 1000),
+    ("1e999999999999999999999", 1000),
+  ] {
+    expect load_of(number) == load
+  }
+}
+
+test "a load that's negative or no number can't be read" {
+  expect load_of(
+    each("-1", "-0.5", "-1e-400", "null", "true", `"40"`, `"x"`, "NaN")
+  ) fails json.Error { .. }
 }
