@@ -999,3 +999,26 @@ test "a status with a second meter for a pocket holds the machine up, and stops 
     expect first_cutter().total_seconds == 0 and saved().pieces.suspects.is_empty()
   })
 }
+
+// Answers each poll with the same status for this long, and expects no stop.
+fn keep_answering(line: Str, duration: Duration, poll_time: Duration = 2s) {
+  end = Clock.monotonic() + duration
+  while Clock.monotonic() < end {
+    expect not write("mill", line, 100ms).any(reply => reply.contains(stop))
+    wait(poll_time)
+  }
+}
+
+fn is_called_stalled() -> Bool {
+  run_command("report").stdout.ends_with(": its cut is standing still\n")
+}
+
+test "a cut that has stood still for ten minutes is in the report" with scenarios {
+  in_a_scripted_cut(_ => {
+    line = running_with(meter_text(10, "40"))
+    keep_answering(line, 595s)
+    expect not is_called_stalled()
+    keep_answering(line, 10s)
+    expect is_called_stalled()
+  })
+}
