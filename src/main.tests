@@ -1022,3 +1022,41 @@ test "a cut that has stood still for ten minutes is in the report" with scenario
     expect is_called_stalled()
   })
 }
+
+type Turnabout =
+  | nothing
+  | other_meter_moves
+  | load_changes
+  | reconnects
+  | meter_moves
+  | cut_ends
+  | new_run
+
+test "a cut is called still just if this run has seen it so for long enough" with scenarios {
+  turnabout = each(Turnabout.all)
+  first_spell = each(5m, 11m)
+  reading = each(0, 10)
+  in_a_scripted_cut(keeper => {
+    var line = running_with(meter_text(reading, "40"))
+    keep_answering(line, first_spell)
+    expect is_called_stalled() == (first_spell > 10m)
+    match turnabout {
+      :nothing => {}
+      :other_meter_moves => line = line.replace("[", `[{"pocket":2,"seconds":1,"load":40},`)
+      :load_changes => line = running_with(meter_text(reading, "5"))
+      :reconnects => listen_at("mill", 7001)
+      :meter_moves => line = running_with(meter_text(reading + 1, "40"))
+      :cut_ends => line = line.replace("running", "done")
+      :new_run => {
+        end_scripted_run(keeper)
+        _ = start_command("run")
+      }
+    }
+
+    keep_answering(line, 6m)
+    expect is_called_stalled() == (turnabout is not :meter_moves | :cut_ends | :new_run)
+    keep_answering(line, 5m)
+    expect is_called_stalled() == (turnabout is not :cut_ends)
+    expect saved().pieces.suspects.is_empty()
+  })
+}
