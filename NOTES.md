@@ -15,8 +15,6 @@
   restarts, what they reported meanwhile isn't counted, though an ordered cut is charged as wear.
 - **Should a renamed machine keep its cutters' wear and faults?** We assume not, as it can't be told
   from a new machine. A retired cutter is then used again if it passes a length check.
-- **Should a cut that stands still count as held up?** We assume not. A machine that says it's
-  running is waited for, even if its meters don't move all night.
 - **How long should finished pieces be remembered?** We assume for ever, so that none is cut twice.
   But every poll reads the whole ledger. With 20 machines, 3,000 past pieces of 10 operations cost
   little, 36,000 take most of a core, and 100,000 keep machines waiting.
@@ -76,3 +74,6 @@
 - A machine is held up if it's out of reach, its status is refused or can't be saved, or it isn't
   ready for the work that it has. So is one that didn't take an order, or whose check gave no
   length, until it cuts again or has nothing to cut.
+- A cut that stands still is timed from the first status of the run that shows it running at that
+  reading. A lost connection doesn't restart the timing. A run waits for it, even with
+  `--until-idle`.

@@ -54,6 +54,10 @@ starts.
 | `reserve_percent` | 10 | The last part of a cutter's life, which no cut is planned to use |
 | `setup_tolerance_um` | 1000 | How far a cutter may be from the plan's `length_um` |
 | `break_tolerance_um` | 100 | How far it may be from its own first measurement |
+| `stall_seconds` | 600 | How long a cut may run with no new seconds on its pocket, from 1 to 86400 |
+
+Once a run has seen a cut stand still for that long, its machine is held up until the meter moves or
+the cut ends. The cut isn't stopped, and its piece isn't suspect. Each run starts the timing afresh.
 
 ## Connecting a machine
 A machine, or an adapter for its controller, listens on TCP and reads a line of JSON for each
@@ -129,6 +133,8 @@ Around the step:
   rules as in a step, and records no new order. Each of its seconds is counted once, and none is the
   new cutter's. One that it refuses changes no seconds.
 - `replace` sends one poll at most, to that machine, and nothing else.
+- A step holds a machine up for standing still just if its ordered cut is running, and the run has
+  timed it at `stall_seconds` or more. The timing itself is only tested.
 - The start of a run leaves no earlier check that would let a cutter cut.
 - A piece becomes suspect if it's moved, or the cutter that's working on it is replaced, before its
   cut has been checked. A moved piece's cut still waits for its check.

@@ -6,7 +6,7 @@ import ./protocol { Status }
 import ./station { Turn }
 
 pub type Backlog {
-  saved: Ledger,  // the machine's excerpt of the ledger that these statuses follow
+  pub readonly saved: Ledger,  // the machine's excerpt of the ledger that these statuses follow
   statuses: List<Status> = [],
   // This many are kept whatever follows, since a gap is charged by the statuses at its two ends.
   pinned: Int = 0,

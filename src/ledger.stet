@@ -45,6 +45,7 @@ pub Ledger is Json { is_saved = true }
 pub data Trouble { problem: Text, since: Moment }
 
 const not_ready = "it isn't ready for orders"
+const standing_still = "its cut is standing still"
 
 pub data Damaged { reason: LogLine }
 
@@ -122,6 +123,14 @@ pub fn Ledger.step(edit self, status: Status, edit turn: Turn) -> Decision {
     result is :send(:stop(_))
   }
 
+  // A cut is said to stand still just while it's running, and has been still for the policy's time.
+  claim if succeeds {
+    (@troubles.get(machine.name)?.problem == standing_still)
+      == (rules.ordered_cut(was) is not none
+        and rules.is_running(was, status)
+        and (old turn).still_for >= Duration.from_seconds(policy.stall_seconds))
+  }
+
   // No reported second is lost or doubled, or charged to another machine.
   claim if succeeds {
     every pocket: Pocket {
@@ -176,8 +185,12 @@ pub fn Ledger.step(edit self, status: Status, edit turn: Turn) -> Decision {
   name = copy turn.machine.name
   edit tended = @stations.get_or_insert(name, Station.new())
   (setback, has_cut) = (tended.setback(status), tended.magazine.has_cut(status))
+  is_stalled = tended.position(status) is not none
+    and turn.still_for >= Duration.from_seconds(turn.policy.stall_seconds)
   decision = tended.step(edit @pieces, status, edit turn)
-  if decision is :wait and tended.order is none {
+  if is_stalled {
+    @note_trouble(name, standing_still, turn.now)
+  } else if decision is :wait and tended.order is none {
     @note_trouble(name, not_ready, turn.now)
   } else if decision is :send(_) and setback is some(cause) {
     @note_trouble(name, cause.problem, turn.now)
@@ -225,9 +238,13 @@ pub fn Ledger.observe(edit self, status: Status, edit turn: Turn) {
   name = copy turn.machine.name
   edit tended = @stations.get_or_insert(name, Station.new())
   has_cut = tended.magazine.has_cut(status)
+  is_standing = tended.position(status) is not none
+    and tended.open_cut() is some(cut)
+    and not tended.magazine.has_new_seconds(status, cut.tool.pocket)
   tended.observe(edit @pieces, status, edit turn)
-  is_still_held_up =
-    (@has_setback(name) and not has_cut) or (@has_trouble(name, not_ready) and not status.is_ready)
+  is_still_held_up = (@has_setback(name) and not has_cut)
+    or (@has_trouble(name, not_ready) and not status.is_ready)
+    or (@has_trouble(name, standing_still) and is_standing)
   if not is_still_held_up { @troubles.swap_remove(name) }
 }
 

@@ -1044,7 +1044,10 @@ test "a cut is called still just if this run has seen it so for long enough" wit
       :nothing => {}
       :other_meter_moves => line = line.replace("[", `[{"pocket":2,"seconds":1,"load":40},`)
       :load_changes => line = running_with(meter_text(reading, "5"))
-      :reconnects => listen_at("mill", 7001)
+      :reconnects => {
+        listen_at("mill", 7001)
+        wait(5s)  // The keeper pauses before it connects again.
+      }
       :meter_moves => line = running_with(meter_text(reading + 1, "40"))
       :cut_ends => line = line.replace("running", "done")
       :new_run => {
@@ -1058,5 +1061,59 @@ test "a cut is called still just if this run has seen it so for long enough" wit
     keep_answering(line, 5m)
     expect is_called_stalled() == (turnabout is not :cut_ends)
     expect saved().pieces.suspects.is_empty()
+  })
+}
+
+fn set_policy(fields: Str) {
+  text = read_file("plan.json") else panic("the shop has a plan")
+  write_file("plan.json", "\{\"policy\": \{{fields}}, {text[1..]}")
+}
+
+test "a pass that stands still is held up until its meter moves, and is then finished"
+    with scenarios {
+  with_shop([one_cutter_machine(8000, [operation(:finishing, 3000)])], () => {
+    set_policy(`"poll_ms": 100, "stall_seconds": 2`)
+    _ = start_scripted_cut()
+    for (seconds, spell, is_held_up) in [(10, 1s, false), (10, 2s, true), (11, 200ms, false)] {
+      keep_answering(running_with(meter_text(seconds, "40")), spell, poll_time: 100ms)
+      expect is_called_stalled() == is_held_up and saved().troubles.has("mill-1") == is_held_up
+    }
+
+    expect answer(10, cut_is_done, 3000, 40).contains(`"type":"check"`)
+    _ = answer(11, passed_check(10), 3000, 40)
+    expect has_finished("core", "finishing") and saved().pieces.suspects.is_empty()
+  })
+}
+
+test "stall_seconds is from 1 to 86400" with scenarios {
+  (seconds, is_valid) = each((0, false), (1, true), (86_400, true), (86_401, false))
+  with_shop([one_cutter_machine(8000, [operation(:finishing, 3000)])], () => {
+    set_policy("\"stall_seconds\": {seconds}")
+    result = run_command("report")
+    if is_valid {
+      expect result == CommandResult {
+        stdout: "Finished operations\n  none\n\nSuspect pieces\n  none\n\n"
+          + "Tools to replace\n  none\n\nUnfinished work\n  mill-1  core  finishing\n\n"
+          + "Machines\n  mill-1  0:00:00 of cutting in all\n",
+      }
+    } else {
+      expect result.exit_code == 2
+        and result.stdout == ""
+        and result.stderr.contains("stall_seconds")
+    }
+  })
+}
+
+test "replace leaves a cut that stands still in the report, unless it has moved or ended"
+    with scenarios {
+  (word, seconds, is_still) =
+    each((cut_runs, 10, true), (cut_runs, 11, false), (cut_is_done, 10, false))
+  in_a_scripted_cut(keeper => {
+    keep_answering(running_with(meter_text(10, "40")), 11m)
+    end_scripted_run(keeper)
+    expect keeper.stdout().ends_with(": its cut is standing still\n")
+    fitter = start_command("replace mill-1 2")
+    expect answer(10, word, seconds, 40) == poll and fitter.wait_for_exit(1s) == 0
+    expect is_called_stalled() == is_still
   })
 }

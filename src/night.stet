@@ -8,6 +8,7 @@ import ./ledger { Ledger }
 import ./link { Link }
 import ./plan { Machine, Plan, Policy }
 import ./protocol { Status }
+import ./standstill { Standstill }
 import ./station { Decision, Turn }
 
 // A command that hangs with the ledger locked mustn't leave the machines unwatched.
@@ -18,6 +19,7 @@ type Watch {
   policy: Policy,
   until_idle: Bool,
   unsaved: Backlog,
+  standstill: Standstill = Standstill.new(),
   // The last of these that was logged, so that one which lasts all night is logged once.
   condition: Text? = none,
 }
@@ -68,6 +70,8 @@ fn Watch.converse(edit self) {
   var link = Link.open(@machine)
   loop {
     status = link.poll()
+    position = @unsaved.saved.stations.get(@machine.name)?.position(status)
+    @standstill.note(position, Clock.monotonic())
     decision = @save_step(status) catch e {
       if e is io.Error(_) | ledger.Damaged(_) | backlog.Replaced(_) {
         if status.machine == @machine.name { @unsaved.keep(status) }
@@ -106,7 +110,7 @@ fn Watch.save_step(edit self, status: Status) -> Decision {
 fn Watch.save<R, E>(edit self, apply: readonly fn(edit Ledger, edit Turn) -> R fails E) -> R {
   now = Clock.now()
   (answer, lines, emptied) = ledger.change(wait: ledger_wait, (edit records) => {
-    var turn = Turn { machine: @machine, policy: @policy, now }
+    var turn = Turn { machine: @machine, policy: @policy, now, still_for: @standstill.duration }
     @unsaved.replay(edit records, edit turn)
     applied = apply(edit records, edit turn)
     (applied, take turn.log, Backlog.new(records, @machine.name))

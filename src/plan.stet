@@ -16,6 +16,7 @@ pub type RatedLoad = Int where 1 <= it <= 1000
 
 pub type Percent = Int where 0 <= it < 100
 pub type PollMs = Int where 1 <= it <= 60_000
+pub type StallSeconds = Int where 1 <= it <= 86_400
 
 pub data Plan { machines: List<Machine>, policy: Policy = Policy {} }
 
@@ -27,6 +28,8 @@ pub data Policy {
   // How far a cutter's length may be from the plan's, and from its own first measurement.
   setup_tolerance_um: Microns = 1000,
   break_tolerance_um: Microns = 100,
+  // How long a cut may run with no new seconds before its machine is held up.
+  stall_seconds: StallSeconds = 600,
 }
 
 pub data Machine { name: Name, address: Setting, tools: List<Tool>, pieces: List<Piece> }
