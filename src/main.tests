@@ -1117,3 +1117,24 @@ test "replace leaves a cut that stands still in the report, unless it has moved 
     expect is_called_stalled() == is_still
   })
 }
+
+test "a ledger that was saved in a cut, before orders had a last load, is taken up" with scenarios {
+  earlier = `
+    {"stations":{"mill-1":{
+      "magazine":{"boot":"a",
+        "cutters":[[1,{"meter":0,"total_seconds":0,"wear":0,"first_length_um":75000}]]},
+      "order":{"ticket":2,"task":{"cut":{"piece":"core",
+        "operation":{"name":"roughing","pass":"roughing","kind":"ball","seconds":3000,"load":80},
+        "tool":{"pocket":1,"kind":"ball","length_um":75000,"life_seconds":8000,
+          "rated_load":40,"max_load":90},
+        "from":0,"to":3000,"is_void":false}},"seconds_before":0,"is_swapping":false}}},
+    "pieces":{"finished":{},"partial":{},"suspects":{}},"troubles":{}}
+    `
+  with_shop([one_cutter_machine(8000, [operation(:roughing, 3000, 80)])], () => {
+    write_file("records/ledger.json", earlier)
+    listen_at("mill", 7001)
+    _ = start_command("run")
+    expect answer(3, cut_is_done, 3000, 5).contains(`"type":"check"`)
+    expect first_cutter().wear == 6000 * 100
+  })
+}

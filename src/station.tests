@@ -347,3 +347,15 @@ test "a cut's load isn't charged to another pocket, or to the seconds after a re
   expect rig.station.magazine.cutter(1).wear - before == if has_restarted { 27_000 } else { 20_000 }
   expect rig.station.magazine.cutter(2).wear == 7000
 }
+
+test "a gap in a finishing pass makes it suspect only if a heavy load was seen first" {
+  load = each(40, 80)
+  var rig = Rig.new([tool(1, "ball", 100)], [piece("core", [finish("ball", 100)])])
+  rig.mill.loads["core"] = load
+  rig.run_for(10)
+  rig.mill.loads["core"] = 5
+  rig.run_unwatched(100)
+  rig.run_for(10)
+  expect rig.has_finished("core", "finish")
+  expect rig.pieces.is_suspect("core") == (load == 80)
+}
