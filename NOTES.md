@@ -1,23 +1,14 @@
 # Notes
 
 ## Open questions about the spec
-- **How do the shop's machines talk?** SPEC.md names no controller, so the keeper has a small
-  protocol of its own. A real machine needs an adapter for it.
-- **If no workpiece can be finished, should a machine stand still?** We assume not. It prefers a
-  piece that the remaining tools can finish, and failing that does any next operation that they can.
-- **Does a reading of high motor load mean a break?** We assume that it may. The cut is stopped,
-  even in a finishing pass, the piece is suspect, and the cutter isn't used again.
-- **Should a finishing pass be stopped if a heavy load uses up its cutter partway?** We assume not,
-  since a stop marks the surface. The pass runs to its end, and the piece is then suspect.
-- **Should an overload in cutting by hand retire the cutter?** We assume not, since somebody was
-  there. It's charged at that load and measured again, and may then make a finishing pass.
-- **Should a machine's other meters be believed while one runs backward?** We assume not. If it then
-  restarts, what they reported meanwhile isn't counted, though an ordered cut is charged as wear.
-- **Should a renamed machine keep its cutters' wear and faults?** We assume not, as it can't be told
-  from a new machine. A retired cutter is then used again if it passes a length check.
-- **How long should finished pieces be remembered?** We assume for ever, so that none is cut twice.
-  But every poll reads the whole ledger. With 20 machines, 3,000 past pieces of 10 operations cost
-  little, 36,000 take most of a core, and 100,000 keep machines waiting.
+- **Is a finishing pass suspect if the charge for a gap takes its cutter past its rated life?** We
+  assume so, as for any pass that outruns its cutter. A gap alone can't do that: it also takes a
+  heavier load, or more seconds, than were planned.
+- **Does a new run still hold a machine up for a cut that the last run saw standing still?** We
+  assume not, as each run starts the timing afresh. It's held up again after `stall_seconds`.
+- **Should `replace` say so if its status shows a running cut that has to be stopped?** We assume
+  not. It can't send a stop, so the cut goes on until the next run. The report shows the suspect
+  piece.
 
 ## Rules that must always hold
 1. A finishing pass starts only with a cutter that has enough rated life for all of it, with
@@ -33,9 +24,14 @@
 
 ## Other rules
 - Pieces are taken in the plan's order, and stay on the machine that the plan gives them.
+- A machine prefers a piece that the remaining tools can finish, and failing that does any next
+  operation that they can.
 - Of the cutters that will do, the one with the least life left is used.
 - A cutter is also measured before it cuts, unless it was the last one measured in this run and
   nothing has cut since. A check that gives no length is made again when the machine is ready.
+- An overload stops even a finishing pass. Its piece is suspect, and its cutter isn't used again.
+- A finishing pass whose cutter is used up partway by a heavy load runs to its end, since a stop
+  marks the surface. Its piece is then suspect.
 - A piece is also suspect if its cut is stopped by anything but a swap, if its machine restarts
   during the cut, or if its cutter is replaced or it's moved to another machine before the check.
 - A cut whose piece has been moved is stopped and doesn't count. Its cutter is still charged and
@@ -44,13 +40,14 @@
   but not as cutting seconds.
 - A load counts as seen in a cut only if it came with new seconds on the cut's pocket.
 - Cutting by hand is charged too, and so is all that's on the meters at the first contact.
+- An overload in cutting by hand doesn't retire the cutter. It's charged at that load and measured
+  again, and may then make a finishing pass.
 - Seconds that are first reported after a `replace` are the new cutter's.
 - The status that `replace` takes in can finish an operation, retire a cutter or make a piece
-  suspect, which only the report tells. A cut that it shows has to be stopped is left for the next
-  run to stop. It ends a hold-up that it shows to be over, and begins none.
+  suspect, which only the report tells. It ends a hold-up that it shows to be over, and begins none.
 - A `run` or another `replace` waits for a `replace` that's under way.
 - A machine whose meter runs backward without a restart is stopped, and gets no work until the
-  meter catches up or the machine restarts.
+  meter catches up or the machine restarts. Its other meters aren't believed meanwhile.
 - Wear is kept by machine name and pocket, so editing a tool in the plan doesn't reset it. An
   operation that's changed in the plan starts over, unless it's finished. So does one that's partly
   cut, if another is put ahead of it.

@@ -94,8 +94,17 @@ of the ordered cut, with no restart, that's a *gap*. They're all charged at the 
 meter's load, the cut's planned load, and the last load seen in that cut, even by an earlier run. A
 gap alone makes nothing suspect. A heavier load inside a gap is still missed.
 
+## Limits
+- A renamed machine can't be told from a new one, so it loses its cutters' wear and faults. A
+  retired cutter is then used again if it passes a length check.
+- Seconds that any of a machine's meters report while one runs backward can be lost. If it then
+  restarts they aren't counted, though an ordered cut is charged as wear.
+- The ledger only grows, since finished pieces are remembered so that none is cut twice, and every
+  poll reads all of it. With 20 machines, 3,000 past pieces of 10 operations cost little, 36,000
+  take most of a core, and 100,000 keep machines waiting.
+
 ## What's proved
-The claims are on `Ledger` in src/ledger.stet, in the terms of src/rules.stet. They hold for every
+Most claims are on `Ledger` in src/ledger.stet, in the terms of src/rules.stet. They hold for every
 plan, ledger and status. The first six points are about one *step*, which takes in a machine's
 status and decides what to send it, and have the numbers of the rules in NOTES.md.
 1. A cut is ordered only with a cutter of the right kind that has no recorded fault, may take the
@@ -153,7 +162,7 @@ The proofs stop there:
 
 ## What's checked as it runs
 - A plan with a repeated name or pocket, or a number out of range, is refused. The claims rely on
-  that to mean what they say above.
+  that to mean what they say above, and on refusing a status with two meters for a pocket.
 - A ledger whose open orders or progress contradict themselves in a way that the proofs rule out is
   refused as damaged.
 - Outside the step, indexes and sums that the compiler couldn't prove safe are guarded. A guard that
@@ -168,7 +177,7 @@ The proofs stop there:
 - That each step outlasts a kill, a power cut or a full disk, and that changes made at the same time
   are all kept.
 - While the ledger can't be read or saved, or has been taken away: that a bad cut is still stopped,
-  and that the seconds and loads heard meanwhile are counted later.
+  and that the seconds and loads heard meanwhile are counted later, with the gaps that they had.
 - That a machine whose meter runs backward is stopped.
 - That `replace` polls just when no run is going, and gives up after 10 seconds.
 - The report.

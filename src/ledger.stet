@@ -138,8 +138,8 @@ pub fn Ledger.step(edit self, status: Status, edit turn: Turn) -> Decision {
     }
   }
 
-  // Each cutter's wear goes up by just what its new seconds cost at their load, and by the rest of
-  // any cut that a restart has hidden.
+  // Each cutter's wear goes up by just what its new seconds cost at their load, or at a gap's, and
+  // by the rest of any cut that a restart has hidden.
   claim if succeeds {
     every pocket: Pocket {
       rules.wears_exactly(was, @station(machine.name), status, machine, pocket)
