@@ -158,7 +158,9 @@ The proofs stop there:
 - They're about the ledger as it's passed from one change to the next. Reading and writing its file,
   the JSON on the wire, the rounding of its loads, and that each command makes the right change are
   only tested.
-- They'd allow a keeper that never chose a cut.
+- Statuses that couldn't be saved may be merged into one that's marked as having no gap. The proofs
+  believe that mark, and setting it is only tested.
+- They'd allow a keeper that never chose a cut, or a `replace` that never took in a status.
 
 ## What's checked as it runs
 - A plan with a repeated name or pocket, or a number out of range, is refused. The claims rely on
