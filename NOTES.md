@@ -1,14 +1,11 @@
 # Notes
 
 ## Open questions about the spec
-- **Is a finishing pass suspect if the charge for a gap takes its cutter past its rated life?** We
-  assume so, as for any pass that outruns its cutter. A gap alone can't do that: it also takes a
-  heavier load, or more seconds, than were planned.
-- **Does a new run still hold a machine up for a cut that the last run saw standing still?** We
-  assume not, as each run starts the timing afresh. It's held up again after `stall_seconds`.
-- **Should `replace` say so if its status shows a running cut that has to be stopped?** We assume
-  not. It can't send a stop, so the cut goes on until the next run. The report shows the suspect
-  piece.
+- **Should advice that's given during a run leave out a cutter that the run is about to use?** We
+  assume not, as the ticket only leaves out one whose cut has begun. If the run starts a cut with it
+  before it's replaced, `replace` makes that piece suspect, as it always has.
+- **Should `forecast` say so if the plan has been edited since the run that's going read it?** We
+  assume not. It forecasts a run of the plan as it is now, so that run has to be started again.
 
 ## Rules that must always hold
 1. A finishing pass starts only with a cutter that has enough rated life for all of it, with
@@ -19,8 +16,13 @@
    used again until it's replaced.
 5. No cut is made twice or forgotten because a message was lost or the keeper was restarted.
 6. Trouble with one machine doesn't hold up the others.
-7. `replace` never loses or doubles a reported second, and never sends a cut, a check or a stop.
+7. `replace` and `forecast` never lose or double a reported second, and never send a cut, a check or
+   a stop.
 8. In a run, a reported load over `max_load` in an ordered cut stops it, once it's been rounded.
+9. On a night that goes as planned, a run makes just the cuts that were forecast, in that order and
+   with those cutters.
+10. Replacing the advised cutters makes no piece suspect, and gives the cutting time that was
+    promised, which is more than before.
 
 ## Other rules
 - Pieces are taken in the plan's order, and stay on the machine that the plan gives them.
@@ -31,7 +33,8 @@
   nothing has cut since. A check that gives no length is made again when the machine is ready.
 - An overload stops even a finishing pass. Its piece is suspect, and its cutter isn't used again.
 - A finishing pass whose cutter is used up partway by a heavy load runs to its end, since a stop
-  marks the surface. Its piece is then suspect.
+  marks the surface. Its piece is then suspect, even if it was the charge for a gap that took the
+  cutter past its rated life.
 - A piece is also suspect if its cut is stopped by anything but a swap, if its machine restarts
   during the cut, or if its cutter is replaced or it's moved to another machine before the check.
 - A cut whose piece has been moved is stopped and doesn't count. Its cutter is still charged and
@@ -43,9 +46,15 @@
 - An overload in cutting by hand doesn't retire the cutter. It's charged at that load and measured
   again, and may then make a finishing pass.
 - Seconds that are first reported after a `replace` are the new cutter's.
-- The status that `replace` takes in can finish an operation, retire a cutter or make a piece
-  suspect, which only the report tells. It ends a hold-up that it shows to be over, and begins none.
-- A `run` or another `replace` waits for a `replace` that's under way.
+- A status that `replace` or `forecast` takes in can finish an operation, retire a cutter or make a
+  piece suspect. It ends a hold-up that it shows to be over, and begins none. If it shows a running
+  cut that has to be stopped, neither command says so, and the cut goes on until the next run.
+- A `run`, `replace` or `forecast` waits for a `replace` or `forecast` that's polling.
+- `forecast` saves each status as it comes. If one can't be saved, it prints no forecast and exits
+  with 1.
+- A forecast takes a cut that's ordered in the records to be under way, at the load that was planned
+  when it was ordered. If a run would stop it at once, it isn't listed. A piece that a run would
+  then set aside, or that it would as it starts, is forecast as suspect, though not saved as that.
 - A machine whose meter runs backward without a restart is stopped, and gets no work until the
   meter catches up or the machine restarts. Its other meters aren't believed meanwhile.
 - Wear is kept by machine name and pocket, so editing a tool in the plan doesn't reset it. An
@@ -73,4 +82,4 @@
   length, until it cuts again or has nothing to cut.
 - A cut that stands still is timed from the first status of the run that shows it running at that
   reading. A lost connection doesn't restart the timing. A run waits for it, even with
-  `--until-idle`.
+  `--until-idle`. A new run drops the last one's hold-up until it has timed the cut itself.
