@@ -1,16 +1,12 @@
 // Records a new cutter. With no run going, nobody has been reading the machine's meters, so that's
 // done first, and what they show is the old cutter's.
-import tasks
 import ./ledger { Ledger }
 import ./link { Link }
 import ./locks
+import ./meters
 import ./plan { Machine, Plan, Pocket, Seconds }
 import ./protocol { Status }
 import ./rules
-import ./station { Turn }
-
-// This is for connecting and answering together.
-const status_limit = 10s
 
 pub data Refit { shop: read Plan, machine: read Machine, pocket: Pocket, used_seconds: Seconds }
 
@@ -27,19 +23,10 @@ pub fn Refit.perform(self) -> Outcome {
 
   _lock = locks.hold_off_pollers()
   is_run_going = locks.try_run_lock() is none
-  heard = if is_run_going { none } else { poll_once(@machine) }
+  heard = if is_run_going { none } else { meters.poll_once(@machine) }
   now = Clock.now()
   outcome = ledger.change((edit records) => @record(edit records, heard, now))
   Outcome { ..outcome, missed_meters: outcome.missed_meters and not is_run_going }
-}
-
-fn poll_once(machine: Machine) -> Status? {
-  tasks.limit_waits(status_limit, () => {
-    var link = Link.open(machine)
-    link.poll()
-  }) catch _ {
-    return none
-  }
 }
 
 fn Refit.record(self, edit records: Ledger, heard: Status?, now: Moment) -> Outcome {
@@ -59,16 +46,7 @@ fn Refit.record(self, edit records: Ledger, heard: Status?, now: Moment) -> Outc
 
   claim rules.cutter_in(records.magazine(@machine.name), @pocket).wear == 100 * @used_seconds
 
-  was_read = heard is some(status) and @take_in(edit records, status, now)
+  was_read = heard is some(status) and meters.take_in(edit records, @shop, @machine, status, now)
   spoiled = records.replace_cutter(@machine.name, @pocket, @used_seconds, now)
   Outcome { missed_meters: not was_read, spoiled }
-}
-
-// Returns false, and changes nothing, if a run would have refused the status.
-fn Refit.take_in(self, edit records: Ledger, status: Status, now: Moment) -> Bool {
-  var trial = copy records, turn = Turn { machine: @machine, policy: @shop.policy, now }
-  trial.adopt_for(@machine.name, @shop, now)
-  trial.observe(status, edit turn) catch _ { return false }
-  records = trial
-  true
 }
