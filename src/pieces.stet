@@ -1,7 +1,7 @@
 // How far each workpiece has got, and which are suspect. A record is kept by the piece's name, so
 // it follows a piece that's moved to another machine.
 import json { Json }
-import ./plan { Operation, Piece, Pocket, Seconds, Tool }
+import ./plan { Machine, Operation, Piece, Pocket, Seconds, Tool }
 import ./rules
 
 // A stretch of an operation that one cutter makes. It has its own copy of what the plan said, since
@@ -50,6 +50,18 @@ pub fn Pieces.new() -> Pieces { Pieces {} }
 pub fn Pieces.is_suspect(self, piece: Str) -> Bool { @suspects.has(piece) }
 
 pub fn Pieces.without_progress(self) -> Pieces { Pieces { suspects: @suspects } }
+
+// Just the records of this machine's pieces, which stay few however many have been finished.
+pub fn Pieces.excerpt(self, machine: Machine) -> Pieces {
+  var own = Pieces {}
+  for piece in machine.pieces {
+    if @finished.get(piece.name) is some(operations) { own.finished[piece.name] = operations }
+    if @partial.get(piece.name) is some(begun) { own.partial[piece.name] = begun }
+    if @suspects.get(piece.name) is some(doubts) { own.suspects[piece.name] = doubts }
+  }
+
+  own
+}
 
 pub fn Pieces.set_aside(edit self, piece: Str, doubt: Doubt) {
   claim @suspects.has(piece)

@@ -1,0 +1,73 @@
+// Plays a machine's night on a copy of its records. It's the night that a run would have if the
+// machine were always ready, each cut went as planned, and each check passed at once.
+import ./cutters
+import ./ledger { Ledger }
+import ./magazine { Magazine }
+import ./pieces { Cut, Pieces }
+import ./plan { Machine, Plan, Policy }
+import ./scheduler { Scheduler }
+
+// The length of a night.
+pub type Hours = Int where 1 <= it <= 168
+
+// Its times are in seconds from now.
+pub data TimedCut { cut: Cut, start: Int, end: Int }
+
+pub type Projection {
+  pub readonly machine: read Machine,
+  pub readonly policy: Policy,
+  hours: Hours?,
+  pub readonly magazine: Magazine,
+  pub readonly pieces: Pieces,  // just this machine's
+  pub readonly cuts: List<TimedCut> = [],
+}
+
+// Each machine as a run of this plan would have it, when it first came to choose a cut.
+pub fn begin(shop: Plan, take records: Ledger, hours: Hours?) -> List<Projection> {
+  records.adopt(shop, Moment.epoch())
+  var nights = List<Projection>()
+  for machine in shop.machines {
+    nights.push(Projection {
+      machine,
+      policy: shop.policy,
+      hours,
+      magazine: records.magazine(machine.name),
+      pieces: records.pieces.excerpt(machine),
+    })
+  }
+
+  nights
+}
+
+// The same night, once the machine has nothing more to cut or the hours are up.
+pub fn Projection.played(take self) -> Projection {
+  var night = self
+  while not night.is_over() {
+    cut = night.scheduler().next_cut() else break
+    seconds = cut.to - cut.from
+    rate = cutters.wear_rate(cut.tool, cut.operation.load)
+    night.magazine.cutter_to_edit(cut.tool.pocket).wear += seconds * rate
+    night.pieces.record(cut, Moment.epoch())
+    night.list(cut, seconds)
+  }
+
+  night
+}
+
+// The sum of its cuts, up to the length of the night.
+pub fn Projection.cutting_seconds(self) -> Int {
+  if @hours is some(hours) { min(@elapsed(), hours * 3600) } else { @elapsed() }
+}
+
+pub fn Projection.scheduler(self) -> Scheduler {
+  Scheduler { machine: @machine, policy: @policy, magazine: @magazine, pieces: @pieces }
+}
+
+fn Projection.list(edit self, take cut: Cut, seconds: Int) {
+  start = @elapsed()
+  @cuts.push(TimedCut { cut, start, end: start + seconds })
+}
+
+fn Projection.elapsed(self) -> Int { @cuts.last()?.end else 0 }
+
+fn Projection.is_over(self) -> Bool { @hours is some(hours) and @elapsed() >= hours * 3600 }

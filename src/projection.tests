@@ -1,0 +1,69 @@
+import random
+import ./bench { Bench, Made, random_bench }
+import ./samples { finish, machine, piece, plan_of, rough, tool }
+
+fn night_of(bench: Bench, hours: Hours? = none) -> Projection {
+  begin(bench.shop, bench.ledger, hours)[0].played()
+}
+
+fn Projection.made(self) -> List<Made> {
+  @cuts.map(timed => Made {
+    piece: timed.cut.piece,
+    operation: timed.cut.operation.name,
+    pocket: timed.cut.tool.pocket,
+    start: timed.start,
+    end: timed.end,
+  })
+}
+
+// The run has to make the same cuts, and leave the cutters and the pieces just as was foreseen.
+fn expect_run_to_agree(bench: Bench) {
+  night = night_of(bench)
+  var run = copy bench
+  made = run.run_until_idle()
+  expect night.made() == made and night.cutting_seconds() == made.sum(cut => cut.end - cut.start)
+  for fitted in night.machine.tools {
+    cutter = run.ledger.magazine("mill-1").cutter(fitted.pocket)
+    expect night.magazine.cutter(fitted.pocket).wear == cutter.wear
+    expect night.magazine.cutter(fitted.pocket).fault == cutter.fault
+  }
+
+  for planned in night.machine.pieces {
+    remaining = run.ledger.pieces.remaining(planned)
+    expect night.pieces.remaining(planned) == remaining
+    expect night.pieces.is_suspect(planned.name) == run.ledger.pieces.is_suspect(planned.name)
+    if remaining.first() is some(next) {
+      expect night.pieces.resume_at(planned.name, next)
+        == run.ledger.pieces.resume_at(planned.name, next)
+    }
+  }
+}
+
+test "on a night that goes as planned, a run makes just the cuts that were forecast" (seed: u64) {
+  var rng = random.new(seed)
+  expect_run_to_agree(random_bench(edit rng))
+}
+
+test "no cut starts once the hours are up, but one that has begun is listed whole" {
+  (first, ends, cutting_seconds) = each(
+    (3598, [3598, 3599, 3699], 3600),
+    (3599, [3599, 3600], 3600),
+    (3600, [3600], 3600),
+    (3601, [3601], 3600),
+    (10, [10, 11, 111], 111),
+  )
+  work = [
+    piece("core", [rough("flat", first), finish("flat", 1)]),
+    piece("lid", [rough("flat", 100)]),
+  ]
+  bench = Bench.new(plan_of([machine([tool(1, "flat", 9000)], work)]))
+  night = night_of(bench, 1)
+  expect night.cuts.map(timed => timed.end) == ends and night.cutting_seconds() == cutting_seconds
+}
+
+test "a machine with no cutters or no work cuts nothing" {
+  planned =
+    each(machine([], [piece("core", [rough("flat", 1)])]), machine([tool(1, "flat", 9)], []))
+  bench = Bench.new(plan_of([planned]))
+  expect night_of(bench).cuts.is_empty() and night_of(bench).cutting_seconds() == 0
+}
