@@ -2,6 +2,7 @@
 import random { Rng }
 import ./ledger { Ledger }
 import ./mill/model { Mill }
+import ./pieces { Cut }
 import ./plan { Machine, Operation, Piece, Plan, Pocket, Policy, Seconds, Tool }
 import ./samples
 import ./station { Decision, Turn }
@@ -88,4 +89,55 @@ pub fn random_bench(edit rng: Rng) -> Bench {
   }
 
   bench
+}
+
+// The same, partway through a night of breaks and heavy loads, and with its plan perhaps edited.
+// From here on, everything goes as planned.
+pub fn interrupted_bench(edit rng: Rng) -> Bench {
+  var bench = random_bench(edit rng)
+  for planned in bench.shop.machines[0].pieces {
+    if rng.chance(0.15) { bench.mill.breaks_on.add(planned.name) }
+    if rng.chance(0.6) { bench.mill.loads[planned.name] = rng.between(40, 100) }
+  }
+
+  for _ in 0..rng.below(120) {
+    _ = bench.poll()
+    _ = bench.mill.tick()
+  }
+
+  // No order follows the last status, so a cut that it shows to be bad is still running.
+  for _ in 0..rng.below(2) * rng.below(20) { _ = bench.mill.tick() }
+  bench.observe()
+  bench.mill.breaks_on.clear()
+  bench.mill.broken.clear()
+  bench.mill.loads.clear()
+  for name in bench.ledger.pieces.suspects.keys() {
+    if rng.chance(0.5) { _ = bench.ledger.clear(name) }
+  }
+
+  if bench.ledger.stations["mill-1"].open_cut() is some(cut) { bench.edit_plan(cut, edit rng) }
+  bench
+}
+
+pub fn Bench.observe(edit self) {
+  var turn = Turn { machine: @shop.machines[0], policy: @shop.policy, now: Moment.epoch() }
+  @ledger.observe(@mill.status(), edit turn)
+}
+
+// Each edit touches the open cut.
+fn Bench.edit_plan(edit self, cut: Cut, edit rng: Rng) {
+  edit planned = @shop.machines[0]
+  place = planned.tools.find(cut.tool) else panic("it was planned")
+  match rng.below(10) {
+    0 => planned.tools[place] = random_tool(edit rng, cut.tool.pocket)
+    1 => { _ = planned.tools.remove(place) }
+    2 => @shop.policy.reserve_percent = rng.below(60)
+    3 => planned.pieces.retain(found => found.name != cut.piece)
+    4 => {
+      moved = planned.pieces.filter(found => found.name == cut.piece)
+      planned.pieces.retain(found => found.name != cut.piece)
+      @shop.machines.push(Machine { ..samples.machine([], moved), name: "mill-2" })
+    }
+    else => {}
+  }
 }

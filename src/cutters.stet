@@ -97,6 +97,14 @@ proof fn rounding_is_safe(seconds: Int, rate: Int, usable: Int, load: Int, rated
   prove seconds * rate <= usable
 }
 
+// How long a run lets it go on roughing, if each second adds this much wear. That's `seconds_left`,
+// unless the plan has changed the tool since the cut was ordered.
+pub fn Cutter.seconds_until_swap(self, tool: Tool, load: Load, policy: Policy, rate: Rate) -> Int {
+  if @seconds_left(tool, load, policy) == 0 { return 0 }
+  usable = tool.life_seconds * (100 - policy.reserve_percent) - @wear
+  (usable - wear_rate(tool, load)) / rate + 1
+}
+
 pub fn Cutter.is_worn_out(self, tool: Tool, policy: Policy) -> Bool {
   @seconds_left(tool, tool.rated_load, policy) == 0
 }

@@ -3,7 +3,7 @@
 // A meter gives a running total, and the reading is saved together with the wear that it caused. So
 // a status that's lost is made up by the next, and one that's seen twice adds nothing.
 import ./cutters { Cutter }
-import ./plan { Machine, Pocket }
+import ./plan { Load, Machine, Pocket }
 import ./protocol { Meter, Status }
 import ./rules
 
@@ -114,9 +114,13 @@ spec fn wear_due(
   }
 }
 
-// A pocket that isn't in the plan is charged too, in case it's added later.
 fn rate_of(meter: Meter, machine: Machine, gap: Gap?) -> cutters.Rate {
   if gap is some(unwatched) and unwatched.pocket == meter.pocket { return unwatched.rate }
-  tool = machine.tool(meter.pocket) else return cutters.wear_per_second
-  cutters.wear_rate(tool, meter.load)
+  watched_rate(machine, meter.pocket, meter.load)
+}
+
+// A pocket that isn't in the plan is charged too, in case it's added later.
+pub fn watched_rate(machine: Machine, pocket: Pocket, load: Load) -> cutters.Rate {
+  tool = machine.tool(pocket) else return cutters.wear_per_second
+  cutters.wear_rate(tool, load)
 }

@@ -51,13 +51,13 @@ pub fn Pieces.is_suspect(self, piece: Str) -> Bool { @suspects.has(piece) }
 
 pub fn Pieces.without_progress(self) -> Pieces { Pieces { suspects: @suspects } }
 
-// Just the records of this machine's pieces, which stay few however many have been finished.
+// Leaves out how far other machines' pieces have got, which only grows. A suspect one is kept, as
+// it may have left the plan in the middle of a cut.
 pub fn Pieces.excerpt(self, machine: Machine) -> Pieces {
-  var own = Pieces {}
+  var own = @without_progress()
   for piece in machine.pieces {
     if @finished.get(piece.name) is some(operations) { own.finished[piece.name] = operations }
     if @partial.get(piece.name) is some(begun) { own.partial[piece.name] = begun }
-    if @suspects.get(piece.name) is some(doubts) { own.suspects[piece.name] = doubts }
   }
 
   own

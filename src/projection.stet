@@ -6,6 +6,7 @@ import ./magazine { Magazine }
 import ./pieces { Cut, Pieces }
 import ./plan { Machine, Plan, Policy }
 import ./scheduler { Scheduler }
+import ./station { Station, Turn }
 
 // The length of a night.
 pub type Hours = Int where 1 <= it <= 168
@@ -18,22 +19,30 @@ pub type Projection {
   pub readonly policy: Policy,
   hours: Hours?,
   pub readonly magazine: Magazine,
-  pub readonly pieces: Pieces,  // just this machine's
+  pub readonly pieces: Pieces,
   pub readonly cuts: List<TimedCut> = [],
 }
 
-// Each machine as a run of this plan would have it, when it first came to choose a cut.
+// Each machine as a run of this plan would have it, once any open cut had been seen through.
 pub fn begin(shop: Plan, take records: Ledger, hours: Hours?) -> List<Projection> {
   records.adopt(shop, Moment.epoch())
   var nights = List<Projection>()
   for machine in shop.machines {
-    nights.push(Projection {
+    var tended = copy records.stations.get(machine.name) else Station.new()
+    var pieces = records.pieces.excerpt(machine)
+    var turn = Turn { machine, policy: shop.policy, now: Moment.epoch() }
+    open_cut = tended.open_cut()
+    seconds = tended.see_through(edit pieces, edit turn)
+    var night = Projection {
       machine,
       policy: shop.policy,
       hours,
-      magazine: records.magazine(machine.name),
-      pieces: records.pieces.excerpt(machine),
-    })
+      magazine: tended.magazine,
+      pieces,
+    }
+
+    if open_cut is some(cut) and seconds > 0 { night.list(cut, seconds) }
+    nights.push(night)
   }
 
   nights

@@ -1,5 +1,5 @@
 import random
-import ./bench { Bench, Made, random_bench }
+import ./bench { Bench, Made, interrupted_bench, random_bench }
 import ./samples { finish, machine, piece, plan_of, rough, tool }
 
 fn night_of(bench: Bench, hours: Hours? = none) -> Projection {
@@ -42,6 +42,59 @@ fn expect_run_to_agree(bench: Bench) {
 test "on a night that goes as planned, a run makes just the cuts that were forecast" (seed: u64) {
   var rng = random.new(seed)
   expect_run_to_agree(random_bench(edit rng))
+}
+
+test "so does a run that takes up a night partway, whatever went wrong before" (seed: u64) {
+  var rng = random.new(seed)
+  for _ in 0..10 { expect_run_to_agree(interrupted_bench(edit rng)) }
+}
+
+test "a cut that's under way goes as far as a run would let it" {
+  (pass, load, rest, is_suspect) = each<(plan.Pass, plan.Load, List<(Int, Int)>, Bool)>(
+    (:roughing, 40, [(1, 50)], false),
+    (:roughing, 60, [(1, 25), (2, 25)], false),  // It's swapped partway.
+    (:roughing, 80, [(2, 50)], false),           // It's swapped at once.
+    (:roughing, 91, [], true),
+    (:finishing, 40, [(1, 50)], false),
+    (:finishing, 80, [(1, 50)], true),  // It outruns its cutter.
+    (:finishing, 91, [], true),
+  )
+  work = [piece("core", [plan.Operation { ..rough("flat", 100), pass }])]
+  var bench = Bench.new(plan_of([machine([tool(1, "flat", 100), tool(2, "flat", 200)], work)]))
+  bench.mill.loads["core"] = load
+  while bench.poll() is not :send(:cut(_)) { _ = bench.mill.tick() }
+  for _ in 0..50 { _ = bench.mill.tick() }
+  bench.observe()
+  bench.mill.loads.clear()
+
+  night = night_of(bench)
+  expect night.made().map(cut => (Int(cut.pocket), cut.end - cut.start)) == rest
+  expect night.pieces.is_suspect("core") == is_suspect
+  expect_run_to_agree(bench)
+}
+
+test "a cleared piece is suspect again if its cut is stopped for a fault, and not for a swap" {
+  is_swapping = each(false, true)
+  work = [piece("core", [rough("flat", 100)])]
+  var bench = Bench.new(plan_of([machine([tool(1, "flat", 100), tool(2, "flat", 200)], work)]))
+  while bench.poll() is not :send(:cut(_)) { _ = bench.mill.tick() }
+  bench.mill.loads["core"] = if is_swapping { 80 } else { 40 }
+  for _ in 0..50 { _ = bench.mill.tick() }
+  var turn = Turn {
+    machine: bench.shop.machines[0],
+    policy: bench.shop.policy,
+    now: Moment.epoch(),
+  }
+
+  _ = bench.ledger.step(bench.mill.status(), edit turn)  // Any stop is lost.
+  bench.mill.loads["core"] = 91
+  _ = bench.mill.tick()
+  bench.observe()
+  bench.mill.loads.clear()
+  expect bench.ledger.clear("core")
+
+  expect night_of(bench).cutting_seconds() == if is_swapping { 49 } else { 0 }
+  expect_run_to_agree(bench)
 }
 
 test "no cut starts once the hours are up, but one that has begun is listed whole" {

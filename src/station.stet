@@ -1,6 +1,6 @@
 // Supervises one machine: takes in its status, and decides what to tell it next.
 import json { Json }
-import ./cutters
+import ./cutters { Cutter }
 import ./magazine { Gap, Magazine }
 import ./pieces { Cut, Pieces, Reason }
 import ./plan { Load, Machine, Microns, Plan, Pocket, Policy, Seconds, Tool }
@@ -166,6 +166,39 @@ pub fn Station.magazine_after_cut(self) -> Magazine {
   var after = copy self
   if @order is some(order) { after.charge_unreported(order) }
   take after.magazine
+}
+
+// For a forecast: ends the open cut as a run would, if the rest of it went as planned and its
+// cutter then passed its check. Returns the seconds that it still had to cut.
+pub fn Station.see_through(edit self, edit pieces: Pieces, edit turn: Turn) -> Seconds {
+  var seconds: Seconds = 0
+  if @order.take() is some(order) and order.task is :cut(cut) {
+    cutter = @magazine.cutter(cut.tool.pocket)
+    reached = min(cut.from + cutter.total_seconds - order.seconds_before, cut.to)
+    if must_abandon(cut, cutter, pieces) {
+      @end_cut(edit pieces, cut, if order.is_swapping { reached } else { none }, edit turn)
+    } else {
+      seconds = @cut_on(cut, cut.to - reached, turn)
+      @end_cut(edit pieces, cut, reached + seconds, edit turn)
+    }
+  }
+
+  if @unchecked.take() is some(cut) and not cut.is_void { pieces.record(cut, turn.now) }
+  seconds
+}
+
+// Wears the cutter by the rest of its cut, or until it's swapped, and returns how long that took.
+fn Station.cut_on(edit self, cut: Cut, rest: Seconds, turn: Turn) -> Seconds {
+  rate = magazine.watched_rate(turn.machine, cut.tool.pocket, cut.operation.load)
+  edit cutter = @magazine.cutter_to_edit(cut.tool.pocket)
+  seconds = match cut.operation.pass {
+    :finishing => rest
+    :roughing =>
+      min(rest, cutter.seconds_until_swap(cut.tool, cut.operation.load, turn.policy, rate))
+  }
+
+  cutter.add_wear(seconds, rate)
+  seconds
 }
 
 // Takes up a plan that may have been edited, as `Ledger.adopt` describes.
@@ -477,7 +510,7 @@ fn Station.supervise(edit self, pieces: Pieces, status: Status, edit turn: Turn)
   :cut(cut) = copy order.task else return :wait
   stop = Decision.send(:stop(StopOrder { boot: status.boot, ticket: order.ticket }))
   cutter = @magazine.cutter(cut.tool.pocket)
-  if cut.is_void or pieces.is_suspect(cut.piece) or cutter.fault is not none { return stop }
+  if must_abandon(cut, cutter, pieces) { return stop }
 
   // A cut is planned to end in time, so this only happens under a heavier load than planned.
   left = cutter.seconds_left(cut.tool, cut.operation.load, turn.policy)
@@ -488,6 +521,10 @@ fn Station.supervise(edit self, pieces: Pieces, status: Status, edit turn: Turn)
 
   order.is_swapping = true
   stop
+}
+
+fn must_abandon(cut: Cut, cutter: Cutter, pieces: Pieces) -> Bool {
+  cut.is_void or pieces.is_suspect(cut.piece) or cutter.fault is not none
 }
 
 // A cutter is measured after each cut, and before one unless that was the last thing done.
