@@ -4,7 +4,7 @@ import ./cutters
 import ./ledger { Ledger }
 import ./magazine { Magazine }
 import ./pieces { Cut, Pieces }
-import ./plan { Machine, Plan, Policy }
+import ./plan { Machine, Plan, Pocket, Policy, Tool }
 import ./scheduler { Scheduler }
 import ./station { Station, Turn }
 
@@ -18,6 +18,7 @@ pub type Projection {
   pub readonly machine: read Machine,
   pub readonly policy: Policy,
   hours: Hours?,
+  pub readonly busy_pocket: Pocket?,  // its cut is under way now, or awaits its length check
   pub readonly magazine: Magazine,
   pub readonly pieces: Pieces,
   pub readonly cuts: List<TimedCut> = [],
@@ -37,6 +38,7 @@ pub fn begin(shop: Plan, take records: Ledger, hours: Hours?) -> List<Projection
       machine,
       policy: shop.policy,
       hours,
+      busy_pocket: open_cut?.tool.pocket,
       magazine: tended.magazine,
       pieces,
     }
@@ -46,6 +48,12 @@ pub fn begin(shop: Plan, take records: Ledger, hours: Hours?) -> List<Projection
   }
 
   nights
+}
+
+pub fn Projection.with_new(self, tools: [Tool]) -> Projection {
+  var night = copy self
+  for tool in tools { night.magazine.cutter_to_edit(tool.pocket).replace(0) }
+  night
 }
 
 // The same night, once the machine has nothing more to cut or the hours are up.
