@@ -5,12 +5,14 @@ import io
 import sockets
 import system
 import zone
+import ./forecast
 import ./ledger
 import ./link
 import ./locks
 import ./night
 import ./pieces
 import ./plan { Plan, Pocket, Seconds }
+import ./projection { Hours }
 import ./refit { Refit }
 import ./report
 
@@ -18,11 +20,16 @@ import ./report
 type Command =
   | run(Run)  // tend the machines until Ctrl-C, and then print the report
   | report  // list finished operations, suspect pieces and tools to replace
+  | forecast(Forecast)  // list the night's cuts, and the cutters to replace before leaving
   | clear(piece: Text)  // let a suspect piece be cut again, once you've inspected it
   | replace(machine: Text, pocket: Pocket, Replace)  // record a new cutter in a pocket
 
 data Run {
   until_idle: Bool,  // end once no machine has anything that it can cut
+}
+
+data Forecast {
+  hours: Hours?,  // the length of the night
 }
 
 data Replace {
@@ -31,6 +38,7 @@ data Replace {
 
 Command is cli.Cli
 Run is cli.Cli
+Forecast is cli.Cli { hours as "--hours N" }
 Replace is cli.Cli { used as "--used SECONDS" }
 
 // The claims on these functions cover all that reaches a machine or the ledger's file.
@@ -68,6 +76,10 @@ fn print_report(shop: Plan) {
   io.write_stdout(report.text(shop, ledger.load(), zone.local(system.time_zone())))
 }
 
+fn print_forecast(shop: Plan, hours: Hours?) {
+  io.write_stdout(forecast.text(shop, ledger.load(), hours, zone.local(system.time_zone())))
+}
+
 fn clear(piece: Str) {
   io.make_folders("records")
   if not ledger.change((edit records) => records.clear(piece)) {
@@ -97,6 +109,7 @@ fn perform(command: Command, shop: Plan) {
   match command {
     :run(options) => run(shop, options)
     :report => print_report(shop)
+    :forecast(options) => print_forecast(shop, options.hours)
     :clear(piece) => clear(piece)
     :replace(machine, pocket, options) => replace_cutter(shop, machine, pocket, options.used)
   }

@@ -1138,3 +1138,261 @@ test "a ledger that was saved in a cut, before orders had a last load, is taken 
     expect first_cutter().wear == 6000 * 100
   })
 }
+
+// A machine that's out of reach. Its tools are rated for a load of 40, and given as pocket, kind
+// and life.
+fn distant_machine(name: Str, tools: [(Int, Str, Int)], pieces: [Text]) -> Text {
+  fitted = tools.map(((pocket, kind, life_seconds)) => {
+    json.object()
+      .put("pocket", pocket)
+      .put("kind", kind)
+      .put("length_um", 70_000)
+      .put("life_seconds", life_seconds)
+      .put("rated_load", 40)
+      .put("max_load", 90)
+      .finish()
+  })
+
+  `{"name": "NAME", "address": "127.0.0.1:1", "tools": [TOOLS], "pieces": [PIECES]}`
+    .replace("NAME", name)
+    .replace("TOOLS", fitted.join(","))
+    .replace("PIECES", pieces.join(","))
+}
+
+// Each operation is a name, a kind, seconds and a load. Only one named finish is a finishing pass.
+fn piece_text(name: Str, operations: [(Str, Str, Int, Int)]) -> Text {
+  written = operations.map(((title, kind, seconds, load)) => {
+    json.object()
+      .put("name", title)
+      .put("pass", if title == "finish" { "finishing" } else { "roughing" })
+      .put("kind", kind)
+      .put("seconds", seconds)
+      .put("load", load)
+      .finish()
+  })
+
+  "\{\"name\": \"{name}\", \"operations\": [{written.join(",")}]}"
+}
+
+fn forecast_of(options: Str = "") -> Text {
+  result = run_command("forecast {options}".trim())
+  expect result.exit_code == 0
+  result.stdout
+}
+
+test "with three passes and cutters for two, the forecast leaves one unfinished" with scenarios {
+  work = ["core", "cavity", "slide"].map(name => piece_text(name, [("finish", "ball", 3000, 40)]))
+  with_shop([distant_machine("mill-1", [(1, "ball", 4000), (2, "ball", 4000)], work)], () => {
+    expect forecast_of() == """
+      Cuts
+        mill-1  0:00:00  0:50:00  core    finish  pocket 1
+        mill-1  0:50:00  1:40:00  cavity  finish  pocket 2
+
+      Unfinished work
+        mill-1  slide  finish  needs a ball cutter that can do finish
+
+      Replace before leaving
+        none
+
+      Machines
+        mill-1  cuts for 1:40:00
+
+      """
+  })
+}
+
+fn with_worn_cutters(scene: fn()) {
+  one = distant_machine(
+    "mill-1",
+    [(1, "flat", 6000), (2, "flat", 6000), (3, "ball", 8000), (4, "ball", 8000)],
+    [
+      piece_text("core", [("rough", "flat", 1800, 60), ("finish", "ball", 3600, 20)]),
+      piece_text("cavity", [("rough", "flat", 1200, 40), ("finish", "ball", 3000, 20)]),
+    ],
+  )
+
+  lid = piece_text("lid", [("finish", "ball", 3600, 40)])
+  two = distant_machine("mill-2", [(7, "ball", 4000), (5, "ball", 4000)], [lid])
+  records = `
+    {"stations":{
+      "mill-1":{"magazine":{"cutters":[
+        [1,{"meter":0,"total_seconds":0,"wear":390000}],
+        [2,{"meter":0,"total_seconds":0,"wear":100000}],
+        [3,{"meter":0,"total_seconds":0,"wear":300000}],
+        [4,{"meter":0,"total_seconds":0,"wear":500000}]]}},
+      "mill-2":{"magazine":{"cutters":[
+        [7,{"meter":0,"total_seconds":0,"wear":100}],
+        [5,{"meter":0,"total_seconds":0,"wear":100}]]}}},
+    "pieces":{"finished":{},"partial":{},"suspects":{}},"troubles":{}}
+    `
+  with_shop([one, two], () => {
+    write_file("records/ledger.json", records)
+    scene()
+  })
+}
+
+test "a cutter that the forecast advises gives the time that it promised" with scenarios {
+  with_worn_cutters(() => {
+    expect forecast_of() == """
+      Cuts
+        mill-1  0:00:00  0:16:40  core    rough   pocket 1
+        mill-1  0:16:40  0:30:00  core    rough   pocket 2
+        mill-1  0:30:00  1:30:00  core    finish  pocket 3
+        mill-1  1:30:00  1:50:00  cavity  rough   pocket 2
+
+      Unfinished work
+        mill-1  cavity  finish  needs a ball cutter that can do finish
+        mill-2  lid     finish  needs a ball cutter that can do finish
+
+      Replace before leaving
+        mill-1  pocket 4  ball
+        mill-2  pocket 5  ball
+
+      Machines
+        mill-1  cuts for 1:50:00, or 2:40:00 with those replaced
+        mill-2  cuts for 0:00:00, or 1:00:00 with those replaced
+
+      """
+
+    expect run_command("replace mill-1 4") == CommandResult { stderr: unread_meters }
+    expect forecast_of() == """
+      Cuts
+        mill-1  0:00:00  0:16:40  core    rough   pocket 1
+        mill-1  0:16:40  0:30:00  core    rough   pocket 2
+        mill-1  0:30:00  1:30:00  core    finish  pocket 3
+        mill-1  1:30:00  1:50:00  cavity  rough   pocket 2
+        mill-1  1:50:00  2:40:00  cavity  finish  pocket 4
+
+      Unfinished work
+        mill-2  lid  finish  needs a ball cutter that can do finish
+
+      Replace before leaving
+        mill-2  pocket 5  ball
+
+      Machines
+        mill-1  cuts for 2:40:00
+        mill-2  cuts for 0:00:00, or 1:00:00 with those replaced
+
+      """
+  })
+}
+
+test "a short night needs fewer cutters" with scenarios {
+  with_worn_cutters(() => {
+    expect forecast_of("--hours 1") == """
+      Cuts
+        mill-1  0:00:00  0:16:40  core  rough   pocket 1
+        mill-1  0:16:40  0:30:00  core  rough   pocket 2
+        mill-1  0:30:00  1:30:00  core  finish  pocket 3
+
+      Unfinished work
+        mill-1  cavity  rough, finish  needs a ball cutter that can do finish
+        mill-2  lid     finish         needs a ball cutter that can do finish
+
+      Replace before leaving
+        mill-2  pocket 5  ball
+
+      Machines
+        mill-1  cuts for 1:00:00
+        mill-2  cuts for 0:00:00, or 1:00:00 with those replaced
+
+      """
+  })
+}
+
+test "--hours is a whole number from 1 to 168" with scenarios {
+  with_worn_cutters(() => {
+    for bad in ["0", "169", "-1", "1.5", "8h", ""] {
+      result = run_command("forecast --hours {bad}".trim())
+      expect result.exit_code == 2 and result.stdout == "" and result.stderr.contains("hours")
+    }
+
+    expect forecast_of("--hours 168") == forecast_of()
+  })
+}
+
+test "a forecast begins with the cut that's under way, and advises a broken cutter" with scenarios {
+  planned = distant_machine(
+    "mill-1",
+    [(1, "flat", 3000), (2, "flat", 4000), (3, "ball", 8000)],
+    [
+      piece_text("core", [("rough", "flat", 600, 40), ("finish", "ball", 600, 40)]),
+      piece_text("cavity", [("rough", "flat", 3000, 40), ("finish", "ball", 1800, 40)]),
+      piece_text("slide", [("rough", "flat", 2400, 40)]),
+    ],
+  )
+
+  records = `
+    {"stations":{"mill-1":{
+      "magazine":{"boot":"b1","cutters":[
+        [1,{"meter":600,"total_seconds":600,"wear":60000,"first_length_um":70000,"fault":"broken"}],
+        [2,{"meter":1200,"total_seconds":1200,"wear":120000,"first_length_um":70000}]]},
+      "order":{"ticket":24,"task":{"cut":{"piece":"cavity",
+        "operation":{"name":"rough","pass":"roughing","kind":"flat","seconds":3000,"load":40},
+        "tool":{"pocket":2,"kind":"flat","length_um":70000,"life_seconds":4000,
+          "rated_load":40,"max_load":90},
+        "from":0,"to":3000,"is_void":false}},
+        "seconds_before":0,"is_swapping":false,"last_load":40}}},
+    "pieces":{"finished":{},"partial":{},"suspects":{"core":[{"reason":"cutter_broke",
+      "machine":"mill-1","operation":"rough","pocket":1,"at":"2027-01-08T07:15:08.177210Z"}]}},
+    "troubles":{}}
+    `
+  with_shop([planned], () => {
+    write_file("records/ledger.json", records)
+    expect forecast_of() == """
+      Cuts
+        mill-1  0:00:00  0:30:00  cavity  rough   pocket 2
+        mill-1  0:30:00  1:00:00  cavity  finish  pocket 3
+
+      Unfinished work
+        mill-1  core   rough, finish  waits to be cleared
+        mill-1  slide  rough          needs a flat cutter that can do rough
+
+      Replace before leaving
+        mill-1  pocket 1  flat
+
+      Machines
+        mill-1  cuts for 1:00:00, or 1:40:00 with those replaced
+
+      """
+  })
+}
+
+test "work that the night has no time for is unfinished, and needs no cutter" with scenarios {
+  planned = distant_machine(
+    "mill-1",
+    [(1, "ball", 20_000)],
+    [
+      piece_text("core", [("semi", "ball", 3600, 40), ("finish", "ball", 1800, 40)]),
+      piece_text("pin", [("drill", "drill", 60, 40)]),
+    ],
+  )
+
+  with_shop([planned], () => {
+    expect forecast_of("--hours 1") == """
+      Cuts
+        mill-1  0:00:00  1:00:00  core  semi  pocket 1
+
+      Unfinished work
+        mill-1  core  finish
+        mill-1  pin   drill   needs a drill cutter that can do drill
+
+      Replace before leaving
+        none
+
+      Machines
+        mill-1  cuts for 1:00:00
+
+      """
+  })
+}
+
+test "a machine that's held up is forecast all the same" with scenarios {
+  with_shop([second_machine], () => {
+    _ = start_command("run")
+    wait(1m)
+    note = run_command("report").stdout.cut_text("of cutting in all").1 else panic("it's listed")
+    expect note.starts_with("  held up since 2027-03-01 09:00: ")
+    expect forecast_of().ends_with("Machines\n  mill-2  cuts for 0:00:40{note}")
+  })
+}

@@ -9,7 +9,7 @@ import ./plan { Machine, Operation, Piece, Plan, Policy, Tool }
 import ./scheduler { Scheduler }
 import ./station { Station }
 
-type Row = List<Text>
+pub type Row = List<Text>
 type Report { shop: read Plan, ledger: read Ledger, zone: read Zone }
 
 // What a machine will have to work with, once its open cut has ended as planned.
@@ -31,7 +31,7 @@ pub fn text(shop: Plan, ledger: Ledger, zone: Zone) -> Text {
   sections.join("\n")
 }
 
-fn section(title: Str, rows: [Row]) -> Text {
+pub fn section(title: Str, rows: [Row]) -> Text {
   if rows.is_empty() { return "{title}\n  none\n" }
   var text = "{title}\n"
   for line in unicode.format_table(rows, []).lines() { text.add("  {line}\n") }
@@ -44,7 +44,7 @@ fn Report.finished_operations(self) -> List<Row> {
     for piece in machine.pieces {
       for operation in piece.operations {
         at = @ledger.pieces.finished_at(piece.name, operation.name) else continue
-        var row: Row = [@time(at), machine.name, piece.name, operation.name]
+        var row: Row = [local_time(at, @zone), machine.name, piece.name, operation.name]
         if @ledger.pieces.is_suspect(piece.name) { row.push("(suspect)") }
         finished.push((at, row))
       }
@@ -60,7 +60,13 @@ fn Report.suspect_pieces(self) -> List<Row> {
   for piece, doubts in @ledger.pieces.suspects {
     for doubt in doubts {
       place = "{doubt.operation} with pocket {doubt.pocket}"
-      rows.push([@time(doubt.at), doubt.machine, piece, place, doubt.reason.description])
+      rows.push([
+        local_time(doubt.at, @zone),
+        doubt.machine,
+        piece,
+        place,
+        doubt.reason.description,
+      ])
     }
   }
 
@@ -94,15 +100,22 @@ fn Report.reason_to_replace(self, tool: Tool, cutter: Cutter, outlook: Outlook) 
 
 fn Report.unfinished_work(self, machine: Machine) -> List<Row> {
   outlook = @outlook(machine)
-  machine.pieces.filter_map(piece => {
-    remaining = @ledger.pieces.remaining(piece)
+  open_piece = @ledger.stations.get(machine.name)?.open_cut()?.piece
+  unfinished_work(outlook.scheduler(outlook.magazine), @ledger.pieces, open_piece)
+}
+
+// `ahead` is the machine once any open cut has ended as planned.
+pub fn unfinished_work(ahead: Scheduler, pieces: Pieces, open_piece: Text?) -> List<Row> {
+  ahead.machine.pieces.filter_map(piece => {
+    remaining = pieces.remaining(piece)
     if remaining.is_empty() { return none }
-    var row: Row = [machine.name, piece.name, remaining.map(operation => operation.name).join(", ")]
-    if @ledger.pieces.is_suspect(piece.name) {
+    names = remaining.map(operation => operation.name).join(", ")
+    var row: Row = [ahead.machine.name, piece.name, names]
+    if pieces.is_suspect(piece.name) {
       row.push("waits to be cleared")
-    } else if @ledger.stations.get(machine.name)?.open_cut()?.piece == piece.name {
+    } else if open_piece == piece.name {
       row.push("has a cut whose length check is still to come")
-    } else if outlook.obstacle(piece, outlook.magazine) is some(operation) {
+    } else if ahead.obstacle(piece) is some(operation) {
       row.push("needs a {operation.kind} cutter that can do {operation.name}")
     }
 
@@ -113,11 +126,13 @@ fn Report.unfinished_work(self, machine: Machine) -> List<Row> {
 fn Report.condition(self, machine: Machine) -> Row {
   seconds = @ledger.magazine(machine.name).cutters.values().sum(cutter => cutter.total_seconds)
   var row: Row = [machine.name, "{duration(seconds)} of cutting in all"]
-  if @ledger.troubles.get(machine.name) is some(trouble) {
-    row.push("held up since {@time(trouble.since)}: {trouble.problem}")
-  }
-
+  if hold_up(@ledger, machine.name, @zone) is some(note) { row.push(note) }
   row
+}
+
+pub fn hold_up(ledger: Ledger, machine: Str, zone: Zone) -> Text? {
+  trouble = try ledger.troubles.get(machine)
+  "held up since {local_time(trouble.since, zone)}: {trouble.problem}"
 }
 
 fn Report.outlook(self, machine: Machine) -> Outlook {
@@ -130,21 +145,21 @@ fn Report.outlook(self, machine: Machine) -> Outlook {
   Outlook { machine, policy: @shop.policy, magazine: station.magazine_after_cut(), pieces }
 }
 
-fn Outlook.obstacle(self, piece: Piece, magazine: Magazine) -> Operation? {
-  Scheduler { machine: @machine, policy: @policy, magazine, pieces: @pieces }.obstacle(piece)
+fn Outlook.scheduler(self, magazine: Magazine) -> Scheduler {
+  Scheduler { machine: @machine, policy: @policy, magazine, pieces: @pieces }
 }
 
 // The operation that the cutters of this kind wouldn't get through, if new ones would.
 fn Outlook.shortage(self, piece: Piece, kind: Str) -> Operation? {
   var share = copy piece
   share.operations.retain(operation => operation.kind == kind)
-  operation = try @obstacle(share, @magazine)
+  operation = try @scheduler(@magazine).obstacle(share)
   share.operations.truncate((share.operations.find(operation) else panic("it came from there")) + 1)
-  if @obstacle(share, Magazine {}) is none { operation } else { none }
+  if @scheduler(Magazine {}).obstacle(share) is none { operation } else { none }
 }
 
-fn Report.time(self, at: Moment) -> Text { @zone.format("%Y-%m-%d %H:%M", at) }
+fn local_time(at: Moment, local: Zone) -> Text { local.format("%Y-%m-%d %H:%M", at) }
 
-fn duration(seconds: Int) -> Text {
+pub fn duration(seconds: Int) -> Text {
   "{seconds / 3600}:{(seconds / 60 % 60).zero_pad(2)}:{(seconds % 60).zero_pad(2)}"
 }
