@@ -1,8 +1,8 @@
 // Lets just one command at a time poll the machines.
 import io
 
-// While this is held, no run starts and no other cutter is replaced. Two pollers could save their
-// statuses out of order, which across a restart would count seconds twice.
+// While this is held, no run starts and no other `replace` or `forecast` polls. Two pollers could
+// save their statuses out of order, which across a restart would count seconds twice.
 pub fn hold_off_pollers() -> io.Lock { io.lock("records/poll.lock") }
 
 // Returns none if a run is going. The caller has to be holding off other pollers.

@@ -9,6 +9,7 @@ import ./forecast
 import ./ledger
 import ./link
 import ./locks
+import ./meters
 import ./night
 import ./pieces
 import ./plan { Plan, Pocket, Seconds }
@@ -42,7 +43,7 @@ Forecast is cli.Cli { hours as "--hours N" }
 Replace is cli.Cli { used as "--used SECONDS" }
 
 // The claims on these functions cover all that reaches a machine or the ledger's file.
-claim never uses link.Link.send except [night.Watch.converse, refit.Refit.perform]
+claim never uses link.Link.send except [night.Watch.converse, refit.Refit.perform, meters.refresh]
 claim never uses network except [link.Link.open, link.Link.send, link.Link.poll]
 claim never uses files except [files.read, io.make_folders, io.lock, ledger.change]
 
@@ -77,6 +78,11 @@ fn print_report(shop: Plan) {
 }
 
 fn print_forecast(shop: Plan, hours: Hours?) {
+  io.make_folders("records")
+  for name in meters.refresh(shop) {
+    Log.line("keeper: {meters_problem(name)}, so its forecast is from the records")
+  }
+
   io.write_stdout(forecast.text(shop, ledger.load(), hours, zone.local(system.time_zone())))
 }
 
@@ -96,13 +102,17 @@ fn replace_cutter(shop: Plan, name: Str, pocket: Pocket, used_seconds: Seconds) 
   io.make_folders("records")
   outcome = Refit { shop, machine, pocket, used_seconds }.perform()
   if outcome.missed_meters {
-    problem: LogLine = "couldn't read the meters of {system.unquoted_line(name)}"
+    problem = meters_problem(name)
     Log.line("keeper: {problem}, so any unreported cutting will be charged to the new cutter")
   }
 
   if outcome.spoiled is some(piece) {
     Log.line("keeper: {piece} is now suspect, as the old cutter hadn't had its length check")
   }
+}
+
+fn meters_problem(machine: Str) -> LogLine {
+  "couldn't read the meters of {system.unquoted_line(machine)}"
 }
 
 fn perform(command: Command, shop: Plan) {

@@ -481,6 +481,7 @@ table Chore | arguments: Str {
   clear     | "clear core"
   replace   | "replace mill-1 1"
   report    | "report"
+  forecast  | "forecast"
 }
 
 test "two commands at once act as if one ran after the other" with scenarios {
@@ -919,11 +920,13 @@ test "during a run, replace leaves the polling to the run" with scenarios {
   })
 }
 
-test "a run or another replace waits for a replace that's polling" with scenarios {
-  command = each("run --until-idle", "replace mill-1 1")
+test "a run, a replace or a forecast waits for a replace or a forecast that's polling"
+    with scenarios {
+  poller = each("replace mill-1 1", "forecast")
+  command = each("run --until-idle", "replace mill-1 1", "forecast")
   with_shop([one_cutter_machine(8000, [])], () => {
     listen_at("mill", 7001)
-    first = start_command("replace mill-1 1")
+    first = start_command(poller)
     wait(1s)
     second = start_command(command)
     expect second.wait_for_exit(5s) is none
@@ -935,7 +938,8 @@ test "a run or another replace waits for a replace that's polling" with scenario
     }
 
     expect first_cutter().total_seconds == 130
-    expect first_cutter().wear == if command.starts_with("run") { 3000 } else { 0 }
+    before = if poller == "forecast" { 10_000 } else { 0 }
+    expect first_cutter().wear == if command.starts_with("replace") { 0 } else { before + 3000 }
   })
 }
 
@@ -1174,9 +1178,14 @@ fn piece_text(name: Str, operations: [(Str, Str, Int, Int)]) -> Text {
   "\{\"name\": \"{name}\", \"operations\": [{written.join(",")}]}"
 }
 
+fn from_the_records(machine: Str) -> Text {
+  "keeper: couldn't read the meters of {machine}, so its forecast is from the records\n"
+}
+
+// With no run going and mill-1 out of reach.
 fn forecast_of(options: Str = "") -> Text {
   result = run_command("forecast {options}".trim())
-  expect result.exit_code == 0
+  expect result.exit_code == 0 and result.stderr.starts_with(from_the_records("mill-1"))
   result.stdout
 }
 
@@ -1393,6 +1402,180 @@ test "a machine that's held up is forecast all the same" with scenarios {
     wait(1m)
     note = run_command("report").stdout.cut_text("of cutting in all").1 else panic("it's listed")
     expect note.starts_with("  held up since 2027-03-01 09:00: ")
-    expect forecast_of().ends_with("Machines\n  mill-2  cuts for 0:00:40{note}")
+    expect run_command("forecast").stdout.ends_with("Machines\n  mill-2  cuts for 0:00:40{note}")
+  })
+}
+
+fn three_hour_machine() -> Text { one_cutter_machine(14_400, [operation(:finishing, 10_800)]) }
+
+test "a forecast counts the day's cutting by hand, and counts it once" with scenarios {
+  with_shop([three_hour_machine()], () => {
+    listen_at("mill", 7001)
+    for ticket in 1..=2 {
+      command = start_command("forecast")
+      expect answer(ticket, none, 7200, 40) == poll
+      expect command.wait_for_exit(1s) == 0 and command.stderr() == ""
+      expect command.stdout() == """
+        Cuts
+          none
+
+        Unfinished work
+          mill-1  core  finishing  needs a ball cutter that can do finishing
+
+        Replace before leaving
+          mill-1  pocket 1  ball
+
+        Machines
+          mill-1  cuts for 0:00:00, or 3:00:00 with those replaced
+
+        """
+    }
+
+    expect run_command("report").stdout.ends_with("mill-1  2:00:00 of cutting in all\n")
+  })
+}
+
+test "during a run, a forecast contacts no machine and changes nothing" with scenarios {
+  with_shop([three_hour_machine()], () => {
+    _ = start_scripted_cut()
+    expect answer(3, cut_runs, 1800, 40) == poll
+    _ = write("mill", running_with(meter_text(1800, "40")), 100ms)
+    before = read_file("records/ledger.json")
+
+    // It would wait for an answer if it had connected.
+    command = start_command("forecast")
+    expect command.wait_for_exit(500ms) == 0 and command.stderr() == ""
+    expect read_file("records/ledger.json") == before
+    expect command.stdout() == """
+      Cuts
+        mill-1  0:00:00  2:30:00  core  finishing  pocket 1
+
+      Unfinished work
+        none
+
+      Replace before leaving
+        none
+
+      Machines
+        mill-1  cuts for 2:30:00
+
+      """
+  })
+}
+
+test "a forecast waits for its silent machines all at once" with scenarios {
+  machines = [1, 2, 3].map(number => {
+    three_hour_machine()
+      .replace("mill-1", "mill-{number}")
+      .replace("core", "core-{number}")
+      .replace("7001", "700{number}")
+  })
+
+  with_shop(machines.map(text => text[..]), () => {
+    listen_at("first", 7001)
+    listen_at("second", 7002)
+    listen_at("third", 7003)
+    command = start_command("forecast")
+    expect command.wait_for_exit(9.9s) is none and command.wait_for_exit(200ms) == 0
+    expect command.stderr() == ["mill-1", "mill-2", "mill-3"].map(from_the_records).join("")
+    expect command.stdout().ends_with(
+      "Machines\n  mill-1  cuts for 3:00:00\n  mill-2  cuts for 3:00:00\n  mill-3  cuts for 3:00:00\n"
+    )
+
+    expect read_file("records/ledger.json") is none
+  })
+}
+
+test "a forecast takes nothing from a status that's unreadable or refused" with scenarios {
+  good = running_with(meter_text(20, "200"))
+  reply = each(
+    "hello\n",
+    good.replace("mill-1", "mill-9"),
+    good.replace(`"ticket":9`, `"ticket":2`),
+    good.replace(`"seconds":20`, `"seconds":9`),
+  )
+
+  in_a_scripted_cut(keeper => {
+    _ = answer(3, cut_runs, 10, 40)
+    end_scripted_run(keeper)
+    before = read_file("records/ledger.json")
+    command = start_command("forecast")
+    _ = write("mill", reply, 1s)
+    expect command.wait_for_exit(1s) == 0 and command.stderr() == from_the_records("mill-1")
+    expect command.stdout().starts_with("Cuts\n  mill-1  0:00:00  0:00:50  core  rough ")
+    expect read_file("records/ledger.json") == before
+  })
+}
+
+test "a forecast saves an overload that it hears of, and leaves the stop to a run" with scenarios {
+  in_a_scripted_cut(keeper => {
+    end_scripted_run(keeper)
+    command = start_command("forecast")
+    expect answer(3, cut_runs, 10, 200) == poll and command.wait_for_exit(1s) == 0
+    expect command.stdout()
+      .starts_with("Cuts\n  mill-1  0:00:00  0:00:50  lid  rough  pocket 2\n\n")
+    expect saved().pieces.is_suspect("core") and first_cutter().fault == :overloaded
+    expect saved().stations["mill-1"].order is not none
+  })
+}
+
+test "a forecast goes by the plan as it is now, and saves nothing of that" with scenarios {
+  with_shop([first_machine], () => {
+    _ = start_mill("one", first_machine)
+    move_core_in_a_cut()
+    partition([host("one")])
+    printed = forecast_of()
+    expect printed.starts_with("Cuts\n  none\n")
+    expect printed.contains("mill-2  core  rough  waits to be cleared\n")
+    expect saved().pieces.suspects.is_empty()
+  })
+}
+
+test "a forecast that's given up on has saved the statuses that came" with scenarios {
+  with_shop([three_hour_machine(), second_machine.replace("two:", "127.0.0.1:")], () => {
+    listen_at("mill", 7001)
+    listen_at("silent", 7002)
+    command = start_command("forecast")
+    _ = answer(1, none, 7200, 40)
+    expect command.wait_for_exit(0s) is none
+    command.signal(:kill)
+    expect first_cutter().total_seconds == 7200
+  })
+}
+
+test "a forecast whose status can't be saved fails, and the next one counts it" with scenarios {
+  with_shop([three_hour_machine()], () => {
+    listen_at("mill", 7001)
+    command = start_command("forecast")
+    wait(1s)
+    set_disk_fault(:full)
+    _ = answer(1, none, 7200, 40)
+    expect command.wait_for_exit(1s) == 1 and command.stdout() == ""
+
+    set_disk_fault(:ok)
+    _ = start_command("forecast")
+    _ = answer(2, none, 7200, 40)
+    expect first_cutter().total_seconds == 7200
+  })
+}
+
+test "however two forecasts and a run overlap, each second is counted once" with scenarios {
+  set_time_limit(300s)
+  with_shop([first_machine, second_machine], () => {
+    _ = start_mill("one", first_machine, "--speed 10")
+    _ = start_mill("two", second_machine, "--speed 10")
+    keeper = start_command("run")
+    wait(3s)
+    keeper.signal(:kill)
+    wait(1s)
+    simulate(only: [], () => {
+      commands = ["forecast", "forecast", "run --until-idle"].map(line => start_command(line))
+      for command in commands {
+        expect command.wait_for_exit(10m) == 0 and not command.stderr().contains("keeper:")
+      }
+    })
+
+    expect_first_machine_done()
+    expect seconds_cut("mill-2") == [40, 0, 0]
   })
 }

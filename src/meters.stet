@@ -1,13 +1,45 @@
-// Reads a machine's meters for a command that's used with no run going.
+// Reads the machines' meters for a command that's used with no run going.
 import tasks
 import ./ledger { Ledger }
 import ./link { Link }
+import ./locks
 import ./plan { Machine, Plan }
 import ./protocol { Status }
 import ./station { Turn }
 
 // This is for connecting and answering together.
 const status_limit = 10s
+
+type Refused {}
+
+// Brings the records of all the machines up to date, unless a run is doing that. Returns the names
+// of those that gave no acceptable status.
+pub fn refresh(shop: Plan) -> List<Text> {
+  // It never sends a cut, a check or a stop.
+  claim before Link.send(_, request) { request is :poll }
+
+  _lock = locks.hold_off_pollers()
+  if locks.try_run_lock() is none { return [] }
+  unread = tasks.map(shop.machines, machine => {
+    name: Text? = if refresh_one(shop, machine) { none } else { machine.name }
+    name
+  })
+
+  unread.filter_map(name => name)
+}
+
+// The status is saved at once, since whoever is waiting for a silent machine may give up.
+fn refresh_one(shop: Plan, machine: Machine) -> Bool {
+  status = poll_once(machine) else return false
+  now = Clock.now()
+  ledger.change((edit records) => {
+    if not take_in(edit records, shop, machine, status, now) { fail Refused {} }
+  }) catch Refused(_) {
+    return false
+  }
+
+  true
+}
 
 pub fn poll_once(machine: Machine) -> Status? {
   tasks.limit_waits(status_limit, () => {
