@@ -100,6 +100,15 @@ proof fn rounding_is_safe(seconds: Int, rate: Int, usable: Int, load: Int, rated
 // How long a run lets it go on roughing, if each second adds this much wear. That's `seconds_left`,
 // unless the plan has changed the tool since the cut was ordered.
 pub fn Cutter.seconds_until_swap(self, tool: Tool, load: Load, policy: Policy, rate: Rate) -> Int {
+  // That's the first second after which it's used up.
+  claim result >= 0
+  claim if rules.is_used_up(self, tool, load, policy) {
+    result == 0
+  } else {
+    limit = tool.life_seconds * (100 - policy.reserve_percent) - rules.rate(tool, load)
+    @wear + (result - 1) * rate <= limit and @wear + result * rate > limit
+  }
+
   if @seconds_left(tool, load, policy) == 0 { return 0 }
   usable = tool.life_seconds * (100 - policy.reserve_percent) - @wear
   (usable - wear_rate(tool, load)) / rate + 1

@@ -294,6 +294,9 @@ pub fn Ledger.replace_cutter(
       and (rules.ordered_cut(was) is none or @station(machine).order == was.order)
   }
 
+  // Replacing any other cutter makes no piece suspect.
+  claim if rules.open_cut(was)?.tool.pocket != pocket { identical(@pieces, old @pieces) }
+
   cut = try @stations.get_or_insert(machine, Station.new()).replace_cutter(pocket, used_seconds)
   if cut.is_void { return none }
   @pieces.set_aside(cut.piece, cut.doubt(:unchecked, machine, now))

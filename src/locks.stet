@@ -9,3 +9,6 @@ pub fn hold_off_pollers() -> io.Lock { io.lock("records/poll.lock") }
 pub fn try_run_lock() -> io.Lock? {
   io.lock("records/run.lock", 0s) catch io.Error { reason: :busy, .. } { return none }
 }
+
+// The caller has to be holding off other pollers, for as long as it relies on the answer.
+pub fn is_run_going() -> Bool { try_run_lock() is none }

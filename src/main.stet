@@ -78,6 +78,10 @@ fn print_report(shop: Plan) {
 }
 
 fn print_forecast(shop: Plan, hours: Hours?) {
+  claim never uses ledger.change except [meters.refresh]
+  claim never uses pieces.Pieces.clear
+  claim never uses ledger.Ledger.replace_cutter
+
   io.make_folders("records")
   for name in meters.refresh(shop) {
     Log.line("keeper: {meters_problem(name)}, so its forecast is from the records")

@@ -3,8 +3,9 @@ import tasks
 import ./ledger { Ledger }
 import ./link { Link }
 import ./locks
-import ./plan { Machine, Plan }
+import ./plan { Machine, Plan, Pocket }
 import ./protocol { Status }
+import ./rules
 import ./station { Turn }
 
 // This is for connecting and answering together.
@@ -18,8 +19,12 @@ pub fn refresh(shop: Plan) -> List<Text> {
   // It never sends a cut, a check or a stop.
   claim before Link.send(_, request) { request is :poll }
 
+  // During a run, it contacts no machine and saves nothing.
+  claim before Link.open(_) { last locks.is_run_going returned false }
+  claim before ledger.change(_, _) { last locks.is_run_going returned false }
+
   _lock = locks.hold_off_pollers()
-  if locks.try_run_lock() is none { return [] }
+  if locks.is_run_going() { return [] }
   unread = tasks.map(shop.machines, machine => {
     name: Text? = if refresh_one(shop, machine) { none } else { machine.name }
     name
@@ -30,6 +35,9 @@ pub fn refresh(shop: Plan) -> List<Text> {
 
 // The status is saved at once, since whoever is waiting for a silent machine may give up.
 fn refresh_one(shop: Plan, machine: Machine) -> Bool {
+  claim Link.send.calls.size <= 1
+  claim before Link.open(opened) { opened == machine }
+
   status = poll_once(machine) else return false
   now = Clock.now()
   ledger.change((edit records) => {
@@ -58,6 +66,24 @@ pub fn take_in(
   status: Status,
   now: Moment,
 ) -> Bool {
+  // No reported second is lost or doubled, or charged to another machine.
+  claim if result {
+    every pocket: Pocket {
+      rules.counts_once(
+        (old records).magazine(machine.name),
+        records.magazine(machine.name),
+        status,
+        pocket,
+      )
+    }
+  } else {
+    identical(records, old records)
+  }
+
+  claim every other: Text {
+    other == machine.name or identical(records.magazine(other), (old records).magazine(other))
+  }
+
   var trial = copy records, turn = Turn { machine, policy: shop.policy, now }
   trial.adopt_for(machine.name, shop, now)
   trial.observe(status, edit turn) catch _ { return false }

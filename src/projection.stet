@@ -5,6 +5,7 @@ import ./ledger { Ledger }
 import ./magazine { Magazine }
 import ./pieces { Cut, Pieces }
 import ./plan { Machine, Plan, Pocket, Policy, Tool }
+import ./rules
 import ./scheduler { Scheduler }
 import ./station { Station, Turn }
 
@@ -28,26 +29,27 @@ pub type Projection {
 pub fn begin(shop: Plan, take records: Ledger, hours: Hours?) -> List<Projection> {
   records.adopt(shop, Moment.epoch())
   var nights = List<Projection>()
-  for machine in shop.machines {
-    var tended = copy records.stations.get(machine.name) else Station.new()
-    var pieces = records.pieces.excerpt(machine)
-    var turn = Turn { machine, policy: shop.policy, now: Moment.epoch() }
-    open_cut = tended.open_cut()
-    seconds = tended.see_through(edit pieces, edit turn)
-    var night = Projection {
-      machine,
-      policy: shop.policy,
-      hours,
-      busy_pocket: open_cut?.tool.pocket,
-      magazine: tended.magazine,
-      pieces,
-    }
+  for machine in shop.machines { nights.push(begin_at(machine, shop.policy, records, hours)) }
+  nights
+}
 
-    if open_cut is some(cut) and seconds > 0 { night.list(cut, seconds) }
-    nights.push(night)
+fn begin_at(machine: Machine, policy: Policy, records: Ledger, hours: Hours?) -> Projection {
+  from machine
+
+  claim if succeeds {
+    result.busy_pocket
+      == rules.open_cut(records.stations.get(machine.name) else Station.new())?.tool.pocket
   }
 
-  nights
+  var tended = copy records.stations.get(machine.name) else Station.new()
+  var pieces = records.pieces.excerpt(machine)
+  var turn = Turn { machine, policy, now: Moment.epoch() }
+  open_cut = tended.open_cut()
+  seconds = tended.see_through(edit pieces, edit turn)
+  busy_pocket = open_cut?.tool.pocket
+  var night = Projection { machine, policy, hours, busy_pocket, magazine: tended.magazine, pieces }
+  if open_cut is some(cut) and seconds > 0 { night.list(cut, seconds) }
+  night
 }
 
 pub fn Projection.with_new(self, tools: [Tool]) -> Projection {

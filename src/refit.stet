@@ -22,7 +22,7 @@ pub fn Refit.perform(self) -> Outcome {
   claim before Link.open(machine) { machine == @machine }
 
   _lock = locks.hold_off_pollers()
-  is_run_going = locks.try_run_lock() is none
+  is_run_going = locks.is_run_going()
   heard = if is_run_going { none } else { meters.poll_once(@machine) }
   now = Clock.now()
   outcome = ledger.change((edit records) => @record(edit records, heard, now))
