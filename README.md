@@ -3,7 +3,8 @@
 Keeps a mold shop's milling machines cutting while nobody is there. The keeper polls all the
 machines at once, charges wear to each cutter, and orders a length check between cuts. It swaps in
 a spare before a cutter wears out. After a break it sets the piece aside, and goes on to another
-that the remaining tools can handle.
+that the remaining tools can handle. In the evening it forecasts the night, and says which cutters
+to change before you leave.
 
 ## Try it
 A second program, `mill`, plays the machines. Here it runs a night in a few seconds, with one break.
@@ -13,6 +14,7 @@ A second program, `mill`, plays the machines. Here it runs a night in a few seco
     cd example
     ../tmp/mill --speed 3000 --break lid-core &
     ../tmp/keeper run --until-idle
+    ../tmp/keeper forecast
     ../tmp/keeper replace mill-1 3
     ../tmp/keeper clear lid-core
     ../tmp/keeper report
@@ -20,12 +22,13 @@ A second program, `mill`, plays the machines. Here it runs a night in a few seco
 
 ## Commands
 Use them in the folder that has plan.json. The keeper keeps what it knows in records/ there. The
-last three can be used while a run is going.
+last four can be used while a run is going.
 
 | Command | What it does |
 |-|-|
 | `run` | Tends the machines until Ctrl-C or SIGTERM, logging to standard error, and then prints the report. With `--until-idle`, it's done with each machine once that has nothing it can cut. |
 | `report` | Lists finished operations, suspect pieces, tools to replace, unfinished work and machines that are held up. |
+| `forecast` | Lists the night's cuts, the work that they leave, and the cutters to replace before leaving. `--hours N` gives the length of the night, from 1 to 168. |
 | `clear PIECE` | Lets a suspect piece be cut again. The cut that went wrong is made again, unless it ran to its end and its cutter then passed the length check with the piece still on that machine. |
 | `replace MACHINE POCKET` | Records a new cutter. For one that isn't new, add `--used SECONDS`. |
 
@@ -36,6 +39,49 @@ cutting is then charged to the new cutter.
 
 The exit code is 2 if the command line or the plan can't be read, and 1 for any other failure, such
 as a name that isn't known, or a run that ends with statuses that it couldn't save.
+
+## An evening
+Ask for a forecast, change the cutters that it advises, record each one, and start the run.
+
+    $ keeper forecast --hours 14
+    Cuts
+      mill-1  0:00:00  0:16:40  core    rough   pocket 1
+      mill-1  0:16:40  0:30:00  core    rough   pocket 2
+      mill-1  0:30:00  1:30:00  core    finish  pocket 3
+      mill-1  1:30:00  1:50:00  cavity  rough   pocket 2
+
+    Unfinished work
+      mill-1  cavity  finish  needs a ball cutter that can do finish
+
+    Replace before leaving
+      mill-1  pocket 4  ball
+
+    Machines
+      mill-1  cuts for 1:50:00, or 2:40:00 with those replaced
+    $ keeper replace mill-1 4
+    $ keeper run
+
+With no run going, `forecast` first polls all the machines at once, and takes in each status as
+`replace` does. It names on standard error any that gives no acceptable status within 10 seconds,
+forecasts that one from the records, and exits with 0. During a run it contacts no machine and
+changes nothing.
+
+The cuts are those that a run of the plan as it is now would make, with the cutters as they are, if
+every machine were ready and watched throughout, every cut went at its planned load, and every
+length check passed and took no time. Times are from now. A cut that's under way comes first, as far
+as a run would let it go. With `--hours`, no cut starts at or after that time, but one that has
+begun is listed whole. A machine's *cutting time* is the sum of its cuts, up to those hours at most.
+
+The advice for each machine is worked out like this:
+1. Take as new every cutter that has any wear or a fault, except one whose cut is under way or
+   awaits its length check. If that gives no more cutting time, advise nothing.
+2. Otherwise try keeping each old cutter once, from the most life left to the least. That's whole
+   seconds at the rated load before the reserve, and none with a fault. Ties go in the plan's order.
+3. Keep it if the cutting time is then no less than before that try. Advise replacing the rest.
+
+The advice can't foresee a break, and may not be the fewest cutters that would do. A run that's
+going doesn't wait for you, and may start a cut with an advised cutter, so ask again just before you
+change one.
 
 ## The plan
 [example/plan.json](example/plan.json) shows every required field. A run reads the plan once, as it
@@ -102,6 +148,8 @@ gap alone makes nothing suspect. A heavier load inside a gap is still missed.
 - The ledger only grows, since finished pieces are remembered so that none is cut twice, and every
   poll reads all of it. With 20 machines, 3,000 past pieces of 10 operations cost little, 36,000
   take most of a core, and 100,000 keep machines waiting.
+- The advice plays a machine's night once for each old cutter. For 20 machines with 60 cutters each,
+  that takes half a second with 50 operations on each, and 4 seconds with 300.
 
 ## What's proved
 Most claims are on `Ledger` in src/ledger.stet, in the terms of src/rules.stet. They hold for every
@@ -142,6 +190,13 @@ Around the step:
   rules as in a step, and records no new order. Each of its seconds is counted once, and none is the
   new cutter's. One that it refuses changes no seconds.
 - `replace` sends one poll at most, to that machine, and nothing else.
+- `forecast` sends nothing but polls. If it finds a run going, it contacts no machine and saves
+  nothing. A status that it accepts has each of its seconds counted once, and changes no other
+  machine's cutters. One that it refuses changes nothing.
+- The time that advice promises is the forecast's cutting time with just those cutters new, and is
+  more than with none. Each has wear or a fault, and none has a cut that's under way or awaits its
+  check. Replacing a cutter with no such cut makes no piece suspect. That a run then does what was
+  forecast is only tested.
 - A step holds a machine up for standing still just if its ordered cut is running, and the run has
   timed it at `stall_seconds` or more. The timing itself is only tested.
 - The start of a run leaves no earlier check that would let a cutter cut.
@@ -149,8 +204,8 @@ Around the step:
   cut has been checked. A moved piece's cut still waits for its check.
 - A run sends a machine no cut or check but the one that the step decided on, for that machine's
   latest status, and only once the ledger's file has been updated. It then tries to send whatever
-  that step decided. Only a run and `replace` send to a machine, and the ledger's file is only
-  changed in one place.
+  that step decided. Only a run, `replace` and `forecast` send to a machine, and the ledger's file
+  is only changed in one place.
 
 The proofs stop there:
 - They believe the machine. It has to keep to the protocol above, and they can't know of a load that
@@ -160,7 +215,8 @@ The proofs stop there:
   only tested.
 - Statuses that couldn't be saved may be merged into one that's marked as having no gap. The proofs
   believe that mark, and setting it is only tested.
-- They'd allow a keeper that never chose a cut, or a `replace` that never took in a status.
+- They'd allow a keeper that never chose a cut, a `replace` or a `forecast` that never took in a
+  status, or a `forecast` that never gave advice.
 
 ## What's checked as it runs
 - A plan with a repeated name or pocket, or a number out of range, is refused. The claims rely on
@@ -181,8 +237,12 @@ The proofs stop there:
 - While the ledger can't be read or saved, or has been taken away: that a bad cut is still stopped,
   and that the seconds and loads heard meanwhile are counted later, with the gaps that they had.
 - That a machine whose meter runs backward is stopped.
-- That `replace` polls just when no run is going, and gives up after 10 seconds.
-- The report.
+- That `replace` and `forecast` poll just when no run is going, and give up after 10 seconds.
+- That a run makes just the cuts that were forecast, and cuts for as long as the advice promised.
+  Random nights at the simulated mill are forecast from their start and from partway, after breaks,
+  heavy loads and edits to the plan.
+- Which cutters are advised, against a slow version of the rule, and the effect of `--hours`.
+- The report, and what `forecast` prints.
 
 The tests play thousands of random nights on three machines, with varied tools and loads, lost
 messages, restarts, breaks, cutting by hand and moved pieces. A script runs a shop of 20 machines
