@@ -53,9 +53,28 @@ fn begin_at(machine: Machine, policy: Policy, records: Ledger, hours: Hours?) ->
 }
 
 pub fn Projection.with_new(self, tools: [Tool]) -> Projection {
+  claim has_new(@magazine, result.magazine, tools)
+
   var night = copy self
-  for tool in tools { night.magazine.cutter_to_edit(tool.pocket).replace(0) }
+  for at, tool in tools {
+    invariant has_new(@magazine, night.magazine, tools[..at])
+
+    night.magazine.cutter_to_edit(tool.pocket).replace(0)
+  }
+
   night
+}
+
+// Just these cutters have been replaced.
+spec fn has_new(before: Magazine, after: Magazine, tools: [Tool]) -> Bool {
+  every pocket: Pocket {
+    cutter = rules.cutter_in(after, pocket)
+    if tools.any(tool => tool.pocket == pocket) {
+      cutter.wear == 0 and cutter.fault is none
+    } else {
+      cutter == rules.cutter_in(before, pocket)
+    }
+  }
 }
 
 // The same night, once the machine has nothing more to cut or the hours are up.
