@@ -1,11 +1,15 @@
 # Notes
 
 ## Open questions about the spec
-- **Should advice that's given during a run leave out a cutter that the run is about to use?** We
-  assume not, as the ticket only leaves out one whose cut has begun. If the run starts a cut with it
-  before it's replaced, `replace` makes that piece suspect, as it always has.
-- **Should `forecast` say so if the plan has been edited since the run that's going read it?** We
-  assume not. It forecasts a run of the plan as it is now, so that run has to be started again.
+- **Should `restore` take back a cutter that failed a length check?** The ticket calls any cutter
+  with a fault retired, but doesn't lift rule 4, so we assume not. Measured afresh, one that had
+  lost less than `setup_tolerance_um` would pass and cut again. So only an overload can be undone.
+- **Should `restore` go ahead while the cutter's last cut or check hasn't been heard to end?** We
+  assume not. The fault is what gets an overloaded cut stopped once its piece is cleared (rule 8),
+  and the check may have failed already (rule 4).
+- **Should `restore` wait for a check that's owed, but hasn't been ordered,** as at a machine in
+  alarm? We assume not, since the old length says nothing once the cutter has been out. The check is
+  still made, as its first measurement, so it can miss a small break.
 
 ## Rules that must always hold
 1. A finishing pass starts only with a cutter that has enough rated life for all of it, with
@@ -23,6 +27,8 @@
    with those cutters.
 10. Replacing the advised cutters makes no piece suspect, and gives the cutting time that was
     promised, which is more than before.
+11. Restoring a cutter never gives it back any life, and changes no other cutter.
+12. Restoring a cutter clears no piece.
 
 ## Other rules
 - Pieces are taken in the plan's order, and stay on the machine that the plan gives them.

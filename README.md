@@ -72,6 +72,9 @@ length check passed and took no time. Times are from now. A cut that's under way
 as a run would let it go. With `--hours`, no cut starts at or after that time, but one that has
 begun is listed whole. A machine's *cutting time* is the sum of its cuts, up to those hours at most.
 
+After an edit to the plan, a run that's going has to be started again for the forecast to hold.
+`forecast` doesn't warn of that.
+
 The advice for each machine is worked out like this:
 1. Take as new every cutter that has any wear or a fault, except one whose cut is under way or
    awaits its length check. If that gives no more cutting time, advise nothing.
