@@ -7,7 +7,7 @@ import ./pieces { Pieces }
 import ./plan { Plan, Pocket, Seconds }
 import ./protocol { Status }
 import ./rules
-import ./station { Decision, Setback, Station, Turn }
+import ./station { Decision, Setback, Station, Turn, Unrestorable }
 
 pub type Ledger {
   pub readonly stations: Map<Text, Station> = Map(),  // by machine
@@ -301,6 +301,11 @@ pub fn Ledger.replace_cutter(
   if cut.is_void { return none }
   @pieces.set_aside(cut.piece, cut.doubt(:unchecked, machine, now))
   cut.piece
+}
+
+pub fn Ledger.restore_cutter(edit self, machine: Str, pocket: Pocket) {
+  edit tended = @stations.get(machine) else fail Unrestorable.not_retired
+  tended.restore_cutter(pocket)
 }
 
 // Starts a run, whose plan may have been edited. If it has given a piece to another machine while

@@ -78,6 +78,13 @@ pub table Setback | problem: Str {
   no_length       | "a length check gave no length, and it hasn't cut since"
 }
 
+// Why a cutter can't be restored. Each is said of its pocket.
+pub table Unrestorable | description: LogLine {
+  not_retired          | "isn't retired"
+  failed_check         | "failed a length check, so its cutter has to be replaced"
+  in_use               | "is in a cut or a check, until a run or a forecast hears that it has ended"
+}
+
 // The caller has to save the result before it sends anything, and to discard it if this fails.
 pub fn Station.step(edit self, edit pieces: Pieces, status: Status, edit turn: Turn) -> Decision {
   claim if succeeds and result is :send(:cut(request)) {
@@ -229,6 +236,20 @@ pub fn Station.replace_cutter(edit self, pocket: Pocket, used_seconds: Seconds) 
   @order = none
   @unchecked = none
   unchecked
+}
+
+// Only an overload can be undone. A cut that's still owed its length check stays open.
+pub fn Station.restore_cutter(edit self, pocket: Pocket) {
+  fault = @magazine.cutter(pocket).fault else fail Unrestorable.not_retired
+  if fault is not :overloaded { fail Unrestorable.failed_check }
+
+  // Its cut may still have to be stopped for the fault, and its check may have failed already.
+  if @order is some(order) and order.task.tool().pocket == pocket { fail Unrestorable.in_use }
+
+  edit cutter = @magazine.cutter_to_edit(pocket)
+  cutter.fault = none
+  cutter.first_length_um = none
+  if @just_checked == pocket { @just_checked = none }
 }
 
 // The first half of a step, which takes in the status.

@@ -359,3 +359,94 @@ test "a gap in a finishing pass makes it suspect only if a heavy load was seen f
   expect rig.has_finished("core", "finish")
   expect rig.pieces.is_suspect("core") == (load == 80)
 }
+
+// Its only cutter has just overloaded the motor in core's cut, and the stop has been lost.
+fn overloaded_rig() -> Rig {
+  work = [piece("core", [rough("flat", 60)]), piece("lid", [rough("flat", 20)])]
+  var rig = Rig.new([tool(1, "flat", 500)], work)
+  rig.run_for(20)
+  rig.mill.loads["core"] = 91
+  rig.run_unwatched(1)
+  expect rig.step(rig.mill.status()) is :send(:stop(_))
+  rig.mill.loads.clear()
+  rig.taken.clear()
+  rig
+}
+
+// Ends the check that's under way with this length.
+fn Rig.measure(edit self, length_um: Microns) {
+  @run_unwatched(5)
+  var status = @mill.status()
+  edit order = status.order else panic("it has taken an order")
+  order.length_um = length_um
+  @deliver(@step(status))
+}
+
+test "a restored cutter is measured afresh before it cuts, and is then judged by that length" {
+  var rig = overloaded_rig()
+  rig.run_for(30)
+  before = rig.station.magazine.cutter(1)
+  rig.station.restore_cutter(1)
+  expect rig.station.magazine.cutter(1) == Cutter { ..before, fault: none, first_length_um: none }
+
+  rig.run_for(1)
+  rig.measure(75_500)
+  rig.run_for(21)
+  expect rig.taken == ["stop", "check T1", "check T1", "lid/rough 0..20 T1", "check T1"]
+  has_broken = each(false, true)
+  rig.measure(if has_broken { 75_000 } else { 75_500 })
+  expect (rig.station.magazine.cutter(1).fault == :broken) == has_broken
+  expect rig.has_finished("lid", "rough") != has_broken
+  expect rig.reasons("core") == [:overload, :stopped]
+}
+
+test "an overloaded cutter isn't restored before its cut has been stopped" {
+  var rig = overloaded_rig()
+  expect rig.station.restore_cutter(1) fails Unrestorable.in_use
+  expect rig.pieces.clear("core")
+  rig.run_for(1)
+  expect rig.taken == ["stop"]
+}
+
+test "a cutter that fails its check isn't restored, before or after that's heard" {
+  var rig = overloaded_rig()
+  rig.run_for(2)
+  expect rig.taken == ["stop", "check T1"]
+  expect rig.station.restore_cutter(1) fails Unrestorable.in_use
+  rig.measure(74_500)  // This would pass as a first measurement.
+  expect rig.station.restore_cutter(1) fails Unrestorable.failed_check
+}
+
+test "a cutter that's restored at a machine in alarm still has the check that it's owed" {
+  var rig = overloaded_rig()
+  rig.mill.raise_alarm()
+  rig.run_for(10)
+  rig.station.restore_cutter(1)
+  expect rig.station.unchecked?.piece == "core"
+
+  rig.mill.is_in_alarm = false
+  rig.run_for(1)
+  if each(true, false) {
+    rig.measure(75_500)
+    expect rig.taken == ["check T1", "lid/rough 0..20 T1"]
+    expect rig.reasons("core") == [:overload, :stopped]
+  } else {
+    rig.measure(73_999)
+    expect rig.taken == ["check T1"] and rig.reasons("core").has(:cutter_broke)
+    expect rig.station.restore_cutter(1) fails Unrestorable.failed_check
+  }
+}
+
+test "restoring a cutter doesn't disturb its spare's check or cut" {
+  (seconds, rest) = each<(Int, List<Text>)>(
+    (14, ["check T2", "check T1", "lid/rough 0..20 T1", "check T1"]),  // It has less life left.
+    (25, ["check T2", "lid/rough 0..20 T2", "check T2"]),
+  )
+  var rig = usual_rig()
+  rig.mill.loads["core"] = 91
+  rig.run_for(seconds)
+  rig.station.restore_cutter(1)
+  rig.run_for(300)
+  expect rig.taken[2..4] == ["stop", "check T1"] and rig.taken[4..] == rest
+  expect rig.has_finished("lid", "rough") and not rig.pieces.is_suspect("lid")
+}
