@@ -12,10 +12,11 @@ import ./locks
 import ./meters
 import ./night
 import ./pieces
-import ./plan { Plan, Pocket, Seconds }
+import ./plan { Machine, Plan, Pocket, Seconds }
 import ./projection { Hours }
 import ./refit { Refit }
 import ./report
+import ./station { Unrestorable }
 
 // Keeps milling machines cutting overnight. Use it in the folder that has plan.json.
 type Command =
@@ -24,6 +25,7 @@ type Command =
   | forecast(Forecast)  // list the night's cuts, and the cutters to replace before leaving
   | clear(piece: Text)  // let a suspect piece be cut again, once you've inspected it
   | replace(machine: Text, pocket: Pocket, Replace)  // record a new cutter in a pocket
+  | restore(machine: Text, pocket: Pocket)  // put a cutter that overloaded the motor back to work
 
 data Run {
   until_idle: Bool,  // end once no machine has anything that it can cut
@@ -97,12 +99,17 @@ fn clear(piece: Str) {
   }
 }
 
-fn replace_cutter(shop: Plan, name: Str, pocket: Pocket, used_seconds: Seconds) {
+fn machine_with_pocket(shop: Plan, name: Str, pocket: Pocket) -> read Machine {
   machine = shop.machine(name) else fail error.other("the plan has no machine named {name}")
   if machine.tool(pocket) is none {
     fail error.other("the plan has no pocket {pocket} in {name}")
   }
 
+  machine
+}
+
+fn replace_cutter(shop: Plan, name: Str, pocket: Pocket, used_seconds: Seconds) {
+  machine = machine_with_pocket(shop, name, pocket)
   io.make_folders("records")
   outcome = Refit { shop, machine, pocket, used_seconds }.perform()
   if outcome.missed_meters {
@@ -112,6 +119,16 @@ fn replace_cutter(shop: Plan, name: Str, pocket: Pocket, used_seconds: Seconds) 
 
   if outcome.spoiled is some(piece) {
     Log.line("keeper: {piece} is now suspect, as the old cutter hadn't had its length check")
+  }
+}
+
+fn restore_cutter(shop: Plan, name: Str, pocket: Pocket) {
+  machine = machine_with_pocket(shop, name, pocket)
+  io.make_folders("records")
+  ledger.change((edit records) => {
+    records.restore_cutter(machine.name, pocket)
+  }) catch Unrestorable(reason) {
+    fail error.other("pocket {pocket} of {system.unquoted_line(name)} {reason.description}")
   }
 }
 
@@ -126,6 +143,7 @@ fn perform(command: Command, shop: Plan) {
     :forecast(options) => print_forecast(shop, options.hours)
     :clear(piece) => clear(piece)
     :replace(machine, pocket, options) => replace_cutter(shop, machine, pocket, options.used)
+    :restore(machine, pocket) => restore_cutter(shop, machine, pocket)
   }
 }
 

@@ -307,12 +307,14 @@ test "once a moved piece is cleared, its old machine has no more say over it" wi
   })
 }
 
-test "clear and replace refuse what they don't know" with scenarios {
+test "clear, replace and restore refuse what they don't know" with scenarios {
   with_shop([first_machine], () => {
     for (command, message) in [
       ("clear core", "no piece named core is suspect"),
       ("replace mill-9 1", "the plan has no machine named mill-9"),
       ("replace mill-1 4", "the plan has no pocket 4 in mill-1"),
+      ("restore mill-9 1", "the plan has no machine named mill-9"),
+      ("restore mill-1 4", "the plan has no pocket 4 in mill-1"),
     ] {
       expect run_command(command) == CommandResult { exit_code: 1, stderr: "keeper: {message}\n" }
     }
@@ -1577,5 +1579,119 @@ test "however two forecasts and a run overlap, each second is counted once" with
 
     expect_first_machine_done()
     expect seconds_cut("mill-2") == [40, 0, 0]
+  })
+}
+
+fn expect_refusal(command: Str, message: Str) {
+  before = read_file("records/ledger.json")
+  expect run_command(command) == CommandResult { exit_code: 1, stderr: "keeper: {message}\n" }
+  expect read_file("records/ledger.json") == before
+}
+
+fn with_retired_cutters(scene: fn()) {
+  work = [
+    piece_text("core", [("finish", "ball", 1500, 40)]),
+    piece_text("cavity", [("finish", "ball", 2400, 40)]),
+    piece_text("slide", [("finish", "ball", 2399, 40)]),
+    piece_text("lid", [("rough", "flat", 600, 40)]),
+  ]
+  records = `
+    {"stations":{"mill-1":{"magazine":{"boot":"b1","cutters":[
+      [1,{"meter":1199,"total_seconds":1199,"wear":120050,"first_length_um":70000,
+        "fault":"overloaded"}],
+      [2,{"meter":300,"total_seconds":300,"wear":30150,"first_length_um":70000,
+        "fault":"overloaded"}]]}}},
+    "pieces":{"finished":{},"partial":{},"suspects":{"core":[
+      {"reason":"overload","machine":"mill-1","operation":"finish","pocket":1,
+        "at":"2027-01-08T02:15:08Z"}]}},
+    "troubles":{}}
+    `
+  with_shop([distant_machine("mill-1", [(1, "ball", 4000), (2, "flat", 8000)], work)], () => {
+    write_file("records/ledger.json", records)
+    scene()
+  })
+}
+
+test "a restored cutter has just the life that it had, and its piece stays suspect" with scenarios {
+  with_retired_cutters(() => {
+    expect run_command("restore mill-1 1") == CommandResult {}
+    expect forecast_of() == """
+      Cuts
+        mill-1  0:00:00  0:39:59  slide  finish  pocket 1
+
+      Unfinished work
+        mill-1  core    finish  waits to be cleared
+        mill-1  cavity  finish  needs a ball cutter that can do finish
+        mill-1  lid     rough   needs a flat cutter that can do rough
+
+      Replace before leaving
+        mill-1  pocket 1  ball
+        mill-1  pocket 2  flat
+
+      Machines
+        mill-1  cuts for 0:39:59, or 0:50:00 with those replaced
+
+      """
+    expect_refusal("restore mill-1 1", "pocket 1 of mill-1 isn't retired")
+  })
+}
+
+test "restore does nothing for a cutter's being worn out" with scenarios {
+  tools = [(1, "flat", 4000), (2, "flat", 4000), (3, "flat", 4000)]
+  lid = piece_text("lid", [("rough", "flat", 600, 40)])
+  records = `
+    {"stations":{"mill-1":{"magazine":{"boot":"b1","cutters":[
+      [1,{"meter":3599,"total_seconds":3599,"wear":360050,"first_length_um":70000,
+        "fault":"overloaded"}],
+      [2,{"meter":300,"total_seconds":300,"wear":30150,"first_length_um":70000,
+        "fault":"overloaded"}],
+      [3,{"meter":3600,"total_seconds":3600,"wear":360000,"first_length_um":70000}]]}}},
+    "pieces":{"finished":{},"partial":{},"suspects":{}},"troubles":{}}
+    `
+  with_shop([distant_machine("mill-1", tools, [lid])], () => {
+    write_file("records/ledger.json", records)
+    expect run_command("restore mill-1 1") == CommandResult {}
+    expect_refusal("restore mill-1 3", "pocket 3 of mill-1 isn't retired")
+    expect_refusal("restore mill-1 9", "the plan has no pocket 9 in mill-1")
+    for operands in ["mill-1", "mill-1 two", "mill-1 -1", "mill-1 2 --used 5"] {
+      result = run_command("restore {operands}")
+      expect result.exit_code == 2 and result.stdout == ""
+    }
+
+    expected = """
+      Finished operations
+        none
+
+      Suspect pieces
+        none
+
+      Tools to replace
+        mill-1  pocket 1  flat  worn out
+        mill-1  pocket 2  flat  overloaded the motor
+        mill-1  pocket 3  flat  worn out
+
+      Unfinished work
+        mill-1  lid  rough  needs a flat cutter that can do rough
+
+      Machines
+        mill-1  2:04:59 of cutting in all
+
+      """
+    expect run_command("report") == CommandResult { stdout: expected }
+  })
+}
+
+test "a cutter that has no record isn't retired" with scenarios {
+  with_shop([first_machine.replace("mill-1", "Old Mill")], () => {
+    expect_refusal("restore 'Old Mill' 1", "pocket 1 of Old Mill isn't retired")
+  })
+}
+
+test "restore refuses a broken cutter" with scenarios {
+  after_a_break(() => {
+    expect_refusal(
+      "restore mill-1 1",
+      "pocket 1 of mill-1 failed a length check, so its cutter has to be replaced",
+    )
   })
 }
