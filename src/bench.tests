@@ -5,7 +5,7 @@ import ./mill/model { Mill }
 import ./pieces { Cut }
 import ./plan { Machine, Operation, Piece, Plan, Pocket, Policy, Seconds, Tool }
 import ./samples
-import ./station { Decision, Turn }
+import ./station { Decision, Turn, Unrestorable }
 
 const kinds: List<Text> = ["flat", "ball"]
 
@@ -113,6 +113,12 @@ pub fn interrupted_bench(edit rng: Rng) -> Bench {
   bench.mill.loads.clear()
   for name in bench.ledger.pieces.suspects.keys() {
     if rng.chance(0.5) { _ = bench.ledger.clear(name) }
+  }
+
+  for pocket in 0..u16(5) {
+    if rng.chance(0.5) {
+      bench.ledger.restore_cutter("mill-1", pocket) catch Unrestorable(_) {}
+    }
   }
 
   if bench.ledger.stations["mill-1"].open_cut() is some(cut) { bench.edit_plan(cut, edit rng) }

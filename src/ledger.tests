@@ -1,6 +1,6 @@
 // Plays random nights in a shop of several machines, with lost messages, restarts, breaks, cutting
-// by hand and moved pieces, and judges them by what happened at the mills. The judge keeps its own
-// books, and calls none of the keeper's rules.
+// by hand, moved pieces and restored cutters, and judges them by what happened at the mills. The
+// judge keeps its own books, and calls none of the keeper's rules.
 import random { Rng }
 import ./mill/model { Mill }
 import ./plan { Load, Machine, Operation, Piece, Policy, Tool }
@@ -220,6 +220,8 @@ fn Night.visit(edit self, at: Int) {
     @damaged.swap_remove(seen.name)
   }
 
+  if @rng.chance(0.5) { @restore_cutters(at) }
+
   // The rest can only be done at a machine that's standing, and that uses up its ticket.
   if @rng.chance(0.3) or not @bays[at].mill.status().is_ready { return }
   match @rng.below(7) {
@@ -256,6 +258,16 @@ fn Night.fit_cutter(edit self, at: Int) {
   if bay.just_failed == pocket { bay.just_failed = none }
   if @ledger.replace_cutter(planned.name, pocket, used_seconds, now) is some(spoiled) {
     @ever_suspect.add(spoiled)
+  }
+}
+
+// The judge gives back no life and pardons no failed check. It only asks for a new measurement.
+fn Night.restore_cutters(edit self, at: Int) {
+  edit bay = @bays[at]
+  for pocket in 0..u16(pockets) {
+    @ledger.restore_cutter(@shop.machines[at].name, pocket) catch Unrestorable(_) { continue }
+    expect not bay.condemned.has(pocket) and bay.just_failed != pocket and bay.checking != pocket
+    if bay.measured == pocket { bay.measured = none }
   }
 }
 

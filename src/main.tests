@@ -1695,3 +1695,50 @@ test "restore refuses a broken cutter" with scenarios {
     )
   })
 }
+
+test "a running keeper uses a restored cutter, and can retire it again" with scenarios {
+  with_shop([second_machine], () => {
+    _ = start_mill("two", second_machine, "--overload slide")
+    keeper = start_command("run")
+    for round in 1..=2 {
+      wait(1m)
+      expect saved().magazine("mill-2").cutter(1).fault == :overloaded
+      expect run_command("restore mill-2 1") == CommandResult {}
+      wait(1m)
+      expect keeper.stderr().count("slide: cutting") == round
+      expect run_command("clear slide") == CommandResult {}
+    }
+  })
+}
+
+test "restore is refused until a forecast has heard how the cutter's order ended" with scenarios {
+  is_checking = each(false, true)
+  stopped = OrderStatus { ticket: 2, state: :stopped, reached: 10 }
+  in_a_scripted_cut(keeper => {
+    expect answer(3, cut_runs, 10, 200).contains(stop)
+    if is_checking {
+      expect answer(4, stopped, 10, 200).contains(`"type":"check"`)
+    }
+
+    end_scripted_run(keeper)
+    expect_refusal(
+      "restore mill-1 1",
+      "pocket 1 of mill-1 is in a cut or a check, until a run or a forecast hears that it has ended",
+    )
+
+    command = start_command("forecast")
+    expect answer(5, if is_checking { passed_check(4) } else { stopped }, 10, 200) == poll
+    expect command.wait_for_exit(1s) == 0
+    expect run_command("restore mill-1 1") == CommandResult {}
+    expect first_cutter() == cutters.Cutter { meter: 10, total_seconds: 10, wear: 5000 }
+  })
+}
+
+test "restore and another command at once act as if one ran after the other" with scenarios {
+  other = each("restore mill-1 1", "restore mill-1 2", "replace mill-1 1", "clear core")
+  with_retired_cutters(() => check_concurrent("restore mill-1 1", other, reads: ["report"]))
+}
+
+test "whatever fails, restore is saved whole or not at all" with scenarios {
+  with_retired_cutters(() => check_all_or_nothing("restore mill-1 1", reads: ["report"]))
+}
