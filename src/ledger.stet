@@ -4,7 +4,7 @@ import io
 import json { Json }
 import ./magazine { Magazine }
 import ./pieces { Pieces }
-import ./plan { Plan, Pocket, Seconds }
+import ./plan { Plan, Pocket, Policy, Seconds }
 import ./protocol { Status }
 import ./rules
 import ./station { Decision, Setback, Station, Turn, Unrestorable }
@@ -23,14 +23,14 @@ pub type Ledger {
 
   claim every method except [step, observe] { rules.keeps_progress(old @pieces, @pieces) }
 
-  // Nothing else changes a cutter's wear or fault, until it's replaced.
-  claim every method except [step, observe, replace_cutter] {
+  // Nothing else changes a cutter's wear or fault, until it's replaced or restored.
+  claim every method except [step, observe, replace_cutter, restore_cutter] {
     every name: Text {
       identical(@station(name).magazine, (old self).station(name).magazine)
     }
   }
 
-  // Nor does anything else forget an order, or a cut that's owed its length check.
+  // Only a status or a new cutter forgets an order, or a cut that's owed its length check.
   claim every method except [step, observe, replace_cutter] {
     every name: Text {
       rules.keeps_open_work((old self).station(name), @station(name))
@@ -304,6 +304,29 @@ pub fn Ledger.replace_cutter(
 }
 
 pub fn Ledger.restore_cutter(edit self, machine: Str, pocket: Pocket) {
+  spec was = (old self).station(machine)
+
+  claim succeeds
+    == (rules.cutter_in(was.magazine, pocket).fault == :overloaded
+      and rules.ordered_pocket(was) != pocket)
+  claim if succeeds {
+    rules.restores_cutter(was, @station(machine), pocket)
+  } else {
+    identical(self, old self)
+  }
+
+  claim every other: Text {
+    other == machine or identical(@station(other), (old self).station(other))
+  }
+
+  claim identical(@pieces, old @pieces)
+
+  // It never brings back a cutter that failed a check, or lets a cut go on that had to be stopped.
+  claim if rules.has_failed_check(rules.cutter_in(was.magazine, pocket)) { fails }
+  claim every policy: Policy {
+    rules.must_stop(@station(machine), @pieces, policy) == rules.must_stop(was, @pieces, policy)
+  }
+
   edit tended = @stations.get(machine) else fail Unrestorable.not_retired
   tended.restore_cutter(pocket)
 }

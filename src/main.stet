@@ -52,6 +52,7 @@ claim never uses files except [files.read, io.make_folders, io.lock, ledger.chan
 fn run(shop: Plan, options: Run) {
   claim never uses pieces.Pieces.clear
   claim never uses ledger.Ledger.replace_cutter
+  claim never uses ledger.Ledger.restore_cutter
 
   io.make_folders("records")
   starting = locks.hold_off_pollers()
@@ -83,6 +84,7 @@ fn print_forecast(shop: Plan, hours: Hours?) {
   claim never uses ledger.change except [meters.refresh]
   claim never uses pieces.Pieces.clear
   claim never uses ledger.Ledger.replace_cutter
+  claim never uses ledger.Ledger.restore_cutter
 
   io.make_folders("records")
   for name in meters.refresh(shop) {
@@ -123,6 +125,10 @@ fn replace_cutter(shop: Plan, name: Str, pocket: Pocket, used_seconds: Seconds) 
 }
 
 fn restore_cutter(shop: Plan, name: Str, pocket: Pocket) {
+  claim never uses network
+  claim never uses pieces.Pieces.clear
+  claim never uses ledger.Ledger.replace_cutter
+
   machine = machine_with_pocket(shop, name, pocket)
   io.make_folders("records")
   ledger.change((edit records) => {

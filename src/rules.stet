@@ -17,6 +17,13 @@ pub spec fn ordered_cut(station: Station) -> Cut? {
   if station.order?.task is some(:cut(cut)) { cut } else { none }
 }
 
+pub spec fn ordered_pocket(station: Station) -> Pocket? {
+  match (try station.order).task {
+    :cut(cut) => cut.tool.pocket
+    :check(tool) => tool.pocket
+  }
+}
+
 // The cut that has been ordered, and hasn't had its length check.
 pub spec fn open_cut(station: Station) -> Cut? { ordered_cut(station) else station.unchecked }
 
@@ -345,7 +352,12 @@ pub spec fn has_same_verdict(was: Cutter, now: Cutter) -> Bool {
   now.fault == was.fault and now.first_length_um == was.first_length_um
 }
 
-// A cutter has a fault just if it had one or has earned one. Its first length is never changed.
+pub spec fn has_failed_check(cutter: Cutter) -> Bool {
+  cutter.fault is some(:broken | :wrong_length)
+}
+
+// A cutter has a fault just if it had one or has earned one, and no overload hides a failed check.
+// Its first length is never changed.
 pub spec fn judges_cutter(
   before: Station,
   after: Station,
@@ -360,6 +372,8 @@ pub spec fn judges_cutter(
     or overloads(before, status, pocket)
   is_first = was.first_length_um is none and passes_check(before, status, policy, pocket)
   (now.fault is not none) == is_unsound
+    and has_failed_check(now)
+      == (has_failed_check(was) or fails_check(before, status, policy, pocket))
     and now.first_length_um
       == if is_first { measured_length(before, status, pocket) } else { was.first_length_um }
 }
@@ -566,6 +580,21 @@ pub spec fn keeps_open_work(before: Station, after: Station) -> Bool {
       open_cut(after) is some(now) and now == Cut { ..was, is_void: was.is_void or now.is_void }
     } else {
       open_cut(after) is none
+    }
+}
+
+// ---- Rule 11: a restored cutter gets no life back
+
+// The cutter has just the wear that it had, and is yet to be measured. Nothing else is changed.
+pub spec fn restores_cutter(before: Station, after: Station, pocket: Pocket) -> Bool {
+  was = cutter_in(before.magazine, pocket)
+  cutter_in(after.magazine, pocket) == Cutter { ..was, fault: none, first_length_um: none }
+    and after.just_checked
+      == (if before.just_checked == pocket { none } else { before.just_checked })
+    and after.order == before.order
+    and after.unchecked == before.unchecked
+    and every other: Pocket {
+      other == pocket or cutter_in(after.magazine, other) == cutter_in(before.magazine, other)
     }
 }
 

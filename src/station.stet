@@ -416,7 +416,8 @@ fn Station.watch_load(edit self, edit pieces: Pieces, status: Status, edit turn:
   load = status.meter(pocket).load
   order.last_load = load
   if load > cut.tool.max_load {
-    @magazine.cutter_to_edit(pocket).fault = :overloaded
+    edit cutter = @magazine.cutter_to_edit(pocket)
+    if cutter.fault is none { cutter.fault = :overloaded }
     turn.set_aside(edit pieces, cut, :overload)
   }
 }
