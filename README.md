@@ -22,7 +22,7 @@ A second program, `mill`, plays the machines. Here it runs a night in a few seco
 
 ## Commands
 Use them in the folder that has plan.json. The keeper keeps what it knows in records/ there. The
-last four can be used while a run is going.
+last five can be used while a run is going.
 
 | Command | What it does |
 |-|-|
@@ -31,6 +31,7 @@ last four can be used while a run is going.
 | `forecast` | Lists the night's cuts, the work that they leave, and the cutters to replace before leaving. `--hours N` gives the length of the night, from 1 to 168. |
 | `clear PIECE` | Lets a suspect piece be cut again. The cut that went wrong is made again, unless it ran to its end and its cutter then passed the length check with the piece still on that machine. |
 | `replace MACHINE POCKET` | Records a new cutter. For one that isn't new, add `--used SECONDS`. |
+| `restore MACHINE POCKET` | Puts a cutter that was retired for an overload back in service, with the wear that it has. |
 
 With no run going, `replace` first polls that machine once, and takes in its status as a run would,
 so that the seconds so far are the old cutter's. If no acceptable status comes within 10 seconds, it
@@ -85,6 +86,25 @@ The advice for each machine is worked out like this:
 The advice can't foresee a break, and may not be the fewest cutters that would do. A run that's
 going doesn't wait for you, and may start a cut with an advised cutter, so ask again just before you
 change one.
+
+## Restore or replace?
+A cutter is *retired* when it gets a fault, by overloading the motor or failing a length check.
+- Use `restore` if the report says that it `overloaded the motor`, and you've looked it over, found
+  nothing wrong and put **the same cutter** back. It keeps its wear exactly, so one that's worn out
+  stays worn out. It's measured before it cuts, and that counts as its first measurement.
+- Use `replace` if you've fitted **another cutter**. That's the only cure for one that's worn out,
+  `broken` or `not the length that the plan gives`.
+
+Neither clears a piece, so inspect that too, and `clear` it.
+
+`restore` prints nothing and contacts no machine. It changes nothing, says why and exits with 1 if:
+- The cutter isn't retired.
+- It failed a length check, even after an overload.
+- Its last cut or check hasn't been heard to end. A run hears that by itself. With none going,
+  `forecast` does, and then you can try again.
+
+If a machine couldn't check the cutter after its overload, as when it went into alarm, let a run do
+that before you take the cutter out. After a `restore`, that check can only go by the plan's length.
 
 ## The plan
 [example/plan.json](example/plan.json) shows every required field. A run reads the plan once, as it
@@ -176,7 +196,7 @@ status and decides what to send it, and have the numbers of the rules in NOTES.m
    measured. A cutter only cuts if it has passed a check as the tool that's in the plan, and the
    machine has reported no cutting and no restart since. An empty pocket never passes. A cutter gets
    a fault if it fails a check, or overloads the motor in a cut that the keeper ordered. No step
-   takes a fault away.
+   takes a fault away, or turns a failed check into an overload.
 5. A cut is of its piece's first unfinished operation, and starts just where that was left. It's
    recorded with the ticket that it's sent with, and stays on record until its check, unless the
    machine never took it. If its cutter passes and its piece hasn't been moved, it counts as far as
@@ -187,8 +207,12 @@ status and decides what to send it, and have the numbers of the rules in NOTES.m
 
 Around the step:
 - Only a status changes a pocket's meter or total, or a piece's progress. Only `clear` clears a
-  piece, and just the one that it's given. Besides a status, only `replace` changes a cutter, and
-  just the one that it's given. A run can do neither.
+  piece, and just the one that it's given. Besides a status, only `replace` and `restore` change a
+  cutter, and just the one that they're given. A run can do none of the three.
+- `restore` succeeds just if the cutter's fault is an overload, and no cut or check is on order for
+  it. It takes away the fault, the first length and any check that would let it cut, and leaves its
+  wear as it was. It changes no piece and no order, keeps a check that's owed, lets no cut go on
+  that had to be stopped, and contacts no machine. One that's refused leaves the ledger as it was.
 - A status that `replace` accepts changes seconds, wear, faults, suspects and progress by the same
   rules as in a step, and records no new order. Each of its seconds is counted once, and none is the
   new cutter's. One that it refuses changes no seconds.
@@ -248,6 +272,6 @@ The proofs stop there:
 - The report, and what `forecast` prints.
 
 The tests play thousands of random nights on three machines, with varied tools and loads, lost
-messages, restarts, breaks, cutting by hand and moved pieces. A script runs a shop of 20 machines
-with 60 cutters each. All of them use the simulated mill. The keeper hasn't been tried with a real
-controller.
+messages, restarts, breaks, cutting by hand, moved pieces and restored cutters. A script runs a shop
+of 20 machines with 60 cutters each. All of them use the simulated mill. The keeper hasn't been
+tried with a real controller.
