@@ -175,75 +175,92 @@ gap alone makes nothing suspect. A heavier load inside a gap is still missed.
   that takes half a second with 50 operations on each, and 4 seconds with 300.
 
 ## What's proved
-Most claims are on `Ledger` in src/ledger.stet, in the terms of src/rules.stet. They hold for every
-plan, ledger and status. The first six points are about one *step*, which takes in a machine's
-status and decides what to send it, and have the numbers of the rules in NOTES.md.
-1. A cut is ordered only with a cutter of the right kind that has no recorded fault, may take the
-   planned load, and whose recorded wear leaves enough rated life for all of the cut at that load.
-   A finishing cut is always the whole pass. Wear goes up by just what the new seconds cost at the
-   load that their meter gives, or in a gap at the load above, rounded up, and by the rest of a cut
-   that a restart has hidden. So a gap never costs less than was planned.
-2. No cut is ordered on a suspect piece, and no step clears one. A piece becomes suspect just when
-   its cut ends early other than for a swap, is lost track of, is seen to overload the motor, is a
-   finishing pass that outruns its cutter, or leaves a cutter that fails its check. A cut that was
-   left behind by a moved piece is the exception. A running cut is stopped just if its piece is
-   suspect or moved, its cutter has a fault, it's roughing with a cutter that's used up, or it isn't
-   on record. So one whose new seconds come with a load over `max_load` is stopped.
-3. Once a status is accepted, each pocket's total is its recorded seconds from before the machine
-   last restarted plus the reading in that status, whichever of that boot's statuses were missed or
-   repeated.
-4. After a cut that the machine may have made, no other is ordered until its cutter has been
-   measured. A cutter only cuts if it has passed a check as the tool that's in the plan, and the
-   machine has reported no cutting and no restart since. An empty pocket never passes. A cutter gets
-   a fault if it fails a check, or overloads the motor in a cut that the keeper ordered. No step
-   takes a fault away, or turns a failed check into an overload.
-5. A cut is of its piece's first unfinished operation, and starts just where that was left. It's
-   recorded with the ticket that it's sent with, and stays on record until its check, unless the
-   machine never took it. If its cutter passes and its piece hasn't been moved, it counts as far as
-   it's known to have got. Nothing else takes a piece on or back.
-6. A step changes no other machine's cutters or orders, and can't panic or hang. It accepts any
-   status that's from the right machine, is newer than the open order and has no meter running
-   backward, short of millions of years of wear.
+The keeper works in *steps*. A step takes in one status from a machine, updates the *ledger* of all
+that the keeper remembers, and decides what to send back. These points hold for every plan and
+ledger, and every status that a step accepts. They have the numbers of the rules in NOTES.md.
+1. **Life and wear**
+   - A cut is ordered only with a cutter of the right kind that has no fault and may take the
+     planned load. By its recorded wear, it has enough rated life for all of the cut at that load.
+   - A finishing cut is always the whole pass.
+   - New seconds add just the wear that "Unwatched seconds" gives, rounded up, so a gap never costs
+     less than was planned. A restart in a cut adds the rest of that cut.
+2. **Suspect pieces and stops**
+   - No cut is ordered on a suspect piece, and no step clears one.
+   - A step makes a piece suspect when its cut goes wrong, and at no other time. That's a cut that
+     ends early other than for a swap, ends in an unknown way, is seen to overload the motor, is a
+     finishing pass that outruns its cutter, or leaves a cutter that fails its check. The cut that a
+     moved piece left behind doesn't count. Telling a swap from any other stop is only tested.
+   - A step decides to stop a running cut when, and only when, its piece is suspect or moved, its
+     cutter has a fault, it's roughing with a cutter that's used up, or it isn't on record. That
+     includes any cut whose new seconds come with a load over `max_load`.
+3. **Cutting seconds**
+   - A pocket's total is its latest reading, plus the seconds that were recorded before the machine
+     last restarted. A missed or repeated status makes no difference to that.
+4. **Length checks**
+   - After a cut that the machine may have made, no other is ordered until its cutter is measured.
+   - A cutter only cuts if it has passed a check as the tool that's in the plan, and the machine has
+     reported no cutting and no restart since. An empty pocket never passes.
+   - A cutter gets a fault if it fails a check, or overloads the motor while a cut is on order for
+     it. No step takes a fault away, or turns a failed check into an overload.
+5. **Progress**
+   - A cut is of its piece's first unfinished operation, and starts just where that was left.
+   - It stays on record from its order until its check, unless the machine never took it.
+   - If its cutter passes and its piece hasn't been moved, it counts as far as it's known to have
+     got. Nothing else changes how far a piece has got.
+6. **Other machines**
+   - A step changes no other machine's cutters or orders, and no status can crash or hang it.
+   - It accepts any status that's from the right machine, is newer than the last order and has no
+     meter running backward, short of millions of years of wear.
 
-Around the step:
-- Only a status changes a pocket's meter or total, or a piece's progress. Only `clear` clears a
-  piece, and just the one that it's given. Besides a status, only `replace` and `restore` change a
-  cutter, and just the one that they're given. A run can do none of the three.
-- `restore` succeeds just if the cutter's fault is an overload, and no cut or check is on order for
-  it. It takes away the fault, the first length and any check that would let it cut, and leaves its
-  wear as it was. It changes no piece and no order, keeps a check that's owed, lets no cut go on
-  that had to be stopped, and contacts no machine. One that's refused leaves the ledger as it was.
-- A status that `replace` accepts changes seconds, wear, faults, suspects and progress by the same
-  rules as in a step, and records no new order. Each of its seconds is counted once, and none is the
-  new cutter's. One that it refuses changes no seconds.
-- `replace` sends one poll at most, to that machine, and nothing else.
-- `forecast` sends nothing but polls. If it finds a run going, it contacts no machine and saves
-  nothing. A status that it accepts has each of its seconds counted once, and changes no other
-  machine's cutters. One that it refuses changes nothing.
-- The time that advice promises is the forecast's cutting time with just those cutters new, and is
-  more than with none. Each has wear or a fault, and none has a cut that's under way or awaits its
-  check. Replacing a cutter with no such cut makes no piece suspect. That a run then does what was
-  forecast is only tested.
-- A step holds a machine up for standing still just if its ordered cut is running, and the run has
-  timed it at `stall_seconds` or more. The timing itself is only tested.
-- The start of a run leaves no earlier check that would let a cutter cut.
-- A piece becomes suspect if it's moved, or the cutter that's working on it is replaced, before its
-  cut has been checked. A moved piece's cut still waits for its check.
-- A run sends a machine no cut or check but the one that the step decided on, for that machine's
-  latest status, and only once the ledger's file has been updated. It then tries to send whatever
-  that step decided. Only a run, `replace` and `forecast` send to a machine, and the ledger's file
-  is only changed in one place.
+These are proved too:
+- **What changes the ledger**
+  - Only a status changes a pocket's seconds, or how far a piece has got.
+  - Only `clear` clears a piece, and just the one that it's given.
+  - Besides a status, only `replace` and `restore` change a cutter, and just the one that they're
+    given. A run can't clear, replace or restore.
+  - A piece becomes suspect if it's moved, or its cutter is replaced, before its cut has been
+    checked. A moved piece's cut still waits for its check.
+- **`run`**
+  - The only cut or check that it sends is the one that the step decided on for that machine's
+    latest status, and only after saving. It tries to send whatever a saved step decides.
+  - No check that was heard before the run started lets a cutter cut.
+  - It holds a machine up for standing still when, and only when, it has timed a running cut at
+    `stall_seconds` or more. The timing itself is only tested.
+- **`restore`**
+  - It succeeds when, and only when, the fault is an overload and no cut or check is on order for
+    the cutter. Otherwise it changes nothing.
+  - It takes away the fault, and keeps the wear exactly. It changes no piece and no order, lets no
+    cut go on that had to be stopped, and contacts no machine.
+  - The cutter has to be measured before it cuts, and a check that it's owed is still made. But its
+    old length is forgotten, so that check can miss a break smaller than `setup_tolerance_um`.
+- **`replace` and `forecast`**
+  - They send nothing but polls, and `replace` sends one at most, to its own machine. No other
+    command but `run` sends anything.
+  - Each second in a status that they accept is counted once, and none goes to the new cutter. A
+    status that they refuse changes no seconds.
+  - Taking in a status has the same proved rules as a step for wear, faults, suspects and progress,
+    and records no new order. That these commands go by those rules is only tested.
+  - If `forecast` finds a run going, it contacts no machine and saves nothing.
+- **The advice**
+  - The time that it promises is the forecast's cutting time with just those cutters new, and is
+    more than with none. That the forecast is right is only tested.
+  - Each advised cutter has wear or a fault, and no cut that's under way or awaits its check.
+    Replacing such a cutter makes no piece suspect, though the status that `replace` reads may.
 
 The proofs stop there:
 - They believe the machine. It has to keep to the protocol above, and they can't know of a load that
   came and went between two statuses, or of cutting by hand that a restart has hidden.
-- They're about the ledger as it's passed from one change to the next. Reading and writing its file,
-  the JSON on the wire, the rounding of its loads, and that each command makes the right change are
-  only tested.
-- Statuses that couldn't be saved may be merged into one that's marked as having no gap. The proofs
-  believe that mark, and setting it is only tested.
-- They'd allow a keeper that never chose a cut, a `replace` or a `forecast` that never took in a
-  status, or a `forecast` that never gave advice.
+- They judge a cut by the plan that it was ordered under. If you edit the plan meanwhile, the cut
+  keeps its old `max_load`, and may finish its operation without making the changed one.
+- They're about the ledger in memory. Reading and saving it, reading statuses and rounding their
+  loads, and that each command makes the right change are only tested. So is that a run keeps
+  polling, takes a step for each status, and saves nothing from one that's refused.
+- Statuses that couldn't be saved are merged, and marked as having no gap between them. That the
+  mark is right is only tested.
+- They don't show that work gets done. They'd allow a keeper that never chose a cut, a `replace` or
+  a `forecast` that never took in a status, or a `forecast` that never gave advice.
+
+Most of the claims are on `Ledger` in src/ledger.stet, in the terms of src/rules.stet.
 
 ## What's checked as it runs
 - A plan with a repeated name or pocket, or a number out of range, is refused. The claims rely on
