@@ -1742,3 +1742,77 @@ test "restore and another command at once act as if one ran after the other" wit
 test "whatever fails, restore is saved whole or not at all" with scenarios {
   with_retired_cutters(() => check_all_or_nothing("restore mill-1 1", reads: ["report"]))
 }
+
+const owed_a_check = "pocket 1 of mill-1 is owed a length check, so let a run make it first"
+
+test "a cutter that was chipped in an overload with no run going finishes no other piece"
+    with scenarios {
+  in_a_scripted_cut(keeper => {
+    end_scripted_run(keeper)
+    command = start_command("forecast")
+    expect answer(3, cut_is_done, 60, 200) == poll and command.wait_for_exit(1s) == 0
+    expect_refusal("restore mill-1 1", owed_a_check)
+
+    _ = start_command("run")
+    expect answer(4, cut_is_done, 60, 200).contains(`"pocket":1`)
+    chipped = OrderStatus { ..passed_check(4), length_um: 74_500 }
+    expect answer(5, chipped, 60, 200).contains(`"pocket":2`) and first_cutter().fault == :broken
+  })
+}
+
+fn flat_and_ball(name: Str, pieces: [Text]) -> Text {
+  distant_machine(name, [(1, "flat", 10_000), (2, "ball", 10_000)], pieces)
+}
+
+// A cut of rough with pocket 1, as it's saved. It was planned to take 1000 s.
+fn saved_cut(piece: Str, to: Int) -> Text {
+  `
+    {"piece":"PIECE",
+    "operation":{"name":"rough","pass":"roughing","kind":"flat","seconds":1000,"load":40},
+    "tool":{"pocket":1,"kind":"flat","length_um":70000,"life_seconds":10000,
+      "rated_load":40,"max_load":90},
+    "from":0,"to":END,"is_void":false}
+    `
+    .replace("PIECE", piece)
+    .replace("END", "{to}")
+}
+
+test "restore waits for its own cutter's length check, and for no other's" with scenarios {
+  work = [
+    piece_text("core", [("rough", "flat", 1000, 40)]),
+    piece_text("lid", [("finish", "ball", 600, 40)]),
+  ]
+  records = `
+    {"stations":{"mill-1":{"magazine":{"boot":"b1","cutters":[
+      [1,{"meter":302,"total_seconds":302,"wear":30750,"first_length_um":70000,
+        "fault":"overloaded"}],
+      [2,{"meter":100,"total_seconds":100,"wear":10275,"first_length_um":70000,
+        "fault":"overloaded"}]]},
+      "unchecked":CUT}},
+    "pieces":{"finished":{},"partial":{},"suspects":{}},"troubles":{}}
+    `
+  with_shop([flat_and_ball("mill-1", work)], () => {
+    write_file("records/ledger.json", records.replace("CUT", saved_cut("core", 0)))
+    expect_refusal("restore mill-1 1", owed_a_check)
+    expect run_command("restore mill-1 2") == CommandResult {}
+    expected = """
+      Finished operations
+        none
+
+      Suspect pieces
+        none
+
+      Tools to replace
+        mill-1  pocket 1  flat  overloaded the motor
+
+      Unfinished work
+        mill-1  core  rough   has a cut whose length check is still to come
+        mill-1  lid   finish
+
+      Machines
+        mill-1  0:06:42 of cutting in all
+
+      """
+    expect run_command("report") == CommandResult { stdout: expected }
+  })
+}
