@@ -37,6 +37,13 @@ pub type Ledger {
     }
   }
 
+  // Nor does anything else change what that check will judge the cutter by.
+  claim every method except [step, observe, replace_cutter] {
+    every name: Text {
+      rules.keeps_unchecked_cutter((old self).station(name), @station(name))
+    }
+  }
+
   claim every method except [clear] { rules.keeps_suspects(old @pieces, @pieces) }
 
 pub Ledger is Json { is_saved = true }

@@ -267,6 +267,7 @@ fn Night.restore_cutters(edit self, at: Int) {
   for pocket in 0..u16(pockets) {
     @ledger.restore_cutter(@shop.machines[at].name, pocket) catch Unrestorable(_) { continue }
     expect not bay.condemned.has(pocket) and bay.just_failed != pocket and bay.checking != pocket
+    expect bay.awaits_check != pocket
     if bay.measured == pocket { bay.measured = none }
   }
 }

@@ -422,6 +422,12 @@ pub spec fn checks_between_cuts(
   }
 }
 
+// The cutter of a cut that hasn't had its length check is on record just as it was.
+pub spec fn keeps_unchecked_cutter(before: Station, after: Station) -> Bool {
+  cut = open_cut(before) else return true
+  cutter_in(after.magazine, cut.tool.pocket) == cutter_in(before.magazine, cut.tool.pocket)
+}
+
 // The pocket has a sound cutter with this much wear, yet to be measured. No other is changed.
 pub spec fn fits_cutter(
   before: Station,
