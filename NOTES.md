@@ -1,15 +1,7 @@
 # Notes
 
 ## Open questions about the spec
-- **Should `restore` take back a cutter that failed a length check?** The ticket calls any cutter
-  with a fault retired, but doesn't lift rule 4, so we assume not. Measured afresh, one that had
-  lost less than `setup_tolerance_um` would pass and cut again. So only an overload can be undone.
-- **Should `restore` go ahead while the cutter's last cut or check hasn't been heard to end?** We
-  assume not. The fault is what gets an overloaded cut stopped once its piece is cleared (rule 8),
-  and the check may have failed already (rule 4).
-- **Should `restore` wait for a check that's owed, but hasn't been ordered,** as at a machine in
-  alarm? We assume not, since the old length says nothing once the cutter has been out. The check is
-  still made, as its first measurement, so it can miss a small break.
+None.
 
 ## Rules that must always hold
 1. A finishing pass starts only with a cutter that has enough rated life for all of it, with
@@ -29,6 +21,7 @@
     promised, which is more than before.
 11. Restoring a cutter never gives it back any life, and changes no other cutter.
 12. Restoring a cutter clears no piece.
+13. No cutter is restored between a cut and its check.
 
 ## Other rules
 - Pieces are taken in the plan's order, and stay on the machine that the plan gives them.

@@ -97,14 +97,14 @@ A cutter is *retired* when it gets a fault, by overloading the motor or failing 
 
 Neither clears a piece, so inspect that too, and `clear` it.
 
-`restore` prints nothing and contacts no machine. It changes nothing, says why and exits with 1 if:
+`restore` prints nothing and contacts no machine. It changes nothing, gives the first of these
+reasons that applies, and exits with 1 if:
 - The cutter isn't retired.
 - It failed a length check, even after an overload.
 - Its last cut or check hasn't been heard to end. A run hears that by itself. With none going,
-  `forecast` does, and then you can try again.
-
-If a machine couldn't check the cutter after its overload, as when it went into alarm, let a run do
-that before you take the cutter out. After a `restore`, that check can only go by the plan's length.
+  `forecast` does.
+- It's owed the length check after its cut, as when no run was going or its machine is in alarm.
+  Let a run make that check before you take the cutter out.
 
 ## The plan
 [example/plan.json](example/plan.json) shows every required field. A run reads the plan once, as it
@@ -227,12 +227,12 @@ These are proved too:
   - It holds a machine up for standing still when, and only when, it has timed a running cut at
     `stall_seconds` or more. The timing itself is only tested.
 - **`restore`**
-  - It succeeds when, and only when, the fault is an overload and no cut or check is on order for
-    the cutter. Otherwise it changes nothing.
+  - It succeeds when, and only when, the fault is an overload, no cut or check is on order for the
+    cutter, and it isn't owed the check after a cut. Otherwise it changes nothing.
   - It takes away the fault, and keeps the wear exactly. It changes no piece and no order, lets no
     cut go on that had to be stopped, and contacts no machine.
-  - The cutter has to be measured before it cuts, and a check that it's owed is still made. But its
-    old length is forgotten, so that check can miss a break smaller than `setup_tolerance_um`.
+  - The cutter has to be measured before it cuts. Its old length is forgotten, so that check can
+    miss damage smaller than `setup_tolerance_um` that was done since the last one.
 - **`replace` and `forecast`**
   - They send nothing but polls, and `replace` sends one at most, to its own machine. No other
     command but `run` sends anything.

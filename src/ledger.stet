@@ -315,7 +315,8 @@ pub fn Ledger.restore_cutter(edit self, machine: Str, pocket: Pocket) {
 
   claim succeeds
     == (rules.cutter_in(was.magazine, pocket).fault == :overloaded
-      and rules.ordered_pocket(was) != pocket)
+      and rules.ordered_pocket(was) != pocket
+      and was.unchecked?.tool.pocket != pocket)
   claim if succeeds {
     rules.restores_cutter(was, @station(machine), pocket)
   } else {

@@ -1729,6 +1729,7 @@ test "restore is refused until a forecast has heard how the cutter's order ended
     command = start_command("forecast")
     expect answer(5, if is_checking { passed_check(4) } else { stopped }, 10, 200) == poll
     expect command.wait_for_exit(1s) == 0
+    if not is_checking { return expect_refusal("restore mill-1 1", owed_a_check) }
     expect run_command("restore mill-1 1") == CommandResult {}
     expect first_cutter() == cutters.Cutter { meter: 10, total_seconds: 10, wear: 5000 }
   })

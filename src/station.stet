@@ -83,6 +83,7 @@ pub table Unrestorable | description: LogLine {
   not_retired          | "isn't retired"
   failed_check         | "failed a length check, so its cutter has to be replaced"
   in_use               | "is in a cut or a check, until a run or a forecast hears that it has ended"
+  unchecked            | "is owed a length check, so let a run make it first"
 }
 
 // The caller has to save the result before it sends anything, and to discard it if this fails.
@@ -238,13 +239,16 @@ pub fn Station.replace_cutter(edit self, pocket: Pocket, used_seconds: Seconds) 
   unchecked
 }
 
-// Only an overload can be undone. A cut that's still owed its length check stays open.
+// Only an overload can be undone.
 pub fn Station.restore_cutter(edit self, pocket: Pocket) {
   fault = @magazine.cutter(pocket).fault else fail Unrestorable.not_retired
   if fault is not :overloaded { fail Unrestorable.failed_check }
 
   // Its cut may still have to be stopped for the fault, and its check may have failed already.
   if @order is some(order) and order.task.tool().pocket == pocket { fail Unrestorable.in_use }
+
+  // That check needs the old length to find a small break by.
+  if @unchecked?.tool.pocket == pocket { fail Unrestorable.unchecked }
 
   edit cutter = @magazine.cutter_to_edit(pocket)
   cutter.fault = none

@@ -417,24 +417,34 @@ test "a cutter that fails its check isn't restored, before or after that's heard
   expect rig.station.restore_cutter(1) fails Unrestorable.failed_check
 }
 
-test "a cutter that's restored at a machine in alarm still has the check that it's owed" {
+test "a cutter at a machine in alarm isn't restored until it has passed the check that it's owed" {
   var rig = overloaded_rig()
   rig.mill.raise_alarm()
   rig.run_for(10)
-  rig.station.restore_cutter(1)
-  expect rig.station.unchecked?.piece == "core"
+  expect rig.station.restore_cutter(1) fails Unrestorable.unchecked
 
   rig.mill.is_in_alarm = false
   rig.run_for(1)
   if each(true, false) {
-    rig.measure(75_500)
-    expect rig.taken == ["check T1", "lid/rough 0..20 T1"]
+    rig.measure(75_000)
+    rig.station.restore_cutter(1)
+    rig.run_for(6)
+    expect rig.taken == ["check T1", "check T1", "lid/rough 0..20 T1"]
     expect rig.reasons("core") == [:overload, :stopped]
   } else {
-    rig.measure(73_999)
+    rig.measure(74_500)
     expect rig.taken == ["check T1"] and rig.reasons("core").has(:cutter_broke)
     expect rig.station.restore_cutter(1) fails Unrestorable.failed_check
   }
+}
+
+test "a cutter that's owed its check, and isn't retired, is refused for that" {
+  var rig = usual_rig()
+  rig.run_for(20)
+  rig.mill.raise_alarm()
+  rig.run_for(1)
+  expect rig.station.unchecked is not none
+  expect rig.station.restore_cutter(1) fails Unrestorable.not_retired
 }
 
 test "restoring a cutter doesn't disturb its spare's check or cut" {
