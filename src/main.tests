@@ -1817,3 +1817,108 @@ test "restore waits for its own cutter's length check, and for no other's" with 
     expect run_command("report") == CommandResult { stdout: expected }
   })
 }
+
+test "roughing that's lengthened during its cut is cut again in full before it's finished"
+    with scenarios {
+  taker = each("run", "forecast", "replace mill-1 2")
+  short = first_machine.replace("one:", "127.0.0.1:")
+  in_a_scripted_cut(keeper => {
+    expect answer(3, cut_runs, 10, 40) == poll
+    end_scripted_run(keeper)
+    write_file("plan.json", plan_text([short.replace(`"seconds": 60`, `"seconds": 70`)]))
+    next = start_command("run")
+    expect answer(4, cut_runs, 20, 40) == poll
+    expect answer(5, cut_is_done, 60, 40).contains(`"type":"check"`)
+    end_scripted_run(next)
+
+    _ = start_command(taker)
+    _ = answer(6, passed_check(5), 60, 40)
+    expect not has_finished("core", "rough") and saved().pieces.suspects.is_empty()
+    expect first_cutter().wear == 6000
+    expect run_command("report").stdout.contains("mill-1  core  rough, finish\n")
+  })
+}
+
+test "a forecast starts an operation over if it has been changed during its cut" with scenarios {
+  core = piece_text("core", [("rough", "flat", 3000, 40), ("finish", "ball", 600, 40)])
+  records = `
+    {"stations":{"mill-1":{
+      "magazine":{"boot":"b1","cutters":[
+        [1,{"meter":10,"total_seconds":10,"wear":1000,"first_length_um":70000}]]},
+      "order":{"ticket":2,"task":{"cut":CUT},
+        "seconds_before":0,"is_swapping":false,"last_load":40}}},
+    "pieces":{"finished":{},"partial":{},"suspects":{}},"troubles":{}}
+    `
+  with_shop([flat_and_ball("mill-1", [core])], () => {
+    write_file("records/ledger.json", records.replace("CUT", saved_cut("core", 1000)))
+    expect forecast_of() == """
+      Cuts
+        mill-1  0:00:00  0:16:30  core  rough   pocket 1
+        mill-1  0:16:30  1:06:30  core  rough   pocket 1
+        mill-1  1:06:30  1:16:30  core  finish  pocket 2
+
+      Unfinished work
+        none
+
+      Replace before leaving
+        none
+
+      Machines
+        mill-1  cuts for 1:16:30
+
+      """
+  })
+}
+
+test "an operation that's put ahead undoes an unchecked cut, but other edits undo nothing"
+    with scenarios {
+  face = ("face", "flat", 100, 40)
+  rough = ("rough", "flat", 1000, 40)
+  finish = ("finish", "ball", 600, 40)
+  machines = [
+    flat_and_ball("mill-1", [piece_text("core", [face, rough, finish])]),
+    flat_and_ball("mill-2", [piece_text("lid", [rough, ("finish", "ball", 900, 40)])]),
+    flat_and_ball("mill-3", [piece_text("slide", [("rough", "flat", 3000, 40), finish])]),
+  ]
+  records = `
+    {"stations":{
+      "mill-1":{"magazine":MAGAZINE,"unchecked":CORE},
+      "mill-2":{"magazine":MAGAZINE,"unchecked":LID},
+      "mill-3":{"magazine":MAGAZINE}},
+    "pieces":{"finished":{"slide":{"rough":"2027-01-08T02:15:08Z"}},"partial":{},"suspects":{}},
+    "troubles":{}}
+    `
+  magazine = `
+    {"boot":"b1","cutters":[
+      [1,{"meter":1000,"total_seconds":1000,"wear":100000,"first_length_um":70000}]]}
+    `
+  with_shop(machines.map(text => text[..]), () => {
+    write_file(
+      "records/ledger.json",
+      records
+        .replace("MAGAZINE", magazine)
+        .replace("CORE", saved_cut("core", 1000))
+        .replace("LID", saved_cut("lid", 1000)),
+    )
+    expect forecast_of() == """
+      Cuts
+        mill-1  0:00:00  0:01:40  core   face    pocket 1
+        mill-1  0:01:40  0:18:20  core   rough   pocket 1
+        mill-1  0:18:20  0:28:20  core   finish  pocket 2
+        mill-2  0:00:00  0:15:00  lid    finish  pocket 2
+        mill-3  0:00:00  0:10:00  slide  finish  pocket 2
+
+      Unfinished work
+        none
+
+      Replace before leaving
+        none
+
+      Machines
+        mill-1  cuts for 0:28:20
+        mill-2  cuts for 0:15:00
+        mill-3  cuts for 0:10:00
+
+      """
+  })
+}

@@ -98,6 +98,14 @@ test "a cutter isn't called short for the pass that it's in the middle of" {
   expect listed_pockets(planned, ledger) == []
 }
 
+test "a cutter is called short for an operation that an edit to the plan has started over" {
+  planned = machine([tool(1, "flat", 100)], [piece("core", [rough("flat", 70)])])
+  var ledger = Ledger.new(), mill = Mill.new(planned, "a")
+  for _ in 0..50 { run_for_a_second(edit ledger, planned, edit mill) }
+  edited = each<List<Operation>>([rough("flat", 71)], [finish("flat", 1), rough("flat", 70)])
+  expect listed_pockets(machine(planned.tools, [piece("core", edited)]), ledger) == [1]
+}
+
 test "a cutter isn't listed for a pass that a new one couldn't make either" {
   planned = machine([tool(1, "ball", 100)], [piece("core", [finish("ball", 101)])])
   expect listed_pockets(planned, with_used(planned, [1])) == []
