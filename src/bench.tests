@@ -4,6 +4,7 @@ import ./ledger { Ledger }
 import ./mill/model { Mill }
 import ./pieces { Cut }
 import ./plan { Machine, Operation, Piece, Plan, Pocket, Policy, Seconds, Tool }
+import ./protocol { CutOrder }
 import ./samples
 import ./station { Decision, Turn, Unrestorable }
 
@@ -34,7 +35,10 @@ pub fn Bench.replace(edit self, pocket: Pocket, used_seconds: Seconds = 0) -> Te
 pub fn Bench.run_until_idle(edit self) -> List<Made> {
   @ledger.adopt(@shop, Moment.epoch())
   var made = List<Made>(), ticket: Int? = none
-  while @poll() is not :idle {
+  loop {
+    decision = @poll()
+    if decision is :idle { break }
+    if decision is :send(:cut(cut)) { @load_program(cut) }
     order = @mill.tick() else continue
     if ticket != order.ticket {
       start = made.last()?.end else 0
@@ -52,6 +56,17 @@ pub fn Bench.run_until_idle(edit self) -> List<Made> {
   }
 
   made
+}
+
+// The mill was given its programs before any edit to the plan.
+fn Bench.load_program(edit self, cut: CutOrder) {
+  for planned in @shop.machines[0].pieces {
+    for operation in planned.operations {
+      if planned.name == cut.piece and operation.name == cut.operation {
+        @mill.loads[cut.piece] = operation.load
+      }
+    }
+  }
 }
 
 fn random_tool(edit rng: Rng, pocket: Pocket) -> Tool {
@@ -134,7 +149,7 @@ pub fn Bench.observe(edit self) {
 fn Bench.edit_plan(edit self, cut: Cut, edit rng: Rng) {
   edit planned = @shop.machines[0]
   place = planned.tools.find(cut.tool) else panic("it was planned")
-  match rng.below(10) {
+  match rng.below(14) {
     0 => planned.tools[place] = random_tool(edit rng, cut.tool.pocket)
     1 => { _ = planned.tools.remove(place) }
     2 => @shop.policy.reserve_percent = rng.below(60)
@@ -144,6 +159,24 @@ fn Bench.edit_plan(edit self, cut: Cut, edit rng: Rng) {
       planned.pieces.retain(found => found.name != cut.piece)
       @shop.machines.push(Machine { ..samples.machine([], moved), name: "mill-2" })
     }
+    5..=8 => for edit found in planned.pieces {
+      if found.name == cut.piece {
+        edit_operations(edit found.operations, cut.operation, edit rng)
+      }
+    }
     else => {}
+  }
+}
+
+fn edit_operations(edit operations: List<Operation>, open: Operation, edit rng: Rng) {
+  place = operations.find(open) else panic("it was planned")
+  other = random_operation(edit rng, 0)
+  match rng.below(6) {
+    0 => operations[place].pass = other.pass
+    1 => operations[place].kind = other.kind
+    2 => operations[place].seconds = other.seconds
+    3 => operations[place].load = other.load
+    4 => rng.shuffle(edit operations)
+    else => { _ = operations.remove(place) }
   }
 }

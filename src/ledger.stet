@@ -185,6 +185,11 @@ pub fn Ledger.step(edit self, status: Status, edit turn: Turn) -> Decision {
     rules.counts_checked_cut(was, old @pieces, @pieces, status, policy)
   }
 
+  // However the plan has been edited, nothing in it is called finished that wasn't cut as it says.
+  claim if succeeds {
+    rules.finishes_as_planned(was, old @pieces, @pieces, machine)
+  }
+
   claim every other: Text {
     other == machine.name or identical(@stations.get(other), (old @stations).get(other))
   }
@@ -236,6 +241,10 @@ pub fn Ledger.observe(edit self, status: Status, edit turn: Turn) {
     rules.follows_order(was, @station(machine.name), status)
       and rules.awaits_check(was, @station(machine.name), status)
       and rules.counts_checked_cut(was, old @pieces, @pieces, status, policy)
+  }
+
+  claim if succeeds {
+    rules.finishes_as_planned(was, old @pieces, @pieces, machine)
   }
 
   claim every other: Text {

@@ -3,7 +3,7 @@
 import ./cutters { Cutter }
 import ./magazine { Magazine }
 import ./pieces { Cut, Pieces }
-import ./plan { Machine, Operation, Plan, Pocket, Policy, Tool }
+import ./plan { Machine, Operation, Piece, Plan, Pocket, Policy, Tool }
 import ./protocol { CutOrder, OrderStatus, Status }
 import ./station { Decision, Order, Station }
 
@@ -458,15 +458,17 @@ pub spec fn reached(pieces: Pieces, piece: Str, operation: Operation) -> Int {
   if partial.operation == operation and operation.pass is :roughing { partial.reached } else { 0 }
 }
 
+pub spec fn next_operation(pieces: Pieces, piece: Piece) -> Operation? {
+  piece.operations.first_where(found => not is_finished(pieces, piece.name, found.name))
+}
+
 // The cut is of its piece's first unfinished operation, and goes on from just where that was left.
 pub spec fn is_next(cut: Cut, machine: Machine, pieces: Pieces) -> Bool {
   not cut.is_void
     and cut.from == reached(pieces, cut.piece, cut.operation)
     and cut.from < cut.to <= cut.operation.seconds
     and any piece in machine.pieces {
-      piece.name == cut.piece
-        and piece.operations.first_where(found => not is_finished(pieces, piece.name, found.name))
-          == cut.operation
+      piece.name == cut.piece and next_operation(pieces, piece) == cut.operation
     }
 }
 
@@ -602,6 +604,28 @@ pub spec fn restores_cutter(before: Station, after: Station, pocket: Pocket) -> 
     and every other: Pocket {
       other == pocket or cutter_in(after.magazine, other) == cutter_in(before.magazine, other)
     }
+}
+
+// ---- Rule 14: a finished operation was cut as the plan gives it
+
+// Only a piece's next operation becomes finished, by a cut to its end of just what the plan gives.
+pub spec fn finishes_as_planned(
+  station: Station,
+  before: Pieces,
+  after: Pieces,
+  machine: Machine,
+) -> Bool {
+  every piece in machine.pieces {
+    every operation in piece.operations {
+      is_finished(after, piece.name, operation.name)
+          == is_finished(before, piece.name, operation.name)
+        or (station.unchecked is some(cut)
+          and cut.piece == piece.name
+          and cut.operation.name == operation.name
+          and cut.to >= cut.operation.seconds
+          and next_operation(before, piece) == cut.operation)
+    }
+  }
 }
 
 // ---- The statuses that a step has to take
