@@ -22,6 +22,7 @@ None.
 11. Restoring a cutter never gives it back any life, and changes no other cutter.
 12. Restoring a cutter clears no piece.
 13. No cutter is restored between a cut and its check.
+14. An operation in the plan becomes finished only if all of it was cut as that plan gives it.
 
 ## Other rules
 - Pieces are taken in the plan's order, and stay on the machine that the plan gives them.
@@ -56,9 +57,12 @@ None.
   then set aside, or that it would as it starts, is forecast as suspect, though not saved as that.
 - A machine whose meter runs backward without a restart is stopped, and gets no work until the
   meter catches up or the machine restarts. Its other meters aren't believed meanwhile.
-- Wear is kept by machine name and pocket, so editing a tool in the plan doesn't reset it. An
-  operation that's changed in the plan starts over, unless it's finished. So does one that's partly
-  cut, if another is put ahead of it.
+- Wear is kept by machine name and pocket, so editing a tool in the plan doesn't reset it.
+- An operation starts over if it's changed in the plan, or an unfinished one is put ahead of it,
+  unless it's finished. A cut of it that's under way goes on, and is still charged and checked.
+- An operation is finished when the check after its last cut is taken in, by the plan of the `run`,
+  `replace` or `forecast` that does so. If that starts it over, putting the plan back doesn't undo
+  it. If the piece or the operation has left that plan, the cut counts as it was ordered.
 - Stopping the keeper doesn't stop the machines. Each ends its order unwatched, and the next run
   takes up the result.
 - An order that's running, and that the keeper has no record of, is stopped.

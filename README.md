@@ -206,7 +206,10 @@ ledger, and every status that a step accepts. They have the numbers of the rules
    - A cut is of its piece's first unfinished operation, and starts just where that was left.
    - It stays on record from its order until its check, unless the machine never took it.
    - If its cutter passes and its piece hasn't been moved, it counts as far as it's known to have
-     got. Nothing else changes how far a piece has got.
+     got. But an operation's last cut starts it over instead, if the plan has since changed it or
+     put an unfinished one ahead of it. Nothing else changes how far a piece has got.
+   - An operation in the machine's plan only becomes finished by a cut to its end of just what that
+     plan gives, with all that's ahead of it finished (rule 14).
 6. **Other machines**
    - A step changes no other machine's cutters or orders, and no status can crash or hang it.
    - It accepts any status that's from the right machine, is newer than the last order and has no
@@ -250,8 +253,8 @@ These are proved too:
 The proofs stop there:
 - They believe the machine. It has to keep to the protocol above, and they can't know of a load that
   came and went between two statuses, or of cutting by hand that a restart has hidden.
-- They judge a cut by the plan that it was ordered under. If you edit the plan meanwhile, the cut
-  keeps its old `max_load`, and may finish its operation without making the changed one.
+- They judge a cut's load by the plan that it was ordered under. If you edit the plan meanwhile, the
+  cut keeps its old `max_load`.
 - They're about the ledger in memory. Reading and saving it, reading statuses and rounding their
   loads, and that each command makes the right change are only tested. So is that a run keeps
   polling, takes a step for each status, and saves nothing from one that's refused.

@@ -182,7 +182,7 @@ pub fn Ledger.step(edit self, status: Status, edit turn: Turn) -> Decision {
 
   claim if succeeds { rules.awaits_check(was, @station(machine.name), status) }
   claim if succeeds {
-    rules.counts_checked_cut(was, old @pieces, @pieces, status, policy)
+    rules.counts_checked_cut(was, old @pieces, @pieces, status, machine, policy)
   }
 
   // However the plan has been edited, nothing in it is called finished that wasn't cut as it says.
@@ -240,7 +240,7 @@ pub fn Ledger.observe(edit self, status: Status, edit turn: Turn) {
   claim if succeeds {
     rules.follows_order(was, @station(machine.name), status)
       and rules.awaits_check(was, @station(machine.name), status)
-      and rules.counts_checked_cut(was, old @pieces, @pieces, status, policy)
+      and rules.counts_checked_cut(was, old @pieces, @pieces, status, machine, policy)
   }
 
   claim if succeeds {

@@ -1835,7 +1835,7 @@ test "roughing that's lengthened during its cut is cut again in full before it's
     _ = answer(6, passed_check(5), 60, 40)
     expect not has_finished("core", "rough") and saved().pieces.suspects.is_empty()
     expect first_cutter().wear == 6000
-    expect run_command("report").stdout.contains("mill-1  core  rough, finish\n")
+    expect run_command("report").stdout.contains("Unfinished work\n  mill-1  core  rough, finish")
   })
 }
 

@@ -89,7 +89,31 @@ pub fn Pieces.resume_at(self, piece: Str, operation: Operation) -> Seconds {
   if partial.operation == operation { partial.reached } else { 0 }
 }
 
-// Records a cut whose cutter has passed the length check that followed it.
+// Takes in a cut whose cutter has passed the length check that followed it. The plan may have been
+// edited since it was ordered, so its operation may have to start over.
+pub fn Pieces.settle(edit self, cut: Cut, machine: Machine, now: Moment) {
+  claim rules.settles(old self, self, cut, machine)
+  claim identical(@suspects, old @suspects)
+
+  if cut.to >= cut.operation.seconds and @is_outdated(cut, machine) {
+    @partial.swap_remove(cut.piece)
+  } else {
+    @record(cut, now)
+  }
+}
+
+// The plan still has the cut's operation, but has changed it or put an unfinished one ahead of it.
+fn Pieces.is_outdated(self, cut: Cut, machine: Machine) -> Bool {
+  claim result == rules.is_outdated(cut, machine, self)
+
+  machine.pieces.any(piece => {
+    piece.name == cut.piece
+      and piece.operations.any(operation => operation.name == cut.operation.name)
+      and @remaining(piece).first() != cut.operation
+  })
+}
+
+// Counts a cut as it was ordered. One that the plan may have changed since goes through `settle`.
 pub fn Pieces.record(edit self, cut: Cut, now: Moment) {
   claim rules.records(old self, self, cut)
   claim identical(@suspects, old @suspects)

@@ -139,7 +139,7 @@ fn Report.outlook(self, machine: Machine) -> Outlook {
   station = @ledger.stations.get(machine.name) else Station.new()
   var pieces = copy @ledger.pieces
   if station.open_cut() is some(cut) and not cut.is_void and not pieces.is_suspect(cut.piece) {
-    pieces.record(cut, Moment.epoch())
+    pieces.settle(cut, machine, Moment.epoch())
   }
 
   Outlook { machine, policy: @shop.policy, magazine: station.magazine_after_cut(), pieces }

@@ -498,18 +498,41 @@ pub spec fn records(before: Pieces, after: Pieces, cut: Cut) -> Bool {
     }
 }
 
+// The plan still has the cut's operation, but not as it was cut, or not as its piece's next.
+pub spec fn is_outdated(cut: Cut, machine: Machine, pieces: Pieces) -> Bool {
+  any piece in machine.pieces {
+    piece.name == cut.piece
+      and (any operation in piece.operations { operation.name == cut.operation.name })
+      and next_operation(pieces, piece) != cut.operation
+  }
+}
+
+// The cut is recorded, unless it's an operation's last and is outdated. That then starts over.
+pub spec fn settles(before: Pieces, after: Pieces, cut: Cut, machine: Machine) -> Bool {
+  if cut.to >= cut.operation.seconds and is_outdated(cut, machine, before) {
+    identical(after.finished, before.finished)
+      and after.partial.get(cut.piece) is none
+      and every other: Text {
+        other == cut.piece or after.partial.get(other) == before.partial.get(other)
+      }
+  } else {
+    records(before, after, cut)
+  }
+}
+
 // A cut counts as its cutter passes the check that follows it, and at no other time.
 pub spec fn counts_checked_cut(
   station: Station,
   before: Pieces,
   after: Pieces,
   status: Status,
+  machine: Machine,
   policy: Policy,
 ) -> Bool {
   if station.unchecked is some(cut)
       and not cut.is_void
       and passes_check(station, status, policy, cut.tool.pocket) {
-    records(before, after, cut)
+    settles(before, after, cut, machine)
   } else {
     keeps_progress(before, after)
   }

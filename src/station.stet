@@ -120,7 +120,14 @@ pub fn Station.step(edit self, edit pieces: Pieces, status: Status, edit turn: T
   claim if succeeds { rules.records_order(old self, self, status, result) }
   claim if succeeds { rules.awaits_check(old self, self, status) }
   claim if succeeds {
-    rules.counts_checked_cut(old self, old pieces, pieces, status, old turn.policy)
+    rules.counts_checked_cut(
+      old self,
+      old pieces,
+      pieces,
+      status,
+      old turn.machine,
+      old turn.policy,
+    )
   }
 
   claim if succeeds {
@@ -191,7 +198,10 @@ pub fn Station.see_through(edit self, edit pieces: Pieces, edit turn: Turn) -> S
     }
   }
 
-  if @unchecked.take() is some(cut) and not cut.is_void { pieces.record(cut, turn.now) }
+  if @unchecked.take() is some(cut) and not cut.is_void {
+    pieces.settle(cut, turn.machine, turn.now)
+  }
+
   seconds
 }
 
@@ -277,7 +287,14 @@ pub fn Station.observe(edit self, edit pieces: Pieces, status: Status, edit turn
   claim if succeeds { rules.follows_order(old self, self, status) }
   claim if succeeds { rules.awaits_check(old self, self, status) }
   claim if succeeds {
-    rules.counts_checked_cut(old self, old pieces, pieces, status, old turn.policy)
+    rules.counts_checked_cut(
+      old self,
+      old pieces,
+      pieces,
+      status,
+      old turn.machine,
+      old turn.policy,
+    )
   }
 
   claim if succeeds {
@@ -359,7 +376,14 @@ fn Station.settle_order(edit self, edit pieces: Pieces, status: Status, edit tur
 
   claim rules.follows_order(old self, self, status)
   claim rules.awaits_check(old self, self, status)
-  claim rules.counts_checked_cut(old self, old pieces, pieces, status, old turn.policy)
+  claim rules.counts_checked_cut(
+    old self,
+    old pieces,
+    pieces,
+    status,
+    old turn.machine,
+    old turn.policy,
+  )
   claim every piece: Text {
     pieces.suspects.has(piece)
       == ((old pieces).suspects.has(piece)
@@ -496,9 +520,11 @@ fn Station.end_check(
     if turn.machine.tools.has(tool) { @just_checked = tool.pocket }
     cut = @unchecked.take() else return
     if cut.is_void { return }
-    pieces.record(cut, turn.now)
+    pieces.settle(cut, turn.machine, turn.now)
     if cut.to == cut.operation.seconds {
-      turn.log.push("{cut.piece}: {cut.operation.name} is done")
+      is_done = pieces.finished_at(cut.piece, cut.operation.name) is not none
+      outcome = if is_done { "is done" } else { "starts over, as the plan has changed" }
+      turn.log.push("{cut.piece}: {cut.operation.name} {outcome}")
     }
   } else {
     turn.log.push("pocket {tool.pocket} failed its length check, at {length_um} um")

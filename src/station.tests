@@ -200,6 +200,29 @@ test "a spare takes over roughing when the first cutter reaches its reserve" {
   expect rig.has_finished("core", "rough")
 }
 
+test "an edit during an operation's last cut starts it over from 0, unless it has left the plan" {
+  same = rough("flat", 150)
+  face = plan.Operation { ..rough("flat", 5), name: "face" }
+  (operations, cuts) = each<(List<plan.Operation>, List<Text>)>(
+    ([rough("flat", 160)], ["core/rough 0..160 T2"]),
+    ([rough("flat", 140)], ["core/rough 0..140 T2"]),
+    ([plan.Operation { ..same, load: 30 }], ["core/rough 0..150 T2"]),
+    ([plan.Operation { ..same, pass: :finishing }], ["core/rough 0..150 T2"]),
+    ([face, same], ["core/face 0..5 T2", "core/rough 0..150 T2"]),
+    ([same, face], ["core/face 0..5 T2"]),
+    ([face], ["core/face 0..5 T2"]),
+  )
+  var rig = roughing_rig()
+  rig.mill = Mill.new(machine(rig.machine.tools, [piece("core", [face, same])]), "a")
+  rig.run_for(130)
+  expect rig.taken.last() == "core/rough 100..150 T2"
+  rig.taken.clear()
+  rig.machine.pieces[0].operations = operations
+  rig.run_for(400)
+  expect rig.taken.filter(order => order != "check T2") == cuts
+  expect rig.has_finished("core", "rough") and rig.pieces.suspects.is_empty()
+}
+
 test "a heavy load brings the swap forward" {
   var rig = roughing_rig()
   rig.policy = Policy { reserve_percent: 10 }
