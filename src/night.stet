@@ -26,7 +26,11 @@ type Watch {
 
 // Runs until it's canceled or, with `until_idle`, until no machine has anything that it can do.
 // Returns the names of the machines whose statuses couldn't all be saved.
-pub fn run(shop: Plan, saved: Ledger, until_idle: Bool) -> List<Text> {
+//
+// `Log`, `Stderr` and `Stdout` mustn't be listed. While one of them waits for its reader, no task
+// runs, so no cut can be stopped.
+pub fn run(shop: Plan, saved: Ledger, until_idle: Bool) -> List<Text>
+    uses tasks, Clock, Random, Timer, files, network {
   behind = tasks.map(shop.machines, machine => {
     unsaved = Backlog.new(saved, machine.name)
     var watch = Watch { machine, policy: shop.policy, until_idle, unsaved }
