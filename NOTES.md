@@ -14,7 +14,8 @@ None.
 6. Trouble with one machine doesn't hold up the others.
 7. `replace` and `forecast` never lose or double a reported second, and never send a cut, a check or
    a stop.
-8. In a run, a reported load over `max_load` in an ordered cut stops it, once it's been rounded.
+8. In a run, a reported load over `max_load` in an ordered cut stops it, once it's been rounded,
+   even while nobody reads the log.
 9. On a night that goes as planned, a run makes just the cuts that were forecast, in that order and
    with those cutters.
 10. Replacing the advised cutters makes no piece suspect, and gives the cutting time that was

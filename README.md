@@ -38,6 +38,10 @@ so that the seconds so far are the old cutter's. If no acceptable status comes w
 says so on standard error, records the new cutter all the same, and exits with 0. Any unreported
 cutting is then charged to the new cutter.
 
+A run carries on while its log isn't being read, as after Ctrl-S or with a full pipe. Some 10,000
+lines can wait, in order. Later ones are dropped, and a line in their place says how many. A run
+that's ending waits until its log has been read, and then prints the report.
+
 The exit code is 2 if the command line or the plan can't be read, and 1 for any other failure, such
 as a name that isn't known, or a run that ends with statuses that it couldn't save.
 
@@ -284,6 +288,8 @@ Most of the claims are on `Ledger` in src/ledger.stet, in the terms of src/rules
 - While the ledger can't be read or saved, or has been taken away: that a bad cut is still stopped,
   and that the seconds and loads heard meanwhile are counted later, with the gaps that they had.
 - That a machine whose meter runs backward is stopped.
+- That a run carries on while a terminal, a pipe or a socket holds up its log, and what becomes of
+  the lines. The compiler only checks that the code which tends the machines never prints by itself.
 - That `replace` and `forecast` poll just when no run is going, and give up after 10 seconds.
 - That a run makes just the cuts that were forecast, and cuts for as long as the advice promised.
   Random nights at the simulated mill are forecast from their start and from partway, after breaks,

@@ -2,7 +2,6 @@
 import cli
 import error
 import io
-import sockets
 import system
 import zone
 import ./forecast
@@ -16,6 +15,7 @@ import ./plan { Machine, Plan, Pocket, Seconds }
 import ./projection { Hours }
 import ./refit { Refit }
 import ./report
+import ./spool
 import ./station { Unrestorable }
 
 // Keeps milling machines cutting overnight. Use it in the folder that has plan.json.
@@ -44,9 +44,11 @@ Run is cli.Cli
 Forecast is cli.Cli { hours as "--hours N" }
 Replace is cli.Cli { used as "--used SECONDS" }
 
-// The claims on these functions cover all that reaches a machine or the ledger's file.
+// The claims on these functions cover all that reaches a machine or the ledger's file. The spool
+// only writes to standard error, which counts as a connection.
 claim never uses link.Link.send except [night.Watch.converse, refit.Refit.perform, meters.refresh]
-claim never uses network except [link.Link.open, link.Link.send, link.Link.poll]
+claim never uses network except [link.Link.open, link.Link.send, link.Link.poll, spool.write_out]
+claim never uses programs except [spool.write_out]
 claim never uses files except [files.read, io.make_folders, io.lock, ledger.change]
 
 fn run(shop: Plan, options: Run) {
@@ -65,8 +67,7 @@ fn run(shop: Plan, options: Run) {
     copy records
   })
 
-  (behind, _) =
-    sockets.until_signal([:int, :term], 5s, () => night.run(shop, saved, options.until_idle))
+  behind = night.run(shop, saved, options.until_idle)
   print_report(shop)
   if not behind.is_empty() {
     names = system.unquoted_line(behind.join(", "))

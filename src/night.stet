@@ -1,5 +1,6 @@
 // Tends all the machines at once, each in a task of its own.
 import io
+import sockets
 import system
 import tasks
 import ./backlog { Backlog }
@@ -8,6 +9,7 @@ import ./ledger { Ledger }
 import ./link { Link }
 import ./plan { Machine, Plan, Policy }
 import ./protocol { Status }
+import ./spool { Spool }
 import ./standstill { Standstill }
 import ./station { Decision, Turn }
 
@@ -24,13 +26,29 @@ type Watch {
   condition: Text? = none,
 }
 
-// Runs until it's canceled or, with `until_idle`, until no machine has anything that it can do.
-// Returns the names of the machines whose statuses couldn't all be saved.
-//
+// Runs until Ctrl-C or SIGTERM or, with `until_idle`, until no machine has anything that it can do.
+// Returns the names of the machines whose statuses couldn't all be saved, once the log is written.
+pub fn run(shop: Plan, saved: Ledger, until_idle: Bool) -> List<Text> {
+  with Spool = spool.Lines.new() {
+    // The writer is outside `until_signal`, which would cancel it, or kill the run as it waited.
+    (behind, _) = tasks.all(() => run_spooled(shop, saved, until_idle), () => spool.write_out())
+    behind
+  }
+}
+
 // `Log`, `Stderr` and `Stdout` mustn't be listed. While one of them waits for its reader, no task
 // runs, so no cut can be stopped.
-pub fn run(shop: Plan, saved: Ledger, until_idle: Bool) -> List<Text>
-    uses tasks, Clock, Random, Timer, files, network {
+fn run_spooled(shop: Plan, saved: Ledger, until_idle: Bool) -> List<Text>
+    uses tasks, Clock, Random, Timer, files, network, Spool, Log.implement, Signals.catch,
+      Signals.received, Signals.release {
+  with Log = spool.Spooler {} {
+    (behind, _) = sockets.until_signal([:int, :term], 5s, () => tend_all(shop, saved, until_idle))
+    Spool.close()
+    behind
+  }
+}
+
+fn tend_all(shop: Plan, saved: Ledger, until_idle: Bool) -> List<Text> {
   behind = tasks.map(shop.machines, machine => {
     unsaved = Backlog.new(saved, machine.name)
     var watch = Watch { machine, policy: shop.policy, until_idle, unsaved }
