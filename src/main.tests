@@ -1922,3 +1922,40 @@ test "an operation that's put ahead undoes an unchecked cut, but other edits und
       """
   })
 }
+
+test "a check that an earlier run ordered settles its cut, but doesn't let the cutter cut again"
+    with scenarios {
+  is_emptied = each(true, false)
+  work = [
+    piece_text("a", [("finish", "ball", 60, 40)]),
+    piece_text("b", [("finish", "ball", 600, 40)]),
+  ]
+  planned = distant_machine("mill-1", [(1, "ball", 10_000)], work)
+  with_shop([planned.replace(":1\"", ":7001\"").replace("70000", "75000")], () => {
+    keeper = start_scripted_cut()
+    expect answer(3, cut_is_done, 60, 40).contains(`"type":"check"`)
+    end_scripted_run(keeper)
+
+    _ = start_command("run")
+    expect answer(4, passed_check(3), 60, 40).contains(`"type":"check"`)
+    expect has_finished("a", "finish")
+    if is_emptied {
+      expect answer(5, OrderStatus { ..passed_check(4), length_um: 0 }, 60, 40) == poll
+      expect first_cutter().fault == :broken
+    } else {
+      expect answer(5, passed_check(4), 60, 40).contains(`"piece":"b"`)
+    }
+
+    expect saved().pieces.suspects.is_empty()
+  })
+}
+
+test "a check that an earlier run ordered can still retire its cutter" with scenarios {
+  in_a_scripted_cut(keeper => {
+    expect answer(3, cut_is_done, 60, 40).contains(`"type":"check"`)
+    end_scripted_run(keeper)
+    _ = start_command("run")
+    _ = answer(4, OrderStatus { ..passed_check(3), length_um: 74_500 }, 60, 40)
+    expect first_cutter().fault == :broken and saved().pieces.is_suspect("core")
+  })
+}
