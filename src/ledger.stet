@@ -359,6 +359,9 @@ pub fn Ledger.adopt(edit self, shop: Plan, now: Moment) {
   // No check that was passed under an earlier plan lets a cutter cut.
   claim every name: Text { @station(name).just_checked is none }
 
+  // Nor does one that was ordered before now, whatever the machine goes on to say of it.
+  claim every name: Text { rules.vouches_for_no_cutter(@station(name)) }
+
   for name, edit tended in @stations {
     invariant rules.keeps_suspects(old @pieces, @pieces)
       and rules.keeps_progress(old @pieces, @pieces)
@@ -368,6 +371,7 @@ pub fn Ledger.adopt(edit self, shop: Plan, now: Moment) {
       } else {
         identical(@station(other).magazine, (old self).station(other).magazine)
           and @station(other).just_checked is none
+          and rules.vouches_for_no_cutter(@station(other))
           and rules.keeps_open_work((old self).station(other), @station(other))
           and rules.voids_moved_cut(
             (old self).station(other),

@@ -31,6 +31,8 @@ type Night {
 type Bay {
   mill: Mill,
   late_orders: List<Request> = [],
+  old_orders: Size = 0,  // how many of those an earlier run gave
+  is_last_check_old: Bool = true,  // an earlier run ordered it
   reported: Map<(Text, Pocket), Int> = Map(),  // the last reading that reached the keeper, by boot
   work: Map<Pocket, Int> = Map(),  // effort times seconds, by the cutter that's now in each pocket
   unreported_work: Map<Pocket, Int> = Map(),  // how much of that the keeper can't know of yet
@@ -129,7 +131,10 @@ fn Night.poll(edit self, at: Int) -> Decision {
 fn Night.deliver(edit self, at: Int, request: Request) {
   if not @bays[at].mill.obey(request) { return }
   @bays[at].checking = if request is :check(check) { check.pocket } else { none }
+  is_old = @bays[at].late_orders[..@bays[at].old_orders].has(request)
+  if request is :check(_) { @bays[at].is_last_check_old = is_old }
   :cut(cut) = request else return
+  expect is_old or not @bays[at].is_last_check_old
   @judge_piece(at, cut)
   @judge_cutter(at, cut)
   edit bay = @bays[at]
@@ -288,6 +293,10 @@ fn Night.restart_keeper(edit self) {
   @ledger = reloaded
   @ledger.adopt(@shop, now)
   @ever_suspect.extend(@ledger.pieces.suspects.keys())
+  for edit bay in @bays {
+    bay.old_orders = bay.late_orders.size
+    bay.is_last_check_old = true
+  }
 }
 
 fn Night.play_badly(edit self, at: Int, second: Int) {

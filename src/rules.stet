@@ -394,6 +394,13 @@ pub spec fn is_measured(
     and every meter in status.meters { new_seconds(station.magazine, status, meter.pocket) <= 0 }
 }
 
+// No status could let a cutter cut, until another check has been ordered.
+pub spec fn vouches_for_no_cutter(station: Station) -> Bool {
+  every status: Status, machine: Machine, policy: Policy, pocket: Pocket {
+    not is_measured(station, status, machine, policy, pocket)
+  }
+}
+
 // An open cut stays open, with no other cut ordered and no rest, until its cutter is measured or it
 // turns out not to have been made. And a cutter only cuts if it has just passed a check.
 pub spec fn checks_between_cuts(
