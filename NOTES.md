@@ -24,14 +24,17 @@ None.
 12. Restoring a cutter clears no piece.
 13. No cutter is restored between a cut and its check.
 14. An operation in the plan becomes finished only if all of it was cut as that plan gives it.
+15. No cutter cuts without a check that this run ordered.
 
 ## Other rules
 - Pieces are taken in the plan's order, and stay on the machine that the plan gives them.
 - A machine prefers a piece that the remaining tools can finish, and failing that does any next
   operation that they can.
 - Of the cutters that will do, the one with the least life left is used.
-- A cutter is also measured before it cuts, unless it was the last one measured in this run and
-  nothing has cut since. A check that gives no length is made again when the machine is ready.
+- A cutter is also measured before it cuts, unless this run ordered the last check, that was of this
+  cutter, and nothing has cut since. A check that an earlier run ordered still settles the cut
+  before it, and can retire its cutter.
+- A check that gives no length is made again when the machine is ready.
 - An overload stops even a finishing pass. Its piece is suspect, and its cutter isn't used again.
 - A finishing pass whose cutter is used up partway by a heavy load runs to its end, since a stop
   marks the surface. Its piece is then suspect, even if it was the charge for a gap that took the

@@ -230,7 +230,7 @@ These are proved too:
 - **`run`**
   - The only cut or check that it sends is the one that the step decided on for that machine's
     latest status, and only after saving. It tries to send whatever a saved step decides.
-  - No check that was heard before the run started lets a cutter cut.
+  - No check that was ordered before the run started lets a cutter cut, whenever it's heard.
   - It holds a machine up for standing still when, and only when, it has timed a running cut at
     `stall_seconds` or more. The timing itself is only tested.
 - **`restore`**

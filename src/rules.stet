@@ -378,8 +378,8 @@ pub spec fn judges_cutter(
       == if is_first { measured_length(before, status, pocket) } else { was.first_length_um }
 }
 
-// The cutter has passed a check as the tool that the plan now gives, and the machine has neither
-// restarted nor cut since.
+// The cutter has passed a check that this run ordered, as the tool that the plan now gives, and the
+// machine has neither restarted nor cut since.
 pub spec fn is_measured(
   station: Station,
   status: Status,
@@ -388,8 +388,9 @@ pub spec fn is_measured(
   pocket: Pocket,
 ) -> Bool {
   is_as_planned = station.order?.task is some(:check(tool)) and machine.tools.has(tool)
+  is_own = station.order is some(order) and not order.is_inherited
   (station.just_checked == pocket
-      or (passes_check(station, status, policy, pocket) and is_as_planned))
+      or (passes_check(station, status, policy, pocket) and is_as_planned and is_own))
     and station.magazine.boot == status.boot
     and every meter in status.meters { new_seconds(station.magazine, status, meter.pocket) <= 0 }
 }
@@ -602,16 +603,18 @@ pub spec fn records_order(
     and order.ticket == ticket
     and order.seconds_before == cutter_in(after.magazine, pocket).total_seconds
     and not order.is_swapping
+    and not order.is_inherited
     and order.last_load is none
     and status.is_ready
     and not is_running(before, status)
 }
 
-// The same order and cut are open, though the cut may have been made void.
+// The same order and cut are open, though the order may have been inherited, and the cut made void.
 pub spec fn keeps_open_work(before: Station, after: Station) -> Bool {
   after.order?.ticket == before.order?.ticket
     and after.order?.seconds_before == before.order?.seconds_before
     and after.order?.last_load == before.order?.last_load
+    and (before.order?.is_inherited != true or after.order?.is_inherited == true)
     and (after.just_checked is none or after.just_checked == before.just_checked)
     and (after.unchecked is none) == (before.unchecked is none)
     and if open_cut(before) is some(was) {

@@ -14,7 +14,7 @@ pub type Station {
   pub readonly order: Order? = none,
   // It has ended, and doesn't count until its cutter is measured.
   pub readonly unchecked: Cut? = none,
-  // It passed its length check in this run, and nothing has cut since.
+  // It passed a length check that this run ordered, and nothing has cut since.
   pub readonly just_checked: Pocket? = none,
 }
   // While a cut is unchecked, the only order that's open is for its check.
@@ -34,9 +34,10 @@ pub fn Station.new() -> Station { Station {} }
 pub data Order {
   ticket: Int,
   task: Task,
-  seconds_before: Size,       // its pocket's total when it was given
-  is_swapping: Bool = false,  // it's being stopped because its cutter is used up
-  last_load: Load? = none,    // that of the last second reported in this cut
+  seconds_before: Size,        // its pocket's total when it was given
+  is_swapping: Bool = false,   // it's being stopped because its cutter is used up
+  last_load: Load? = none,     // that of the last second reported in this cut
+  is_inherited: Bool = false,  // an earlier run gave it, however long ago
 }
 
 pub type Task = cut(Cut) | check(Tool)
@@ -222,6 +223,7 @@ fn Station.cut_on(edit self, cut: Cut, rest: Seconds, turn: Turn) -> Seconds {
 // Takes up a plan that may have been edited, as `Ledger.adopt` describes.
 pub fn Station.adopt(edit self, edit pieces: Pieces, name: Str, shop: Plan, now: Moment) {
   @just_checked = none
+  if edit @order is some(order) { order.is_inherited = true }
   cut = @open_cut() else return
   if cut.is_void { return }
   if shop.machines.any(machine => machine.name != name and machine.has_piece(cut.piece)) {
@@ -463,7 +465,7 @@ fn Station.follow(
   match order.task {
     :cut(cut) => @end_cut(edit pieces, cut, sound_end(cut, order.is_swapping, latest), edit turn)
     :check(tool) => if latest.state is :done and latest.length_um is some(length_um) {
-      @end_check(edit pieces, tool, length_um, edit turn)
+      @end_check(edit pieces, tool, length_um, order.is_inherited, edit turn)
     } else {
       turn.log.push("the length check of pocket {tool.pocket} gave no length")
     }
@@ -511,13 +513,15 @@ fn Station.end_check(
   edit pieces: Pieces,
   tool: Tool,
   length_um: Microns,
+  is_inherited: Bool,
   edit turn: Turn,
 ) {
   proved require @order is none
 
   if @magazine.cutter_to_edit(tool.pocket).check_length(length_um, tool, turn.policy) {
-    // The check may have been ordered under an earlier plan.
-    if turn.machine.tools.has(tool) { @just_checked = tool.pocket }
+    // The pocket may have been emptied since an earlier run's check. And the check after a cut is
+    // of the tool that made it, which the plan may have changed since.
+    if not is_inherited and turn.machine.tools.has(tool) { @just_checked = tool.pocket }
     cut = @unchecked.take() else return
     if cut.is_void { return }
     pieces.settle(cut, turn.machine, turn.now)
