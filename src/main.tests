@@ -1035,7 +1035,7 @@ type Turnabout =
   | load_changes
   | reconnects
   | meter_moves
-  | cut_ends
+  | order_ends
   | new_run
 
 test "a cut is called still just if this run has seen it so for long enough" with scenarios {
@@ -1055,7 +1055,7 @@ test "a cut is called still just if this run has seen it so for long enough" wit
         wait(5s)  // The keeper pauses before it connects again.
       }
       :meter_moves => line = running_with(meter_text(reading + 1, "40"))
-      :cut_ends => line = line.replace("running", "done")
+      :order_ends => line = line.replace("running", "done")
       :new_run => {
         end_scripted_run(keeper)
         _ = start_command("run")
@@ -1063,9 +1063,9 @@ test "a cut is called still just if this run has seen it so for long enough" wit
     }
 
     keep_answering(line, 6m)
-    expect is_called_stalled() == (turnabout is not :meter_moves | :cut_ends | :new_run)
+    expect is_called_stalled() == (turnabout is not :meter_moves | :order_ends | :new_run)
     keep_answering(line, 5m)
-    expect is_called_stalled() == (turnabout is not :cut_ends)
+    expect is_called_stalled() == (turnabout is not :order_ends)
     expect saved().pieces.suspects.is_empty()
   })
 }
@@ -1957,5 +1957,86 @@ test "a check that an earlier run ordered can still retire its cutter" with scen
     _ = start_command("run")
     _ = answer(4, OrderStatus { ..passed_check(3), length_um: 74_500 }, 60, 40)
     expect first_cutter().fault == :broken and saved().pieces.is_suspect("core")
+  })
+}
+
+fn is_check_called_stalled() -> Bool {
+  run_command("report").stdout.ends_with(": its length check is standing still\n")
+}
+
+// The check with this ticket is running.
+fn checking(ticket: Int, meters: Str) -> Text {
+  running_with(meters).replace(`"ticket":2`, "\"ticket\":{ticket}")
+}
+
+test "a length check that stands still is held up until it passes, and the cut is then ordered"
+    with scenarios {
+  with_shop([one_cutter_machine(10_000, [operation(:roughing, 1000)])], () => {
+    set_policy(`"poll_ms": 100, "stall_seconds": 2`)
+    listen_at("mill", 7001)
+    _ = start_command("run")
+    expect answer(1, none, 0, 0).contains(`"type":"check"`)
+    keep_answering(checking(1, ""), 1s, poll_time: 100ms)
+    expect saved().troubles.is_empty()
+    keep_answering(checking(1, ""), 2s, poll_time: 100ms)
+    expect is_check_called_stalled()
+
+    passed =
+      checking(1, "").replace("false", "true").replace(`"running"`, `"done","length_um":75000`)
+    expect write("mill", passed, 100ms).any(reply => reply.contains(`"type":"cut"`))
+    expect saved().troubles.is_empty() and saved().pieces.suspects.is_empty()
+    expect first_cutter().fault is none
+  })
+}
+
+test "a check is called still just if this run has seen that one running for long enough"
+    with scenarios {
+  turnabout = each(Turnabout.all)
+  first_spell = each(5m, 11m)
+  in_a_scripted_cut(keeper => {
+    expect answer(3, cut_is_done, 60, 40).contains(`"type":"check"`)
+    var line = checking(3, meter_text(60, "40"))
+    keep_answering(line, first_spell)
+    expect is_check_called_stalled() == (first_spell > 10m)
+    match turnabout {
+      :nothing => {}
+      :other_meter_moves => line = line.replace("[", `[{"pocket":2,"seconds":1,"load":40},`)
+      :load_changes => line = checking(3, meter_text(60, "5"))
+      :meter_moves => line = checking(3, meter_text(61, "40"))
+      :reconnects => {
+        listen_at("mill", 7001)
+        wait(5s)  // The keeper pauses before it connects again.
+      }
+      :order_ends => {
+        expect answer(8, OrderStatus { ticket: 3, state: :failed }, 60, 40).contains(`"check"`)
+        line = checking(8, meter_text(60, "40"))
+      }
+      :new_run => {
+        end_scripted_run(keeper)
+        _ = start_command("run --until-idle")
+      }
+    }
+
+    keep_answering(line, 6m)
+    expect is_check_called_stalled() == (turnabout is not :order_ends | :new_run)
+    keep_answering(line, 5m)
+    expect is_check_called_stalled()
+    expect saved().pieces.suspects.is_empty() and first_cutter().fault is none
+  })
+}
+
+test "replace and forecast leave a check that stands still in the report, unless it has ended"
+    with scenarios {
+  command = each("replace mill-1 2", "forecast")
+  still_running = OrderStatus { ticket: 3, state: :running }
+  (word, seconds) = each((still_running, 60), (still_running, 61), (passed_check(3), 60))
+  in_a_scripted_cut(keeper => {
+    expect answer(3, cut_is_done, 60, 40).contains(`"type":"check"`)
+    keep_answering(checking(3, meter_text(60, "40")), 11m)
+    end_scripted_run(keeper)
+    poller = start_command(command)
+    expect answer(10, word, seconds, 40) == poll and poller.wait_for_exit(1s) == 0
+    expect is_check_called_stalled() == (word == still_running)
+    expect saved().troubles.has("mill-1") == (word == still_running)
   })
 }
