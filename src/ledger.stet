@@ -138,6 +138,13 @@ pub fn Ledger.step(edit self, status: Status, edit turn: Turn) -> Decision {
         and (old turn).still_for >= Duration.from_seconds(policy.stall_seconds))
   }
 
+  // Whatever it's waiting for, a run never waits that long without giving a reason.
+  claim if succeeds
+      and result is :wait
+      and (old turn).still_for >= Duration.from_seconds(policy.stall_seconds) {
+    @troubles.has(machine.name)
+  }
+
   // No reported second is lost or doubled, or charged to another machine.
   claim if succeeds {
     every pocket: Pocket {
