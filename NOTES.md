@@ -88,5 +88,6 @@ None.
   ready for the work that it has. So is one that didn't take an order, or whose check gave no
   length, until it cuts again or has nothing to cut.
 - A cut that stands still is timed from the first status of the run that shows it running at that
-  reading. A lost connection doesn't restart the timing. A run waits for it, even with
-  `--until-idle`. A new run drops the last one's hold-up until it has timed the cut itself.
+  reading, and a check from the first that shows it running, whatever the meters do. A lost
+  connection doesn't restart the timing. A run waits for either, even with `--until-idle`. A new run
+  drops the last one's hold-up until it has timed the cut or the check itself.

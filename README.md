@@ -127,10 +127,11 @@ starts.
 | `reserve_percent` | 10 | The last part of a cutter's life, which no cut is planned to use |
 | `setup_tolerance_um` | 1000 | How far a cutter may be from the plan's `length_um` |
 | `break_tolerance_um` | 100 | How far it may be from its own first measurement |
-| `stall_seconds` | 600 | How long a cut may run with no new seconds on its pocket, from 1 to 86400 |
+| `stall_seconds` | 600 | How long a length check may run, or a cut with no new seconds on its pocket, from 1 to 86400 |
 
 Once a run has seen a cut stand still for that long, its machine is held up until the meter moves or
-the cut ends. The cut isn't stopped, and its piece isn't suspect. Each run starts the timing afresh.
+the cut ends. A check that it has seen running for that long holds its machine up until it ends.
+Nothing is stopped, no cutter is retired and no piece is suspect. Each run starts the timing afresh.
 
 ## Connecting a machine
 A machine, or an adapter for its controller, listens on TCP and reads a line of JSON for each
@@ -231,8 +232,8 @@ These are proved too:
   - The only cut or check that it sends is the one that the step decided on for that machine's
     latest status, and only after saving. It tries to send whatever a saved step decides.
   - No check that was ordered before the run started lets a cutter cut, whenever it's heard.
-  - It holds a machine up for standing still when, and only when, it has timed a running cut at
-    `stall_seconds` or more. The timing itself is only tested.
+  - It holds a machine up for standing still when, and only when, it has timed a running cut or
+    length check at `stall_seconds` or more. The timing itself is only tested.
 - **`restore`**
   - It succeeds when, and only when, the fault is an overload, no cut or check is on order for the
     cutter, and it isn't owed the check after a cut. Otherwise it changes nothing.

@@ -7,7 +7,7 @@ import ./pieces { Pieces }
 import ./plan { Plan, Pocket, Policy, Seconds }
 import ./protocol { Status }
 import ./rules
-import ./station { Decision, Setback, Station, Turn, Unrestorable }
+import ./station { Decision, Position, Setback, Station, Turn, Unrestorable }
 
 pub type Ledger {
   pub readonly stations: Map<Text, Station> = Map(),  // by machine
@@ -52,7 +52,12 @@ pub Ledger is Json { is_saved = true }
 pub data Trouble { problem: Text, since: Moment }
 
 const not_ready = "it isn't ready for orders"
-const standing_still = "its cut is standing still"
+const cut_stands_still = "its cut is standing still"
+const check_stands_still = "its length check is standing still"
+
+fn standing_still(position: Position) -> Str {
+  if position.seconds is none { check_stands_still } else { cut_stands_still }
+}
 
 pub data Damaged { reason: LogLine }
 
@@ -132,8 +137,16 @@ pub fn Ledger.step(edit self, status: Status, edit turn: Turn) -> Decision {
 
   // A cut is said to stand still just while it's running, and has been still for the policy's time.
   claim if succeeds {
-    (@troubles.get(machine.name)?.problem == standing_still)
+    (@troubles.get(machine.name)?.problem == cut_stands_still)
       == (rules.ordered_cut(was) is not none
+        and rules.is_running(was, status)
+        and (old turn).still_for >= Duration.from_seconds(policy.stall_seconds))
+  }
+
+  // So is a length check.
+  claim if succeeds {
+    (@troubles.get(machine.name)?.problem == check_stands_still)
+      == (was.order?.task is some(:check(_))
         and rules.is_running(was, status)
         and (old turn).still_for >= Duration.from_seconds(policy.stall_seconds))
   }
@@ -204,11 +217,11 @@ pub fn Ledger.step(edit self, status: Status, edit turn: Turn) -> Decision {
   name = copy turn.machine.name
   edit tended = @stations.get_or_insert(name, Station.new())
   (setback, has_cut) = (tended.setback(status), tended.magazine.has_cut(status))
-  is_stalled = tended.position(status) is not none
-    and turn.still_for >= Duration.from_seconds(turn.policy.stall_seconds)
+  position = tended.position(status)
+  is_overdue = turn.still_for >= Duration.from_seconds(turn.policy.stall_seconds)
   decision = tended.step(edit @pieces, status, edit turn)
-  if is_stalled {
-    @note_trouble(name, standing_still, turn.now)
+  if is_overdue and position is some(stalled) {
+    @note_trouble(name, standing_still(stalled), turn.now)
   } else if decision is :wait and tended.order is none {
     @note_trouble(name, not_ready, turn.now)
   } else if decision is :send(_) and setback is some(cause) {
@@ -261,13 +274,13 @@ pub fn Ledger.observe(edit self, status: Status, edit turn: Turn) {
   name = copy turn.machine.name
   edit tended = @stations.get_or_insert(name, Station.new())
   has_cut = tended.magazine.has_cut(status)
-  is_standing = tended.position(status) is not none
-    and tended.open_cut() is some(cut)
-    and not tended.magazine.has_new_seconds(status, cut.tool.pocket)
+  position = tended.position(status)
+  has_moved = tended.order?.task is some(:cut(cut))
+    and tended.magazine.has_new_seconds(status, cut.tool.pocket)
   tended.observe(edit @pieces, status, edit turn)
   is_still_held_up = (@has_setback(name) and not has_cut)
     or (@has_trouble(name, not_ready) and not status.is_ready)
-    or (@has_trouble(name, standing_still) and is_standing)
+    or (position is some(stalled) and @has_trouble(name, standing_still(stalled)) and not has_moved)
   if not is_still_held_up { @troubles.swap_remove(name) }
 }
 

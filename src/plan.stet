@@ -28,7 +28,7 @@ pub data Policy {
   // How far a cutter's length may be from the plan's, and from its own first measurement.
   setup_tolerance_um: Microns = 1000,
   break_tolerance_um: Microns = 100,
-  // How long a cut may run with no new seconds before its machine is held up.
+  // How long a check may run, or a cut with no new seconds, before its machine is held up.
   stall_seconds: StallSeconds = 600,
 }
 

@@ -1,4 +1,4 @@
-// Times how long one run has seen a machine's ordered cut running with no new seconds.
+// Times how long one run has seen a machine's check running, or its cut with no new seconds.
 import ./station { Position }
 
 pub type Standstill {
@@ -8,7 +8,8 @@ pub type Standstill {
 
 pub fn Standstill.new() -> Standstill { Standstill {} }
 
-// A status with no position may just be a bad one, so the timing goes on if the cut is seen again.
+// A status with no position may just be a bad one, so the timing goes on if the order is seen
+// again.
 pub fn Standstill.note(edit self, position: Position?, now: MonotonicTime) {
   @duration = 0s
   reached = position else return

@@ -54,12 +54,12 @@ pub data Turn {
   machine: read Machine,
   policy: Policy,
   now: Moment,
-  still_for: Duration = 0s,  // how long this run has seen the ordered cut at its present position
+  still_for: Duration = 0s,  // how long this run has seen the open order at its present position
   log: List<Text> = [],
 }
 
-// Which cut is running, and where its pocket's meter has got to.
-pub data Position { boot: Text, ticket: Int, seconds: Seconds }
+// Which order is running, and where a cut's meter has got to. A check has no seconds.
+pub data Position { boot: Text, ticket: Int, seconds: Seconds? }
 
 // A machine is `idle` if there's nothing left that it can do.
 pub type Decision = send(Request) | wait | idle
@@ -159,16 +159,19 @@ pub fn Station.setback(self, status: Status) -> Setback? {
   if order.task is :cut(_) or latest.state is :running or is_measured { none } else { :no_length }
 }
 
-// Returns none unless this status shows the ordered cut running.
+// Returns none unless this status shows the open order running.
 pub fn Station.position(self, status: Status) -> Position? {
   order = try @order
-  :cut(cut) = order.task else return none
   latest = try status.order
   if @magazine.boot != status.boot or latest.ticket != order.ticket { return none }
   if latest.state is not :running { return none }
 
-  // A meter that runs backward has got no further.
-  seconds = max(status.meter(cut.tool.pocket).seconds, @magazine.cutter(cut.tool.pocket).meter)
+  seconds: Seconds? = match order.task {
+    // A meter that runs backward has got no further.
+    :cut(cut) => max(status.meter(cut.tool.pocket).seconds, @magazine.cutter(cut.tool.pocket).meter)
+    :check(_) => none
+  }
+
   Position { boot: status.boot, ticket: order.ticket, seconds }
 }
 
