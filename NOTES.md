@@ -4,16 +4,17 @@
 None.
 
 ## Rules that must always hold
-1. A finishing pass starts only with a cutter that has enough rated life for all of it, with
-   unwatched seconds charged as README.md says.
-2. A suspect workpiece gets no further cuts until it's cleared, and only a person clears it.
-3. Reconnecting to a machine never loses or doubles its reported cutting seconds.
-4. Every cut is followed by a length check before the next one, and a cutter that fails it is never
-   used again until it's replaced.
+1. A finishing pass starts only with a cutter that has enough rated life for all of it, by the wear
+   that README.md says is charged.
+2. A suspect workpiece gets no further cuts until it's cleared. Only a person clears it, by `clear`.
+3. No reported cutting second is lost or doubled, whether by reconnecting to a machine, by `replace`
+   or by `forecast`.
+4. No cutter cuts without a length check that this run ordered, and every cut is followed by one
+   before the next cut, or before its cutter is restored. A cutter that fails a check is never used
+   again until it's replaced.
 5. No cut is made twice or forgotten because a message was lost or the keeper was restarted.
-6. Trouble with one machine doesn't hold up the others.
-7. `replace` and `forecast` never lose or double a reported second, and never send a cut, a check or
-   a stop.
+6. One machine's hold-up doesn't hold up the others.
+7. Only `run` sends a cut, a check or a stop.
 8. In a run, a reported load over `max_load` in an ordered cut stops it, once it's been rounded,
    even while nobody reads the log.
 9. On a night that goes as planned, a run makes just the cuts that were forecast, in that order and
@@ -21,10 +22,7 @@ None.
 10. Replacing the advised cutters makes no piece suspect, and gives the cutting time that was
     promised, which is more than before.
 11. Restoring a cutter never gives it back any life, and changes no other cutter.
-12. Restoring a cutter clears no piece.
-13. No cutter is restored between a cut and its check.
-14. An operation in the plan becomes finished only if all of it was cut as that plan gives it.
-15. No cutter cuts without a check that this run ordered.
+12. An operation in the plan becomes finished only if all of it was cut as that plan gives it.
 
 ## Other rules
 - Pieces are taken in the plan's order, and stay on the machine that the plan gives them.

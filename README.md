@@ -214,7 +214,7 @@ ledger, and every status that a step accepts. They have the numbers of the rules
      got. But an operation's last cut starts it over instead, if the plan has since changed it or
      put an unfinished one ahead of it. Nothing else changes how far a piece has got.
    - An operation in the machine's plan only becomes finished by a cut to its end of just what that
-     plan gives, with all that's ahead of it finished (rule 14).
+     plan gives, with all that's ahead of it finished (rule 12).
 6. **Other machines**
    - A step changes no other machine's cutters or orders, and no status can crash or hang it.
    - It accepts any status that's from the right machine, is newer than the last order and has no

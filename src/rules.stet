@@ -639,7 +639,7 @@ pub spec fn restores_cutter(before: Station, after: Station, pocket: Pocket) -> 
     }
 }
 
-// ---- Rule 14: a finished operation was cut as the plan gives it
+// ---- Rule 12: a finished operation was cut as the plan gives it
 
 // Only a piece's next operation becomes finished, by a cut to its end of just what the plan gives.
 pub spec fn finishes_as_planned(
