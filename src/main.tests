@@ -1,5 +1,6 @@
 // These tests run the real keeper on a simulated computer, and the mill program on others.
-import json
+import json { Json }
+import system { Setting }
 import server/scenarios {
   CommandResult, HostProcess, check_all_or_nothing, check_concurrent, close, heal_network, host,
   listen_at, main_host, partition, power_loss, read_file, remove_file, run_command, set_disk_fault,
@@ -8,41 +9,35 @@ import server/scenarios {
 import tasks
 import ./ledger { Ledger }
 import ./mill/main as mill
-import ./plan { Load, Seconds }
+import ./plan { Load, Machine, Operation, Period, Piece, Seconds, Tool }
 import ./protocol { OrderStatus }
-import ./samples
+import ./samples { finish, machine, piece, rough, tool }
 import ./cutters
 
-const first_machine = `
-  {"name": "mill-1", "address": "one:7001",
-  "tools": [
-    {"pocket": 1, "kind": "flat", "length_um": 75000, "life_seconds": 100,
-     "rated_load": 40, "max_load": 90},
-    {"pocket": 2, "kind": "flat", "length_um": 75000, "life_seconds": 200,
-     "rated_load": 40, "max_load": 90},
-    {"pocket": 3, "kind": "ball", "length_um": 60000, "life_seconds": 100,
-     "rated_load": 40, "max_load": 90}],
-  "pieces": [
-    {"name": "core", "operations": [
-      {"name": "rough", "pass": "roughing", "kind": "flat", "seconds": 60, "load": 40},
-      {"name": "finish", "pass": "finishing", "kind": "ball", "seconds": 30, "load": 40}]},
-    {"name": "lid", "operations": [
-      {"name": "rough", "pass": "roughing", "kind": "flat", "seconds": 50, "load": 40}]}]}
-  `
+fn first_machine(address: Setting = "one:7001") -> Machine {
+  ball = Tool { ..tool(3, "ball", 100), length_um: 60_000 }
+  work = [piece("core", [rough("flat", 60), finish("ball", 30)]), piece("lid", [rough("flat", 50)])]
+  machine([tool(1, "flat", 100), tool(2, "flat", 200), ball], work, address: address)
+}
 
-const second_machine = `
-  {"name": "mill-2", "address": "two:7002",
-  "tools": [
-    {"pocket": 1, "kind": "flat", "length_um": 75000, "life_seconds": 100,
-     "rated_load": 40, "max_load": 90}],
-  "pieces": [
-    {"name": "slide", "operations": [
-      {"name": "rough", "pass": "roughing", "kind": "flat", "seconds": 40, "load": 40}]}]}
-  `
+// The same, at the address where a test plays it.
+fn scripted_machine() -> Machine { first_machine("127.0.0.1:7001") }
 
-fn plan_text(machines: [Str]) -> Text { "\{\"machines\": [{machines.join(",")}]}" }
+fn second_machine(piece_name: Str = "slide", seconds: Period = 40) -> Machine {
+  work = [piece(piece_name, [rough("flat", seconds)])]
+  machine([tool(1, "flat", 100)], work, "mill-2", "two:7001")
+}
 
-fn with_shop(machines: [Str], scene: fn()) {
+// A plan that leaves out its policy, as an operator may.
+data BarePlan { machines: List<Machine> }
+
+BarePlan is Json
+
+fn plan_text(machines: [Machine]) -> Text { json.encode(BarePlan { machines }) }
+
+fn write_plan(machines: [Machine]) { write_file("plan.json", plan_text(machines)) }
+
+fn with_shop(machines: [Machine], scene: fn()) {
   text = plan_text(machines)
   scenarios.run(
     main,
@@ -65,8 +60,10 @@ fn hold_the_ledger() -> HostProcess {
   command
 }
 
-fn start_mill(name: Str, machine: Str, options: Str = "") -> HostProcess {
-  host(name).write_file("plan.json", plan_text([machine.replace("\"{name}:", "\"0.0.0.0:")]))
+// Starts the mill program on the host that the machine's address names.
+fn start_mill(planned: Machine, options: Str = "") -> HostProcess {
+  (name, _) = planned.address.cut(':')
+  host(name).write_file("plan.json", plan_text([Machine { ..planned, address: "0.0.0.0:7001" }]))
   process = host(name).start_command(options, program: "mill")
   wait(100ms)
   process
@@ -76,8 +73,8 @@ fn saved() -> Ledger {
   json.decode_saved<Ledger>(read_file("records/ledger.json") else panic("nothing was saved"))
 }
 
-fn seconds_cut(machine: Str) -> List<Int> {
-  magazine = copy saved().stations[machine].magazine
+fn seconds_cut(name: Str) -> List<Int> {
+  magazine = copy saved().stations[name].magazine
   [
     magazine.cutter(1).total_seconds,
     magazine.cutter(2).total_seconds,
@@ -95,9 +92,9 @@ fn expect_first_machine_done() {
 }
 
 test "one machine works on while another is out of reach, and that one catches up" with scenarios {
-  with_shop([first_machine, second_machine], () => {
-    _ = start_mill("one", first_machine)
-    _ = start_mill("two", second_machine)
+  with_shop([first_machine(), second_machine()], () => {
+    _ = start_mill(first_machine())
+    _ = start_mill(second_machine())
     keeper = start_command("run --until-idle")
     wait(20s)
     partition([host("one")])
@@ -113,8 +110,8 @@ test "one machine works on while another is out of reach, and that one catches u
 }
 
 test "a run that's interrupted at any time is taken up by the next" with scenarios {
-  with_shop([first_machine], () => {
-    _ = start_mill("one", first_machine)
+  with_shop([first_machine()], () => {
+    _ = start_mill(first_machine())
     keeper = start_command("run")
     wait(each(1s, 7s, 30s, 69s))
     if each(true, false) {
@@ -131,8 +128,8 @@ test "a run that's interrupted at any time is taken up by the next" with scenari
 }
 
 test "with a full disk no cut is ordered, and the work goes on once there's room" with scenarios {
-  with_shop([first_machine], () => {
-    _ = start_mill("one", first_machine)
+  with_shop([first_machine()], () => {
+    _ = start_mill(first_machine())
     keeper = start_command("run --until-idle")
     wait(3s)
     set_disk_fault(:full)
@@ -144,7 +141,7 @@ test "with a full disk no cut is ordered, and the work goes on once there's room
 }
 
 test "a second keeper refuses to start" with scenarios {
-  with_shop([first_machine], () => {
+  with_shop([first_machine()], () => {
     _ = start_command("run")
     wait(1s)
     expect run_command("run") == CommandResult {
@@ -155,13 +152,31 @@ test "a second keeper refuses to start" with scenarios {
 }
 
 test "a damaged ledger stops the run, and is left as it is" with scenarios {
-  with_shop([first_machine], () => {
+  with_shop([first_machine()], () => {
     write_file("records/ledger.json", `{"stations`)
     result = run_command("run")
     expect result.exit_code == 1 and result.stderr.contains("records/ledger.json is damaged")
     expect read_file("records/ledger.json") == `{"stations`
   })
 }
+
+// No `Machine` can hold a mistake, so this one is text.
+const written_plan = `
+  {"machines": [{"name": "mill-1", "address": "one:7001",
+  "tools": [
+    {"pocket": 1, "kind": "flat", "length_um": 75000, "life_seconds": 100,
+     "rated_load": 40, "max_load": 90},
+    {"pocket": 2, "kind": "flat", "length_um": 75000, "life_seconds": 200,
+     "rated_load": 40, "max_load": 90},
+    {"pocket": 3, "kind": "ball", "length_um": 60000, "life_seconds": 100,
+     "rated_load": 40, "max_load": 90}],
+  "pieces": [
+    {"name": "core", "operations": [
+      {"name": "rough", "pass": "roughing", "kind": "flat", "seconds": 60, "load": 40},
+      {"name": "finish", "pass": "finishing", "kind": "ball", "seconds": 30, "load": 40}]},
+    {"name": "lid", "operations": [
+      {"name": "rough", "pass": "roughing", "kind": "flat", "seconds": 50, "load": 40}]}]}]}
+  `
 
 test "a mistake in the plan is named" with scenarios {
   (right, wrong, message) = each(
@@ -172,15 +187,16 @@ test "a mistake in the plan is named" with scenarios {
     (`"pieces"`, `"peices"`, "peices"),
     (`"load": 40`, `"load": 40.5`, "load must be a whole number"),
   )
-  with_shop([first_machine.replace(right, wrong)], () => {
+  with_shop([], () => {
+    write_file("plan.json", written_plan.replace(right, wrong))
     result = run_command("run")
     expect result.exit_code == 2 and result.stderr.contains(message)
   })
 }
 
 test "after a break, the morning report says what was done and what to see to" with scenarios {
-  with_shop([first_machine], () => {
-    _ = start_mill("one", first_machine, "--break core")
+  with_shop([first_machine()], () => {
+    _ = start_mill(first_machine(), "--break core")
     keeper = start_command("run")
     wait(5m)
     expected = """
@@ -208,8 +224,8 @@ test "after a break, the morning report says what was done and what to see to" w
 
 test "a running keeper takes up a piece that's cleared, and a cutter that's replaced"
     with scenarios {
-  with_shop([first_machine], () => {
-    _ = start_mill("one", first_machine, "--break core")
+  with_shop([first_machine()], () => {
+    _ = start_mill(first_machine(), "--break core")
     _ = start_command("run")
     wait(4m)
     expect run_command("replace mill-1 3 --used 61") == CommandResult {}
@@ -225,8 +241,8 @@ test "a running keeper takes up a piece that's cleared, and a cutter that's repl
 }
 
 test "replacing a cutter before its length check makes its piece suspect" with scenarios {
-  with_shop([first_machine], () => {
-    _ = start_mill("one", first_machine)
+  with_shop([first_machine()], () => {
+    _ = start_mill(first_machine())
     _ = start_command("run")
     wait(each(20s, 69s))
     expect run_command("replace mill-1 2") == CommandResult {}
@@ -238,15 +254,15 @@ test "replacing a cutter before its length check makes its piece suspect" with s
 }
 
 test "a piece that's moved to another machine in the middle of a cut is suspect" with scenarios {
-  with_shop([first_machine], () => {
-    _ = start_mill("one", first_machine)
+  with_shop([first_machine()], () => {
+    _ = start_mill(first_machine())
     _ = start_command("run")
     wait(20s)
     power_loss()
 
-    moved = second_machine.replace("slide", "core")
-    write_file("plan.json", plan_text([moved]))
-    _ = start_mill("two", moved)
+    moved = second_machine("core")
+    write_plan([moved])
+    _ = start_mill(moved)
     expect run_command("run --until-idle").stdout.contains("moved to another machine")
     expect seconds_cut("mill-2") == [0, 0, 0]
 
@@ -260,15 +276,15 @@ fn move_core_in_a_cut() {
   keeper = start_command("run")
   wait(20s)
   keeper.signal(:kill)
-  emptied = first_machine.cut_text(`"pieces"`).0 + `"pieces": []}`
-  moved = second_machine.replace("slide", "core")
-  write_file("plan.json", plan_text([emptied, moved]))
-  _ = start_mill("two", moved)
+  emptied = Machine { ..first_machine(), pieces: [] }
+  moved = second_machine("core")
+  write_plan([emptied, moved])
+  _ = start_mill(moved)
 }
 
 test "the cutter that a moved piece leaves behind still has its length check" with scenarios {
-  with_shop([first_machine], () => {
-    _ = start_mill("one", first_machine, "--break core")
+  with_shop([first_machine()], () => {
+    _ = start_mill(first_machine(), "--break core")
     move_core_in_a_cut()
     wait(1m)
     expect run_command("run --until-idle").exit_code == 0
@@ -277,20 +293,20 @@ test "the cutter that a moved piece leaves behind still has its length check" wi
 }
 
 test "a restart in the cut of a moved piece is still charged to its cutter" with scenarios {
-  with_shop([first_machine], () => {
-    machine = start_mill("one", first_machine)
+  with_shop([first_machine()], () => {
+    controller = start_mill(first_machine())
     move_core_in_a_cut()
     wait(1m)
-    machine.signal(:kill)
-    _ = start_mill("one", first_machine)
+    controller.signal(:kill)
+    _ = start_mill(first_machine())
     expect run_command("run --until-idle").exit_code == 0
     expect saved().magazine("mill-1").cutter(1).wear == 60 * 100
   })
 }
 
 test "once a moved piece is cleared, its old machine has no more say over it" with scenarios {
-  with_shop([first_machine], () => {
-    _ = start_mill("one", first_machine, each("", "--break core"))
+  with_shop([first_machine()], () => {
+    _ = start_mill(first_machine(), each("", "--break core"))
     move_core_in_a_cut()
     partition([host("one")])
     keeper = start_command("run")
@@ -308,7 +324,7 @@ test "once a moved piece is cleared, its old machine has no more say over it" wi
 }
 
 test "clear, replace and restore refuse what they don't know" with scenarios {
-  with_shop([first_machine], () => {
+  with_shop([first_machine()], () => {
     for (command, message) in [
       ("clear core", "no piece named core is suspect"),
       ("replace mill-9 1", "the plan has no machine named mill-9"),
@@ -325,8 +341,8 @@ test "clear, replace and restore refuse what they don't know" with scenarios {
 
 test "an overloaded cut is stopped even when a command hangs with the ledger locked"
     with scenarios {
-  with_shop([first_machine], () => {
-    _ = start_mill("one", first_machine, "--overload core")
+  with_shop([first_machine()], () => {
+    _ = start_mill(first_machine(), "--overload core")
     keeper = start_command("run --until-idle")
     wait(7s)
     _ = hold_the_ledger()
@@ -337,8 +353,8 @@ test "an overloaded cut is stopped even when a command hangs with the ledger loc
 }
 
 test "an overloaded cut is stopped even when the disk is full" with scenarios {
-  with_shop([first_machine], () => {
-    _ = start_mill("one", first_machine, "--overload core")
+  with_shop([first_machine()], () => {
+    _ = start_mill(first_machine(), "--overload core")
     keeper = start_command("run --until-idle")
     wait(7s)
     set_disk_fault(:full)
@@ -360,8 +376,8 @@ test "a machine that talks nonsense is reported, and the others work on" with sc
     ),
   )
 
-  with_shop([first_machine.replace("one:", "127.0.0.1:"), second_machine], () => {
-    _ = start_mill("two", second_machine)
+  with_shop([scripted_machine(), second_machine()], () => {
+    _ = start_mill(second_machine())
     listen_at("impostor", 7001)
     keeper = start_command("run")
     wait(1s)
@@ -372,22 +388,20 @@ test "a machine that talks nonsense is reported, and the others work on" with sc
   })
 }
 
+fn brief_machine() -> Machine {
+  machine([tool(1, "flat", 100)], [piece("slide", [rough("flat", 3)])])
+}
+
 // A mill that runs beside the scene is spared by its faults, so the outcome is exact.
 fn play_brief_mill() {
-  tools = [samples.tool(1, "flat", 100)]
-  machine = samples.machine(tools, [samples.piece("slide", [samples.rough("flat", 3)])])
-  mill.play(machine, mill.Options { speed: 3, breaks_on: [], overloads_on: [] }) catch e {
+  mill.play(brief_machine(), mill.Options { speed: 3, breaks_on: [], overloads_on: [] }) catch e {
     panic("the mill failed: {e}")
   }
 }
 
 test "whatever fails at the keeper, each second is cut once and counted once" with scenarios {
   set_time_limit(300s)
-  brief = second_machine
-    .replace("mill-2", "mill-1")
-    .replace("two:7002", "127.0.0.1:7001")
-    .replace(`"seconds": 40`, `"seconds": 3`)
-  text = plan_text([brief])
+  text = plan_text([brief_machine()])
   scenarios.run(
     main,
     autostart: false,
@@ -407,14 +421,12 @@ test "whatever fails at the keeper, each second is cut once and counted once" wi
 
 test "two machines and a command change the ledger at once, and no change is lost" with scenarios {
   set_time_limit(300s)
-  two = second_machine.replace(`"seconds": 40`, `"seconds": 3`)
-  one = first_machine
-    .replace(`"seconds": 60`, `"seconds": 4`)
-    .replace(`"seconds": 30`, `"seconds": 2`)
-    .replace(`"seconds": 50`, `"seconds": 1`)
+  work = [piece("core", [rough("flat", 4), finish("ball", 2)]), piece("lid", [rough("flat", 1)])]
+  one = Machine { ..first_machine(), pieces: work }
+  two = second_machine(seconds: 3)
   with_shop([one, two], () => {
-    _ = start_mill("one", one, "--speed 10")
-    _ = start_mill("two", two, "--speed 10")
+    _ = start_mill(one, "--speed 10")
+    _ = start_mill(two, "--speed 10")
     simulate(only: [], () => {
       keeper = start_command("run --until-idle")
       for used in 1..=3 {
@@ -436,12 +448,12 @@ test "two machines and a command change the ledger at once, and no change is los
 
 test "a machine that restarts in a cut keeps its seconds, and moves on to other work"
     with scenarios {
-  with_shop([first_machine], () => {
-    machine = start_mill("one", first_machine)
+  with_shop([first_machine()], () => {
+    controller = start_mill(first_machine())
     keeper = start_command("run --until-idle")
     wait(27s)
-    machine.signal(:kill)
-    _ = start_mill("one", first_machine)
+    controller.signal(:kill)
+    _ = start_mill(first_machine())
     expect keeper.wait_for_exit(10m) == 0
     expect keeper.stdout().contains("how the cut ended isn't known")
       and has_finished("lid", "rough")
@@ -452,14 +464,14 @@ test "a machine that restarts in a cut keeps its seconds, and moves on to other 
 }
 
 test "seconds that couldn't be saved aren't lost if the machine then restarts" with scenarios {
-  with_shop([first_machine], () => {
-    machine = start_mill("one", first_machine)
+  with_shop([first_machine()], () => {
+    controller = start_mill(first_machine())
     keeper = start_command("run --until-idle")
     wait(11s)
     set_disk_fault(:full)
     wait(16s)
-    machine.signal(:kill)
-    _ = start_mill("one", first_machine)
+    controller.signal(:kill)
+    _ = start_mill(first_machine())
     wait(10s)
     set_disk_fault(:ok)
     expect keeper.wait_for_exit(10m) == 0
@@ -471,10 +483,10 @@ test "seconds that couldn't be saved aren't lost if the machine then restarts" w
 
 // Leaves core suspect, and the cutter in pocket 1 broken.
 fn after_a_break(scene: fn()) {
-  with_shop([first_machine], () => {
-    machine = start_mill("one", first_machine, "--break core --speed 100")
+  with_shop([first_machine()], () => {
+    controller = start_mill(first_machine(), "--break core --speed 100")
     expect run_command("run --until-idle").exit_code == 0
-    machine.signal(:kill)
+    controller.signal(:kill)
     scene()
   })
 }
@@ -498,8 +510,8 @@ test "whatever fails, a command is saved whole or not at all" with scenarios {
 }
 
 test "a run that's stopped in a cut says that the piece hasn't been checked" with scenarios {
-  with_shop([first_machine], () => {
-    _ = start_mill("one", first_machine)
+  with_shop([first_machine()], () => {
+    _ = start_mill(first_machine())
     keeper = start_command("run")
     wait(20s)
     keeper.signal(:int)
@@ -509,7 +521,7 @@ test "a run that's stopped in a cut says that the piece hasn't been checked" wit
 }
 
 test "a machine whose meter runs backward is stopped, and keeps its seconds" with scenarios {
-  with_shop([first_machine.replace("one:", "127.0.0.1:")], () => {
+  with_shop([scripted_machine()], () => {
     listen_at("mill", 7001)
     keeper = start_command("run")
     wait(1s)
@@ -540,7 +552,7 @@ test "a machine whose meter runs backward is stopped, and keeps its seconds" wit
 // The test plays mill-1 itself, so that it can choose each status. The keeper has just ordered the
 // first 60 s cut of core, with pocket 1 and ticket 2.
 fn in_a_scripted_cut(scene: fn(HostProcess)) {
-  with_shop([first_machine.replace("one:", "127.0.0.1:")], () => scene(start_scripted_cut()))
+  with_shop([scripted_machine()], () => scene(start_scripted_cut()))
 }
 
 fn start_scripted_cut() -> HostProcess {
@@ -638,8 +650,8 @@ test "an overloaded cut is stopped and charged, though the ledger is damaged" wi
 }
 
 test "a run doesn't start afresh if its ledger is taken away" with scenarios {
-  with_shop([first_machine], () => {
-    _ = start_mill("one", first_machine, "--overload core")
+  with_shop([first_machine()], () => {
+    _ = start_mill(first_machine(), "--overload core")
     keeper = start_command("run")
     wait(3m)
     expect saved().pieces.is_suspect("core") and has_finished("lid", "rough")
@@ -744,8 +756,8 @@ test "however a run is ended, it has saved all that it heard, or it fails" with 
 }
 
 test "a cutter is measured again if the plan has given its pocket another tool" with scenarios {
-  with_shop([second_machine], () => {
-    _ = start_mill("two", second_machine)
+  with_shop([second_machine()], () => {
+    _ = start_mill(second_machine())
     keeper = start_command("run")
     wait(each(49s, 2m))  // The check after slide's cut is under way, or long over.
     keeper.signal(:kill)
@@ -753,9 +765,10 @@ test "a cutter is measured again if the plan has given its pocket another tool" 
     wait(1m)
 
     // The old cutter is still in the pocket, and is 25 mm longer.
-    edited =
-      second_machine.replace("75000", "50000").replace("flat", "ball").replace("slide", "insert")
-    write_file("plan.json", plan_text([edited]))
+    shorter = Tool { ..tool(1, "ball", 100), length_um: 50_000 }
+    work = [piece("insert", [rough("ball", 40)])]
+    edited = Machine { ..second_machine(), tools: [shorter], pieces: work }
+    write_plan([edited])
     keeper_again = start_command("run --until-idle")
     exit_code = keeper_again.wait_for_exit(5m)
     expect not keeper_again.stderr().contains("insert: cutting") and exit_code == 0
@@ -764,26 +777,8 @@ test "a cutter is measured again if the plan has given its pocket another tool" 
 }
 
 // A machine for the test to play, with one cutter and the piece core.
-fn one_cutter_machine(life_seconds: Int, operations: [Text]) -> Text {
-  `
-    {"name": "mill-1", "address": "127.0.0.1:7001",
-    "tools": [
-      {"pocket": 1, "kind": "ball", "length_um": 75000, "life_seconds": LIFE,
-       "rated_load": 40, "max_load": 90}],
-    "pieces": [{"name": "core", "operations": [OPERATIONS]}]}
-    `
-    .replace("LIFE", "{life_seconds}")
-    .replace("OPERATIONS", operations.join(","))
-}
-
-fn operation(pass: plan.Pass, seconds: Int, load: Int = 40) -> Text {
-  json.object()
-    .put("name", pass.name)
-    .put("pass", pass.name)
-    .put("kind", "ball")
-    .put("seconds", seconds)
-    .put("load", load)
-    .finish()
+fn one_cutter_machine(life_seconds: Period, operations: [Operation]) -> Machine {
+  machine([tool(1, "ball", life_seconds)], [piece("core", operations)])
 }
 
 fn first_cutter() -> cutters.Cutter { saved().magazine("mill-1").cutter(1) }
@@ -791,7 +786,7 @@ fn first_cutter() -> cutters.Cutter { saved().magazine("mill-1").cutter(1) }
 test "roughing that ends unwatched on a light second leaves no life for the finishing pass"
     with scenarios {
   (planned_load, seconds_seen) = each((80, 0), (40, 10))
-  work = [operation(:roughing, 3000, planned_load), operation(:finishing, 3000)]
+  work = [rough("ball", 3000, planned_load), finish("ball", 3000)]
   with_shop([one_cutter_machine(8000, work)], () => {
     keeper = start_scripted_cut()
     if seconds_seen > 0 { expect answer(3, cut_runs, seconds_seen, 80) == poll }
@@ -806,7 +801,7 @@ test "roughing that ends unwatched on a light second leaves no life for the fini
 }
 
 test "a cutter that's fitted with no run going isn't charged for the old one's day" with scenarios {
-  with_shop([one_cutter_machine(14_400, [operation(:finishing, 10_800)])], () => {
+  with_shop([one_cutter_machine(14_400, [finish("ball", 10_800)])], () => {
     listen_at("mill", 7001)
     fitter = start_command("replace mill-1 1")
     sent = answer(1, none, 7200, 40)
@@ -819,7 +814,7 @@ test "a cutter that's fitted with no run going isn't charged for the old one's d
     _ = answer(5, passed_check(4), 18_000, 40)
     expect keeper.wait_for_exit(1s) == 0
       and keeper.stdout().ends_with("5:00:00 of cutting in all\n")
-    expect has_finished("core", "finishing") and saved().pieces.suspects.is_empty() and sent == poll
+    expect has_finished("core", "finish") and saved().pieces.suspects.is_empty() and sent == poll
   })
 }
 
@@ -853,7 +848,7 @@ const unread_meters = "keeper: couldn't read the meters of mill-1, so any unrepo
   + "will be charged to the new cutter\n"
 
 test "with its machine out of reach, replace says so and goes ahead" with scenarios {
-  with_shop([one_cutter_machine(8000, [operation(:finishing, 3000)])], () => {
+  with_shop([one_cutter_machine(8000, [finish("ball", 3000)])], () => {
     expect run_command("replace mill-1 1 --used 6000") == CommandResult { stderr: unread_meters }
     expected = """
       Finished operations
@@ -863,10 +858,10 @@ test "with its machine out of reach, replace says so and goes ahead" with scenar
         none
 
       Tools to replace
-        mill-1  pocket 1  ball  has 0:20:00 left, and core is short of this kind for finishing
+        mill-1  pocket 1  ball  has 0:20:00 left, and core is short of this kind for finish
 
       Unfinished work
-        mill-1  core  finishing  needs a ball cutter that can do finishing
+        mill-1  core  finish  needs a ball cutter that can do finish
 
       Machines
         mill-1  0:00:00 of cutting in all
@@ -915,7 +910,7 @@ test "replace takes nothing from a status that's late, unreadable or refused" wi
 }
 
 test "during a run, replace leaves the polling to the run" with scenarios {
-  with_shop([first_machine], () => {
+  with_shop([first_machine()], () => {
     _ = start_command("run")
     wait(1s)
     expect run_command("replace mill-1 1") == CommandResult {}
@@ -951,8 +946,9 @@ test "replace counts a cut whose check has passed, unless its piece has been mov
     expect answer(3, cut_is_done, 60, 40).contains(`"type":"check"`)
     end_scripted_run(keeper)
     if is_moved {
-      left = first_machine.replace("one:", "127.0.0.1:").replace("core", "base")
-      write_file("plan.json", plan_text([left, second_machine.replace("slide", "core")]))
+      var left = scripted_machine()
+      left.pieces[0].name = "base"
+      write_plan([left, second_machine("core")])
     }
 
     fitter = start_command("replace mill-1 1")
@@ -963,8 +959,8 @@ test "replace counts a cut whose check has passed, unless its piece has been mov
 }
 
 test "whatever fails, replace saves its status and its cutter together" with scenarios {
-  with_shop([first_machine], () => {
-    _ = start_mill("one", first_machine)
+  with_shop([first_machine()], () => {
+    _ = start_mill(first_machine())
     keeper = start_command("run")
     wait(20s)
     keeper.signal(:kill)
@@ -1077,7 +1073,7 @@ fn set_policy(fields: Str) {
 
 test "a pass that stands still is held up until its meter moves, and is then finished"
     with scenarios {
-  with_shop([one_cutter_machine(8000, [operation(:finishing, 3000)])], () => {
+  with_shop([one_cutter_machine(8000, [finish("ball", 3000)])], () => {
     set_policy(`"poll_ms": 100, "stall_seconds": 2`)
     _ = start_scripted_cut()
     for (seconds, spell, is_held_up) in [(10, 1s, false), (10, 2s, true), (11, 200ms, false)] {
@@ -1087,19 +1083,19 @@ test "a pass that stands still is held up until its meter moves, and is then fin
 
     expect answer(10, cut_is_done, 3000, 40).contains(`"type":"check"`)
     _ = answer(11, passed_check(10), 3000, 40)
-    expect has_finished("core", "finishing") and saved().pieces.suspects.is_empty()
+    expect has_finished("core", "finish") and saved().pieces.suspects.is_empty()
   })
 }
 
 test "stall_seconds is from 1 to 86400" with scenarios {
   (seconds, is_valid) = each((0, false), (1, true), (86_400, true), (86_401, false))
-  with_shop([one_cutter_machine(8000, [operation(:finishing, 3000)])], () => {
+  with_shop([one_cutter_machine(8000, [finish("ball", 3000)])], () => {
     set_policy("\"stall_seconds\": {seconds}")
     result = run_command("report")
     if is_valid {
       expect result == CommandResult {
         stdout: "Finished operations\n  none\n\nSuspect pieces\n  none\n\n"
-          + "Tools to replace\n  none\n\nUnfinished work\n  mill-1  core  finishing\n\n"
+          + "Tools to replace\n  none\n\nUnfinished work\n  mill-1  core  finish\n\n"
           + "Machines\n  mill-1  0:00:00 of cutting in all\n",
       }
     } else {
@@ -1136,7 +1132,7 @@ test "a ledger that was saved in a cut, before orders had a last load, is taken 
         "from":0,"to":3000,"is_void":false}},"seconds_before":0,"is_swapping":false}}},
     "pieces":{"finished":{},"partial":{},"suspects":{}},"troubles":{}}
     `
-  with_shop([one_cutter_machine(8000, [operation(:roughing, 3000, 80)])], () => {
+  with_shop([one_cutter_machine(8000, [rough("ball", 3000, 80, "roughing")])], () => {
     write_file("records/ledger.json", earlier)
     listen_at("mill", 7001)
     _ = start_command("run")
@@ -1145,43 +1141,8 @@ test "a ledger that was saved in a cut, before orders had a last load, is taken 
   })
 }
 
-// A machine that's out of reach. Its tools are rated for a load of 40, and given as pocket, kind
-// and life.
-fn distant_machine(name: Str, tools: [(Int, Str, Int)], pieces: [Text]) -> Text {
-  fitted = tools.map(((pocket, kind, life_seconds)) => {
-    json.object()
-      .put("pocket", pocket)
-      .put("kind", kind)
-      .put("length_um", 70_000)
-      .put("life_seconds", life_seconds)
-      .put("rated_load", 40)
-      .put("max_load", 90)
-      .finish()
-  })
-
-  `{"name": "NAME", "address": "127.0.0.1:1", "tools": [TOOLS], "pieces": [PIECES]}`
-    .replace("NAME", name)
-    .replace("TOOLS", fitted.join(","))
-    .replace("PIECES", pieces.join(","))
-}
-
-// Each operation is a name, a kind, seconds and a load. Only one named finish is a finishing pass.
-fn piece_text(name: Str, operations: [(Str, Str, Int, Int)]) -> Text {
-  written = operations.map(((title, kind, seconds, load)) => {
-    json.object()
-      .put("name", title)
-      .put("pass", if title == "finish" { "finishing" } else { "roughing" })
-      .put("kind", kind)
-      .put("seconds", seconds)
-      .put("load", load)
-      .finish()
-  })
-
-  "\{\"name\": \"{name}\", \"operations\": [{written.join(",")}]}"
-}
-
-fn from_the_records(machine: Str) -> Text {
-  "keeper: couldn't read the meters of {machine}, so its forecast is from the records\n"
+fn from_the_records(name: Str) -> Text {
+  "keeper: couldn't read the meters of {name}, so its forecast is from the records\n"
 }
 
 // With no run going and mill-1 out of reach.
@@ -1192,8 +1153,8 @@ fn forecast_of(options: Str = "") -> Text {
 }
 
 test "with three passes and cutters for two, the forecast leaves one unfinished" with scenarios {
-  work = ["core", "cavity", "slide"].map(name => piece_text(name, [("finish", "ball", 3000, 40)]))
-  with_shop([distant_machine("mill-1", [(1, "ball", 4000), (2, "ball", 4000)], work)], () => {
+  work = ["core", "cavity", "slide"].map(name => piece(name, [finish("ball", 3000)]))
+  with_shop([machine([tool(1, "ball", 4000), tool(2, "ball", 4000)], work)], () => {
     expect forecast_of() == """
       Cuts
         mill-1  0:00:00  0:50:00  core    finish  pocket 1
@@ -1213,17 +1174,16 @@ test "with three passes and cutters for two, the forecast leaves one unfinished"
 }
 
 fn with_worn_cutters(scene: fn()) {
-  one = distant_machine(
-    "mill-1",
-    [(1, "flat", 6000), (2, "flat", 6000), (3, "ball", 8000), (4, "ball", 8000)],
+  one = machine(
+    [tool(1, "flat", 6000), tool(2, "flat", 6000), tool(3, "ball", 8000), tool(4, "ball", 8000)],
     [
-      piece_text("core", [("rough", "flat", 1800, 60), ("finish", "ball", 3600, 20)]),
-      piece_text("cavity", [("rough", "flat", 1200, 40), ("finish", "ball", 3000, 20)]),
+      piece("core", [rough("flat", 1800, 60), finish("ball", 3600, 20)]),
+      piece("cavity", [rough("flat", 1200), finish("ball", 3000, 20)]),
     ],
   )
 
-  lid = piece_text("lid", [("finish", "ball", 3600, 40)])
-  two = distant_machine("mill-2", [(7, "ball", 4000), (5, "ball", 4000)], [lid])
+  lid = piece("lid", [finish("ball", 3600)])
+  two = machine([tool(7, "ball", 4000), tool(5, "ball", 4000)], [lid], "mill-2")
   records = `
     {"stations":{
       "mill-1":{"magazine":{"cutters":[
@@ -1323,24 +1283,23 @@ test "--hours is a whole number from 1 to 168" with scenarios {
 }
 
 test "a forecast begins with the cut that's under way, and advises a broken cutter" with scenarios {
-  planned = distant_machine(
-    "mill-1",
-    [(1, "flat", 3000), (2, "flat", 4000), (3, "ball", 8000)],
+  planned = machine(
+    [tool(1, "flat", 3000), tool(2, "flat", 4000), tool(3, "ball", 8000)],
     [
-      piece_text("core", [("rough", "flat", 600, 40), ("finish", "ball", 600, 40)]),
-      piece_text("cavity", [("rough", "flat", 3000, 40), ("finish", "ball", 1800, 40)]),
-      piece_text("slide", [("rough", "flat", 2400, 40)]),
+      piece("core", [rough("flat", 600), finish("ball", 600)]),
+      piece("cavity", [rough("flat", 3000), finish("ball", 1800)]),
+      piece("slide", [rough("flat", 2400)]),
     ],
   )
 
   records = `
     {"stations":{"mill-1":{
       "magazine":{"boot":"b1","cutters":[
-        [1,{"meter":600,"total_seconds":600,"wear":60000,"first_length_um":70000,"fault":"broken"}],
-        [2,{"meter":1200,"total_seconds":1200,"wear":120000,"first_length_um":70000}]]},
+        [1,{"meter":600,"total_seconds":600,"wear":60000,"first_length_um":75000,"fault":"broken"}],
+        [2,{"meter":1200,"total_seconds":1200,"wear":120000,"first_length_um":75000}]]},
       "order":{"ticket":24,"task":{"cut":{"piece":"cavity",
         "operation":{"name":"rough","pass":"roughing","kind":"flat","seconds":3000,"load":40},
-        "tool":{"pocket":2,"kind":"flat","length_um":70000,"life_seconds":4000,
+        "tool":{"pocket":2,"kind":"flat","length_um":75000,"life_seconds":4000,
           "rated_load":40,"max_load":90},
         "from":0,"to":3000,"is_void":false}},
         "seconds_before":0,"is_swapping":false,"last_load":40}}},
@@ -1370,12 +1329,11 @@ test "a forecast begins with the cut that's under way, and advises a broken cutt
 }
 
 test "work that the night has no time for is unfinished, and needs no cutter" with scenarios {
-  planned = distant_machine(
-    "mill-1",
-    [(1, "ball", 20_000)],
+  planned = machine(
+    [tool(1, "ball", 20_000)],
     [
-      piece_text("core", [("semi", "ball", 3600, 40), ("finish", "ball", 1800, 40)]),
-      piece_text("pin", [("drill", "drill", 60, 40)]),
+      piece("core", [rough("ball", 3600, name: "semi"), finish("ball", 1800)]),
+      piece("pin", [rough("drill", 60, name: "drill")]),
     ],
   )
 
@@ -1399,7 +1357,7 @@ test "work that the night has no time for is unfinished, and needs no cutter" wi
 }
 
 test "a machine that's held up is forecast all the same" with scenarios {
-  with_shop([second_machine], () => {
+  with_shop([second_machine()], () => {
     _ = start_command("run")
     wait(1m)
     note = run_command("report").stdout.cut_text("of cutting in all").1 else panic("it's listed")
@@ -1408,7 +1366,7 @@ test "a machine that's held up is forecast all the same" with scenarios {
   })
 }
 
-fn three_hour_machine() -> Text { one_cutter_machine(14_400, [operation(:finishing, 10_800)]) }
+fn three_hour_machine() -> Machine { one_cutter_machine(14_400, [finish("ball", 10_800)]) }
 
 test "a forecast counts the day's cutting by hand, and counts it once" with scenarios {
   with_shop([three_hour_machine()], () => {
@@ -1422,7 +1380,7 @@ test "a forecast counts the day's cutting by hand, and counts it once" with scen
           none
 
         Unfinished work
-          mill-1  core  finishing  needs a ball cutter that can do finishing
+          mill-1  core  finish  needs a ball cutter that can do finish
 
         Replace before leaving
           mill-1  pocket 1  ball
@@ -1450,7 +1408,7 @@ test "during a run, a forecast contacts no machine and changes nothing" with sce
     expect read_file("records/ledger.json") == before
     expect command.stdout() == """
       Cuts
-        mill-1  0:00:00  2:30:00  core  finishing  pocket 1
+        mill-1  0:00:00  2:30:00  core  finish  pocket 1
 
       Unfinished work
         none
@@ -1466,14 +1424,13 @@ test "during a run, a forecast contacts no machine and changes nothing" with sce
 }
 
 test "a forecast waits for its silent machines all at once" with scenarios {
+  addresses: [Setting; 3] = ["127.0.0.1:7001", "127.0.0.1:7002", "127.0.0.1:7003"]
   machines = [1, 2, 3].map(number => {
-    three_hour_machine()
-      .replace("mill-1", "mill-{number}")
-      .replace("core", "core-{number}")
-      .replace("7001", "700{number}")
+    work = [piece("core-{number}", [finish("ball", 10_800)])]
+    machine([tool(1, "ball", 14_400)], work, "mill-{number}", addresses[number - 1])
   })
 
-  with_shop(machines.map(text => text[..]), () => {
+  with_shop(machines, () => {
     listen_at("first", 7001)
     listen_at("second", 7002)
     listen_at("third", 7003)
@@ -1522,8 +1479,8 @@ test "a forecast saves an overload that it hears of, and leaves the stop to a ru
 }
 
 test "a forecast goes by the plan as it is now, and saves nothing of that" with scenarios {
-  with_shop([first_machine], () => {
-    _ = start_mill("one", first_machine)
+  with_shop([first_machine()], () => {
+    _ = start_mill(first_machine())
     move_core_in_a_cut()
     partition([host("one")])
     printed = forecast_of()
@@ -1534,7 +1491,8 @@ test "a forecast goes by the plan as it is now, and saves nothing of that" with 
 }
 
 test "a forecast that's given up on has saved the statuses that came" with scenarios {
-  with_shop([three_hour_machine(), second_machine.replace("two:", "127.0.0.1:")], () => {
+  silent = Machine { ..second_machine(), address: "127.0.0.1:7002" }
+  with_shop([three_hour_machine(), silent], () => {
     listen_at("mill", 7001)
     listen_at("silent", 7002)
     command = start_command("forecast")
@@ -1563,9 +1521,9 @@ test "a forecast whose status can't be saved fails, and the next one counts it" 
 
 test "however two forecasts and a run overlap, each second is counted once" with scenarios {
   set_time_limit(300s)
-  with_shop([first_machine, second_machine], () => {
-    _ = start_mill("one", first_machine, "--speed 10")
-    _ = start_mill("two", second_machine, "--speed 10")
+  with_shop([first_machine(), second_machine()], () => {
+    _ = start_mill(first_machine(), "--speed 10")
+    _ = start_mill(second_machine(), "--speed 10")
     keeper = start_command("run")
     wait(3s)
     keeper.signal(:kill)
@@ -1590,23 +1548,23 @@ fn expect_refusal(command: Str, message: Str) {
 
 fn with_retired_cutters(scene: fn()) {
   work = [
-    piece_text("core", [("finish", "ball", 1500, 40)]),
-    piece_text("cavity", [("finish", "ball", 2400, 40)]),
-    piece_text("slide", [("finish", "ball", 2399, 40)]),
-    piece_text("lid", [("rough", "flat", 600, 40)]),
+    piece("core", [finish("ball", 1500)]),
+    piece("cavity", [finish("ball", 2400)]),
+    piece("slide", [finish("ball", 2399)]),
+    piece("lid", [rough("flat", 600)]),
   ]
   records = `
     {"stations":{"mill-1":{"magazine":{"boot":"b1","cutters":[
-      [1,{"meter":1199,"total_seconds":1199,"wear":120050,"first_length_um":70000,
+      [1,{"meter":1199,"total_seconds":1199,"wear":120050,"first_length_um":75000,
         "fault":"overloaded"}],
-      [2,{"meter":300,"total_seconds":300,"wear":30150,"first_length_um":70000,
+      [2,{"meter":300,"total_seconds":300,"wear":30150,"first_length_um":75000,
         "fault":"overloaded"}]]}}},
     "pieces":{"finished":{},"partial":{},"suspects":{"core":[
       {"reason":"overload","machine":"mill-1","operation":"finish","pocket":1,
         "at":"2027-01-08T02:15:08Z"}]}},
     "troubles":{}}
     `
-  with_shop([distant_machine("mill-1", [(1, "ball", 4000), (2, "flat", 8000)], work)], () => {
+  with_shop([machine([tool(1, "ball", 4000), tool(2, "flat", 8000)], work)], () => {
     write_file("records/ledger.json", records)
     scene()
   })
@@ -1637,18 +1595,18 @@ test "a restored cutter has just the life that it had, and its piece stays suspe
 }
 
 test "restore does nothing for a cutter's being worn out" with scenarios {
-  tools = [(1, "flat", 4000), (2, "flat", 4000), (3, "flat", 4000)]
-  lid = piece_text("lid", [("rough", "flat", 600, 40)])
+  tools = [tool(1, "flat", 4000), tool(2, "flat", 4000), tool(3, "flat", 4000)]
+  lid = piece("lid", [rough("flat", 600)])
   records = `
     {"stations":{"mill-1":{"magazine":{"boot":"b1","cutters":[
-      [1,{"meter":3599,"total_seconds":3599,"wear":360050,"first_length_um":70000,
+      [1,{"meter":3599,"total_seconds":3599,"wear":360050,"first_length_um":75000,
         "fault":"overloaded"}],
-      [2,{"meter":300,"total_seconds":300,"wear":30150,"first_length_um":70000,
+      [2,{"meter":300,"total_seconds":300,"wear":30150,"first_length_um":75000,
         "fault":"overloaded"}],
-      [3,{"meter":3600,"total_seconds":3600,"wear":360000,"first_length_um":70000}]]}}},
+      [3,{"meter":3600,"total_seconds":3600,"wear":360000,"first_length_um":75000}]]}}},
     "pieces":{"finished":{},"partial":{},"suspects":{}},"troubles":{}}
     `
-  with_shop([distant_machine("mill-1", tools, [lid])], () => {
+  with_shop([machine(tools, [lid])], () => {
     write_file("records/ledger.json", records)
     expect run_command("restore mill-1 1") == CommandResult {}
     expect_refusal("restore mill-1 3", "pocket 3 of mill-1 isn't retired")
@@ -1682,7 +1640,7 @@ test "restore does nothing for a cutter's being worn out" with scenarios {
 }
 
 test "a cutter that has no record isn't retired" with scenarios {
-  with_shop([first_machine.replace("mill-1", "Old Mill")], () => {
+  with_shop([Machine { ..first_machine(), name: "Old Mill" }], () => {
     expect_refusal("restore 'Old Mill' 1", "pocket 1 of Old Mill isn't retired")
   })
 }
@@ -1697,8 +1655,8 @@ test "restore refuses a broken cutter" with scenarios {
 }
 
 test "a running keeper uses a restored cutter, and can retire it again" with scenarios {
-  with_shop([second_machine], () => {
-    _ = start_mill("two", second_machine, "--overload slide")
+  with_shop([second_machine()], () => {
+    _ = start_mill(second_machine(), "--overload slide")
     keeper = start_command("run")
     for round in 1..=2 {
       wait(1m)
@@ -1761,8 +1719,8 @@ test "a cutter that was chipped in an overload with no run going finishes no oth
   })
 }
 
-fn flat_and_ball(name: Str, pieces: [Text]) -> Text {
-  distant_machine(name, [(1, "flat", 10_000), (2, "ball", 10_000)], pieces)
+fn flat_and_ball(name: Str, pieces: [Piece]) -> Machine {
+  machine([tool(1, "flat", 10_000), tool(2, "ball", 10_000)], pieces, name)
 }
 
 // A cut of rough with pocket 1, as it's saved. It was planned to take 1000 s.
@@ -1770,7 +1728,7 @@ fn saved_cut(piece: Str, to: Int) -> Text {
   `
     {"piece":"PIECE",
     "operation":{"name":"rough","pass":"roughing","kind":"flat","seconds":1000,"load":40},
-    "tool":{"pocket":1,"kind":"flat","length_um":70000,"life_seconds":10000,
+    "tool":{"pocket":1,"kind":"flat","length_um":75000,"life_seconds":10000,
       "rated_load":40,"max_load":90},
     "from":0,"to":END,"is_void":false}
     `
@@ -1779,15 +1737,12 @@ fn saved_cut(piece: Str, to: Int) -> Text {
 }
 
 test "restore waits for its own cutter's length check, and for no other's" with scenarios {
-  work = [
-    piece_text("core", [("rough", "flat", 1000, 40)]),
-    piece_text("lid", [("finish", "ball", 600, 40)]),
-  ]
+  work = [piece("core", [rough("flat", 1000)]), piece("lid", [finish("ball", 600)])]
   records = `
     {"stations":{"mill-1":{"magazine":{"boot":"b1","cutters":[
-      [1,{"meter":302,"total_seconds":302,"wear":30750,"first_length_um":70000,
+      [1,{"meter":302,"total_seconds":302,"wear":30750,"first_length_um":75000,
         "fault":"overloaded"}],
-      [2,{"meter":100,"total_seconds":100,"wear":10275,"first_length_um":70000,
+      [2,{"meter":100,"total_seconds":100,"wear":10275,"first_length_um":75000,
         "fault":"overloaded"}]]},
       "unchecked":CUT}},
     "pieces":{"finished":{},"partial":{},"suspects":{}},"troubles":{}}
@@ -1821,11 +1776,12 @@ test "restore waits for its own cutter's length check, and for no other's" with 
 test "roughing that's lengthened during its cut is cut again in full before it's finished"
     with scenarios {
   taker = each("run", "forecast", "replace mill-1 2")
-  short = first_machine.replace("one:", "127.0.0.1:")
+  var lengthened = scripted_machine()
+  lengthened.pieces[0].operations[0].seconds = 70
   in_a_scripted_cut(keeper => {
     expect answer(3, cut_runs, 10, 40) == poll
     end_scripted_run(keeper)
-    write_file("plan.json", plan_text([short.replace(`"seconds": 60`, `"seconds": 70`)]))
+    write_plan([lengthened])
     next = start_command("run")
     expect answer(4, cut_runs, 20, 40) == poll
     expect answer(5, cut_is_done, 60, 40).contains(`"type":"check"`)
@@ -1840,11 +1796,11 @@ test "roughing that's lengthened during its cut is cut again in full before it's
 }
 
 test "a forecast starts an operation over if it has been changed during its cut" with scenarios {
-  core = piece_text("core", [("rough", "flat", 3000, 40), ("finish", "ball", 600, 40)])
+  core = piece("core", [rough("flat", 3000), finish("ball", 600)])
   records = `
     {"stations":{"mill-1":{
       "magazine":{"boot":"b1","cutters":[
-        [1,{"meter":10,"total_seconds":10,"wear":1000,"first_length_um":70000}]]},
+        [1,{"meter":10,"total_seconds":10,"wear":1000,"first_length_um":75000}]]},
       "order":{"ticket":2,"task":{"cut":CUT},
         "seconds_before":0,"is_swapping":false,"last_load":40}}},
     "pieces":{"finished":{},"partial":{},"suspects":{}},"troubles":{}}
@@ -1872,13 +1828,12 @@ test "a forecast starts an operation over if it has been changed during its cut"
 
 test "an operation that's put ahead undoes an unchecked cut, but other edits undo nothing"
     with scenarios {
-  face = ("face", "flat", 100, 40)
-  rough = ("rough", "flat", 1000, 40)
-  finish = ("finish", "ball", 600, 40)
+  face = rough("flat", 100, name: "face")
+  as_cut = rough("flat", 1000)
   machines = [
-    flat_and_ball("mill-1", [piece_text("core", [face, rough, finish])]),
-    flat_and_ball("mill-2", [piece_text("lid", [rough, ("finish", "ball", 900, 40)])]),
-    flat_and_ball("mill-3", [piece_text("slide", [("rough", "flat", 3000, 40), finish])]),
+    flat_and_ball("mill-1", [piece("core", [face, as_cut, finish("ball", 600)])]),
+    flat_and_ball("mill-2", [piece("lid", [as_cut, finish("ball", 900)])]),
+    flat_and_ball("mill-3", [piece("slide", [rough("flat", 3000), finish("ball", 600)])]),
   ]
   records = `
     {"stations":{
@@ -1890,9 +1845,9 @@ test "an operation that's put ahead undoes an unchecked cut, but other edits und
     `
   magazine = `
     {"boot":"b1","cutters":[
-      [1,{"meter":1000,"total_seconds":1000,"wear":100000,"first_length_um":70000}]]}
+      [1,{"meter":1000,"total_seconds":1000,"wear":100000,"first_length_um":75000}]]}
     `
-  with_shop(machines.map(text => text[..]), () => {
+  with_shop(machines, () => {
     write_file(
       "records/ledger.json",
       records
@@ -1926,12 +1881,9 @@ test "an operation that's put ahead undoes an unchecked cut, but other edits und
 test "a check that an earlier run ordered settles its cut, but doesn't let the cutter cut again"
     with scenarios {
   is_emptied = each(true, false)
-  work = [
-    piece_text("a", [("finish", "ball", 60, 40)]),
-    piece_text("b", [("finish", "ball", 600, 40)]),
-  ]
-  planned = distant_machine("mill-1", [(1, "ball", 10_000)], work)
-  with_shop([planned.replace(":1\"", ":7001\"").replace("70000", "75000")], () => {
+  work = [piece("a", [finish("ball", 60)]), piece("b", [finish("ball", 600)])]
+  planned = machine([tool(1, "ball", 10_000)], work)
+  with_shop([planned], () => {
     keeper = start_scripted_cut()
     expect answer(3, cut_is_done, 60, 40).contains(`"type":"check"`)
     end_scripted_run(keeper)
@@ -1971,7 +1923,7 @@ fn checking(ticket: Int, meters: Str) -> Text {
 
 test "a length check that stands still is held up until it passes, and the cut is then ordered"
     with scenarios {
-  with_shop([one_cutter_machine(10_000, [operation(:roughing, 1000)])], () => {
+  with_shop([one_cutter_machine(10_000, [rough("ball", 1000)])], () => {
     set_policy(`"poll_ms": 100, "stall_seconds": 2`)
     listen_at("mill", 7001)
     _ = start_command("run")
