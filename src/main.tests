@@ -9,8 +9,8 @@ import server/scenarios {
 import tasks
 import ./ledger { Ledger }
 import ./mill/main as mill
-import ./plan { Load, Machine, Operation, Period, Piece, Seconds, Tool }
-import ./protocol { OrderStatus }
+import ./plan { Load, Machine, Operation, Period, Piece, Pocket, Seconds, Tool }
+import ./protocol { OrderStatus, WireMeter }
 import ./samples { finish, machine, piece, rough, tool }
 import ./cutters
 
@@ -367,13 +367,10 @@ test "an overloaded cut is stopped even when the disk is full" with scenarios {
 }
 
 test "a machine that talks nonsense is reported, and the others work on" with scenarios {
-  (answer, problem) = each(
+  (line, problem) = each<(Text, Text)>(
     ("hello\n", "its status can't be read"),
     ("", "timed out"),
-    (
-      `{"machine": "x", "boot": "a", "ticket": 1, "is_ready": true, "meters": []}` + "\n",
-      "another",
-    ),
+    (WireStatus { ..status(1, none, []), machine: "x" }.line(), "another"),
   )
 
   with_shop([scripted_machine(), second_machine()], () => {
@@ -381,7 +378,7 @@ test "a machine that talks nonsense is reported, and the others work on" with sc
     listen_at("impostor", 7001)
     keeper = start_command("run")
     wait(1s)
-    _ = write("impostor", answer, 1s)
+    _ = write("impostor", line, 1s)
     wait(2m)
     expect keeper.stderr().contains(problem) and has_finished("slide", "rough")
     expect saved().troubles.has("mill-1") and not saved().stations.has("mill-1")
@@ -525,25 +522,14 @@ test "a machine whose meter runs backward is stopped, and keeps its seconds" wit
     listen_at("mill", 7001)
     keeper = start_command("run")
     wait(1s)
-    meter = protocol.Meter { pocket: 1, seconds: 10, load: 40 }
-    var status = protocol.Status {
-      machine: "mill-1",
-      boot: "a",
-      ticket: 1,
-      is_ready: true,
-      meters: [meter],
-    }
-
-    expect write("mill", "{json.encode(status)}\n", 1s)[0].contains(`"type":"check"`)
+    expect send(status(1, none, [meter(10)])).contains(`"type":"check"`)
 
     wait(3s)
     is_locked = each(false, true)
     if is_locked { _ = hold_the_ledger() }
     limit = if is_locked { 3s } else { 1s }  // It waits 2 s for the ledger.
-    status.ticket = 2
-    status.order = protocol.OrderStatus { ticket: 1, state: :running }
-    status.meters[0].seconds = 9
-    expect write("mill", "{json.encode(status)}\n", limit)[0].contains(`"type":"stop"`)
+    backward = status(2, OrderStatus { ticket: 1, state: :running }, [meter(9)])
+    expect send(WireStatus { ..backward, is_ready: true }, limit).contains(stop)
     wait(limit)  // It logs the trouble after it has closed the connection.
     expect keeper.stderr().contains("a meter ran backward") and seconds_cut("mill-1") == [10, 0, 0]
   })
@@ -570,7 +556,34 @@ fn end_scripted_run(keeper: HostProcess) {
   listen_at("mill", 7001)
 }
 
-// Answers a poll with pocket 1's meter, and returns what the keeper sends before its next.
+// A status as it is on the wire, where it may have what the keeper would round or refuse.
+data WireStatus {
+  machine: Text = "mill-1",
+  boot: Text = "a",
+  ticket: Int,
+  is_ready: Bool,
+  meters: List<WireMeter>,
+  order: OrderStatus?,
+}
+
+WireStatus is Json
+
+fn WireStatus.line(self) -> Text { "{json.encode(self)}\n" }
+
+fn status(ticket: Int, order: OrderStatus?, meters: [WireMeter]) -> WireStatus {
+  WireStatus { ticket, is_ready: order?.state != :running, meters, order }
+}
+
+fn meter(seconds: Seconds, load: Load = 40, pocket: Pocket = 1) -> WireMeter {
+  WireMeter { pocket, seconds, load: json.Number.from_int(load) }
+}
+
+// Answers a poll, and returns what the keeper sends within the limit.
+fn send(sent: WireStatus, limit: Duration = 1s) -> Text {
+  write("mill", sent.line(), limit).map(reply => reply.body).join("")
+}
+
+// Answers a poll with pocket 1's meter and hangs up. Returns what the keeper sent before its next.
 fn answer(
   ticket: Int,
   order: OrderStatus?,
@@ -578,19 +591,14 @@ fn answer(
   load: Load,
   limit: Duration = 1s,
 ) -> Text {
-  status = protocol.Status {
-    machine: "mill-1",
-    boot: "a",
-    ticket,
-    is_ready: order?.state != :running,
-    meters: [protocol.Meter { pocket: 1, seconds, load }],
-    order,
-  }
+  requests = send(status(ticket, order, [meter(seconds, load)]), limit)
+  hang_up()
+  requests
+}
 
-  replies = write("mill", "{json.encode(status)}\n", limit)
-  listen_at("mill", 7001)  // This hangs up, and the keeper connects again.
-  wait(5s)
-  replies.map(reply => reply.body).join("")
+fn hang_up() {
+  listen_at("mill", 7001)
+  wait(5s)  // The keeper pauses before it connects again.
 }
 
 fn passed_check(ticket: Int) -> OrderStatus {
@@ -599,6 +607,7 @@ fn passed_check(ticket: Int) -> OrderStatus {
 
 const cut_runs = OrderStatus { ticket: 2, state: :running }
 const cut_is_done = OrderStatus { ticket: 2, state: :done }
+const check_runs = OrderStatus { ticket: 3, state: :running }  // the one after that cut
 const stop = `"type":"stop"`
 const poll = `{"type":"poll"}` + "\n"
 
@@ -871,32 +880,18 @@ test "with its machine out of reach, replace says so and goes ahead" with scenar
   })
 }
 
-// A status in the scripted cut, as it is on the wire.
-fn running_with(meters: Str) -> Text {
-  `{"machine":"mill-1","boot":"a","ticket":9,"is_ready":false,"meters":[METERS],`.replace(
-    "METERS",
-    meters,
-  )
-    + `"order":{"ticket":2,"state":"running"}}`
-    + "\n"
-}
-
-fn meter_text(seconds: Int, load: Str) -> Text {
-  "\{\"pocket\":1,\"seconds\":{seconds},\"load\":{load}}"
-}
-
 test "replace takes nothing from a status that's late, unreadable or refused" with scenarios {
-  good = running_with(`{"pocket":1,"seconds":20,"load":200},{"pocket":2,"seconds":5,"load":40}`)
-  reply = each(
+  good = status(9, cut_runs, [meter(20, 200), meter(5, pocket: 2)])
+  reply = each<Text>(
     "",
     "hello\n",
-    good.replace("mill-1", "mill-9"),
-    good.replace(`"ticket":9`, `"ticket":2`),
-    good.replace(`"seconds":5`, `"seconds":4`),
+    WireStatus { ..good, machine: "mill-9" }.line(),
+    WireStatus { ..good, ticket: 2 }.line(),
+    WireStatus { ..good, meters: [meter(20, 200), meter(4, pocket: 2)] }.line(),
   )
 
   in_a_scripted_cut(keeper => {
-    _ = write("mill", good.replace(`20,"load":200`, `10,"load":40`), 1s)
+    _ = send(status(9, cut_runs, [meter(10), meter(5, pocket: 2)]))
     end_scripted_run(keeper)
     var expected = saved()
     _ = expected.replace_cutter("mill-1", 2, 0, Moment.epoch())
@@ -929,8 +924,8 @@ test "a run, a replace or a forecast waits for a replace or a forecast that's po
     expect second.wait_for_exit(5s) is none
     listen_at("next", 7001)
     for (process, connection, seconds) in [(first, "mill", 100), (second, "next", 130)] {
-      status = running_with(meter_text(seconds, "40"))
-      _ = write(connection, status.replace("running", "done"), 1s)
+      busy = WireStatus { ..status(9, cut_is_done, [meter(seconds)]), is_ready: false }
+      _ = write(connection, busy.line(), 1s)
       expect process.wait_for_exit(1s) == 0 and not process.stderr().contains("keeper:")
     }
 
@@ -977,15 +972,11 @@ test "whatever fails, replace saves its status and its cutter together" with sce
   })
 }
 
-// Answers a poll in the scripted cut with these meters, and returns what the keeper sends.
-fn answer_with(meters: Str) -> Text {
-  write("mill", running_with(meters), 1s).map(reply => reply.body).join("")
-}
-
 test "a load with a fraction, or over 1000, stops a cut if it's too heavy" with scenarios {
   (load, is_overload) = each(("200.5", true), ("1001", true), ("90.1", true), ("89.5", false))
   in_a_scripted_cut(_ => {
-    expect answer_with(meter_text(2, load)).contains(stop) == is_overload
+    loaded = WireMeter { ..meter(2), load: json.decode<json.Number>(load) }
+    expect send(status(9, cut_runs, [loaded])).contains(stop) == is_overload
     expect saved().pieces.is_suspect("core") == is_overload
     expect (first_cutter().fault == :overloaded) == is_overload
     expect first_cutter().total_seconds == 2 and saved().troubles.is_empty()
@@ -995,7 +986,7 @@ test "a load with a fraction, or over 1000, stops a cut if it's too heavy" with 
 test "a status with a second meter for a pocket holds the machine up, and stops nothing"
     with scenarios {
   in_a_scripted_cut(_ => {
-    expect answer_with("{meter_text(2, "40")},{meter_text(2, "200")}") == poll
+    expect send(status(9, cut_runs, [meter(2), meter(2, 200)])) == poll
     wait(1s)
     expect run_command("report").stdout.contains("its status can't be read")
     expect first_cutter().total_seconds == 0 and saved().pieces.suspects.is_empty()
@@ -1003,25 +994,26 @@ test "a status with a second meter for a pocket holds the machine up, and stops 
 }
 
 // Answers each poll with the same status for this long, and expects no stop.
-fn keep_answering(line: Str, duration: Duration, poll_time: Duration = 2s) {
+fn keep_answering(sent: WireStatus, duration: Duration, poll_time: Duration = 2s) {
   end = Clock.monotonic() + duration
   while Clock.monotonic() < end {
-    expect not write("mill", line, 100ms).any(reply => reply.contains(stop))
+    expect not send(sent, 100ms).contains(stop)
     wait(poll_time)
   }
 }
 
-fn is_called_stalled() -> Bool {
-  run_command("report").stdout.ends_with(": its cut is standing still\n")
+// Whether the report ends by saying that this, a "cut" or a "length check", is standing still.
+fn is_called_stalled(work: Str) -> Bool {
+  run_command("report").stdout.ends_with(": its {work} is standing still\n")
 }
 
 test "a cut that has stood still for ten minutes is in the report" with scenarios {
   in_a_scripted_cut(_ => {
-    line = running_with(meter_text(10, "40"))
-    keep_answering(line, 595s)
-    expect not is_called_stalled()
-    keep_answering(line, 10s)
-    expect is_called_stalled()
+    same = status(9, cut_runs, [meter(10)])
+    keep_answering(same, 595s)
+    expect not is_called_stalled("cut")
+    keep_answering(same, 10s)
+    expect is_called_stalled("cut")
   })
 }
 
@@ -1039,29 +1031,26 @@ test "a cut is called still just if this run has seen it so for long enough" wit
   first_spell = each(5m, 11m)
   reading = each(0, 10)
   in_a_scripted_cut(keeper => {
-    var line = running_with(meter_text(reading, "40"))
-    keep_answering(line, first_spell)
-    expect is_called_stalled() == (first_spell > 10m)
+    var same = status(9, cut_runs, [meter(reading)])
+    keep_answering(same, first_spell)
+    expect is_called_stalled("cut") == (first_spell > 10m)
     match turnabout {
       :nothing => {}
-      :other_meter_moves => line = line.replace("[", `[{"pocket":2,"seconds":1,"load":40},`)
-      :load_changes => line = running_with(meter_text(reading, "5"))
-      :reconnects => {
-        listen_at("mill", 7001)
-        wait(5s)  // The keeper pauses before it connects again.
-      }
-      :meter_moves => line = running_with(meter_text(reading + 1, "40"))
-      :order_ends => line = line.replace("running", "done")
+      :other_meter_moves => same.meters.insert(0, meter(1, pocket: 2))
+      :load_changes => same.meters = [meter(reading, 5)]
+      :reconnects => hang_up()
+      :meter_moves => same.meters = [meter(reading + 1)]
+      :order_ends => same.order = cut_is_done
       :new_run => {
         end_scripted_run(keeper)
         _ = start_command("run")
       }
     }
 
-    keep_answering(line, 6m)
-    expect is_called_stalled() == (turnabout is not :meter_moves | :order_ends | :new_run)
-    keep_answering(line, 5m)
-    expect is_called_stalled() == (turnabout is not :order_ends)
+    keep_answering(same, 6m)
+    expect is_called_stalled("cut") == (turnabout is not :meter_moves | :order_ends | :new_run)
+    keep_answering(same, 5m)
+    expect is_called_stalled("cut") == (turnabout is not :order_ends)
     expect saved().pieces.suspects.is_empty()
   })
 }
@@ -1077,8 +1066,8 @@ test "a pass that stands still is held up until its meter moves, and is then fin
     set_policy(`"poll_ms": 100, "stall_seconds": 2`)
     _ = start_scripted_cut()
     for (seconds, spell, is_held_up) in [(10, 1s, false), (10, 2s, true), (11, 200ms, false)] {
-      keep_answering(running_with(meter_text(seconds, "40")), spell, poll_time: 100ms)
-      expect is_called_stalled() == is_held_up and saved().troubles.has("mill-1") == is_held_up
+      keep_answering(status(9, cut_runs, [meter(seconds)]), spell, poll_time: 100ms)
+      expect is_called_stalled("cut") == is_held_up and saved().troubles.has("mill-1") == is_held_up
     }
 
     expect answer(10, cut_is_done, 3000, 40).contains(`"type":"check"`)
@@ -1111,12 +1100,12 @@ test "replace leaves a cut that stands still in the report, unless it has moved 
   (word, seconds, is_still) =
     each((cut_runs, 10, true), (cut_runs, 11, false), (cut_is_done, 10, false))
   in_a_scripted_cut(keeper => {
-    keep_answering(running_with(meter_text(10, "40")), 11m)
+    keep_answering(status(9, cut_runs, [meter(10)]), 11m)
     end_scripted_run(keeper)
     expect keeper.stdout().ends_with(": its cut is standing still\n")
     fitter = start_command("replace mill-1 2")
     expect answer(10, word, seconds, 40) == poll and fitter.wait_for_exit(1s) == 0
-    expect is_called_stalled() == is_still
+    expect is_called_stalled("cut") == is_still
   })
 }
 
@@ -1399,7 +1388,7 @@ test "during a run, a forecast contacts no machine and changes nothing" with sce
   with_shop([three_hour_machine()], () => {
     _ = start_scripted_cut()
     expect answer(3, cut_runs, 1800, 40) == poll
-    _ = write("mill", running_with(meter_text(1800, "40")), 100ms)
+    _ = send(status(9, cut_runs, [meter(1800)]), 100ms)
     before = read_file("records/ledger.json")
 
     // It would wait for an answer if it had connected.
@@ -1446,12 +1435,12 @@ test "a forecast waits for its silent machines all at once" with scenarios {
 }
 
 test "a forecast takes nothing from a status that's unreadable or refused" with scenarios {
-  good = running_with(meter_text(20, "200"))
-  reply = each(
+  good = status(9, cut_runs, [meter(20, 200)])
+  reply = each<Text>(
     "hello\n",
-    good.replace("mill-1", "mill-9"),
-    good.replace(`"ticket":9`, `"ticket":2`),
-    good.replace(`"seconds":20`, `"seconds":9`),
+    WireStatus { ..good, machine: "mill-9" }.line(),
+    WireStatus { ..good, ticket: 2 }.line(),
+    WireStatus { ..good, meters: [meter(9, 200)] }.line(),
   )
 
   in_a_scripted_cut(keeper => {
@@ -1912,15 +1901,6 @@ test "a check that an earlier run ordered can still retire its cutter" with scen
   })
 }
 
-fn is_check_called_stalled() -> Bool {
-  run_command("report").stdout.ends_with(": its length check is standing still\n")
-}
-
-// The check with this ticket is running.
-fn checking(ticket: Int, meters: Str) -> Text {
-  running_with(meters).replace(`"ticket":2`, "\"ticket\":{ticket}")
-}
-
 test "a length check that stands still is held up until it passes, and the cut is then ordered"
     with scenarios {
   with_shop([one_cutter_machine(10_000, [rough("ball", 1000)])], () => {
@@ -1928,14 +1908,13 @@ test "a length check that stands still is held up until it passes, and the cut i
     listen_at("mill", 7001)
     _ = start_command("run")
     expect answer(1, none, 0, 0).contains(`"type":"check"`)
-    keep_answering(checking(1, ""), 1s, poll_time: 100ms)
+    checking = status(9, OrderStatus { ticket: 1, state: :running }, [])
+    keep_answering(checking, 1s, poll_time: 100ms)
     expect saved().troubles.is_empty()
-    keep_answering(checking(1, ""), 2s, poll_time: 100ms)
-    expect is_check_called_stalled()
+    keep_answering(checking, 2s, poll_time: 100ms)
+    expect is_called_stalled("length check")
 
-    passed =
-      checking(1, "").replace("false", "true").replace(`"running"`, `"done","length_um":75000`)
-    expect write("mill", passed, 100ms).any(reply => reply.contains(`"type":"cut"`))
+    expect send(status(9, passed_check(1), []), 100ms).contains(`"type":"cut"`)
     expect saved().troubles.is_empty() and saved().pieces.suspects.is_empty()
     expect first_cutter().fault is none
   })
@@ -1947,21 +1926,18 @@ test "a check is called still just if this run has seen that one running for lon
   first_spell = each(5m, 11m)
   in_a_scripted_cut(keeper => {
     expect answer(3, cut_is_done, 60, 40).contains(`"type":"check"`)
-    var line = checking(3, meter_text(60, "40"))
-    keep_answering(line, first_spell)
-    expect is_check_called_stalled() == (first_spell > 10m)
+    var same = status(9, check_runs, [meter(60)])
+    keep_answering(same, first_spell)
+    expect is_called_stalled("length check") == (first_spell > 10m)
     match turnabout {
       :nothing => {}
-      :other_meter_moves => line = line.replace("[", `[{"pocket":2,"seconds":1,"load":40},`)
-      :load_changes => line = checking(3, meter_text(60, "5"))
-      :meter_moves => line = checking(3, meter_text(61, "40"))
-      :reconnects => {
-        listen_at("mill", 7001)
-        wait(5s)  // The keeper pauses before it connects again.
-      }
+      :other_meter_moves => same.meters.insert(0, meter(1, pocket: 2))
+      :load_changes => same.meters = [meter(60, 5)]
+      :meter_moves => same.meters = [meter(61)]
+      :reconnects => hang_up()
       :order_ends => {
         expect answer(8, OrderStatus { ticket: 3, state: :failed }, 60, 40).contains(`"check"`)
-        line = checking(8, meter_text(60, "40"))
+        same.order = OrderStatus { ticket: 8, state: :running }
       }
       :new_run => {
         end_scripted_run(keeper)
@@ -1969,10 +1945,10 @@ test "a check is called still just if this run has seen that one running for lon
       }
     }
 
-    keep_answering(line, 6m)
-    expect is_check_called_stalled() == (turnabout is not :order_ends | :new_run)
-    keep_answering(line, 5m)
-    expect is_check_called_stalled()
+    keep_answering(same, 6m)
+    expect is_called_stalled("length check") == (turnabout is not :order_ends | :new_run)
+    keep_answering(same, 5m)
+    expect is_called_stalled("length check")
     expect saved().pieces.suspects.is_empty() and first_cutter().fault is none
   })
 }
@@ -1980,15 +1956,14 @@ test "a check is called still just if this run has seen that one running for lon
 test "replace and forecast leave a check that stands still in the report, unless it has ended"
     with scenarios {
   command = each("replace mill-1 2", "forecast")
-  still_running = OrderStatus { ticket: 3, state: :running }
-  (word, seconds) = each((still_running, 60), (still_running, 61), (passed_check(3), 60))
+  (word, seconds) = each((check_runs, 60), (check_runs, 61), (passed_check(3), 60))
   in_a_scripted_cut(keeper => {
     expect answer(3, cut_is_done, 60, 40).contains(`"type":"check"`)
-    keep_answering(checking(3, meter_text(60, "40")), 11m)
+    keep_answering(status(9, check_runs, [meter(60)]), 11m)
     end_scripted_run(keeper)
     poller = start_command(command)
     expect answer(10, word, seconds, 40) == poll and poller.wait_for_exit(1s) == 0
-    expect is_check_called_stalled() == (word == still_running)
-    expect saved().troubles.has("mill-1") == (word == still_running)
+    expect is_called_stalled("length check") == (word == check_runs)
+    expect saved().troubles.has("mill-1") == (word == check_runs)
   })
 }
