@@ -1,43 +1,30 @@
 // These tests run the real keeper on a simulated computer, and the mill program on others.
-import json { Json }
+import json
 import system { Setting }
 import server/scenarios {
   CommandResult, HostProcess, check_all_or_nothing, check_concurrent, close, heal_network, host,
   listen_at, main_host, partition, power_loss, read_file, remove_file, run_command, set_disk_fault,
   start_command, wait, write, write_file,
 }
-import tasks
+import ./cutters
 import ./ledger { Ledger }
 import ./mill/main as mill
-import ./plan { Load, Machine, Operation, Period, Piece, Pocket, Seconds, Tool }
+import ./plan { Machine, Tool }
 import ./protocol { OrderStatus, WireMeter }
 import ./samples { finish, machine, piece, rough, tool }
-import ./cutters
-
-fn first_machine(address: Setting = "one:7001") -> Machine {
-  ball = Tool { ..tool(3, "ball", 100), length_um: 60_000 }
-  work = [piece("core", [rough("flat", 60), finish("ball", 30)]), piece("lid", [rough("flat", 50)])]
-  machine([tool(1, "flat", 100), tool(2, "flat", 200), ball], work, address: address)
+import ./scenes/script {
+  WireStatus, answer, check_runs, cut_is_done, cut_runs, end_scripted_run, hang_up,
+  in_a_scripted_cut, keep_answering, meter, passed_check, poll, send, start_scripted_cut, status,
+  stop,
+}
+import ./scenes/shop {
+  after_a_break, expect_first_machine_done, first_cutter, first_machine, flat_and_ball, hang,
+  has_finished, hold_the_ledger, move_core_in_a_cut, one_cutter_machine, plan_text, saved,
+  saved_cut, scripted_machine, second_machine, seconds_cut, set_policy, start_mill, unread_meters,
+  write_plan,
 }
 
-// The same, at the address where a test plays it.
-fn scripted_machine() -> Machine { first_machine("127.0.0.1:7001") }
-
-fn second_machine(piece_name: Str = "slide", seconds: Period = 40) -> Machine {
-  work = [piece(piece_name, [rough("flat", seconds)])]
-  machine([tool(1, "flat", 100)], work, "mill-2", "two:7001")
-}
-
-// A plan that leaves out its policy, as an operator may.
-data BarePlan { machines: List<Machine> }
-
-BarePlan is Json
-
-fn plan_text(machines: [Machine]) -> Text { json.encode(BarePlan { machines }) }
-
-fn write_plan(machines: [Machine]) { write_file("plan.json", plan_text(machines)) }
-
-fn with_shop(machines: [Machine], scene: fn()) {
+pub fn with_shop(machines: [Machine], scene: fn()) {
   text = plan_text(machines)
   scenarios.run(
     main,
@@ -46,49 +33,6 @@ fn with_shop(machines: [Machine], scene: fn()) {
     other_programs: name => if name == "hang" { hang() } else { mill.main() },
     scene,
   )
-}
-
-// A command that hangs in the middle of its change, with the ledger locked.
-fn hang() -> u8 {
-  ledger.change((edit _records) => { _ = tasks.sleep(2m) }) catch e { panic("{e}") }
-  0
-}
-
-fn hold_the_ledger() -> HostProcess {
-  command = main_host().start_command("", program: "hang")
-  wait(100ms)
-  command
-}
-
-// Starts the mill program on the host that the machine's address names.
-fn start_mill(planned: Machine, options: Str = "") -> HostProcess {
-  (name, _) = planned.address.cut(':')
-  host(name).write_file("plan.json", plan_text([Machine { ..planned, address: "0.0.0.0:7001" }]))
-  process = host(name).start_command(options, program: "mill")
-  wait(100ms)
-  process
-}
-
-fn saved() -> Ledger {
-  json.decode_saved<Ledger>(read_file("records/ledger.json") else panic("nothing was saved"))
-}
-
-fn seconds_cut(name: Str) -> List<Int> {
-  magazine = copy saved().stations[name].magazine
-  [
-    magazine.cutter(1).total_seconds,
-    magazine.cutter(2).total_seconds,
-    magazine.cutter(3).total_seconds,
-  ]
-}
-
-fn has_finished(piece: Str, operation: Str) -> Bool {
-  saved().pieces.finished_at(piece, operation) is not none
-}
-
-fn expect_first_machine_done() {
-  expect has_finished("core", "finish") and has_finished("lid", "rough")
-  expect seconds_cut("mill-1") == [90, 20, 30] and saved().pieces.suspects.is_empty()
 }
 
 test "one machine works on while another is out of reach, and that one catches up" with scenarios {
@@ -269,17 +213,6 @@ test "a piece that's moved to another machine in the middle of a cut is suspect"
     expect run_command("clear core") == CommandResult {}
     expect run_command("run --until-idle").exit_code == 0 and has_finished("core", "rough")
   })
-}
-
-// Leaves core's first cut running with no keeper, and moves core to the second machine in the plan.
-fn move_core_in_a_cut() {
-  keeper = start_command("run")
-  wait(20s)
-  keeper.signal(:kill)
-  emptied = Machine { ..first_machine(), pieces: [] }
-  moved = second_machine("core")
-  write_plan([emptied, moved])
-  _ = start_mill(moved)
 }
 
 test "the cutter that a moved piece leaves behind still has its length check" with scenarios {
@@ -478,16 +411,6 @@ test "seconds that couldn't be saved aren't lost if the machine then restarts" w
   })
 }
 
-// Leaves core suspect, and the cutter in pocket 1 broken.
-fn after_a_break(scene: fn()) {
-  with_shop([first_machine()], () => {
-    controller = start_mill(first_machine(), "--break core --speed 100")
-    expect run_command("run --until-idle").exit_code == 0
-    controller.signal(:kill)
-    scene()
-  })
-}
-
 table Chore | arguments: Str {
   clear     | "clear core"
   replace   | "replace mill-1 1"
@@ -534,82 +457,6 @@ test "a machine whose meter runs backward is stopped, and keeps its seconds" wit
     expect keeper.stderr().contains("a meter ran backward") and seconds_cut("mill-1") == [10, 0, 0]
   })
 }
-
-// The test plays mill-1 itself, so that it can choose each status. The keeper has just ordered the
-// first 60 s cut of core, with pocket 1 and ticket 2.
-fn in_a_scripted_cut(scene: fn(HostProcess)) {
-  with_shop([scripted_machine()], () => scene(start_scripted_cut()))
-}
-
-fn start_scripted_cut() -> HostProcess {
-  listen_at("mill", 7001)
-  keeper = start_command("run")
-  expect answer(1, none, 0, 0).contains(`"type":"check"`)
-  expect answer(2, passed_check(1), 0, 0).contains(`"type":"cut"`)
-  keeper
-}
-
-fn end_scripted_run(keeper: HostProcess) {
-  keeper.signal(:int)
-  expect keeper.wait_for_exit(1s) == 0
-  close("mill")  // The run's last connection may still be waiting to be accepted.
-  listen_at("mill", 7001)
-}
-
-// A status as it is on the wire, where it may have what the keeper would round or refuse.
-data WireStatus {
-  machine: Text = "mill-1",
-  boot: Text = "a",
-  ticket: Int,
-  is_ready: Bool,
-  meters: List<WireMeter>,
-  order: OrderStatus?,
-}
-
-WireStatus is Json
-
-fn WireStatus.line(self) -> Text { "{json.encode(self)}\n" }
-
-fn status(ticket: Int, order: OrderStatus?, meters: [WireMeter]) -> WireStatus {
-  WireStatus { ticket, is_ready: order?.state != :running, meters, order }
-}
-
-fn meter(seconds: Seconds, load: Load = 40, pocket: Pocket = 1) -> WireMeter {
-  WireMeter { pocket, seconds, load: json.Number.from_int(load) }
-}
-
-// Answers a poll, and returns what the keeper sends within the limit.
-fn send(sent: WireStatus, limit: Duration = 1s) -> Text {
-  write("mill", sent.line(), limit).map(reply => reply.body).join("")
-}
-
-// Answers a poll with pocket 1's meter and hangs up. Returns what the keeper sent before its next.
-fn answer(
-  ticket: Int,
-  order: OrderStatus?,
-  seconds: Seconds,
-  load: Load,
-  limit: Duration = 1s,
-) -> Text {
-  requests = send(status(ticket, order, [meter(seconds, load)]), limit)
-  hang_up()
-  requests
-}
-
-fn hang_up() {
-  listen_at("mill", 7001)
-  wait(5s)  // The keeper pauses before it connects again.
-}
-
-fn passed_check(ticket: Int) -> OrderStatus {
-  OrderStatus { ticket, state: :done, length_um: 75_000 }
-}
-
-const cut_runs = OrderStatus { ticket: 2, state: :running }
-const cut_is_done = OrderStatus { ticket: 2, state: :done }
-const check_runs = OrderStatus { ticket: 3, state: :running }  // the one after that cut
-const stop = `"type":"stop"`
-const poll = `{"type":"poll"}` + "\n"
 
 test "a brief overload counts, though the disk was full and the stop came too late" with scenarios {
   in_a_scripted_cut(_ => {
@@ -785,13 +632,6 @@ test "a cutter is measured again if the plan has given its pocket another tool" 
   })
 }
 
-// A machine for the test to play, with one cutter and the piece core.
-fn one_cutter_machine(life_seconds: Period, operations: [Operation]) -> Machine {
-  machine([tool(1, "ball", life_seconds)], [piece("core", operations)])
-}
-
-fn first_cutter() -> cutters.Cutter { saved().magazine("mill-1").cutter(1) }
-
 test "roughing that ends unwatched on a light second leaves no life for the finishing pass"
     with scenarios {
   (planned_load, seconds_seen) = each((80, 0), (40, 10))
@@ -852,9 +692,6 @@ test "whatever was cut since the last run, the cutter that did it gets the wear"
     expect replaced.pieces.is_suspect("core") == (pocket == 1 or load == 200 or state is :failed)
   })
 }
-
-const unread_meters = "keeper: couldn't read the meters of mill-1, so any unreported cutting "
-  + "will be charged to the new cutter\n"
 
 test "with its machine out of reach, replace says so and goes ahead" with scenarios {
   with_shop([one_cutter_machine(8000, [finish("ball", 3000)])], () => {
@@ -993,15 +830,6 @@ test "a status with a second meter for a pocket holds the machine up, and stops 
   })
 }
 
-// Answers each poll with the same status for this long, and expects no stop.
-fn keep_answering(sent: WireStatus, duration: Duration, poll_time: Duration = 2s) {
-  end = Clock.monotonic() + duration
-  while Clock.monotonic() < end {
-    expect not send(sent, 100ms).contains(stop)
-    wait(poll_time)
-  }
-}
-
 // Whether the report ends by saying that this, a "cut" or a "length check", is standing still.
 fn is_called_stalled(work: Str) -> Bool {
   run_command("report").stdout.ends_with(": its {work} is standing still\n")
@@ -1053,11 +881,6 @@ test "a cut is called still just if this run has seen it so for long enough" wit
     expect is_called_stalled("cut") == (turnabout is not :order_ends)
     expect saved().pieces.suspects.is_empty()
   })
-}
-
-fn set_policy(fields: Str) {
-  text = read_file("plan.json") else panic("the shop has a plan")
-  write_file("plan.json", "\{\"policy\": \{{fields}}, {text[1..]}")
 }
 
 test "a pass that stands still is held up until its meter moves, and is then finished"
@@ -1706,23 +1529,6 @@ test "a cutter that was chipped in an overload with no run going finishes no oth
     chipped = OrderStatus { ..passed_check(4), length_um: 74_500 }
     expect answer(5, chipped, 60, 200).contains(`"pocket":2`) and first_cutter().fault == :broken
   })
-}
-
-fn flat_and_ball(name: Str, pieces: [Piece]) -> Machine {
-  machine([tool(1, "flat", 10_000), tool(2, "ball", 10_000)], pieces, name)
-}
-
-// A cut of rough with pocket 1, as it's saved. It was planned to take 1000 s.
-fn saved_cut(piece: Str, to: Int) -> Text {
-  `
-    {"piece":"PIECE",
-    "operation":{"name":"rough","pass":"roughing","kind":"flat","seconds":1000,"load":40},
-    "tool":{"pocket":1,"kind":"flat","length_um":75000,"life_seconds":10000,
-      "rated_load":40,"max_load":90},
-    "from":0,"to":END,"is_void":false}
-    `
-    .replace("PIECE", piece)
-    .replace("END", "{to}")
 }
 
 test "restore waits for its own cutter's length check, and for no other's" with scenarios {
