@@ -139,3 +139,14 @@ pub fn saved_cut(piece: Str, to: Int) -> Text {
 
 pub const unread_meters = "keeper: couldn't read the meters of mill-1, so any unreported cutting "
   + "will be charged to the new cutter\n"
+
+pub fn from_the_records(name: Str) -> Text {
+  "keeper: couldn't read the meters of {name}, so its forecast is from the records\n"
+}
+
+// With no run going and mill-1 out of reach.
+pub fn forecast_of(options: Str = "") -> Text {
+  result = run_command("forecast {options}".trim())
+  expect result.exit_code == 0 and result.stderr.starts_with(from_the_records("mill-1"))
+  result.stdout
+}
