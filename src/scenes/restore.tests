@@ -1,7 +1,7 @@
 // `keeper restore`.
 import server/scenarios {
-  CommandResult, check_all_or_nothing, check_concurrent, read_file, run_command, start_command,
-  wait, write_file,
+  CommandResult, check_all_or_nothing, check_concurrent, run_command, start_command, wait,
+  write_file,
 }
 import ../cutters
 import ../main { with_shop }
@@ -12,17 +12,11 @@ import ./script {
   answer, cut_is_done, cut_runs, end_scripted_run, in_a_scripted_cut, passed_check, poll, stop,
 }
 import ./shop {
-  after_a_break, first_cutter, first_machine, flat_and_ball, forecast_of, saved, saved_cut,
-  second_machine, start_mill,
+  after_a_break, expect_refusal, first_cutter, first_machine, flat_and_ball, forecast_of, saved,
+  saved_cut, second_machine, start_mill,
 }
 
 // ---- What it does
-
-fn expect_refusal(command: Str, message: Str) {
-  before = read_file("records/ledger.json")
-  expect run_command(command) == CommandResult { exit_code: 1, stderr: "keeper: {message}\n" }
-  expect read_file("records/ledger.json") == before
-}
 
 fn with_retired_cutters(scene: fn()) {
   work = [

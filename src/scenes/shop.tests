@@ -3,7 +3,8 @@ import json { Json }
 import system { Setting }
 import tasks
 import server/scenarios {
-  HostProcess, host, main_host, read_file, run_command, start_command, wait, write_file,
+  CommandResult, HostProcess, host, main_host, read_file, run_command, start_command, wait,
+  write_file,
 }
 import ../cutters
 import ../ledger { Ledger }
@@ -149,4 +150,11 @@ pub fn forecast_of(options: Str = "") -> Text {
   result = run_command("forecast {options}".trim())
   expect result.exit_code == 0 and result.stderr.starts_with(from_the_records("mill-1"))
   result.stdout
+}
+
+// The command fails with this message, and changes nothing.
+pub fn expect_refusal(command: Str, message: Str) {
+  before = read_file("records/ledger.json")
+  expect run_command(command) == CommandResult { exit_code: 1, stderr: "keeper: {message}\n" }
+  expect read_file("records/ledger.json") == before
 }
