@@ -1,7 +1,7 @@
 import random
 import ./bench { Bench, interrupted_bench, random_bench }
 import ./plan { Pocket, Seconds }
-import ./samples { finish, machine, piece, plan_of, tool }
+import ./samples { finish, piece, tool }
 
 fn advice_for(bench: Bench, hours: projection.Hours? = none) -> (List<Pocket>, Int)? {
   nights = projection.begin(bench.shop, bench.ledger, hours)
@@ -58,7 +58,7 @@ test "the advice follows its rule, and a run then cuts for as long as was promis
 fn two_cutters(used: [Seconds], passes: [plan.Period]) -> Bench {
   var work = List<plan.Piece>()
   for at, seconds in passes { work.push(piece("piece-{at}", [finish("ball", seconds)])) }
-  var bench = Bench.new(plan_of([machine([tool(7, "ball", 4000), tool(5, "ball", 4000)], work)]))
+  var bench = Bench.new([tool(7, "ball", 4000), tool(5, "ball", 4000)], work)
   _ = bench.replace(7, used[0])
   _ = bench.replace(5, used[1])
   bench
@@ -82,8 +82,7 @@ test "a cutter isn't advised from the start of its cut until its length check" {
   var stages = List<Bool>()
   while bench.ledger.pieces.finished.is_empty() {
     stages.push(advice_for(bench) is some((pockets, _)) and pockets == [7])
-    _ = bench.poll()
-    _ = bench.mill.tick()
+    bench.run_for(1)
   }
 
   stages.dedup()

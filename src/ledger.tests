@@ -5,7 +5,7 @@ import random { Rng }
 import ./mill/model { Mill }
 import ./plan { Load, Machine, Operation, Piece, Policy, Tool }
 import ./protocol { CutOrder, Request }
-import ./samples { finish, machine, piece, rough, tool }
+import ./samples { finish, machine, piece, random_tool, rough, turn_in }
 
 const kinds: List<Text> = ["flat", "ball"]
 const machines = 3
@@ -48,11 +48,6 @@ type Bay {
 // A load below the rated one earns nothing.
 fn effort(fitted: Tool, load: Int) -> Int { max(load, fitted.rated_load) }
 
-fn random_tool(edit rng: Rng, pocket: Int) -> Tool {
-  sample = tool(u16(pocket), kinds[pocket % 2], rng.between(10, 250))
-  Tool { ..sample, rated_load: rng.between(20, 60), max_load: rng.between(65, 110) }
-}
-
 fn random_piece(edit rng: Rng, name: Str) -> Piece {
   var operations = [
     rough(kinds[rng.below(2)], rng.between(1, 70)),
@@ -66,7 +61,10 @@ fn random_shop(edit rng: Rng) -> Plan {
   var shop = Plan { machines: [], policy: Policy { reserve_percent: rng.below(3) * 10 } }
   for number in 0..machines {
     var planned = Machine { ..machine([], []), name: "mill-{number}" }
-    for pocket in 0..pockets { planned.tools.push(random_tool(edit rng, pocket)) }
+    for pocket in 0..pockets {
+      planned.tools.push(random_tool(edit rng, u16(pocket), kinds[pocket % 2], 250))
+    }
+
     for place in 0..pieces_per_machine {
       planned.pieces.push(random_piece(edit rng, "piece-{number}-{place}"))
     }
@@ -121,7 +119,7 @@ fn Night.poll(edit self, at: Int) -> Decision {
   if bay.just_failed.take() is some(pocket) { bay.condemned.add(pocket) }
 
   suspects = @ledger.pieces.suspects.keys()
-  var turn = Turn { machine: @shop.machines[at], policy: @shop.policy, now }
+  var turn = turn_in(@shop, at, now)
   decision = @ledger.step(status, edit turn)
   expect suspects.all(name => @ledger.pieces.suspects.has(name))
   @ever_suspect.extend(@ledger.pieces.suspects.keys())

@@ -1,6 +1,6 @@
 import random
 import ./bench { Bench, Made, interrupted_bench, random_bench }
-import ./samples { finish, machine, piece, plan_of, rough, tool }
+import ./samples { finish, piece, rough, tool }
 
 fn night_of(bench: Bench, hours: Hours? = none) -> Projection {
   begin(bench.shop, bench.ledger, hours)[0].played()
@@ -60,10 +60,10 @@ test "a cut that's under way goes as far as a run would let it" {
     (:finishing, 91, [], true),
   )
   work = [piece("core", [plan.Operation { ..rough("flat", 100), pass }])]
-  var bench = Bench.new(plan_of([machine([tool(1, "flat", 100), tool(2, "flat", 200)], work)]))
+  var bench = Bench.new([tool(1, "flat", 100), tool(2, "flat", 200)], work)
   bench.mill.loads["core"] = load
-  while bench.poll() is not :send(:cut(_)) { _ = bench.mill.tick() }
-  for _ in 0..50 { _ = bench.mill.tick() }
+  bench.run_until_cut()
+  bench.run_unwatched(50)
   bench.observe()
   bench.mill.loads.clear()
 
@@ -76,19 +76,13 @@ test "a cut that's under way goes as far as a run would let it" {
 test "a cleared piece is suspect again if its cut is stopped for a fault, and not for a swap" {
   is_swapping = each(false, true)
   work = [piece("core", [rough("flat", 100)])]
-  var bench = Bench.new(plan_of([machine([tool(1, "flat", 100), tool(2, "flat", 200)], work)]))
-  while bench.poll() is not :send(:cut(_)) { _ = bench.mill.tick() }
+  var bench = Bench.new([tool(1, "flat", 100), tool(2, "flat", 200)], work)
+  bench.run_until_cut()
   bench.mill.loads["core"] = if is_swapping { 80 } else { 40 }
-  for _ in 0..50 { _ = bench.mill.tick() }
-  var turn = Turn {
-    machine: bench.shop.machines[0],
-    policy: bench.shop.policy,
-    now: Moment.epoch(),
-  }
-
-  _ = bench.ledger.step(bench.mill.status(), edit turn)  // Any stop is lost.
+  bench.run_unwatched(50)
+  _ = bench.step(bench.mill.status())  // Any stop is lost.
   bench.mill.loads["core"] = 91
-  _ = bench.mill.tick()
+  bench.run_unwatched(1)
   bench.observe()
   bench.mill.loads.clear()
   expect bench.ledger.clear("core")
@@ -109,14 +103,13 @@ test "no cut starts once the hours are up, but one that has begun is listed whol
     piece("core", [rough("flat", first), finish("flat", 1)]),
     piece("lid", [rough("flat", 100)]),
   ]
-  bench = Bench.new(plan_of([machine([tool(1, "flat", 9000)], work)]))
+  bench = Bench.new([tool(1, "flat", 9000)], work)
   night = night_of(bench, 1)
   expect night.cuts.map(timed => timed.end) == ends and night.cutting_seconds() == cutting_seconds
 }
 
 test "a machine with no cutters or no work cuts nothing" {
-  planned =
-    each(machine([], [piece("core", [rough("flat", 1)])]), machine([tool(1, "flat", 9)], []))
-  bench = Bench.new(plan_of([planned]))
+  bench =
+    each(Bench.new([], [piece("core", [rough("flat", 1)])]), Bench.new([tool(1, "flat", 9)], []))
   expect night_of(bench).cuts.is_empty() and night_of(bench).cutting_seconds() == 0
 }
