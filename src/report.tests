@@ -1,8 +1,7 @@
 import json { Json }
-import ./mill/model { Mill }
+import ./bench { Bench }
 import ./pieces { Cut, Doubt, Pieces }
-import ./samples { finish, machine, no_reserve, piece, plan_of, rough, tool }
-import ./station { Turn }
+import ./samples { finish, machine, piece, plan_of, rough, tool }
 
 // Only its own methods can change a ledger, so one is made up by way of its saved form.
 data Saved { stations: Map<Text, SavedStation>, pieces: Pieces }
@@ -69,52 +68,45 @@ test "the report has each kind of line" {
     """
 }
 
-fn listed_pockets(planned: Machine, ledger: Ledger) -> List<Int> {
-  report = text(plan_of([planned]), ledger, Zone.new_utc())
-  planned.tools
+fn report_of(bench: Bench) -> Text { text(bench.shop, bench.ledger, Zone.new_utc()) }
+
+fn listed_pockets(bench: Bench) -> List<Int> {
+  report = report_of(bench)
+  bench.shop.machines[0].tools
     .filter(fitted => report.contains("mill-1  pocket {fitted.pocket} "))
     .map(fitted => Int(fitted.pocket))
 }
 
-fn run_for_a_second(edit ledger: Ledger, planned: Machine, edit mill: Mill) {
-  var turn = Turn { machine: planned, policy: no_reserve, now: Moment.epoch() }
-  if ledger.step(mill.status(), edit turn) is :send(request) { _ = mill.obey(request) }
-  _ = mill.tick()
-}
-
-fn with_used(planned: Machine, seconds: [plan.Seconds]) -> Ledger {
-  var ledger = Ledger.new()
-  for at, fitted in planned.tools {
-    _ = ledger.replace_cutter("mill-1", fitted.pocket, seconds[at], Moment.epoch())
-  }
-
-  ledger
+// Each cutter has had these seconds of use.
+fn used_bench(tools: [Tool], work: [Piece], seconds: [plan.Seconds]) -> Bench {
+  var bench = Bench.new(tools, work)
+  for at, fitted in tools { _ = bench.replace(fitted.pocket, seconds[at]) }
+  bench
 }
 
 test "a cutter isn't called short for the pass that it's in the middle of" {
-  planned = machine([tool(1, "ball", 100)], [piece("core", [finish("ball", 70)])])
-  var ledger = Ledger.new(), mill = Mill.new(planned, "a")
-  for _ in 0..50 { run_for_a_second(edit ledger, planned, edit mill) }
-  expect listed_pockets(planned, ledger) == []
+  var bench = Bench.new([tool(1, "ball", 100)], [piece("core", [finish("ball", 70)])])
+  bench.run_for(50)
+  expect listed_pockets(bench) == []
 }
 
 test "a cutter is called short for an operation that an edit to the plan has started over" {
-  planned = machine([tool(1, "flat", 100)], [piece("core", [rough("flat", 70)])])
-  var ledger = Ledger.new(), mill = Mill.new(planned, "a")
-  for _ in 0..50 { run_for_a_second(edit ledger, planned, edit mill) }
+  var bench = Bench.new([tool(1, "flat", 100)], [piece("core", [rough("flat", 70)])])
+  bench.run_for(50)
   edited = each<List<Operation>>([rough("flat", 71)], [finish("flat", 1), rough("flat", 70)])
-  expect listed_pockets(machine(planned.tools, [piece("core", edited)]), ledger) == [1]
+  bench.shop.machines[0].pieces[0].operations = edited
+  expect listed_pockets(bench) == [1]
 }
 
 test "a cutter isn't listed for a pass that a new one couldn't make either" {
-  planned = machine([tool(1, "ball", 100)], [piece("core", [finish("ball", 101)])])
-  expect listed_pockets(planned, with_used(planned, [1])) == []
+  work = [piece("core", [finish("ball", 101)])]
+  expect listed_pockets(used_bench([tool(1, "ball", 100)], work, [1])) == []
 }
 
 test "each kind that a piece is short of is listed" {
+  tools = [tool(1, "flat", 100), tool(2, "ball", 100)]
   work = [piece("core", [rough("flat", 50), finish("ball", 50)])]
-  planned = machine([tool(1, "flat", 100), tool(2, "ball", 100)], work)
-  expect listed_pockets(planned, with_used(planned, [60, 60])) == [1, 2]
+  expect listed_pockets(used_bench(tools, work, [60, 60])) == [1, 2]
 }
 
 type Used = Int where 0 <= it <= 60
@@ -122,20 +114,18 @@ type Length = Int where 1 <= it <= 70
 type Job { is_flat: Bool, is_finishing: Bool, seconds: Length }
 
 // Lets the machine do all that it can, and returns how many operations that finished.
-fn night(planned: Machine, take ledger: Ledger, each_second: fn(Ledger)) -> Int {
-  var mill = Mill.new(planned, "a")
+fn night(take bench: Bench, each_second: fn(Bench)) -> Int {
   for _ in 0..300 {
-    run_for_a_second(edit ledger, planned, edit mill)
-    if mill.is_ready() and ledger.stations["mill-1"].order is none { break }
-    each_second(ledger)
+    bench.run_for(1)
+    if bench.mill.is_ready() and bench.station().order is none { break }
+    each_second(bench)
   }
 
-  planned.pieces[0].operations.size - ledger.pieces.remaining(planned.pieces[0]).size
+  core = bench.shop.machines[0].pieces[0]
+  core.operations.size - bench.ledger.pieces.remaining(core).size
 }
 
-fn calls_a_cutter_short(planned: Machine, ledger: Ledger) -> Bool {
-  text(plan_of([planned]), ledger, Zone.new_utc()).contains("is short of this kind")
-}
+fn calls_a_cutter_short(bench: Bench) -> Bool { report_of(bench).contains("is short of this kind") }
 
 test "the tools to replace are the ones that the machine turns out to need" (
   used: [Used; 4],
@@ -149,38 +139,34 @@ test "the tools to replace are the ones that the machine turns out to need" (
   }
 
   tools = [tool(0, "flat", 60), tool(1, "flat", 60), tool(2, "ball", 60), tool(3, "ball", 60)]
-  planned = machine(tools, [piece("core", operations)])
-  ledger = with_used(planned, used.map(seconds => plan.Seconds(seconds)))
+  work = [piece("core", operations)]
+  bench = used_bench(tools, work, used.map(seconds => plan.Seconds(seconds)))
   var was_called_short = false
-  as_it_is = night(planned, ledger, now => {
-    if calls_a_cutter_short(planned, now) { was_called_short = true }
+  as_it_is = night(bench, now => {
+    if calls_a_cutter_short(now) { was_called_short = true }
   })
 
   if as_it_is == jobs.size { expect not was_called_short }
 
-  with_all_new = night(planned, Ledger.new(), _ => {})
+  with_all_new = night(Bench.new(tools, work), _ => {})
   if jobs.all(job => job.is_flat == jobs[0].is_flat) and with_all_new <= as_it_is {
-    expect not calls_a_cutter_short(planned, ledger)
+    expect not calls_a_cutter_short(bench)
   }
 
-  var renewed = copy ledger
-  for pocket in listed_pockets(planned, ledger) {
-    _ = renewed.replace_cutter("mill-1", u16(pocket), 0, Moment.epoch())
-  }
-
-  expect night(planned, renewed, _ => {}) >= with_all_new
+  var renewed = copy bench
+  for pocket in listed_pockets(bench) { _ = renewed.replace(u16(pocket)) }
+  expect night(renewed, _ => {}) >= with_all_new
 }
 
 test "a machine whose probe fails every time is reported as held up" {
-  planned = machine([tool(1, "ball", 100)], [piece("core", [finish("ball", 70)])])
-  var ledger = Ledger.new(), mill = Mill.new(planned, "a")
+  var bench = Bench.new([tool(1, "ball", 100)], [piece("core", [finish("ball", 70)])])
   for _ in 0..20 {
-    run_for_a_second(edit ledger, planned, edit mill)
-    mill.raise_alarm()
-    mill.is_in_alarm = false
+    bench.run_for(1)
+    bench.mill.raise_alarm()
+    bench.mill.is_in_alarm = false
   }
 
-  expect text(plan_of([planned]), ledger, Zone.new_utc()).contains("held up since")
+  expect report_of(bench).contains("held up since")
 }
 
 type Ailment = alarm | ignores_orders | ignores_cuts | probe_fails | probe_gives_no_length
@@ -190,29 +176,31 @@ test "a machine that gets nowhere is held up until it cuts again, whatever the c
   ailment: Ailment,
   seconds: Moments,
 ) {
-  planned = machine([tool(1, "flat", 100)], [piece("core", [rough("flat", 70)])])
-  var ledger = Ledger.new(), mill = Mill.new(planned, "a")
+  var bench = Bench.new([tool(1, "flat", 100)], [piece("core", [rough("flat", 70)])])
   for second in 0..seconds {
-    if ailment is :alarm or (ailment is :probe_fails and second % 4 == 3) { mill.raise_alarm() }
-    mill.is_in_alarm = ailment is :alarm
-    var status = mill.status()
+    if ailment is :alarm or (ailment is :probe_fails and second % 4 == 3) {
+      bench.mill.raise_alarm()
+    }
+
+    bench.mill.is_in_alarm = ailment is :alarm
+    var status = bench.mill.status()
     if ailment is :probe_gives_no_length and edit status.order is some(order) {
       order.length_um = none
     }
 
-    var turn = Turn { machine: planned, policy: no_reserve, now: Moment.from_seconds(second) }
-    if ledger.step(status, edit turn) is :send(request) {
-      is_ignored = ailment is :ignores_orders or (ailment is :ignores_cuts and request is :cut(_))
-      if not is_ignored { _ = mill.obey(request) }
-    }
-
-    expect mill.tick() is none
+    bench.now = Moment.from_seconds(second)
+    decision = bench.step(status)
+    is_ignored =
+      ailment is :ignores_orders or (ailment is :ignores_cuts and decision is :send(:cut(_)))
+    if not is_ignored { bench.deliver(decision) }
+    expect bench.mill.tick() is none
   }
 
-  expect ledger.troubles.get("mill-1") is some(trouble) and trouble.since < Moment.from_seconds(10)
-  mill.is_in_alarm = false
-  for _ in 0..20 { run_for_a_second(edit ledger, planned, edit mill) }
-  expect mill.tick() is not none and ledger.troubles.is_empty()
+  expect bench.ledger.troubles.get("mill-1") is some(trouble)
+    and trouble.since < Moment.from_seconds(10)
+  bench.mill.is_in_alarm = false
+  bench.run_for(20)
+  expect bench.mill.tick() is not none and bench.ledger.troubles.is_empty()
 }
 
 test "a status that's taken in with no run going only ends a trouble that it shows to be over" {
@@ -224,12 +212,10 @@ test "a status that's taken in with no run going only ends a trouble that it sho
     ("it didn't take an order, and hasn't cut since", has_cut),
   )
 
-  planned = machine([tool(1, "flat", 100)], [piece("core", [rough("flat", 70)])])
-  var ledger = Ledger.new(), mill = Mill.new(planned, "a")
-  ledger.note_trouble("mill-1", problem, Moment.epoch())
-  if has_cut { mill.cut_by_hand(1, 1, 40) }
-  var turn = Turn { machine: planned, policy: no_reserve, now: Moment.epoch() }
-  mill.is_in_alarm = not is_ready
-  ledger.observe(mill.status(), edit turn)
-  expect ledger.troubles.is_empty() == is_over
+  var bench = Bench.new([tool(1, "flat", 100)], [piece("core", [rough("flat", 70)])])
+  bench.ledger.note_trouble("mill-1", problem, Moment.epoch())
+  if has_cut { bench.mill.cut_by_hand(1, 1, 40) }
+  bench.mill.is_in_alarm = not is_ready
+  bench.observe()
+  expect bench.ledger.troubles.is_empty() == is_over
 }
