@@ -6,7 +6,7 @@ import ./protocol { Status }
 import ./station { Turn }
 
 pub type Backlog {
-  pub readonly saved: Ledger,  // the machine's excerpt of the ledger that these statuses follow
+  pub readonly saved: Ledger,  // the ledger that these statuses follow, cut down by `for_stopping`
   statuses: List<Status> = [],
   // This many are kept whatever follows, since a gap is charged by the statuses at its two ends.
   pinned: Int = 0,
@@ -21,7 +21,7 @@ pub Replaced is Shown {
 }
 
 pub fn Backlog.new(saved: Ledger, machine: Str) -> Backlog {
-  Backlog { saved: saved.excerpt(machine) }
+  Backlog { saved: saved.for_stopping(machine) }
 }
 
 pub fn Backlog.is_empty(self) -> Bool { @statuses.is_empty() }
@@ -61,7 +61,7 @@ fn makes_up_for(later: Status, earlier: Status) -> Bool {
 // What the machine's records would be if all had been saved, whatever has become of their file.
 pub fn Backlog.outcome(self, on_file: Ledger?, edit turn: Turn) -> Ledger {
   var records = match on_file {
-    some(found) if not found.has_lost(@saved) => found.excerpt(turn.machine.name)
+    some(found) if not found.has_lost(@saved) => found.for_stopping(turn.machine.name)
     else => copy @saved
   }
 

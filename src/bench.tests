@@ -102,7 +102,7 @@ pub fn Bench.run_until_cut(edit self) {
 
 // Starts a run, and returns what the mill cuts before that has nothing more for it.
 pub fn Bench.run_until_idle(edit self) -> List<Made> {
-  @ledger.adopt(@shop, @now)
+  @ledger.take_up_plan(@shop, @now)
   var made = List<Made>(), ticket: Int? = none
   loop {
     decision = @poll()

@@ -71,11 +71,12 @@ pub fn Ledger.magazine(self, machine: Str) -> Magazine {
   @stations.get(machine)?.magazine else Magazine {}
 }
 
-// Just what it takes to tell whether this machine's order has to be stopped.
-pub fn Ledger.excerpt(self, machine: Str) -> Ledger {
+// Just what it takes to tell whether this machine's order has to be stopped. It has no piece's
+// progress, so no cut may be chosen from it.
+pub fn Ledger.for_stopping(self, machine: Str) -> Ledger {
   var stations = Map<Text, Station>()
   if @stations.get(machine) is some(found) { stations[machine] = found }
-  Ledger { stations, pieces: @pieces.without_progress() }
+  Ledger { stations, pieces: @pieces.suspects_only() }
 }
 
 // No change takes away a station or any of its seconds, so a ledger that lacks some of an earlier
@@ -368,9 +369,11 @@ pub fn Ledger.restore_cutter(edit self, machine: Str, pocket: Pocket) {
   tended.restore_cutter(pocket)
 }
 
-// Starts a run, whose plan may have been edited. If it has given a piece to another machine while
-// its last cut was still open, that machine mustn't take the piece for sound.
-pub fn Ledger.adopt(edit self, shop: Plan, now: Moment) {
+// Brings the records into line with a plan that may have been edited. A run does this as it starts,
+// and a forecast does it to a copy. No earlier check counts afterwards. If the plan has given a
+// piece to another machine while its last cut was still open, that machine mustn't take it for
+// sound.
+pub fn Ledger.take_up_plan(edit self, shop: Plan, now: Moment) {
   // Just such cuts are made void, and their pieces are then suspect.
   claim every name: Text {
     rules.voids_moved_cut((old self).station(name), @station(name), name, shop, @pieces)
@@ -403,12 +406,12 @@ pub fn Ledger.adopt(edit self, shop: Plan, now: Moment) {
       }
     }
 
-    tended.adopt(edit @pieces, name, shop, now)
+    tended.take_up_plan(edit @pieces, name, shop, now)
   }
 }
 
-// The same, for just one machine.
-pub fn Ledger.adopt_for(edit self, machine: Str, shop: Plan, now: Moment) {
+// The same, for the one machine that `replace` or `forecast` has polled. They save this.
+pub fn Ledger.take_up_plan_for(edit self, machine: Str, shop: Plan, now: Moment) {
   claim rules.voids_moved_cut(
     (old self).station(machine),
     @station(machine),
@@ -418,7 +421,7 @@ pub fn Ledger.adopt_for(edit self, machine: Str, shop: Plan, now: Moment) {
   )
 
   edit tended = @stations.get(machine) else return
-  tended.adopt(edit @pieces, machine, shop, now)
+  tended.take_up_plan(edit @pieces, machine, shop, now)
 }
 
 pub fn load() -> Ledger {

@@ -289,7 +289,7 @@ fn Night.restart_keeper(edit self) {
   reloaded = json.decode_saved<Ledger>(json.encode(@ledger))
   expect reloaded == @ledger
   @ledger = reloaded
-  @ledger.adopt(@shop, now)
+  @ledger.take_up_plan(@shop, now)
   @ever_suspect.extend(@ledger.pieces.suspects.keys())
   for edit bay in @bays {
     bay.old_orders = bay.late_orders.size

@@ -4,11 +4,11 @@ import error
 import io
 import system
 import zone
+import ./between_runs
 import ./forecast
 import ./ledger
 import ./link
 import ./locks
-import ./meters
 import ./night
 import ./pieces
 import ./plan { Machine, Plan, Pocket, Seconds }
@@ -46,7 +46,12 @@ Replace is cli.Cli { used as "--used SECONDS" }
 
 // The claims on these functions cover all that reaches a machine or the ledger's file. The spool
 // only writes to standard error, which counts as a connection.
-claim never uses link.Link.send except [night.Watch.converse, refit.Refit.perform, meters.refresh]
+claim never uses link.Link.send except [
+  night.Watch.converse,
+  refit.Refit.perform,
+  between_runs.refresh,
+]
+
 claim never uses network except [link.Link.open, link.Link.send, link.Link.poll, spool.write_out]
 claim never uses programs except [spool.write_out]
 claim never uses files except [files.read, io.make_folders, io.lock, ledger.change]
@@ -63,7 +68,7 @@ fn run(shop: Plan, options: Run) {
 
   now = Clock.now()
   saved = ledger.change((edit records) => {
-    records.adopt(shop, now)
+    records.take_up_plan(shop, now)
     copy records
   })
 
@@ -82,13 +87,13 @@ fn print_report(shop: Plan) {
 }
 
 fn print_forecast(shop: Plan, hours: Hours?) {
-  claim never uses ledger.change except [meters.refresh]
+  claim never uses ledger.change except [between_runs.refresh]
   claim never uses pieces.Pieces.clear
   claim never uses ledger.Ledger.replace_cutter
   claim never uses ledger.Ledger.restore_cutter
 
   io.make_folders("records")
-  for name in meters.refresh(shop) {
+  for name in between_runs.refresh(shop) {
     Log.line("keeper: {meters_problem(name)}, so its forecast is from the records")
   }
 

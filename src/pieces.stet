@@ -49,12 +49,12 @@ pub fn Pieces.new() -> Pieces { Pieces {} }
 
 pub fn Pieces.is_suspect(self, piece: Str) -> Bool { @suspects.has(piece) }
 
-pub fn Pieces.without_progress(self) -> Pieces { Pieces { suspects: @suspects } }
+pub fn Pieces.suspects_only(self) -> Pieces { Pieces { suspects: @suspects } }
 
-// Leaves out how far other machines' pieces have got, which only grows. A suspect one is kept, as
-// it may have left the plan in the middle of a cut.
-pub fn Pieces.excerpt(self, machine: Machine) -> Pieces {
-  var own = @without_progress()
+// Just what it takes to choose this machine's cuts, which is how far its own pieces have got. Every
+// suspect piece is kept, as one may have left the plan in the middle of a cut.
+pub fn Pieces.for_scheduling(self, machine: Machine) -> Pieces {
+  var own = @suspects_only()
   for piece in machine.pieces {
     if @finished.get(piece.name) is some(operations) { own.finished[piece.name] = operations }
     if @partial.get(piece.name) is some(begun) { own.partial[piece.name] = begun }

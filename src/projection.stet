@@ -27,7 +27,7 @@ pub type Projection {
 
 // Each machine as a run of this plan would have it, once any open cut had been seen through.
 pub fn begin(shop: Plan, take records: Ledger, hours: Hours?) -> List<Projection> {
-  records.adopt(shop, Moment.epoch())
+  records.take_up_plan(shop, Moment.epoch())
   var nights = List<Projection>()
   for machine in shop.machines { nights.push(begin_at(machine, shop.policy, records, hours)) }
   nights
@@ -42,7 +42,7 @@ fn begin_at(machine: Machine, policy: Policy, records: Ledger, hours: Hours?) ->
   }
 
   var tended = copy records.stations.get(machine.name) else Station.new()
-  var pieces = records.pieces.excerpt(machine)
+  var pieces = records.pieces.for_scheduling(machine)
   var turn = Turn { machine, policy, now: Moment.epoch() }
   open_cut = tended.open_cut()
   seconds = tended.see_through(edit pieces, edit turn)

@@ -1,9 +1,9 @@
 // Records a new cutter. With no run going, nobody has been reading the machine's meters, so that's
 // done first, and what they show is the old cutter's.
+import ./between_runs
 import ./ledger { Ledger }
 import ./link { Link }
 import ./locks
-import ./meters
 import ./plan { Machine, Plan, Pocket, Seconds }
 import ./protocol { Status }
 import ./rules
@@ -23,7 +23,7 @@ pub fn Refit.perform(self) -> Outcome {
 
   _lock = locks.hold_off_pollers()
   is_run_going = locks.is_run_going()
-  heard = if is_run_going { none } else { meters.poll_once(@machine) }
+  heard = if is_run_going { none } else { between_runs.poll_once(@machine) }
   now = Clock.now()
   outcome = ledger.change((edit records) => @record(edit records, heard, now))
   Outcome { ..outcome, missed_meters: outcome.missed_meters and not is_run_going }
@@ -46,7 +46,8 @@ fn Refit.record(self, edit records: Ledger, heard: Status?, now: Moment) -> Outc
 
   claim rules.cutter_in(records.magazine(@machine.name), @pocket).wear == 100 * @used_seconds
 
-  was_read = heard is some(status) and meters.take_in(edit records, @shop, @machine, status, now)
+  was_read =
+    heard is some(status) and between_runs.take_in(edit records, @shop, @machine, status, now)
   spoiled = records.replace_cutter(@machine.name, @pocket, @used_seconds, now)
   Outcome { missed_meters: not was_read, spoiled }
 }

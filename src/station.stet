@@ -223,8 +223,8 @@ fn Station.cut_on(edit self, cut: Cut, rest: Seconds, turn: Turn) -> Seconds {
   seconds
 }
 
-// Takes up a plan that may have been edited, as `Ledger.adopt` describes.
-pub fn Station.adopt(edit self, edit pieces: Pieces, name: Str, shop: Plan, now: Moment) {
+// One machine's part of `Ledger.take_up_plan`.
+pub fn Station.take_up_plan(edit self, edit pieces: Pieces, name: Str, shop: Plan, now: Moment) {
   @just_checked = none
   if edit @order is some(order) { order.is_inherited = true }
   cut = @open_cut() else return
@@ -241,17 +241,17 @@ fn Station.void_open_cut(edit self) {
   if edit @unchecked is some(cut) { cut.is_void = true }
 }
 
-// Forgets any order or cut that the old cutter had open, and returns that cut. If the machine is
-// still at it, the next step stops it.
+// Forgets any order or cut that the old cutter had open, and returns that cut, which may be
+// running or awaiting its check. If the machine is still at it, the next step stops it.
 pub fn Station.replace_cutter(edit self, pocket: Pocket, used_seconds: Seconds) -> Cut? {
   @magazine.cutter_to_edit(pocket).replace(used_seconds)
   @just_checked = none
   in_use = @order.map(order => order.task.tool().pocket) else @unchecked?.tool.pocket
   if in_use != pocket { return none }
-  unchecked = @open_cut()
+  forgotten = @open_cut()
   @order = none
   @unchecked = none
-  unchecked
+  forgotten
 }
 
 // Only an overload can be undone.

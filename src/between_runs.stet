@@ -1,4 +1,5 @@
-// Reads the machines' meters for a command that's used with no run going.
+// Polls the machines for `replace` and `forecast` when no run is going, and takes in their
+// statuses.
 import tasks
 import ./ledger { Ledger }
 import ./link { Link }
@@ -85,7 +86,7 @@ pub fn take_in(
   }
 
   var trial = copy records, turn = Turn { machine, policy: shop.policy, now }
-  trial.adopt_for(machine.name, shop, now)
+  trial.take_up_plan_for(machine.name, shop, now)
   trial.observe(status, edit turn) catch _ { return false }
   records = trial
   true
