@@ -19,7 +19,7 @@ pub fn text(shop: Plan, ledger: Ledger, hours: Hours?, zone: Zone) -> Text {
     }
 
     var row: Row = [name, cutting_time(night, advised)]
-    if report.hold_up(ledger, name, zone) is some(note) { row.push(note) }
+    if report.hold_up_note(ledger, name, zone) is some(note) { row.push(note) }
     machines.push(row)
   }
 

@@ -2,17 +2,18 @@
 // and every change starts from that file, so other commands can be used while a run is going.
 import io
 import json { Json }
+import ./hold_ups { Cause, HoldUp, Signs }
 import ./magazine { Magazine }
 import ./pieces { Pieces }
 import ./plan { Plan, Pocket, Policy, Seconds }
 import ./protocol { Status }
 import ./rules
-import ./station { Decision, Position, Setback, Station, Turn, Unrestorable }
+import ./station { Decision, Station, Turn, Unrestorable }
 
 pub type Ledger {
   pub readonly stations: Map<Text, Station> = Map(),  // by machine
   pub readonly pieces: Pieces = Pieces.new(),
-  pub readonly troubles: Map<Text, Trouble> = Map(),  // by machine
+  pub readonly hold_ups: Map<Text, HoldUp> = Map(),  // by machine
 }
   // Only a machine's status changes its seconds, or how far a piece has got.
   claim every method except [step, observe] {
@@ -46,17 +47,9 @@ pub type Ledger {
 
   claim every method except [clear] { rules.keeps_suspects(old @pieces, @pieces) }
 
-pub Ledger is Json { is_saved = true }
-
-// Why a machine can't be given work.
-pub data Trouble { problem: Text, since: Moment }
-
-const not_ready = "it isn't ready for orders"
-const cut_stands_still = "its cut is standing still"
-const check_stands_still = "its length check is standing still"
-
-fn standing_still(position: Position) -> Str {
-  if position.seconds is none { check_stands_still } else { cut_stands_still }
+pub Ledger is Json {
+  is_saved = true
+  hold_ups as "troubles"
 }
 
 pub data Damaged { reason: LogLine }
@@ -138,7 +131,7 @@ pub fn Ledger.step(edit self, status: Status, edit turn: Turn) -> Decision {
 
   // A cut is said to stand still just while it's running, and has been still for the policy's time.
   claim if succeeds {
-    (@troubles.get(machine.name)?.problem == cut_stands_still)
+    (@hold_ups.get(machine.name)?.cause == :cut_stands_still)
       == (rules.ordered_cut(was) is not none
         and rules.is_running(was, status)
         and (old turn).still_for >= Duration.from_seconds(policy.stall_seconds))
@@ -146,7 +139,7 @@ pub fn Ledger.step(edit self, status: Status, edit turn: Turn) -> Decision {
 
   // So is a length check.
   claim if succeeds {
-    (@troubles.get(machine.name)?.problem == check_stands_still)
+    (@hold_ups.get(machine.name)?.cause == :check_stands_still)
       == (was.order?.task is some(:check(_))
         and rules.is_running(was, status)
         and (old turn).still_for >= Duration.from_seconds(policy.stall_seconds))
@@ -156,7 +149,7 @@ pub fn Ledger.step(edit self, status: Status, edit turn: Turn) -> Decision {
   claim if succeeds
       and result is :wait
       and (old turn).still_for >= Duration.from_seconds(policy.stall_seconds) {
-    @troubles.has(machine.name)
+    @hold_ups.has(machine.name)
   }
 
   // No reported second is lost or doubled, or charged to another machine.
@@ -217,24 +210,18 @@ pub fn Ledger.step(edit self, status: Status, edit turn: Turn) -> Decision {
 
   name = copy turn.machine.name
   edit tended = @stations.get_or_insert(name, Station.new())
-  (setback, has_cut) = (tended.setback(status), tended.magazine.has_cut(status))
-  position = tended.position(status)
+  signs = Signs(tended, status)
   is_overdue = turn.still_for >= Duration.from_seconds(turn.policy.stall_seconds)
   decision = tended.step(edit @pieces, status, edit turn)
-  if is_overdue and position is some(stalled) {
-    @note_trouble(name, standing_still(stalled), turn.now)
-  } else if decision is :wait and tended.order is none {
-    @note_trouble(name, not_ready, turn.now)
-  } else if decision is :send(_) and setback is some(cause) {
-    @note_trouble(name, cause.problem, turn.now)
-  } else if decision is :idle or has_cut or not @has_setback(name) {
-    @troubles.swap_remove(name)
+  match signs.after_step(@hold_ups.get(name)?.cause, decision, is_overdue) {
+    some(cause) => @hold_up(name, cause, turn.now)
+    none => { @hold_ups.swap_remove(name) }
   }
 
   decision
 }
 
-// Takes in a status as a step does, but decides nothing. So it can end a machine's trouble, but not
+// Takes in a status as a step does, but decides nothing. So it can end a machine's hold-up, but not
 // begin one. The caller has to discard the ledger if this fails.
 pub fn Ledger.observe(edit self, status: Status, edit turn: Turn) {
   spec machine = (old turn).machine
@@ -274,28 +261,14 @@ pub fn Ledger.observe(edit self, status: Status, edit turn: Turn) {
 
   name = copy turn.machine.name
   edit tended = @stations.get_or_insert(name, Station.new())
-  has_cut = tended.magazine.has_cut(status)
-  position = tended.position(status)
-  has_moved = tended.order?.task is some(:cut(cut))
-    and tended.magazine.has_new_seconds(status, cut.tool.pocket)
+  signs = Signs(tended, status)
   tended.observe(edit @pieces, status, edit turn)
-  is_still_held_up = (@has_setback(name) and not has_cut)
-    or (@has_trouble(name, not_ready) and not status.is_ready)
-    or (position is some(stalled) and @has_trouble(name, standing_still(stalled)) and not has_moved)
-  if not is_still_held_up { @troubles.swap_remove(name) }
+  if @hold_ups.get(name) is some(held) and signs.ends(held.cause) { @hold_ups.swap_remove(name) }
 }
 
-fn Ledger.has_trouble(self, machine: Str, problem: Str) -> Bool {
-  @troubles.get(machine)?.problem == problem
-}
-
-// Such a machine looks busy as it tries again, so its trouble lasts until it cuts.
-fn Ledger.has_setback(self, machine: Str) -> Bool {
-  Setback.all.any(setback => @has_trouble(machine, setback.problem))
-}
-
-pub fn Ledger.note_trouble(edit self, machine: Str, problem: Str, now: Moment) {
-  @troubles[machine] = Trouble { problem, since: @troubles.get(machine)?.since else now }
+// A machine that's held up already keeps the time at which that began.
+pub fn Ledger.hold_up(edit self, machine: Str, take cause: Cause, now: Moment) {
+  @hold_ups[machine] = HoldUp { cause, since: @hold_ups.get(machine)?.since else now }
 }
 
 // Returns false if the piece wasn't suspect.

@@ -10,7 +10,7 @@ import ./link { Link }
 import ./plan { Machine, Plan, Policy }
 import ./protocol { Status }
 import ./spool { Spool }
-import ./standstill { Standstill }
+import ./standstill { Position, Standstill }
 import ./station { Decision, Turn }
 
 // A command that hangs with the ledger locked mustn't leave the machines unwatched.
@@ -22,8 +22,7 @@ type Watch {
   until_idle: Bool,
   unsaved: Backlog,
   standstill: Standstill = Standstill.new(),
-  // The last of these that was logged, so that one which lasts all night is logged once.
-  condition: Text? = none,
+  last_news: Text? = none,  // so that news which lasts all night is logged once
 }
 
 // Runs until Ctrl-C or SIGTERM or, with `until_idle`, until no machine has anything that it can do.
@@ -65,7 +64,7 @@ fn Watch.tend(edit self) {
   loop {
     @converse() catch e {
       if tasks.is_canceled() { return }
-      @note_trouble("{e}")
+      @hold_up("{e}")
       if @pause() { continue }
     }
 
@@ -92,8 +91,7 @@ fn Watch.converse(edit self) {
   var link = Link.open(@machine)
   loop {
     status = link.poll()
-    position = @unsaved.saved.stations.get(@machine.name)?.position(status)
-    @standstill.note(position, Clock.monotonic())
+    @standstill.note(@position(status), Clock.monotonic())
     decision = @save_step(status) catch e {
       if e is io.Error(_) | ledger.Damaged(_) | backlog.Replaced(_) {
         if status.machine == @machine.name { @unsaved.keep(status) }
@@ -110,6 +108,10 @@ fn Watch.converse(edit self) {
   }
 }
 
+fn Watch.position(self, status: Status) -> Position? {
+  standstill.position(try @unsaved.saved.stations.get(@machine.name), status)
+}
+
 fn Watch.save_step(edit self, status: Status) -> Decision {
   // Its answer is the ledger's, for this machine and this status.
   claim if succeeds {
@@ -122,9 +124,7 @@ fn Watch.save_step(edit self, status: Status) -> Decision {
   claim if succeeds { io.update returned _ }
 
   decision = @save((edit records, edit turn) => records.step(status, edit turn))
-  @log_condition(
-    if decision is :idle { "there's nothing more that it can cut" } else { "in touch" }
-  )
+  @log_news(if decision is :idle { "there's nothing more that it can cut" } else { "in touch" })
   decision
 }
 
@@ -154,7 +154,7 @@ fn Watch.catch_up(edit self) -> Bool {
   true
 }
 
-// No order may be given that hasn't been saved, but no trouble with the ledger may keep a cut from
+// No order may be given that hasn't been saved, but no failure of the ledger may keep a cut from
 // being stopped.
 fn Watch.stop_if_unsafe(self, link: Link, status: Status) {
   on_file: Ledger? = ledger.load() catch _ { none }
@@ -173,22 +173,22 @@ fn stop_unmetered(link: Link, status: Status) {
   if status.stop_for_running() is some(stop) { link.send(:stop(stop)) }
 }
 
-fn Watch.note_trouble(edit self, problem: Str) {
+fn Watch.hold_up(edit self, message: Str) {
   @save((edit records, edit turn) => {
-    records.note_trouble(turn.machine.name, problem, turn.now)
+    records.hold_up(turn.machine.name, :failure(message), turn.now)
   }) catch e {
-    return @log_condition("{problem} (and that can't be saved for the report: {e})")
+    return @log_news("{message} (and that can't be saved for the report: {e})")
   }
 
-  @log_condition(problem)
+  @log_news(message)
 }
 
 // Returns false if the run has been canceled.
 fn Watch.pause(self) -> Bool { tasks.sleep(Duration.from_ms(@policy.poll_ms)) is :woke }
 
-fn Watch.log_condition(edit self, condition: Str) {
-  if @condition != condition { @log(condition) }
-  @condition = condition
+fn Watch.log_news(edit self, news: Str) {
+  if @last_news != news { @log(news) }
+  @last_news = news
 }
 
 fn Watch.log(self, line: Str) {

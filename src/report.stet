@@ -25,7 +25,7 @@ pub fn text(shop: Plan, ledger: Ledger, zone: Zone) -> Text {
       shop.machines.flat_map(machine => report.tools_to_replace(machine)),
     ),
     section("Unfinished work", shop.machines.flat_map(machine => report.unfinished_work(machine))),
-    section("Machines", shop.machines.map(machine => report.condition(machine))),
+    section("Machines", shop.machines.map(machine => report.machine_row(machine))),
   ]
 
   sections.join("\n")
@@ -123,16 +123,16 @@ pub fn unfinished_work(ahead: Scheduler, pieces: Pieces, open_piece: Text?) -> L
   })
 }
 
-fn Report.condition(self, machine: Machine) -> Row {
+fn Report.machine_row(self, machine: Machine) -> Row {
   seconds = @ledger.magazine(machine.name).cutters.values().sum(cutter => cutter.total_seconds)
   var row: Row = [machine.name, "{duration(seconds)} of cutting in all"]
-  if hold_up(@ledger, machine.name, @zone) is some(note) { row.push(note) }
+  if hold_up_note(@ledger, machine.name, @zone) is some(note) { row.push(note) }
   row
 }
 
-pub fn hold_up(ledger: Ledger, machine: Str, zone: Zone) -> Text? {
-  trouble = try ledger.troubles.get(machine)
-  "held up since {local_time(trouble.since, zone)}: {trouble.problem}"
+pub fn hold_up_note(ledger: Ledger, machine: Str, zone: Zone) -> Text? {
+  held = try ledger.hold_ups.get(machine)
+  "held up since {local_time(held.since, zone)}: {held.cause.text()}"
 }
 
 fn Report.outlook(self, machine: Machine) -> Outlook {

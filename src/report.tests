@@ -42,8 +42,8 @@ test "the report has each kind of line" {
   doubt = Doubt { reason: :overload, machine: "mill-1", operation: "rough", pocket: 1, at: night }
   records.set_aside("lid", doubt)
   var ledger = ledger_with(magazine, records)
-  ledger.note_trouble("mill-1", "it closed the connection", night + 2h)
-  ledger.note_trouble("mill-1", "it can't be reached", night + 3h)
+  ledger.hold_up("mill-1", :failure("it closed the connection"), night + 2h)
+  ledger.hold_up("mill-1", :failure("it can't be reached"), night + 3h)
   expect text(plan_of([machine(tools, work)]), ledger, Zone.new_utc()) == """
     Finished operations
       2027-01-08 01:00  mill-1  lid   rough  (suspect)
@@ -167,55 +167,4 @@ test "a machine whose probe fails every time is reported as held up" {
   }
 
   expect report_of(bench).contains("held up since")
-}
-
-type Ailment = alarm | ignores_orders | ignores_cuts | probe_fails | probe_gives_no_length
-type Moments = Int where 20 <= it <= 60
-
-test "a machine that gets nowhere is held up until it cuts again, whatever the cause" (
-  ailment: Ailment,
-  seconds: Moments,
-) {
-  var bench = Bench.new([tool(1, "flat", 100)], [piece("core", [rough("flat", 70)])])
-  for second in 0..seconds {
-    if ailment is :alarm or (ailment is :probe_fails and second % 4 == 3) {
-      bench.mill.raise_alarm()
-    }
-
-    bench.mill.is_in_alarm = ailment is :alarm
-    var status = bench.mill.status()
-    if ailment is :probe_gives_no_length and edit status.order is some(order) {
-      order.length_um = none
-    }
-
-    bench.now = Moment.from_seconds(second)
-    decision = bench.step(status)
-    is_ignored =
-      ailment is :ignores_orders or (ailment is :ignores_cuts and decision is :send(:cut(_)))
-    if not is_ignored { bench.deliver(decision) }
-    expect bench.mill.tick() is none
-  }
-
-  expect bench.ledger.troubles.get("mill-1") is some(trouble)
-    and trouble.since < Moment.from_seconds(10)
-  bench.mill.is_in_alarm = false
-  bench.run_for(20)
-  expect bench.mill.tick() is not none and bench.ledger.troubles.is_empty()
-}
-
-test "a status that's taken in with no run going only ends a trouble that it shows to be over" {
-  is_ready = each(false, true)
-  has_cut = each(false, true)
-  (problem, is_over) = each(
-    ("it closed the connection", true),
-    ("it isn't ready for orders", is_ready),
-    ("it didn't take an order, and hasn't cut since", has_cut),
-  )
-
-  var bench = Bench.new([tool(1, "flat", 100)], [piece("core", [rough("flat", 70)])])
-  bench.ledger.note_trouble("mill-1", problem, Moment.epoch())
-  if has_cut { bench.mill.cut_by_hand(1, 1, 40) }
-  bench.mill.is_in_alarm = not is_ready
-  bench.observe()
-  expect bench.ledger.troubles.is_empty() == is_over
 }

@@ -58,9 +58,6 @@ pub data Turn {
   log: List<Text> = [],
 }
 
-// Which order is running, and where a cut's meter has got to. A check has no seconds.
-pub data Position { boot: Text, ticket: Int, seconds: Seconds? }
-
 // A machine is `idle` if there's nothing left that it can do.
 pub type Decision = send(Request) | wait | idle
 
@@ -71,12 +68,6 @@ pub table BadStatus | message: LogLine {
 
 pub BadStatus is Shown {
   fn text(self) -> LogLine { @message }
-}
-
-// Why an order has to be given again.
-pub table Setback | problem: Str {
-  not_taken       | "it didn't take an order, and hasn't cut since"
-  no_length       | "a length check gave no length, and it hasn't cut since"
 }
 
 // Why a cutter can't be restored. Each is said of its pocket.
@@ -147,32 +138,6 @@ pub fn Station.step(edit self, edit pieces: Pieces, status: Status, edit turn: T
 
   @observe(edit pieces, status, edit turn)
   @decide(pieces, status, edit turn)
-}
-
-// How this status shows that the open order came to nothing, if it does.
-pub fn Station.setback(self, status: Status) -> Setback? {
-  order = try @order
-  if @magazine.boot != status.boot { return none }
-  latest = status.order else return :not_taken
-  if latest.ticket < order.ticket { return :not_taken }
-  is_measured = latest.state is :done and latest.length_um is not none
-  if order.task is :cut(_) or latest.state is :running or is_measured { none } else { :no_length }
-}
-
-// Returns none unless this status shows the open order running.
-pub fn Station.position(self, status: Status) -> Position? {
-  order = try @order
-  latest = try status.order
-  if @magazine.boot != status.boot or latest.ticket != order.ticket { return none }
-  if latest.state is not :running { return none }
-
-  seconds: Seconds? = match order.task {
-    // A meter that runs backward has got no further.
-    :cut(cut) => max(status.meter(cut.tool.pocket).seconds, @magazine.cutter(cut.tool.pocket).meter)
-    :check(_) => none
-  }
-
-  Position { boot: status.boot, ticket: order.ticket, seconds }
 }
 
 // The cut that's running, or waiting for its length check.

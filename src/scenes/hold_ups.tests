@@ -26,17 +26,17 @@ test "one machine works on while another is out of reach, and that one catches u
     partition([host("one")])
     wait(80s)
     expect has_finished("slide", "rough") and not has_finished("core", "rough")
-    expect saved().troubles.keys() == ["mill-1"]
+    expect saved().hold_ups.keys() == ["mill-1"]
 
     heal_network()
     expect keeper.wait_for_exit(10m) == 0
     expect_first_machine_done()
-    expect seconds_cut("mill-2") == [40, 0, 0] and saved().troubles.is_empty()
+    expect seconds_cut("mill-2") == [40, 0, 0] and saved().hold_ups.is_empty()
   })
 }
 
 test "a machine that talks nonsense is reported, and the others work on" with scenarios {
-  (line, problem) = each<(Text, Text)>(
+  (line, message) = each<(Text, Text)>(
     ("hello\n", "its status can't be read"),
     ("", "timed out"),
     (WireStatus { ..status(1, none, []), machine: "x" }.line(), "another"),
@@ -49,8 +49,8 @@ test "a machine that talks nonsense is reported, and the others work on" with sc
     wait(1s)
     _ = write("impostor", line, 1s)
     wait(2m)
-    expect keeper.stderr().contains(problem) and has_finished("slide", "rough")
-    expect saved().troubles.has("mill-1") and not saved().stations.has("mill-1")
+    expect keeper.stderr().contains(message) and has_finished("slide", "rough")
+    expect saved().hold_ups.has("mill-1") and not saved().stations.has("mill-1")
   })
 }
 
@@ -67,7 +67,7 @@ test "a machine whose meter runs backward is stopped, and keeps its seconds" wit
     limit = if is_locked { 3s } else { 1s }  // It waits 2 s for the ledger.
     backward = status(2, OrderStatus { ticket: 1, state: :running }, [meter(9)])
     expect send(WireStatus { ..backward, is_ready: true }, limit).contains(stop)
-    wait(limit)  // It logs the trouble after it has closed the connection.
+    wait(limit)  // It logs the hold-up after it has closed the connection.
     expect keeper.stderr().contains("a meter ran backward") and seconds_cut("mill-1") == [10, 0, 0]
   })
 }
@@ -144,7 +144,7 @@ test "a pass that stands still is held up until its meter moves, and is then fin
     _ = start_scripted_cut()
     for (seconds, spell, is_held_up) in [(10, 1s, false), (10, 2s, true), (11, 200ms, false)] {
       keep_answering(status(9, cut_runs, [meter(seconds)]), spell, poll_time: 100ms)
-      expect is_called_stalled("cut") == is_held_up and saved().troubles.has("mill-1") == is_held_up
+      expect is_called_stalled("cut") == is_held_up and saved().hold_ups.has("mill-1") == is_held_up
     }
 
     expect answer(10, cut_is_done, 3000, 40).contains(`"type":"check"`)
@@ -178,12 +178,12 @@ test "a length check that stands still is held up until it passes, and the cut i
     expect answer(1, none, 0, 0).contains(`"type":"check"`)
     checking = status(9, OrderStatus { ticket: 1, state: :running }, [])
     keep_answering(checking, 1s, poll_time: 100ms)
-    expect saved().troubles.is_empty()
+    expect saved().hold_ups.is_empty()
     keep_answering(checking, 2s, poll_time: 100ms)
     expect is_called_stalled("length check")
 
     expect send(status(9, passed_check(1), []), 100ms).contains(`"type":"cut"`)
-    expect saved().troubles.is_empty() and saved().pieces.suspects.is_empty()
+    expect saved().hold_ups.is_empty() and saved().pieces.suspects.is_empty()
     expect first_cutter().fault is none
   })
 }
@@ -232,6 +232,6 @@ test "replace and forecast leave a check that stands still in the report, unless
     poller = start_command(command)
     expect answer(10, word, seconds, 40) == poll and poller.wait_for_exit(1s) == 0
     expect is_called_stalled("length check") == (word == check_runs)
-    expect saved().troubles.has("mill-1") == (word == check_runs)
+    expect saved().hold_ups.has("mill-1") == (word == check_runs)
   })
 }

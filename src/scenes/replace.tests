@@ -78,7 +78,7 @@ test "whatever was cut since the last run, the cutter that did it gets the wear"
     expect seconds_cut("mill-1") == [seconds, 0, 0]
 
     // It's left to the run to give orders, even a stop.
-    expect sent == poll and replaced.troubles.is_empty()
+    expect sent == poll and replaced.hold_ups.is_empty()
     expect (replaced.stations["mill-1"].order is not none) == (pocket == 2 and state is :running)
     expect replaced.pieces.is_suspect("core") == (pocket == 1 or load == 200 or state is :failed)
   })
@@ -128,7 +128,7 @@ test "replace takes nothing from a status that's late, unreadable or refused" wi
     _ = write("mill", reply, 1s)
     if reply == "" { expect fitter.wait_for_exit(8s) is none }
     expect fitter.wait_for_exit(2.1s) == 0 and fitter.stderr() == unread_meters
-    expect saved() == expected and saved().troubles.is_empty()
+    expect saved() == expected and saved().hold_ups.is_empty()
   })
 }
 

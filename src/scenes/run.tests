@@ -36,7 +36,7 @@ test "a load with a fraction, or over 1000, stops a cut if it's too heavy" with 
     expect send(status(9, cut_runs, [loaded])).contains(stop) == is_overload
     expect saved().pieces.is_suspect("core") == is_overload
     expect (first_cutter().fault == :overloaded) == is_overload
-    expect first_cutter().total_seconds == 2 and saved().troubles.is_empty()
+    expect first_cutter().total_seconds == 2 and saved().hold_ups.is_empty()
   })
 }
 
