@@ -3,6 +3,7 @@
 // A meter gives a running total, and the reading is saved together with the wear that it caused. So
 // a status that's lost is made up by the next, and one that's seen twice adds nothing.
 import ./cutters { Cutter }
+import ./pieces { Cut }
 import ./plan { Load, Machine, Pocket }
 import ./protocol { Meter, Status }
 import ./rules
@@ -37,6 +38,12 @@ pub fn is_gap(new_seconds: Int) -> Bool { new_seconds > max_watched_seconds }
 
 pub fn Magazine.has_cut(self, status: Status) -> Bool {
   status.meters.any(meter => @has_new_seconds(status, meter.pocket))
+}
+
+// For trying out a cut that the scheduler has chosen, on a copy of the magazine.
+pub fn Magazine.add_planned_wear(edit self, cut: Cut) {
+  rate = cutters.wear_rate(cut.tool, cut.operation.load)
+  @cutter_to_edit(cut.tool.pocket).wear += (cut.to - cut.from) * rate
 }
 
 // If this fails, some cutters may have been charged, so the caller has to discard the magazine.

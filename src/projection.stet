@@ -1,6 +1,5 @@
 // Plays a machine's night on a copy of its records. It's the night that a run would have if the
 // machine were always ready, each cut went as planned, and each check passed at once.
-import ./cutters
 import ./ledger { Ledger }
 import ./magazine { Magazine }
 import ./pieces { Cut, Pieces }
@@ -82,11 +81,9 @@ pub fn Projection.played(take self) -> Projection {
   var night = self
   while not night.is_over() {
     cut = night.scheduler().next_cut() else break
-    seconds = cut.to - cut.from
-    rate = cutters.wear_rate(cut.tool, cut.operation.load)
-    night.magazine.cutter_to_edit(cut.tool.pocket).wear += seconds * rate
+    night.magazine.add_planned_wear(cut)
     night.pieces.record(cut, Moment.epoch())
-    night.list(cut, seconds)
+    night.list(cut, cut.to - cut.from)
   }
 
   night

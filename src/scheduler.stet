@@ -1,5 +1,4 @@
 // Chooses a machine's next cut: which piece, which cutter, and how far.
-import ./cutters
 import ./magazine { Magazine }
 import ./pieces { Cut, Pieces }
 import ./plan { Machine, Operation, Piece, Policy, Seconds, Tool }
@@ -41,8 +40,7 @@ pub fn Scheduler.obstacle(self, piece: Piece) -> Operation? {
     var from = @pieces.resume_at(piece.name, operation)
     while from < operation.seconds {
       cut = @cut_from(trial, piece.name, operation, from) else return operation
-      rate = cutters.wear_rate(cut.tool, operation.load)
-      trial.cutter_to_edit(cut.tool.pocket).wear += (cut.to - cut.from) * rate
+      trial.add_planned_wear(cut)
       from = cut.to
     }
   }

@@ -1,5 +1,6 @@
 import ./pieces { Doubt }
 import ./samples { finish, machine, no_reserve, piece, rough, tool }
+import ./cutters
 
 fn choice(
   tools: [Tool],
