@@ -16,6 +16,9 @@ pub data Cut {
   is_void: Bool = false,
 }
 
+// The part that counts. If it isn't known to have ended soundly, none does.
+pub fn Cut.ended_at(self, end: Seconds?) -> Cut { Cut { ..self, to: end else @from } }
+
 pub table Reason | description: Str {
   cutter_broke   | "the cutter failed its length check"
   overload       | "the motor was overloaded"

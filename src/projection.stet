@@ -2,11 +2,12 @@
 // machine were always ready, each cut went as planned, and each check passed at once.
 import ./ledger { Ledger }
 import ./magazine { Magazine }
+import ./outlook { Outlook }
 import ./pieces { Cut, Pieces }
 import ./plan { Machine, Plan, Pocket, Policy, Tool }
 import ./rules
 import ./scheduler { Scheduler }
-import ./station { Station, Turn }
+import ./station { Station }
 
 // The length of a night.
 pub type Hours = Int where 1 <= it <= 168
@@ -40,13 +41,19 @@ fn begin_at(machine: Machine, policy: Policy, records: Ledger, hours: Hours?) ->
       == rules.open_cut(records.stations.get(machine.name) else Station.new())?.tool.pocket
   }
 
-  var tended = copy records.stations.get(machine.name) else Station.new()
-  var pieces = records.pieces.for_scheduling(machine)
-  var turn = Turn { machine, policy, now: Moment.epoch() }
+  tended = records.stations.get(machine.name) else Station.new()
   open_cut = tended.open_cut()
-  seconds = tended.see_through(edit pieces, edit turn)
-  busy_pocket = open_cut?.tool.pocket
-  var night = Projection { machine, policy, hours, busy_pocket, magazine: tended.magazine, pieces }
+  var ahead = Outlook(machine, policy, tended, records.pieces)
+  seconds = ahead.end_as_a_run_would(tended)
+  var night = Projection {
+    machine,
+    policy,
+    hours,
+    busy_pocket: open_cut?.tool.pocket,
+    magazine: take ahead.magazine,
+    pieces: take ahead.pieces,
+  }
+
   if open_cut is some(cut) and seconds > 0 { night.list(cut, seconds) }
   night
 }

@@ -4,16 +4,14 @@ import zone { Zone }
 import ./cutters { Cutter }
 import ./ledger { Ledger }
 import ./magazine { Magazine }
+import ./outlook { Outlook }
 import ./pieces { Pieces }
-import ./plan { Machine, Operation, Piece, Plan, Policy, Tool }
+import ./plan { Machine, Operation, Piece, Plan, Tool }
 import ./scheduler { Scheduler }
 import ./station { Station }
 
 pub type Row = List<Text>
 type Report { shop: read Plan, ledger: read Ledger, zone: read Zone }
-
-// What a machine will have to work with, once its open cut has ended as planned.
-type Outlook { machine: read Machine, policy: Policy, magazine: Magazine, pieces: Pieces }
 
 pub fn text(shop: Plan, ledger: Ledger, zone: Zone) -> Text {
   report = Report { shop, ledger, zone }
@@ -75,22 +73,22 @@ fn Report.suspect_pieces(self) -> List<Row> {
 
 fn Report.tools_to_replace(self, machine: Machine) -> List<Row> {
   magazine = @ledger.magazine(machine.name)
-  outlook = @outlook(machine)
+  ahead = @outlook(machine)
   machine.tools.filter_map(tool => {
-    reason = try @reason_to_replace(tool, magazine.cutter(tool.pocket), outlook)
+    reason = try @reason_to_replace(tool, magazine.cutter(tool.pocket), ahead)
     row: Row = [machine.name, "pocket {tool.pocket}", tool.kind, reason]
     row
   })
 }
 
-fn Report.reason_to_replace(self, tool: Tool, cutter: Cutter, outlook: Outlook) -> Text? {
+fn Report.reason_to_replace(self, tool: Tool, cutter: Cutter, ahead: Outlook) -> Text? {
   if cutter.fault is some(fault) { return fault.description }
 
   // Another new one would be no better.
   if cutter.wear == 0 { return none }
   if cutter.is_worn_out(tool, @shop.policy) { return "worn out" }
-  for piece in outlook.machine.pieces {
-    operation = outlook.shortage(piece, tool.kind) else continue
+  for piece in ahead.machine.pieces {
+    operation = shortage(ahead.scheduler(), piece, tool.kind) else continue
     left = cutter.seconds_left(tool, tool.rated_load, @shop.policy)
     return "has {duration(left)} left, and {piece.name} is short of this kind for {operation.name}"
   }
@@ -99,9 +97,9 @@ fn Report.reason_to_replace(self, tool: Tool, cutter: Cutter, outlook: Outlook) 
 }
 
 fn Report.unfinished_work(self, machine: Machine) -> List<Row> {
-  outlook = @outlook(machine)
+  ahead = @outlook(machine)
   open_piece = @ledger.stations.get(machine.name)?.open_cut()?.piece
-  unfinished_work(outlook.scheduler(outlook.magazine), @ledger.pieces, open_piece)
+  unfinished_work(ahead.scheduler(), @ledger.pieces, open_piece)
 }
 
 // `ahead` is the machine once any open cut has ended as planned.
@@ -135,27 +133,22 @@ pub fn hold_up_note(ledger: Ledger, machine: Str, zone: Zone) -> Text? {
   "held up since {local_time(held.since, zone)}: {held.cause.text()}"
 }
 
+// What a machine will have to work with, once its open cut has ended as planned.
 fn Report.outlook(self, machine: Machine) -> Outlook {
-  station = @ledger.stations.get(machine.name) else Station.new()
-  var pieces = copy @ledger.pieces
-  if station.open_cut() is some(cut) and not cut.is_void and not pieces.is_suspect(cut.piece) {
-    pieces.settle(cut, machine, Moment.epoch())
-  }
-
-  Outlook { machine, policy: @shop.policy, magazine: station.magazine_after_cut(), pieces }
-}
-
-fn Outlook.scheduler(self, magazine: Magazine) -> Scheduler {
-  Scheduler { machine: @machine, policy: @policy, magazine, pieces: @pieces }
+  tended = @ledger.stations.get(machine.name) else Station.new()
+  var ahead = Outlook(machine, @shop.policy, tended, @ledger.pieces)
+  ahead.end_as_ordered(tended)
+  ahead
 }
 
 // The operation that the cutters of this kind wouldn't get through, if new ones would.
-fn Outlook.shortage(self, piece: Piece, kind: Str) -> Operation? {
+fn shortage(ahead: Scheduler, piece: Piece, kind: Str) -> Operation? {
   var share = copy piece
   share.operations.retain(operation => operation.kind == kind)
-  operation = try @scheduler(@magazine).obstacle(share)
+  operation = try ahead.obstacle(share)
   share.operations.truncate((share.operations.find(operation) else panic("it came from there")) + 1)
-  if @scheduler(Magazine {}).obstacle(share) is none { operation } else { none }
+  all_new = Magazine {}
+  if Scheduler { ..ahead, magazine: all_new }.obstacle(share) is none { operation } else { none }
 }
 
 fn local_time(at: Moment, local: Zone) -> Text { local.format("%Y-%m-%d %H:%M", at) }

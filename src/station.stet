@@ -1,4 +1,5 @@
-// Supervises one machine: takes in its status, and decides what to tell it next.
+// Supervises one machine: takes in its status, and decides what to tell it next. All that's here is
+// about what has happened. What the report and the forecast only suppose is in outlook.stet.
 import json { Json }
 import ./cutters { Cutter }
 import ./magazine { Gap, Magazine }
@@ -38,6 +39,17 @@ pub data Order {
   is_swapping: Bool = false,   // it's being stopped because its cutter is used up
   last_load: Load? = none,     // that of the last second reported in this cut
   is_inherited: Bool = false,  // an earlier run gave it, however long ago
+}
+
+// Wears the cutter by all that its cut hasn't yet reported, at the planned load.
+pub fn Order.charge_rest(self, edit fitted: Magazine) {
+  :cut(cut) = @task else return
+  edit cutter = fitted.cutter_to_edit(cut.tool.pocket)
+  reported = cutter.total_seconds - @seconds_before
+  unreported = cut.to - cut.from - reported
+  if unreported > 0 {
+    cutter.add_wear(unreported, cutters.wear_rate(cut.tool, cut.operation.load))
+  }
 }
 
 pub type Task = cut(Cut) | check(Tool)
@@ -145,49 +157,6 @@ pub fn Station.open_cut(self) -> Cut? {
   if @order?.task is some(:cut(cut)) { cut } else { @unchecked }
 }
 
-// The cutters as they'll be once the ordered cut has run as planned.
-pub fn Station.magazine_after_cut(self) -> Magazine {
-  var after = copy self
-  if @order is some(order) { after.charge_unreported(order) }
-  take after.magazine
-}
-
-// For a forecast: ends the open cut as a run would, if the rest of it went as planned and its
-// cutter then passed its check. Returns the seconds that it still had to cut.
-pub fn Station.see_through(edit self, edit pieces: Pieces, edit turn: Turn) -> Seconds {
-  var seconds: Seconds = 0
-  if @order.take() is some(order) and order.task is :cut(cut) {
-    cutter = @magazine.cutter(cut.tool.pocket)
-    reached = min(cut.from + cutter.total_seconds - order.seconds_before, cut.to)
-    if must_abandon(cut, cutter, pieces) {
-      @end_cut(edit pieces, cut, if order.is_swapping { reached } else { none }, edit turn)
-    } else {
-      seconds = @cut_on(cut, cut.to - reached, turn)
-      @end_cut(edit pieces, cut, reached + seconds, edit turn)
-    }
-  }
-
-  if @unchecked.take() is some(cut) and not cut.is_void {
-    pieces.settle(cut, turn.machine, turn.now)
-  }
-
-  seconds
-}
-
-// Wears the cutter by the rest of its cut, or until it's swapped, and returns how long that took.
-fn Station.cut_on(edit self, cut: Cut, rest: Seconds, turn: Turn) -> Seconds {
-  rate = magazine.watched_rate(turn.machine, cut.tool.pocket, cut.operation.load)
-  edit cutter = @magazine.cutter_to_edit(cut.tool.pocket)
-  seconds = match cut.operation.pass {
-    :finishing => rest
-    :roughing =>
-      min(rest, cutter.seconds_until_swap(cut.tool, cut.operation.load, turn.policy, rate))
-  }
-
-  cutter.add_wear(seconds, rate)
-  seconds
-}
-
 // One machine's part of `Ledger.take_up_plan`.
 pub fn Station.take_up_plan(edit self, edit pieces: Pieces, name: Str, shop: Plan, now: Moment) {
   @just_checked = none
@@ -286,7 +255,9 @@ pub fn Station.observe(edit self, edit pieces: Pieces, status: Status, edit turn
   has_cut = @magazine.has_cut(status)
   gap = @gap(status, turn.machine)
   if has_restarted and copy @order is some(lost) {
-    @charge_unreported(lost)
+    // It may have gone on cutting after its last status. Nobody can say for how long, so the cutter
+    // is taken to have made the whole cut.
+    lost.charge_rest(edit @magazine)
     @lose_track(edit pieces, lost, edit turn)
   }
 
@@ -375,18 +346,6 @@ fn Station.settle_order(edit self, edit pieces: Pieces, status: Status, edit tur
   }
 }
 
-// A machine that restarted may have gone on cutting after its last status. Nobody can say for how
-// long, so the cutter is taken to have made the whole cut.
-fn Station.charge_unreported(edit self, order: Order) {
-  :cut(cut) = order.task else return
-  edit cutter = @magazine.cutter_to_edit(cut.tool.pocket)
-  reported = cutter.total_seconds - order.seconds_before
-  unreported = cut.to - cut.from - reported
-  if unreported > 0 {
-    cutter.add_wear(unreported, cutters.wear_rate(cut.tool, cut.operation.load))
-  }
-}
-
 // The cutter is retired whatever its length, since a chipped one would spoil each piece in turn.
 fn Station.watch_load(edit self, edit pieces: Pieces, status: Status, edit turn: Turn) {
   claim rules.keeps_seconds(old @magazine, @magazine)
@@ -454,26 +413,28 @@ fn sound_end(cut: Cut, is_swapping: Bool, latest: OrderStatus) -> Seconds? {
 fn Station.end_cut(edit self, edit pieces: Pieces, cut: Cut, end: Seconds?, edit turn: Turn) {
   proved require @order is none
 
-  to = end else return @spoil(edit pieces, cut, :stopped, edit turn)
-  @unchecked = Cut { ..cut, to }
-  if cut.operation.pass is :finishing
-      and @magazine.cutter(cut.tool.pocket).is_past_rated_life(cut.tool) {
-    turn.set_aside(edit pieces, cut, :outran_life)
+  @unchecked = cut.ended_at(end)
+  if flaw(cut, end, @magazine.cutter(cut.tool.pocket)) is some(reason) {
+    turn.set_aside(edit pieces, cut, reason)
+  }
+}
+
+// Why the way that a cut ended makes its piece suspect, if it does.
+pub fn flaw(cut: Cut, end: Seconds?, cutter: Cutter) -> Reason? {
+  if end is none { return :stopped }
+  if cut.operation.pass is :finishing and cutter.is_past_rated_life(cut.tool) {
+    :outran_life
+  } else {
+    none
   }
 }
 
 // The machine no longer knows of the open order, which it may or may not have carried out.
 fn Station.lose_track(edit self, edit pieces: Pieces, order: Order, edit turn: Turn) {
   @order = none
-  if order.task is :cut(cut) { @spoil(edit pieces, cut, :lost_track, edit turn) }
-}
-
-// None of this cut counts, though its cutter still has to be checked.
-fn Station.spoil(edit self, edit pieces: Pieces, cut: Cut, reason: Reason, edit turn: Turn) {
-  proved require @order is none
-
-  turn.set_aside(edit pieces, cut, reason)
-  @unchecked = Cut { ..cut, to: cut.from }
+  :cut(cut) = order.task else return
+  turn.set_aside(edit pieces, cut, :lost_track)
+  @unchecked = cut.ended_at(none)  // Its cutter still has to be checked.
 }
 
 fn Station.end_check(
@@ -547,7 +508,7 @@ fn Station.supervise(edit self, pieces: Pieces, status: Status, edit turn: Turn)
   stop
 }
 
-fn must_abandon(cut: Cut, cutter: Cutter, pieces: Pieces) -> Bool {
+pub fn must_abandon(cut: Cut, cutter: Cutter, pieces: Pieces) -> Bool {
   cut.is_void or pieces.is_suspect(cut.piece) or cutter.fault is not none
 }
 
