@@ -6,6 +6,7 @@ import ./hold_ups { Cause, HoldUp, Signs }
 import ./magazine { Magazine }
 import ./pieces { Pieces }
 import ./plan { Plan, Pocket, Policy, Seconds }
+import ./promises { Intake }
 import ./protocol { Status }
 import ./rules
 import ./station { Decision, Station, Turn, Unrestorable }
@@ -85,127 +86,45 @@ pub fn Ledger.has_lost(self, earlier: Ledger) -> Bool {
 
 spec fn Ledger.station(self, machine: Str) -> Station { @stations.get(machine) else Station.new() }
 
-// All that a run does with a status goes through here.
+spec fn intake(before: Ledger, after: Ledger, status: Status, turn: Turn) -> Intake {
+  name = turn.machine.name
+  promises.intake(
+    before.station(name),
+    after.station(name),
+    before.pieces,
+    after.pieces,
+    status,
+    turn,
+  )
+}
+
+// Rule 6: no other machine's cutters or orders are changed.
+spec fn spares_others(before: Ledger, after: Ledger, machine: Str) -> Bool {
+  every other: Text {
+    other == machine or identical(after.stations.get(other), before.stations.get(other))
+  }
+}
+
+// All that a run does with a status goes through here. promises.stet spells out its claims.
 pub fn Ledger.step(edit self, status: Status, edit turn: Turn) -> Decision {
   spec machine = (old turn).machine
-  spec policy = (old turn).policy
-  spec was = (old self).station(machine.name)
 
   // A fair status is never refused, and none can crash or hang the run that all the machines share.
-  claim if rules.is_fair(was, status, machine) { succeeds }
+  claim if rules.is_fair((old self).station(machine.name), status, machine) { succeeds }
   claim never panics
   claim terminates
 
-  // A cut is never ordered on a suspect piece, or with a cutter that won't last for all of it.
-  claim if succeeds and result is :send(:cut(request)) {
-    @stations.get(machine.name) is some(after)
-      and after.order?.task is some(:cut(cut))
-      and rules.asks_for(request, cut)
-      and rules.is_safe(cut, machine, after.magazine, @pieces)
-  }
-
-  claim rules.keeps_suspects(old @pieces, @pieces)
-
-  // A piece becomes suspect just when its cut goes wrong.
+  claim spares_others(old self, self, machine.name)
+  claim if succeeds { intake(old self, self, status, old turn).charges_meters() }
+  claim if succeeds { intake(old self, self, status, old turn).settles_order() }
+  claim if succeeds { intake(old self, self, status, old turn).does_no_harm() }
   claim if succeeds {
-    every piece: Text {
-      @pieces.suspects.has(piece)
-        == ((old @pieces).suspects.has(piece)
-          or rules.spoils(was, @station(machine.name), status, policy, piece))
-    }
-  }
-
-  // A running cut is stopped just if its piece is suspect or moved, its cutter has a fault, or it's
-  // roughing with a cutter that's used up. So is an order that isn't on record.
-  claim if succeeds {
-    rules.stops_when_it_must(@station(machine.name), @pieces, status, policy, result)
-  }
-
-  // Whatever else is so, an overload in a running cut stops it.
-  claim if succeeds
-      and rules.is_running(was, status)
-      and rules.ordered_cut(was) is some(cut)
-      and rules.overloads(was, status, cut.tool.pocket) {
-    result is :send(:stop(_))
-  }
-
-  // A cut is said to stand still just while it's running, and has been still for the policy's time.
-  claim if succeeds {
-    (@hold_ups.get(machine.name)?.cause == :cut_stands_still)
-      == (rules.ordered_cut(was) is not none
-        and rules.is_running(was, status)
-        and (old turn).still_for >= Duration.from_seconds(policy.stall_seconds))
-  }
-
-  // So is a length check.
-  claim if succeeds {
-    (@hold_ups.get(machine.name)?.cause == :check_stands_still)
-      == (was.order?.task is some(:check(_))
-        and rules.is_running(was, status)
-        and (old turn).still_for >= Duration.from_seconds(policy.stall_seconds))
-  }
-
-  // Whatever it's waiting for, a run never waits that long without giving a reason.
-  claim if succeeds
-      and result is :wait
-      and (old turn).still_for >= Duration.from_seconds(policy.stall_seconds) {
-    @hold_ups.has(machine.name)
-  }
-
-  // No reported second is lost or doubled, or charged to another machine.
-  claim if succeeds {
-    every pocket: Pocket {
-      rules.counts_once((old self).magazine(machine.name), @magazine(machine.name), status, pocket)
-    }
-  }
-
-  // Each cutter's wear goes up by just what its new seconds cost at their load, or at a gap's, and
-  // by the rest of any cut that a restart has hidden.
-  claim if succeeds {
-    every pocket: Pocket {
-      rules.wears_exactly(was, @station(machine.name), status, machine, pocket)
-    }
-  }
-
-  // However light its last second, an unwatched stretch of a cut costs at least what was planned.
-  claim if succeeds {
-    rules.covers_unwatched_cut(was, @station(machine.name), status, machine)
-  }
-
-  // No cut is ordered while the last is unchecked, or with a cutter that hasn't just been measured.
-  claim if succeeds {
-    rules.checks_between_cuts(was, @station(machine.name), status, machine, policy, result)
-  }
-
-  // A cutter that fails its check or overloads the motor gets a fault, which no step takes away.
-  claim if succeeds {
-    every pocket: Pocket {
-      rules.judges_cutter(was, @station(machine.name), status, policy, pocket)
-    }
-  }
-
-  // No cut is repeated or skipped. Each goes on from where its piece was left, stays on record
-  // until the machine says what became of it, and counts once its cutter has passed its check.
-  claim if succeeds and result is :send(:cut(_)) {
-    rules.ordered_cut(@station(machine.name)) is some(cut) and rules.is_next(cut, machine, @pieces)
+    intake(old self, self, status, old turn).decides_safely(result)
   }
 
   claim if succeeds {
-    rules.records_order(was, @station(machine.name), status, result)
-  }
-
-  claim if succeeds { rules.awaits_check(was, @station(machine.name), status) }
-  claim if succeeds {
-    rules.counts_checked_cut(was, old @pieces, @pieces, status, machine, policy)
-  }
-
-  // However the plan has been edited, nothing in it is called finished that wasn't cut as it says.
-  claim if succeeds {
-    rules.finishes_as_planned(was, old @pieces, @pieces, machine)
-  }
-
-  claim every other: Text {
-    other == machine.name or identical(@stations.get(other), (old @stations).get(other))
+    cause = @hold_ups.get(machine.name)?.cause
+    intake(old self, self, status, old turn).reports_standstill(result, cause)
   }
 
   name = copy turn.machine.name
@@ -225,39 +144,13 @@ pub fn Ledger.step(edit self, status: Status, edit turn: Turn) -> Decision {
 // begin one. The caller has to discard the ledger if this fails.
 pub fn Ledger.observe(edit self, status: Status, edit turn: Turn) {
   spec machine = (old turn).machine
-  spec policy = (old turn).policy
-  spec was = (old self).station(machine.name)
 
-  claim if rules.is_fair(was, status, machine) { succeeds }
-  claim if succeeds {
-    every pocket: Pocket {
-      rules.counts_once((old self).magazine(machine.name), @magazine(machine.name), status, pocket)
-        and rules.wears_exactly(was, @station(machine.name), status, machine, pocket)
-        and rules.judges_cutter(was, @station(machine.name), status, policy, pocket)
-    }
-  }
-
-  claim if succeeds {
-    every piece: Text {
-      @pieces.suspects.has(piece)
-        == ((old @pieces).suspects.has(piece)
-          or rules.spoils(was, @station(machine.name), status, policy, piece))
-    }
-  }
-
-  claim if succeeds {
-    rules.follows_order(was, @station(machine.name), status)
-      and rules.awaits_check(was, @station(machine.name), status)
-      and rules.counts_checked_cut(was, old @pieces, @pieces, status, machine, policy)
-  }
-
-  claim if succeeds {
-    rules.finishes_as_planned(was, old @pieces, @pieces, machine)
-  }
-
-  claim every other: Text {
-    other == machine.name or identical(@stations.get(other), (old @stations).get(other))
-  }
+  claim if rules.is_fair((old self).station(machine.name), status, machine) { succeeds }
+  claim spares_others(old self, self, machine.name)
+  claim if succeeds { intake(old self, self, status, old turn).charges_meters() }
+  claim if succeeds { intake(old self, self, status, old turn).settles_order() }
+  claim if succeeds { intake(old self, self, status, old turn).does_no_harm() }
+  claim if succeeds { intake(old self, self, status, old turn).orders_nothing() }
 
   name = copy turn.machine.name
   edit tended = @stations.get_or_insert(name, Station.new())

@@ -5,6 +5,7 @@ import ./cutters { Cutter }
 import ./magazine { Gap, Magazine }
 import ./pieces { Cut, Pieces, Reason }
 import ./plan { Load, Machine, Microns, Plan, Pocket, Policy, Seconds, Tool }
+import ./promises { intake }
 import ./protocol { CheckOrder, CutOrder, OrderStatus, Request, Status, StopOrder }
 import ./rules
 import ./scheduler { Scheduler }
@@ -92,61 +93,20 @@ pub table Unrestorable | description: LogLine {
 
 // The caller has to save the result before it sends anything, and to discard it if this fails.
 pub fn Station.step(edit self, edit pieces: Pieces, status: Status, edit turn: Turn) -> Decision {
-  claim if succeeds and result is :send(:cut(request)) {
-    @order is some(order)
-      and order.task is :cut(cut)
-      and rules.asks_for(request, cut)
-      and rules.is_safe(cut, old turn.machine, @magazine, pieces)
-      and rules.is_next(cut, old turn.machine, pieces)
-  }
-
+  // These only carry the proof of `Ledger.step`.
+  claim if rules.is_fair(old self, status, old turn.machine) { succeeds }
   claim rules.keeps_suspects(old pieces, pieces)
   claim if succeeds {
-    every pocket: Pocket { rules.counts_once(old @magazine, @magazine, status, pocket) }
+    intake(old self, self, old pieces, pieces, status, old turn).charges_meters()
   }
 
   claim if succeeds {
-    every pocket: Pocket {
-      rules.wears_exactly(old self, self, status, old turn.machine, pocket)
-    }
+    intake(old self, self, old pieces, pieces, status, old turn).settles_order()
   }
 
   claim if succeeds {
-    rules.checks_between_cuts(old self, self, status, old turn.machine, old turn.policy, result)
+    intake(old self, self, old pieces, pieces, status, old turn).decides_safely(result)
   }
-
-  claim if succeeds {
-    every pocket: Pocket {
-      rules.judges_cutter(old self, self, status, old turn.policy, pocket)
-    }
-  }
-
-  claim if succeeds { rules.records_order(old self, self, status, result) }
-  claim if succeeds { rules.awaits_check(old self, self, status) }
-  claim if succeeds {
-    rules.counts_checked_cut(
-      old self,
-      old pieces,
-      pieces,
-      status,
-      old turn.machine,
-      old turn.policy,
-    )
-  }
-
-  claim if succeeds {
-    every piece: Text {
-      pieces.suspects.has(piece)
-        == ((old pieces).suspects.has(piece)
-          or rules.spoils(old self, self, status, old turn.policy, piece))
-    }
-  }
-
-  claim if succeeds {
-    rules.stops_when_it_must(self, pieces, status, old turn.policy, result)
-  }
-
-  claim if rules.is_fair(old self, status, old turn.machine) { succeeds }
 
   @observe(edit pieces, status, edit turn)
   @decide(pieces, status, edit turn)
@@ -207,44 +167,19 @@ pub fn Station.restore_cutter(edit self, pocket: Pocket) {
 
 // The first half of a step, which takes in the status.
 pub fn Station.observe(edit self, edit pieces: Pieces, status: Status, edit turn: Turn) {
-  claim if succeeds and @just_checked is some(pocket) {
-    rules.is_measured(old self, status, old turn.machine, old turn.policy, pocket)
-  }
-
-  claim if succeeds {
-    every pocket: Pocket {
-      rules.judges_cutter(old self, self, status, old turn.policy, pocket)
-    }
-  }
-
-  claim if succeeds {
-    every pocket: Pocket {
-      rules.wears_exactly(old self, self, status, old turn.machine, pocket)
-    }
-  }
-
-  claim if succeeds { rules.follows_order(old self, self, status) }
-  claim if succeeds { rules.awaits_check(old self, self, status) }
-  claim if succeeds {
-    rules.counts_checked_cut(
-      old self,
-      old pieces,
-      pieces,
-      status,
-      old turn.machine,
-      old turn.policy,
-    )
-  }
-
-  claim if succeeds {
-    every piece: Text {
-      pieces.suspects.has(piece)
-        == ((old pieces).suspects.has(piece)
-          or rules.spoils(old self, self, status, old turn.policy, piece))
-    }
-  }
-
+  // These only carry the proofs of `Ledger.step` and `Ledger.observe`.
   claim if rules.is_fair(old self, status, old turn.machine) { succeeds }
+  claim if succeeds {
+    intake(old self, self, old pieces, pieces, status, old turn).charges_meters()
+  }
+
+  claim if succeeds {
+    intake(old self, self, old pieces, pieces, status, old turn).settles_order()
+  }
+
+  claim if succeeds {
+    intake(old self, self, old pieces, pieces, status, old turn).orders_nothing()
+  }
 
   if status.machine != turn.machine.name { fail BadStatus.wrong_machine }
   has_restarted = @magazine.boot != status.boot
@@ -279,6 +214,11 @@ pub fn Station.observe(edit self, edit pieces: Pieces, status: Status, edit turn
 
   // This comes last, since seconds that arrive with a check's result may have been cut after it.
   if has_restarted or has_cut { @just_checked = none }
+
+  // The prover only finds these two if it's asked for one at a time.
+  spec taken = intake(old self, self, old pieces, pieces, status, old turn)
+  prove taken.retires_bad_cutters()
+  prove taken.sets_aside_spoiled_piece()
 }
 
 // A cut often ends on a light second, so a stretch that nobody watched is charged at the heaviest
@@ -305,35 +245,14 @@ fn Station.settle_order(edit self, edit pieces: Pieces, status: Status, edit tur
   proved require every pocket: Pocket { rules.new_seconds(@magazine, status, pocket) == 0 }
   proved require if @order is some(open) { status.ticket > open.ticket }
 
-  // These let observe's proofs pass over the many ways in which an order can end.
+  // These only carry observe's proof, past the many ways in which an order can end.
   claim rules.keeps_seconds(old @magazine, @magazine)
   claim every pocket: Pocket {
     rules.cutter_in(@magazine, pocket).wear == rules.cutter_in(old @magazine, pocket).wear
   }
 
-  claim every pocket: Pocket {
-    rules.judges_cutter(old self, self, status, old turn.policy, pocket)
-  }
-
-  claim rules.follows_order(old self, self, status)
-  claim rules.awaits_check(old self, self, status)
-  claim rules.counts_checked_cut(
-    old self,
-    old pieces,
-    pieces,
-    status,
-    old turn.machine,
-    old turn.policy,
-  )
-  claim every piece: Text {
-    pieces.suspects.has(piece)
-      == ((old pieces).suspects.has(piece)
-        or rules.spoils(old self, self, status, old turn.policy, piece))
-  }
-
-  claim if @just_checked is some(pocket) {
-    rules.is_measured(old self, status, old turn.machine, old turn.policy, pocket)
-  }
+  claim intake(old self, self, old pieces, pieces, status, old turn).settles_order()
+  claim intake(old self, self, old pieces, pieces, status, old turn).orders_nothing()
 
   order = copy @order else return
   match status.order {
