@@ -45,8 +45,8 @@ None.
   but not as cutting seconds.
 - A load counts as seen in a cut only if it came with new seconds on the cut's pocket.
 - Cutting by hand is charged too, and so is all that's on the meters at the first contact.
-- An overload in cutting by hand doesn't retire the cutter. It's charged at that load and measured
-  again, and may then make a finishing pass.
+- An overload in cutting by hand doesn't retire the cutter, unless a cut is on order for it. It's
+  charged at that load and measured again, and may then make a finishing pass.
 - Seconds that are first reported after a `replace` are the new cutter's.
 - A status that `replace` or `forecast` takes in can finish an operation, retire a cutter or make a
   piece suspect. It ends a hold-up that it shows to be over, and begins none. If it shows a running
@@ -56,7 +56,8 @@ None.
   with 1.
 - A forecast takes a cut that's ordered in the records to be under way, at the load that was planned
   when it was ordered. If a run would stop it at once, it isn't listed. A piece that a run would
-  then set aside, or that it would as it starts, is forecast as suspect, though not saved as that.
+  then set aside, or that it would as it starts, is forecast as suspect. That's only saved if the
+  polled status shows it, or if the piece has been moved and its old machine answers.
 - A machine whose meter runs backward without a restart is stopped, and gets no work until the
   meter catches up or the machine restarts. Its other meters aren't believed meanwhile.
 - Wear is kept by machine name and pocket, so editing a tool in the plan doesn't reset it.

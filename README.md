@@ -29,7 +29,7 @@ last five can be used while a run is going.
 | `run` | Tends the machines until Ctrl-C or SIGTERM, logging to standard error, and then prints the report. With `--until-idle`, it's done with each machine once that has nothing it can cut. |
 | `report` | Lists finished operations, suspect pieces, tools to replace, unfinished work and machines that are held up. |
 | `forecast` | Lists the night's cuts, the work that they leave, and the cutters to replace before leaving. `--hours N` gives the length of the night, from 1 to 168. |
-| `clear PIECE` | Lets a suspect piece be cut again. The cut that went wrong is made again, unless it ran to its end and its cutter then passed the length check with the piece still on that machine. |
+| `clear PIECE` | Lets a suspect piece be cut again. The cut that went wrong is made again, unless it ran to its end or was stopped for a swap, and its cutter then passed the length check with the piece still on that machine. |
 | `replace MACHINE POCKET` | Records a new cutter. For one that isn't new, add `--used SECONDS`. |
 | `restore MACHINE POCKET` | Puts a cutter that was retired for an overload back in service, with the wear that it has. |
 
@@ -163,21 +163,69 @@ A status that can't be read, such as one with two meters for a pocket, holds its
 stops nothing.
 
 ## Unwatched seconds
-New seconds are charged at their meter's load. But if one status brings more than 60 for the pocket
-of the ordered cut, with no restart, that's a *gap*. They're all charged at the highest of the
-meter's load, the cut's planned load, and the last load seen in that cut, even by an earlier run. A
-gap alone makes nothing suspect. A heavier load inside a gap is still missed.
+New seconds are charged at their meter's load, provided that their pocket is in the plan. But if one
+status brings more than 60 for the pocket of the ordered cut, with no restart, that's a *gap*.
+They're all charged at the highest of the meter's load, the cut's planned load, and the last load
+seen in that cut, even by an earlier run. A gap alone makes nothing suspect.
 
 ## Limits
-- A renamed machine can't be told from a new one, so it loses its cutters' wear and faults. A
-  retired cutter is then used again if it passes a length check.
+**A cutter can be more worn or damaged than its record says,** and may then start a finishing pass.
+- A heavy load is missed if it comes and goes between two statuses, whether or not that's a gap.
+- A pocket that isn't in the plan is charged for its seconds without their load.
+- After a restart, the rest of the cut is charged at its planned load, even if a heavier one was seen.
 - Seconds that any of a machine's meters report while one runs backward can be lost. If it then
   restarts they aren't counted, though an ordered cut is charged as wear.
+- A renamed machine can't be told from a new one, so it loses its cutters' wear and faults. A
+  retired cutter is then used again if it passes a length check.
+- A cutter isn't measured again after its machine has been in someone's hands, unless they cut, so a
+  run can order a cut with a pocket that they emptied.
+- `restore` forgets a cutter's first length, so its next check can miss new damage that's smaller
+  than `setup_tolerance_um`.
+
+**A bad cut can go on.**
+- If `forecast` or `replace` hears of a cut that has to be stopped, it neither stops it nor says that
+  it's still running.
+- One meter that can't be read hides an overload on another, since the whole status is refused.
+- An overload isn't stopped if the meter has stopped too, as it might in a jam.
+- A cut that's under way keeps its old `max_load` if you lower that in the plan.
+- A machine that ignores a stop isn't held up, and the report doesn't say that it's still cutting.
+- A machine that's taken out of the plan in a cut isn't stopped, and isn't listed among the report's
+  machines.
+
+**Sound cutters and work can be lost.**
+- An overload in cutting by hand, just after the machine has ignored an order to cut with that
+  cutter, retires the cutter and sets the piece aside.
+- A dead probe that gives 0 retires every cutter that there's work for, with no hold-up. A mistyped
+  `length_um` retires its cutter too. Each then needs `replace`, with a guess at `--used`.
+- During a run, `replace` doesn't warn if its machine is out of reach, and the old cutter's
+  unreported seconds go to the new one.
+- Using the most worn cutter first can strand a piece that the tools could have finished, and
+  `forecast` may advise nothing for it.
+- If the plan has moved a piece in mid-cut and its old machine answers, `forecast` saves the piece as
+  suspect, so even a trial plan gets that cut stopped by the next run.
+
+**A piece can be cut wrongly.**
+- Renaming a finished operation has it cut again, even after the piece's finishing pass.
+- After `clear`, a cut that overloaded during its swap resumes where it stopped.
+- If records/ is removed during a run, other commands no longer see that run. A second `run` isn't
+  refused, and a `forecast` saves a new ledger that the run may take up, forgetting all that was
+  finished, suspect or broken.
+
+**The report and the forecast can mislead.**
+- `report` can miss a shortage of cutters when an operation has been put ahead of a partly cut one.
+- During `run --until-idle`, `forecast` lists cuts for a machine that the run is already done with.
+- If a run ends just after its ledger could be saved again, the report can say that a ready machine
+  isn't ready for orders.
+
+**Large or shared shops have costs.**
+- `forecast` plays a machine's night once for each old cutter. For 20 machines with 60 cutters each,
+  that takes half a second with 50 operations on each. With 300 it takes 4 seconds, or up to two
+  minutes if few pieces can be finished.
 - The ledger only grows, since finished pieces are remembered so that none is cut twice, and every
   poll reads all of it. With 20 machines, 3,000 past pieces of 10 operations cost little, 36,000
   take most of a core, and 100,000 keep machines waiting.
-- The advice plays a machine's night once for each old cutter. For 20 machines with 60 cutters each,
-  that takes half a second with 50 operations on each, and 4 seconds with 300.
+- The lock files in records/ can only be read by their owner, and two users sharing a folder hasn't
+  been tried.
 
 ## What's proved
 The keeper works in *steps*. A step takes in one status from a machine, updates the *ledger* of all
