@@ -1,28 +1,42 @@
 # Overnight Cutter Wear Keeper
 
-Keeps a mold shop's milling machines cutting while nobody is there. The keeper polls all the
-machines at once, charges wear to each cutter, and orders a length check between cuts. It swaps in
-a spare before a cutter wears out. After a break it sets the piece aside, and goes on to another
-that the remaining tools can handle. In the evening it forecasts the night, and says which cutters
-to change before you leave.
+This program, `keeper`, keeps a mold shop's milling machines cutting while nobody is there. You give
+it a plan of each machine's cutters and workpieces. It polls all the machines at once, charges wear
+to each cutter, and orders a length check between cuts. It swaps in a spare before a cutter wears
+out. After a break it sets the piece aside as *suspect*, and goes on to another that the remaining
+tools can handle. In the morning it reports what was finished and what needs attention. In the
+evening it can forecast the night, and say which cutters to change before you leave.
+
+Its main safety rules are [proved](#whats-proved), and the rest is [tested](#whats-only-tested)
+against a simulated mill. It hasn't been tried with a real controller, and it has [limits](#limits)
+that you should read first.
 
 ## Try it
-A second program, `mill`, plays the machines. Here it runs a night in a few seconds, with one break.
+A second program, `mill`, plays the machines in [example/plan.json](example/plan.json). Build both,
+and go to that folder.
 
     stet build -o tmp/keeper
     stet build src/mill/main.stet -o tmp/mill
+    PATH="$PWD/tmp:$PATH"
     cd example
-    ../tmp/mill --speed 3000 --break lid-core &
-    ../tmp/keeper run --until-idle
-    ../tmp/keeper forecast
-    ../tmp/keeper replace mill-1 3
-    ../tmp/keeper clear lid-core
-    ../tmp/keeper report
+
+This runs a night in a few seconds, in which a cutter breaks on the piece lid-core. The run logs each
+cut, and ends by printing the morning report.
+
+    mill --speed 3000 --break lid-core &
+    keeper run --until-idle
+
+The report lists lid-core as suspect, and says that mill-1 is short of a ball cutter. Record that
+you've inspected the piece and changed that cutter, see what's left to do, and then clean up.
+
+    keeper clear lid-core
+    keeper replace mill-1 3
+    keeper report
     kill $!; rm -r records
 
 ## Commands
-Use them in the folder that has plan.json. The keeper keeps what it knows in records/ there. The
-last five can be used while a run is going.
+Use them in the folder that has plan.json. The keeper saves all that it knows in its *ledger*, which
+is in records/ there. The last five can be used while a run is going.
 
 | Command | What it does |
 |-|-|
@@ -46,25 +60,37 @@ The exit code is 2 if the command line or the plan can't be read, and 1 for any 
 as a name that isn't known, or a run that ends with statuses that it couldn't save.
 
 ## An evening
-Ask for a forecast, change the cutters that it advises, record each one, and start the run.
+Ask for a forecast, change the cutters that it advises, record each one, and start the run. This
+example is in the same folder as above, and begins by recording that one cutter is well used.
 
+    $ mill --speed 3000 &
+    $ keeper replace mill-1 3 --used 3000
     $ keeper forecast --hours 14
     Cuts
-      mill-1  0:00:00  0:16:40  core    rough   pocket 1
-      mill-1  0:16:40  0:30:00  core    rough   pocket 2
-      mill-1  0:30:00  1:30:00  core    finish  pocket 3
-      mill-1  1:30:00  1:50:00  cavity  rough   pocket 2
+      mill-1  0:00:00  0:54:00  cap-core    rough   pocket 1
+      mill-1  0:54:00  1:10:00  cap-core    rough   pocket 2
+      mill-1  1:10:00  2:10:00  cap-core    finish  pocket 4
+      mill-1  2:10:00  2:50:00  cap-cavity  rough   pocket 2
+      mill-2  0:00:00  0:50:00  lid-core    rough   pocket 1
+      mill-2  0:50:00  1:35:00  lid-core    finish  pocket 2
+      mill-2  1:35:00  2:20:00  lid-cavity  rough   pocket 1
+      mill-2  2:20:00  2:50:00  lid-slide   finish  pocket 2
 
     Unfinished work
-      mill-1  cavity  finish  needs a ball cutter that can do finish
+      mill-1  cap-cavity  finish  needs a ball-6 cutter that can do finish
+      mill-1  cap-insert  finish  needs a ball-6 cutter that can do finish
 
     Replace before leaving
-      mill-1  pocket 4  ball
+      mill-1  pocket 3  ball-6
 
     Machines
-      mill-1  cuts for 1:50:00, or 2:40:00 with those replaced
-    $ keeper replace mill-1 4
-    $ keeper run
+      mill-1  cuts for 2:50:00, or 3:40:00 with those replaced
+      mill-2  cuts for 2:50:00
+    $ keeper replace mill-1 3
+    $ keeper run --until-idle
+    $ kill $!; rm -r records
+
+The run's report then shows the 3:40:00 of cutting that mill-1 was promised.
 
 With no run going, `forecast` first polls all the machines at once, and takes in each status as
 `replace` does. It names on standard error any that gives no acceptable status within 10 seconds,
