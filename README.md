@@ -7,9 +7,9 @@ out. After a break it sets the piece aside as *suspect*, and goes on to another 
 tools can handle. In the morning it reports what was finished and what needs attention. In the
 evening it can forecast the night, and say which cutters to change before you leave.
 
-Its main safety rules are [proved](#whats-proved), and the rest is [tested](#whats-only-tested)
-against a simulated mill. It hasn't been tried with a real controller, and it has [limits](#limits)
-that you should read first.
+Its main safety rules are [proved](#whats-proved) of the code that decides each order, and the rest
+is [tested](#whats-only-tested) against a simulated mill. It hasn't been tried with a real
+controller, and it has [limits](#limits) that you should read first.
 
 ## Try it
 A second program, `mill`, plays the machines in [example/plan.json](example/plan.json). Build both,
@@ -20,8 +20,8 @@ and go to that folder.
     PATH="$PWD/tmp:$PATH"
     cd example
 
-This runs a night in a few seconds, in which a cutter breaks on the piece lid-core. The run logs each
-cut, and ends by printing the morning report.
+This runs a night in a few seconds, in which a cutter breaks on the piece lid-core. The run logs
+each cut, and ends by printing the morning report.
 
     mill --speed 3000 --break lid-core &
     keeper run --until-idle
@@ -198,7 +198,8 @@ seen in that cut, even by an earlier run. A gap alone makes nothing suspect.
 **A cutter can be more worn or damaged than its record says,** and may then start a finishing pass.
 - A heavy load is missed if it comes and goes between two statuses, whether or not that's a gap.
 - A pocket that isn't in the plan is charged for its seconds without their load.
-- After a restart, the rest of the cut is charged at its planned load, even if a heavier one was seen.
+- After a restart, the rest of the cut is charged at its planned load, even if a heavier one was
+  seen.
 - Seconds that any of a machine's meters report while one runs backward can be lost. If it then
   restarts they aren't counted, though an ordered cut is charged as wear.
 - A renamed machine can't be told from a new one, so it loses its cutters' wear and faults. A
@@ -209,8 +210,8 @@ seen in that cut, even by an earlier run. A gap alone makes nothing suspect.
   than `setup_tolerance_um`.
 
 **A bad cut can go on.**
-- If `forecast` or `replace` hears of a cut that has to be stopped, it neither stops it nor says that
-  it's still running.
+- If `forecast` or `replace` hears of a cut that has to be stopped, it neither stops it nor says
+  that it's still running.
 - One meter that can't be read hides an overload on another, since the whole status is refused.
 - An overload isn't stopped if the meter has stopped too, as it might in a jam.
 - A cut that's under way keeps its old `max_load` if you lower that in the plan.
@@ -227,8 +228,8 @@ seen in that cut, even by an earlier run. A gap alone makes nothing suspect.
   unreported seconds go to the new one.
 - Using the most worn cutter first can strand a piece that the tools could have finished, and
   `forecast` may advise nothing for it.
-- If the plan has moved a piece in mid-cut and its old machine answers, `forecast` saves the piece as
-  suspect, so even a trial plan gets that cut stopped by the next run.
+- If the plan has moved a piece in mid-cut and its old machine answers, `forecast` saves the piece
+  as suspect, so even a trial plan gets that cut stopped by the next run.
 
 **A piece can be cut wrongly.**
 - Renaming a finished operation has it cut again, even after the piece's finishing pass.
@@ -254,125 +255,61 @@ seen in that cut, even by an earlier run. A gap alone makes nothing suspect.
   been tried.
 
 ## What's proved
-The keeper works in *steps*. A step takes in one status from a machine, updates the *ledger* of all
-that the keeper remembers, and decides what to send back. These points hold for every plan and
-ledger, and every status that a step accepts. They have the numbers of the rules in NOTES.md.
-1. **Life and wear**
-   - A cut is ordered only with a cutter of the right kind that has no fault and may take the
-     planned load. By its recorded wear, it has enough rated life for all of the cut at that load.
-   - A finishing cut is always the whole pass.
-   - New seconds add just the wear that "Unwatched seconds" gives, rounded up, so a gap never costs
-     less than was planned. A restart in a cut adds the rest of that cut.
-2. **Suspect pieces and stops**
-   - No cut is ordered on a suspect piece, and no step clears one.
-   - A step makes a piece suspect when its cut goes wrong, and at no other time. That's a cut that
-     ends early other than for a swap, ends in an unknown way, is seen to overload the motor, is a
-     finishing pass that outruns its cutter, or leaves a cutter that fails its check. The cut that a
-     moved piece left behind doesn't count. Telling a swap from any other stop is only tested.
-   - A step decides to stop a running cut when, and only when, its piece is suspect or moved, its
-     cutter has a fault, it's roughing with a cutter that's used up, or it isn't on record. That
-     includes any cut whose new seconds come with a load over `max_load`.
-3. **Cutting seconds**
-   - A pocket's total is its latest reading, plus the seconds that were recorded before the machine
-     last restarted. A missed or repeated status makes no difference to that.
-4. **Length checks**
-   - After a cut that the machine may have made, no other is ordered until its cutter is measured.
-   - A cutter only cuts if it has passed a check as the tool that's in the plan, and the machine has
-     reported no cutting and no restart since. An empty pocket never passes.
-   - A cutter gets a fault if it fails a check, or overloads the motor while a cut is on order for
-     it. No step takes a fault away, or turns a failed check into an overload.
-5. **Progress**
-   - A cut is of its piece's first unfinished operation, and starts just where that was left.
-   - It stays on record from its order until its check, unless the machine never took it.
-   - If its cutter passes and its piece hasn't been moved, it counts as far as it's known to have
-     got. But an operation's last cut starts it over instead, if the plan has since changed it or
-     put an unfinished one ahead of it. Nothing else changes how far a piece has got.
-   - An operation in the machine's plan only becomes finished by a cut to its end of just what that
-     plan gives, with all that's ahead of it finished (rule 12).
-6. **Other machines**
-   - A step changes no other machine's cutters or orders, and no status can crash or hang it.
-   - It accepts any status that's from the right machine, is newer than the last order and has no
-     meter running backward, short of millions of years of wear.
+A run works in *steps*. A step takes in one status, updates the ledger and decides what to send.
+These hold for every plan and ledger, and every status that a step accepts.
+- **Life.** A cut is only ordered with a sound cutter that, by its recorded wear, will last for all
+  of it. A finishing cut is always the whole pass. Wear is added just as "Unwatched seconds" says.
+- **Suspect pieces.** A step sets a piece aside when its cut goes wrong, and orders no cut on it.
+  Only `clear` clears it.
+- **Seconds.** Each reported second is counted once, even if statuses are missed or repeated.
+- **Length checks.** A cutter only cuts just after passing a check that this run ordered, and no cut
+  follows another without a check between. No step takes a fault away.
+- **Stops.** A step decides to stop a running cut when it reports an overload, its piece is suspect
+  or moved, or it's roughing with a cutter that's used up.
+- **Progress.** A cut goes on from where its piece was left. An operation in the plan only becomes
+  finished by a cut to its end, of just what that plan gives.
+- **Other machines.** A step changes no other machine's cutters or orders, and can't crash or hang.
 
-These are proved too:
-- **What changes the ledger**
-  - Only a status changes a pocket's seconds, or how far a piece has got.
-  - Only `clear` clears a piece, and just the one that it's given.
-  - Besides a status, only `replace` and `restore` change a cutter, and just the one that they're
-    given. A run can't clear, replace or restore.
-  - A piece becomes suspect if it's moved, or its cutter is replaced, before its cut has been
-    checked. A moved piece's cut still waits for its check.
-- **`run`**
-  - The only cut or check that it sends is the one that the step decided on for that machine's
-    latest status, and only after saving. It tries to send whatever a saved step decides.
-  - No check that was ordered before the run started lets a cutter cut, whenever it's heard.
-  - It holds a machine up for standing still when, and only when, it has timed a running cut or
-    length check at `stall_seconds` or more. The timing itself is only tested.
-- **`restore`**
-  - It succeeds when, and only when, the fault is an overload, no cut or check is on order for the
-    cutter, and it isn't owed the check after a cut. Otherwise it changes nothing.
-  - It takes away the fault, and keeps the wear exactly. It changes no piece and no order, lets no
-    cut go on that had to be stopped, and contacts no machine.
-  - The cutter has to be measured before it cuts. Its old length is forgotten, so that check can
-    miss damage smaller than `setup_tolerance_um` that was done since the last one.
-- **`replace` and `forecast`**
-  - They send nothing but polls, and `replace` sends one at most, to its own machine. No other
-    command but `run` sends anything.
-  - Each second in a status that they accept is counted once, and none goes to the new cutter. A
-    status that they refuse changes no seconds.
-  - Taking in a status has the same proved rules as a step for wear, faults, suspects and progress,
-    and records no new order. That these commands go by those rules is only tested.
-  - If `forecast` finds a run going, it contacts no machine and saves nothing.
-- **The advice**
-  - The time that it promises is the forecast's cutting time with just those cutters new, and is
-    more than with none. That the forecast is right is only tested.
-  - Each advised cutter has wear or a fault, and no cut that's under way or awaits its check.
-    Replacing such a cutter makes no piece suspect, though the status that `replace` reads may.
+These hold for the commands.
+- Only `run` sends anything but a poll, and it only sends a cut or a check after saving it.
+- `restore` only undoes an overload, keeps the wear exactly, and waits for any check that's owed.
+- `replace` and `forecast` count each second in a status that they accept once, and `replace` gives
+  none of those to the new cutter.
+- The advice promises the forecast's cutting time with just those cutters new, which is more than
+  before. It never names the cutter of a cut that's under way or awaits its check.
 
-The proofs stop there:
-- They believe the machine. It has to keep to the protocol above, and they can't know of a load that
-  came and went between two statuses, or of cutting by hand that a restart has hidden.
-- They judge a cut's load by the plan that it was ordered under. If you edit the plan meanwhile, the
-  cut keeps its old `max_load`.
-- They're about the ledger in memory. Reading and saving it, reading statuses and rounding their
-  loads, and that each command makes the right change are only tested. So is that a run keeps
-  polling, takes a step for each status, and saves nothing from one that's refused.
-- Statuses that couldn't be saved are merged, and marked as having no gap between them. That the
-  mark is right is only tested.
-- They don't show that work gets done. They'd allow a keeper that never chose a cut, a `replace` or
-  a `forecast` that never took in a status, or a `forecast` that never gave advice.
-
-Most of the claims are on `Ledger` in src/ledger.stet, in the terms of src/rules.stet.
-
-## What's checked as it runs
-- A plan with a repeated name or pocket, or a number out of range, is refused. The claims rely on
-  that to mean what they say above, and on refusing a status with two meters for a pocket.
-- A ledger whose open orders or progress contradict themselves in a way that the proofs rule out is
-  refused as damaged.
-- Outside the step, indexes and sums that the compiler couldn't prove safe are guarded. A guard that
-  failed would end the run for all the machines.
+The proofs believe the machine's statuses, and they're about the ledger in memory. They don't show
+that work gets done, and would allow a keeper that never chose a cut or gave advice. They rely on
+checks that are made as it runs, which refuse a plan with a repeated name or pocket, a status with
+two meters for a pocket, and a ledger that contradicts itself. Outside a step, some sums and indexes
+are only checked as it runs too, and a failure there would end the run for all the machines.
 
 ## What's only tested
-- That the steps add up: over a whole night at the mills, no stretch is skipped, and none is cut
-  twice on a piece that was never suspect.
-- That work which can be done gets done, which piece and cutter are chosen, and that no cut is
-  planned into the reserve.
-- That a machine which is out of reach or talks nonsense holds up no other.
-- That each step outlasts a kill, a power cut or a full disk, and that changes made at the same time
-  are all kept.
-- While the ledger can't be read or saved, or has been taken away: that a bad cut is still stopped,
-  and that the seconds and loads heard meanwhile are counted later, with the gaps that they had.
-- That a machine whose meter runs backward is stopped.
-- That a run carries on while a terminal, a pipe or a socket holds up its log, and what becomes of
-  the lines. The compiler only checks that the code which tends the machines never prints by itself.
-- That `replace` and `forecast` poll just when no run is going, and give up after 10 seconds.
-- That a run makes just the cuts that were forecast, and cuts for as long as the advice promised.
-  Random nights at the simulated mill are forecast from their start and from partway, after breaks,
-  heavy loads and edits to the plan.
-- Which cutters are advised, against a slow version of the rule, and the effect of `--hours`.
-- The report, and what `forecast` prints.
+- Work that can be done gets done, with the right piece and cutter, and no cut is planned into the
+  reserve. Over a whole night no stretch is skipped, or cut twice on a piece that was never suspect.
+- A swap is told from any other stop, and a machine whose meter runs backward is stopped.
+- A run keeps polling when another machine is out of reach or its log is paused. It times hold-ups
+  rightly.
+- Statuses are read rightly, each command makes the right change, and `replace` and `forecast` poll
+  just when no run is going.
+- The ledger outlasts a kill, a power cut, a full disk and commands that overlap. While it can't be
+  saved, bad cuts are still stopped, and what's heard is counted later.
+- A run makes just the cuts that were forecast, and the advice follows its rule.
+- The report and the forecast print what they should.
 
-The tests play thousands of random nights on three machines, with varied tools and loads, lost
-messages, restarts, breaks, cutting by hand, moved pieces and restored cutters. A script runs a shop
-of 20 machines with 60 cutters each. All of them use the simulated mill. The keeper hasn't been
-tried with a real controller.
+The tests play thousands of random nights with lost messages, restarts, breaks and edited plans, and
+a script runs 20 machines with 60 cutters each.
+
+## Working on it
+`stet prove --thorough` proves the claims, and `stet test --thorough --scripts` runs the tests.
+[NOTES.md](NOTES.md) has the rules that must always hold, and the finer ones that this page leaves
+out.
+
+| To find | Look in src/ at |
+|-|-|
+| What a step does | ledger.stet, and then station.stet |
+| Exactly what's proved of it | promises.stet, whose terms are in rules.stet |
+| When a machine is held up | hold_ups.stet |
+| What the report and the forecast suppose about an open cut | outlook.stet |
+| The tests of a command | scenes/, and main.tests for what they all share |
+| Sample plans, and a mill for a unit test to drive | samples.tests and bench.tests |
