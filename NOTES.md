@@ -54,7 +54,8 @@ None.
 ### Wear
 - Wear is kept by machine name and pocket, so editing a tool in the plan doesn't reset it.
 - Seconds that are first reported after a `replace` are the new cutter's.
-- The rest of a cut that a restart hides is charged as wear, but not as cutting seconds.
+- The rest of a cut that a restart hides is charged as wear, at its planned load, but not as cutting
+  seconds.
 - A load counts as seen in a cut only if it came with new seconds on the cut's pocket.
 - Cutting by hand is charged too, and so is all that's on the meters at the first contact.
 - An overload in cutting by hand doesn't retire the cutter, unless a cut is on order for it. It's

@@ -258,12 +258,13 @@ seen in that cut, even by an earlier run. A gap alone makes nothing suspect.
 A run works in *steps*. A step takes in one status, updates the ledger and decides what to send.
 These hold for every plan and ledger, and every status that a step accepts.
 - **Life.** A cut is only ordered with a sound cutter that, by its recorded wear, will last for all
-  of it. A finishing cut is always the whole pass. Wear is added just as "Unwatched seconds" says.
+  of it. A finishing cut is always the whole pass. New seconds add just the wear that "Unwatched
+  seconds" gives, and a restart in a cut adds the rest of that cut.
 - **Suspect pieces.** A step sets a piece aside when its cut goes wrong, and orders no cut on it.
   Only `clear` clears it.
 - **Seconds.** Each reported second is counted once, even if statuses are missed or repeated.
 - **Length checks.** A cutter only cuts just after passing a check that this run ordered, and no cut
-  follows another without a check between. No step takes a fault away.
+  is ordered while the last one awaits its check. No step takes a fault away.
 - **Stops.** A step decides to stop a running cut when it reports an overload, its piece is suspect
   or moved, or it's roughing with a cutter that's used up.
 - **Progress.** A cut goes on from where its piece was left. An operation in the plan only becomes
@@ -279,10 +280,11 @@ These hold for the commands.
   before. It never names the cutter of a cut that's under way or awaits its check.
 
 The proofs believe the machine's statuses, and they're about the ledger in memory. They don't show
-that work gets done, and would allow a keeper that never chose a cut or gave advice. They rely on
-checks that are made as it runs, which refuse a plan with a repeated name or pocket, a status with
-two meters for a pocket, and a ledger that contradicts itself. Outside a step, some sums and indexes
-are only checked as it runs too, and a failure there would end the run for all the machines.
+that work gets done, so they'd allow a keeper that never chose a cut, polled between runs or gave
+advice. They rely on checks that are made as it runs, which refuse a plan with a repeated name or
+pocket, a status with two meters for a pocket, and a ledger that contradicts itself. Outside a step,
+some sums and indexes are only checked as it runs too, and a failure there would end the run for all
+the machines.
 
 ## What's only tested
 - Work that can be done gets done, with the right piece and cutter, and no cut is planned into the
@@ -293,7 +295,7 @@ are only checked as it runs too, and a failure there would end the run for all t
 - Statuses are read rightly, each command makes the right change, and `replace` and `forecast` poll
   just when no run is going.
 - The ledger outlasts a kill, a power cut, a full disk and commands that overlap. While it can't be
-  saved, bad cuts are still stopped, and what's heard is counted later.
+  saved, bad cuts are still stopped, and what's heard is counted later, with the gaps that it had.
 - A run makes just the cuts that were forecast, and the advice follows its rule.
 - The report and the forecast print what they should.
 
